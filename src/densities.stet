@@ -1,0 +1,43 @@
+// Density readings, and the dot area that they stand for.
+
+// Densities are exact, so that a spread that's just at its limit isn't decided by a rounding error.
+pub type DensityUnits = Decimal(4)
+
+// No print is outside this range. An instrument that's zeroed on paper can read a little below 0.
+pub type Density = DensityUnits where -1 <= it <= 5
+
+pub data Patch { level: Int, density: Density }
+
+// One ink's patches on one sheet. A level may be measured more than once.
+pub data Sheet { name: Text, patches: List<Patch> }
+
+pub fn Sheet.densities_at(self, level: Int) -> List<Density> {
+  @patches.filter(patch => patch.level == level).map(patch => patch.density)
+}
+
+// The sheet's density at a level, or none if it wasn't measured there.
+pub fn Sheet.density_at(self, level: Int) -> Density? { median(@densities_at(level)) }
+
+pub fn median(densities: [Density]) -> Density? {
+  claim (result is none) == densities.is_empty()
+  claim if result is some(middle) {
+    densities.any(density => density <= middle) and densities.any(density => density >= middle)
+  }
+
+  if densities.is_empty() { return none }
+  ordered = densities.sorted()
+  lower = ordered[(ordered.size - 1) / 2]
+  upper = ordered[ordered.size / 2]
+  lower + (upper - lower).div(2, :down)
+}
+
+// The apparent dot area of a tint, in percent, by the Murray-Davies equation. Noise can put it a
+// little outside 0 to 100, and it's left there so that averages aren't biased.
+pub fn dot_area(tint: Density, paper: Density, solid: Density) -> F64 {
+  require paper < solid
+
+  100.0 * absorbed(tint - paper) / absorbed(solid - paper)
+}
+
+// The fraction of light that's absorbed at a density.
+fn absorbed(density: DensityUnits) -> F64 { 1.0 - F64(10.0).pow(-F64(density.units) / 10_000.0) }
