@@ -1,0 +1,7 @@
+// The reasons that an ink can get no new curve.
+import ./densities { Density }
+
+pub type Refusal =
+  | too_few_sheets(found: Int, needed: Int)
+  | no_solid(sheet: Text)
+  | solid_varies(lightest: Density, darkest: Density)
