@@ -1,0 +1,33 @@
+fn samples_at(level: Int, areas: [F64]) -> List<Sample> {
+  List.filled_by(areas.size, at => Sample { sheet: "{at + 1}", level, area: areas[at] })
+}
+
+test "a dark smudge and a light scuff are left out of the average" {
+  screened = screen(samples_at(40, [66.0, 90.0, 67.0, 65.0, 30.0]), 5.0)
+  expect screened.averages == [Average { level: 40, area: 66.0, count: 3 }]
+  expect screened.left_out.map(sample => sample.sheet) == ["2", "5"]
+}
+
+test "a sample that's exactly at the tolerance is kept" {
+  expect screen(samples_at(40, [60.0, 65.0, 70.0]), 5.0).left_out.is_empty()
+}
+
+test "a level with no clean majority is left out whole" {
+  areas: List<F64> = each([66.0], [60.0, 80.0], [40.0, 60.0, 80.0], [30.0, 60.0, 61.0, 90.0])
+  screened = screen(samples_at(40, areas), 5.0)
+  expect screened.averages.is_empty()
+  expect screened.left_out.size == areas.size
+}
+
+test "levels are screened apart, in whatever order they come" {
+  samples = samples_at(80, [94.0]) + samples_at(40, [66.0, 68.0]) + samples_at(80, [96.0])
+  expect screen(samples, 5.0).averages
+    == [Average { level: 40, area: 67.0, count: 2 }, Average { level: 80, area: 95.0, count: 2 }]
+}
+
+test "one wild sample does not move the average" (area: i16) {
+  screened = screen(samples_at(40, [65.0, F64(area), 67.0]), 5.0)
+  expect screened.averages.size == 1
+  if 60 <= area <= 72 { return }  // That's near enough to be noise.
+  expect screened.averages[0].area == 66.0
+}
