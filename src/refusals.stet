@@ -5,3 +5,7 @@ pub type Refusal =
   | too_few_sheets(found: Int, needed: Int)
   | no_solid(sheet: Text)
   | solid_varies(lightest: Density, darkest: Density)
+  | no_paper
+  | faint_solid(sheet: Text)
+  | gap(low_plate: Int, high_plate: Int)
+  | not_rising(level: Int, miss: F64)

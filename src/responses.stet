@@ -1,0 +1,64 @@
+// Works out an ink's response on the press: the dot area that each plate value prints.
+import ./curves { Curve }
+import ./densities { Density, Sheet }
+import ./isotonic { Point }
+import ./refusals { Refusal }
+import ./smudges { Average, Sample }
+import ./splines { Knot, Spline }
+
+// A solid that's nearer than this to the paper would give dot areas that are mostly noise.
+const min_contrast: Density = 0.1
+
+// Converts each patch to dot area against its own sheet's solid, which `solids` lists. The paper is
+// the median of all the sheets, so that one dirty paper patch can't shift a whole sheet.
+pub fn samples(sheets: [Sheet], solids: [Density]) -> List<Sample> {
+  require solids.size == sheets.size
+
+  paper =
+    densities.median(sheets.flat_map(sheet => sheet.densities_at(0))) else fail Refusal.no_paper
+  var found = List<Sample>()
+  for at, sheet in sheets {
+    if solids[at] - paper < min_contrast { fail Refusal.faint_solid(sheet.name) }
+    for patch in sheet.patches {
+      area = densities.dot_area(patch.density, paper, solids[at])
+      found.push(Sample { sheet: sheet.name, level: patch.level, area })
+    }
+  }
+
+  found
+}
+
+// Fits dot area to plate value. The strips were printed through `in_use`, so a patch's plate value
+// is that curve's entry for its level. Refuses a fit that misses a level by more than `tolerance`.
+pub fn fit(averages: [Average], in_use: Curve, tolerance: F64) -> Spline {
+  if not averages.any(average => average.level == 0) { fail Refusal.no_paper }
+  solid = in_use.solid_level()
+  plates = averages.map(average => in_use.entries[average.level])
+  check_coverage(plates, solid)
+
+  // The ends are 0% and 100% by definition, so only the tints are fitted.
+  var tints = List<Point>()
+  for at, average in averages {
+    if 0 < plates[at] < solid {
+      tints.push(Point { x: F64(plates[at]), y: average.area, weight: average.count })
+    }
+  }
+
+  inner = isotonic.fit(tints).map(pool => Knot { x: pool.x, y: pool.y.clamp(0.0, 100.0) })
+  response = Spline([Knot { x: 0.0, y: 0.0 }] + inner + [Knot { x: F64(solid), y: 100.0 }])
+  for at, average in averages {
+    miss = (response.at(F64(plates[at])) - average.area).abs()
+    if miss > tolerance { fail Refusal.not_rising(average.level, miss) }
+  }
+
+  response
+}
+
+// Across more than half of the scale with no patch, a curve would be a guess.
+fn check_coverage(plates: [Int], solid: Int) {
+  var previous = 0
+  for plate in plates.sorted() + [solid] {
+    if plate - previous > solid.ceil_div(2) { fail Refusal.gap(previous, plate) }
+    previous = plate
+  }
+}

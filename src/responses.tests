@@ -1,0 +1,51 @@
+import ./densities { Patch }
+
+fn sheet_of(name: Str, readings: [(Int, Density)]) -> Sheet {
+  Sheet { name, patches: readings.map(((level, density)) => Patch { level, density }) }
+}
+
+fn averages_of(areas: [(Int, F64)]) -> List<Average> {
+  areas.map(((level, area)) => Average { level, area, count: 3 })
+}
+
+fn linear() -> Curve { Curve(List.filled_by(101, level => level)) }
+
+test "each sheet is measured against its own solid, and a dirty paper patch shifts nothing" {
+  sheets: List<Sheet> = [
+    sheet_of("a", [(0, 0.25), (40, 0.65)]),
+    sheet_of("b", [(0, 0.45), (40, 0.65)]),
+    sheet_of("c", [(0, 0.25), (40, 0.65)]),
+  ]
+  tints = samples(sheets, [1.25, 1.25, 1.15]).filter(sample => sample.level == 40)
+  expect tints.map(sample => sample.area.to_fixed(2)) == ["66.88", "66.88", "68.86"]
+}
+
+test "dot area needs paper, and a solid that's darker than it" {
+  expect samples([sheet_of("a", [(40, 0.6)])], [1.0]) fails :no_paper
+  expect samples([sheet_of("a", [(0, 0.25)])], [each(0.1, 0.25, 0.3499)]) fails :faint_solid("a")
+  expect samples([sheet_of("a", [(0, 0.25)])], [0.35]).size == 1
+  expect fit(averages_of([(40, 66.0), (80, 94.0)]), linear(), 5.0) fails :no_paper
+}
+
+test "a patch stands for the plate value that the curve in use gave it" {
+  response = fit(averages_of([(0, 0.0), (2, 50.0), (3, 80.0)]), Curve([0, 0, 1, 2, 4]), 5.0)
+  expect response.at(1.0) == 50.0
+  expect response.at(2.0) == 80.0
+}
+
+test "a small reversal is pooled, and areas past the ends are held to them" {
+  areas = averages_of([(0, 0.0), (2, -1.0), (48, 75.0), (52, 73.0), (98, 101.0)])
+  response = fit(areas, linear(), 5.0)
+  expect [2.0, 50.0, 98.0].map(plate => response.at(plate)) == [0.0, 74.0, 100.0]
+}
+
+test "tints that were read backward are refused" {
+  areas = averages_of([(0, 0.0), (25, 90.0), (50, 70.0), (75, 40.0)])
+  expect fit(areas, linear(), 5.0) fails :not_rising(25, _)
+}
+
+test "more than half of the scale without a patch is refused" {
+  expect fit(averages_of([(0, 0.0), (100, 100.0)]), linear(), 5.0) fails :gap(0, 100)
+  expect fit(averages_of([(0, 0.0), (49, 70.0)]), linear(), 5.0) fails :gap(49, 100)
+  expect fit(averages_of([(0, 0.0), (50, 70.0)]), linear(), 5.0).at(50.0) == 70.0
+}
