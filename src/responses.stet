@@ -3,7 +3,7 @@ import ./curves { Curve }
 import ./densities { Density, Sheet }
 import ./isotonic { Point }
 import ./refusals { Refusal }
-import ./smudges { Average, Sample }
+import ./smudges { Average, Sample, Tolerance }
 import ./splines { Knot, Spline }
 
 // A solid that's nearer than this to the paper would give dot areas that are mostly noise.
@@ -21,7 +21,8 @@ pub fn samples(sheets: [Sheet], solids: [Density]) -> List<Sample> {
     if solids[at] - paper < min_contrast { fail Refusal.faint_solid(sheet.name) }
     for patch in sheet.patches {
       area = densities.dot_area(patch.density, paper, solids[at])
-      found.push(Sample { sheet: sheet.name, level: patch.level, area })
+      depth = 100.0 * F64((patch.density - paper).units) / F64((solids[at] - paper).units)
+      found.push(Sample { sheet: sheet.name, level: patch.level, area, depth })
     }
   }
 
@@ -30,8 +31,8 @@ pub fn samples(sheets: [Sheet], solids: [Density]) -> List<Sample> {
 
 // Fits dot area to plate value. The strips were printed through `in_use`, so a patch's plate value
 // is that curve's entry for its level. Refuses a fit that misses a level by more than `tolerance`.
-pub fn fit(averages: [Average], in_use: Curve, tolerance: F64) -> Spline {
-  if not averages.any(average => average.level == 0) { fail Refusal.no_paper }
+pub fn fit(measured: [Average], in_use: Curve, tolerance: Tolerance) -> Spline {
+  averages = zeroed_on_paper(measured, tolerance)
   solid = in_use.solid_level()
   plates = averages.map(average => in_use.entries[average.level])
   check_coverage(plates, solid)
@@ -52,6 +53,16 @@ pub fn fit(averages: [Average], in_use: Curve, tolerance: F64) -> Spline {
   }
 
   response
+}
+
+// The median was a safe first guess at the paper, but any error in it goes into every highlight.
+// Now that the smudges are out, the mean of the paper patches is a closer one.
+fn zeroed_on_paper(averages: [Average], tolerance: Tolerance) -> List<Average> {
+  paper = averages.first_where(average => average.level == 0) else fail Refusal.no_paper
+  if paper.area.abs() > tolerance { fail Refusal.no_paper }
+  averages.map(average => {
+    Average { ..average, area: 100.0 * (average.area - paper.area) / (100.0 - paper.area) }
+  })
 }
 
 // Across more than half of the scale with no patch, a curve would be a guess.

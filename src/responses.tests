@@ -33,6 +33,10 @@ test "a patch stands for the plate value that the curve in use gave it" {
   expect response.at(2.0) == 80.0
 }
 
+test "areas are measured from the mean of the clean paper patches" {
+  expect fit(averages_of([(0, 4.0), (50, 52.0)]), linear(), 5.0).at(50.0) == 50.0
+}
+
 test "a small reversal is pooled, and areas past the ends are held to them" {
   areas = averages_of([(0, 0.0), (2, -1.0), (48, 75.0), (52, 73.0), (98, 101.0)])
   response = fit(areas, linear(), 5.0)

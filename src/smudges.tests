@@ -1,11 +1,22 @@
 fn samples_at(level: Int, areas: [F64]) -> List<Sample> {
-  List.filled_by(areas.size, at => Sample { sheet: "{at + 1}", level, area: areas[at] })
+  List.filled_by(areas.size, at => Sample {
+    sheet: "{at + 1}",
+    level,
+    area: areas[at],
+    depth: 50.0,
+  })
 }
 
 test "a dark smudge and a light scuff are left out of the average" {
   screened = screen(samples_at(40, [66.0, 90.0, 67.0, 65.0, 30.0]), 5.0)
   expect screened.averages == [Average { level: 40, area: 66.0, count: 3 }]
   expect screened.left_out.map(sample => sample.sheet) == ["2", "5"]
+}
+
+test "a smudge in the shadows is found by its depth" {
+  var samples = samples_at(90, [98.0, 101.0, 98.0])
+  samples[1].depth += 17.0
+  expect screen(samples, 5.0).averages == [Average { level: 90, area: 98.0, count: 2 }]
 }
 
 test "a sample that's exactly at the tolerance is kept" {
