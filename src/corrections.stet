@@ -1,0 +1,89 @@
+// Decides each ink's new curve.
+import ./curves { Curve }
+import ./densities { Density, Sheet }
+import ./refusals { Refusal }
+import ./responses
+import ./smudges { Sample, Tolerance }
+import ./solids
+import ./splines { Spline }
+import ./targets { Target }
+
+pub data Ink { name: Text, in_use: Curve, sheets: List<Sheet> = [] }
+
+// `max_step` is in plate values.
+pub data Limits { max_step: Size, max_solid_spread: Density, tolerance: Tolerance }
+
+// What one level is meant to print, and what the fit says it prints with the old curve and the new.
+pub data Forecast { target: F64, before: F64, after: F64 }
+
+pub data Correction {
+  curve: Curve,
+  forecasts: List<Forecast>,  // There's one for each level.
+  held_back: Size,            // How many entries the step kept from going further.
+}
+
+pub type Verdict = corrected(Correction) | refused(Refusal)
+pub data Outcome { verdict: Verdict, left_out: List<Sample> = [] }
+
+// Each entry is averaged with those up to a twentieth of the scale away.
+const smoothing_divisor = 20
+
+pub fn correct(ink: Ink, target: Target, limits: Limits) -> Outcome {
+  claim if result.verdict is :corrected(correction) {
+    curves.is_within_step(ink.in_use, correction.curve, limits.max_step)
+      and solids.is_steady(ink.sheets, ink.in_use.entries.size - 1, limits.max_solid_spread)
+  }
+
+  samples = steady_samples(ink, limits.max_solid_spread) catch refusal {
+    return Outcome { verdict: :refused(refusal) }
+  }
+
+  screened = smudges.screen(samples, limits.tolerance)
+  response = responses.fit(screened.averages, ink.in_use, limits.tolerance) catch refusal {
+    return Outcome { verdict: :refused(refusal), left_out: screened.left_out }
+  }
+
+  correction = invert(response, ink.in_use, target, limits.max_step)
+  Outcome { verdict: :corrected(correction), left_out: screened.left_out }
+}
+
+fn steady_samples(ink: Ink, max_spread: Density) -> List<Sample> {
+  sheet_solids = solids.steady_solids(ink.sheets, ink.in_use.solid_level(), max_spread)
+  responses.samples(ink.sheets, sheet_solids)
+}
+
+// Finds the plate values at which `response` prints the target, and moves `in_use` toward them.
+fn invert(response: Spline, in_use: Curve, target: Target, max_step: Size) -> Correction {
+  claim curves.is_within_step(in_use, result.curve, max_step)
+
+  solid = in_use.solid_level()
+  areas = target.areas(solid)
+  ideal = smoothed(areas.map(area => response.inverse(area)), solid / smoothing_divisor)
+  wanted = ideal.map(plate => plate.round().to_int() else panic("a plate value is on the scale"))
+  curve = in_use.moved_toward(wanted, max_step)
+
+  forecasts = List.filled_by(solid + 1, level => Forecast {
+    target: areas[level],
+    before: response.at(F64(in_use.entries[level])),
+    after: response.at(F64(curve.entries[level])),
+  })
+
+  var held_back = 0
+  for level in 1..solid {
+    if (wanted[level] - in_use.entries[level]).abs() > max_step { held_back += 1 }
+  }
+
+  Correction { curve, forecasts, held_back }
+}
+
+// A moving average, which takes out the wiggles that noise leaves between close patches. Its window
+// narrows toward each end and stays centered, so rising values still rise and a line stays put.
+fn smoothed(values: [F64], radius: Int) -> List<F64> {
+  var totals: List<F64> = [0.0]
+  for at, value in values { totals.push(totals[at] + value) }
+
+  List.filled_by(values.size, at => {
+    reach = min(radius, min(at, values.size - 1 - at))
+    (totals[at + reach + 1] - totals[at - reach]) / F64(2 * reach + 1)
+  })
+}

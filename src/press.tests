@@ -1,0 +1,38 @@
+// A simulated press, whose true behavior the tests know. It shares no arithmetic with the program.
+import random
+import ./curves { Curve }
+import ./densities { Density, DensityUnits, Patch, Sheet }
+
+// A plate fraction p prints an area of 1 - (1 - p)^spread, so 1 is no gain and 2 is 25 points.
+// Each reading is off by up to `noise`, in density.
+pub data Press { spread: F64, noise: F64 = 0.0, seed: u64 = 1 }
+
+pub fn linear(solid_level: Int) -> Curve { Curve(List.filled_by(solid_level + 1, level => level)) }
+
+// In percent.
+pub fn Press.true_area(self, curve: Curve, level: Int) -> F64 {
+  plate = F64(curve.entries[level]) / F64(curve.entries.size - 1)
+  100.0 * (1.0 - (1.0 - plate).pow(@spread))
+}
+
+// Prints five sheets through `curve`, each with `steps` + 1 evenly spaced patches.
+pub fn Press.print(self, curve: Curve, steps: Int = 20) -> List<Sheet> {
+  var rng = random.new(@seed), sheets = List<Sheet>()
+  for number in 1..=5 {
+    paper_reflects = F64(10.0).pow(-0.22)
+    solid_reflects = F64(10.0).pow(-1.07 - 0.01 * F64(number))
+    var patches = List<Patch>()
+    for step in 0..=steps {
+      level = step * (curve.entries.size - 1) / steps
+      inked = @true_area(curve, level) / 100.0
+      reflects = inked * solid_reflects + (1.0 - inked) * paper_reflects
+      reading = -reflects.log10() + @noise * (2.0 * rng.float() - 1.0)
+      density = DensityUnits.from_float(reading, :half_even) else panic("a reading is a number")
+      patches.push(Patch { level, density })
+    }
+
+    sheets.push(Sheet { name: "{number}", patches })
+  }
+
+  sheets
+}
