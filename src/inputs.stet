@@ -1,0 +1,90 @@
+// Reads the CSV files that the technician supplies. Columns are found by name, and others are
+// ignored.
+import csv
+import ./corrections { Ink }
+import ./curves { Curve }
+import ./densities { Density, DensityUnits, Patch, Sheet }
+
+pub data BadInput { message: Text }
+
+type Name = Text where not it.is_empty(), "can't be blank"
+
+data CurveRow { ink: Name, level: Int, plate: Int }
+CurveRow is csv.Csv
+
+data ReadingRow { sheet: Name, ink: Name, level: Int, density: F64 }
+ReadingRow is csv.Csv
+
+// Returns the inks in the order that they first appear, with no sheets yet.
+pub fn parse_curves(text: Str) -> List<Ink> {
+  var plates_by_ink = Map<Text, Map<Int, Int>>()
+  for (line, row) in numbered_rows<CurveRow>(text) {
+    if row.level < 0 { fail at_line(line, "a level can't be negative") }
+    edit plates = plates_by_ink.get_or_insert(row.ink, Map())
+    if plates.has(row.level) {
+      fail at_line(line, "{row.ink} already has level {row.level}")
+    }
+
+    plates[row.level] = row.plate
+  }
+
+  plates_by_ink.map((name, plates) => Ink { name, in_use: curve_of(name, plates) })
+}
+
+fn curve_of(ink: Str, plates: Map<Int, Int>) -> Curve {
+  var entries = List<Int>()
+  for level in 0..plates.size {
+    entries.push(plates.get(level) else fail BadInput { message: "{ink} has no level {level}" })
+  }
+
+  Curve(entries) catch flaw {
+    fail BadInput { message: "the curve for {ink} is wrong: {flaw}" }
+  }
+}
+
+// Returns `inks`, each with the sheets that were measured for it.
+pub fn with_readings(inks: [Ink], text: Str) -> List<Ink> {
+  solid_levels = Map.of(inks, ink => (ink.name, ink.in_use.solid_level()))
+  var sheets_by_ink = Map<Text, Map<Text, List<Patch>>>()
+  for (line, row) in numbered_rows<ReadingRow>(text) {
+    solid = solid_levels.get(row.ink) else fail at_line(line, "{row.ink} has no curve in use")
+    if not (0 <= row.level <= solid) {
+      fail at_line(line, "a level of {row.ink} has to be from 0 to {solid}")
+    }
+
+    density = density_of(row.density) else fail at_line(line, "a density has to be from -1 to 5")
+    edit sheets = sheets_by_ink.get_or_insert(row.ink, Map())
+    sheets.get_or_insert(row.sheet, []).push(Patch { level: row.level, density })
+  }
+
+  inks.map(ink => {
+    sheets = sheets_by_ink.get(ink.name) else return ink
+    Ink { ..ink, sheets: sheets.map((name, patches) => Sheet { name, patches }) }
+  })
+}
+
+// A spreadsheet may export more places than any instrument measures, so they're rounded off.
+fn density_of(reading: F64) -> Density? {
+  Density.of(try DensityUnits.from_float(reading, :half_even))
+}
+
+// Returns each row with the number of its line.
+fn numbered_rows<Row: csv.Csv + Owned>(text: Str) -> List<(Int, Row)> {
+  var rows = List<(Int, Row)>()
+  {
+    var reader = csv.named_reader(text, ',')
+    reader.rename_columns(name => name.trim().lower_ascii())
+    while reader.next() {
+      rows.push((reader.line, reader.decode<Row>(csv.RecordOptions { trim_cells: true })))
+    }
+  } catch problem {
+    fail BadInput { message: "{problem}" }
+  }
+
+  if rows.is_empty() { fail BadInput { message: "it has no rows" } }
+  rows
+}
+
+fn at_line(line: Int, message: Str) -> BadInput {
+  BadInput { message: "{message}, on line {line}" }
+}

@@ -1,0 +1,56 @@
+const two_inks = "ink,level,plate\nblack,0,0\ncyan,1,1\nblack,2,2\ncyan,0,0\nblack,1,0\n"
+
+fn curves_problem(rows: Str) -> Text {
+  _ = parse_curves("ink,level,plate\n{rows}") catch problem { return problem.message }
+  "none"
+}
+
+fn readings_problem(rows: Str) -> Text {
+  _ = with_readings(parse_curves(two_inks), "sheet,ink,level,density\n{rows}") catch problem {
+    return problem.message
+  }
+
+  "none"
+}
+
+test "a curve's rows may come in any order" {
+  inks = parse_curves(two_inks)
+  expect inks.map(ink => ink.name) == ["black", "cyan"]
+  expect inks[0].in_use.entries == [0, 0, 2]
+  expect inks[1].in_use.entries == [0, 1]
+}
+
+test "a spreadsheet's export is read" {
+  inks = parse_curves("\u{feff}Plate, Note ,Level, Ink\r\n0,,0, black\r\n\r\n1,x,1,\"black\"\r\n")
+  expect inks[0].in_use.entries == [0, 1]
+}
+
+test "a curve in use that breaks the rules is refused" {
+  expect curves_problem("") == "it has no rows"
+  expect curves_problem("k,0,0\nk,2,2") == "k has no level 1"
+  expect curves_problem("k,0,0\nk,0,0") == "k already has level 0, on line 3"
+  expect curves_problem("k,-1,0") == "a level can't be negative, on line 2"
+  expect curves_problem("k,0,0\nk,1,3\nk,2,2")
+    == "the curve for k is wrong: it decreases at level 2"
+  expect curves_problem("k,0,0\nk,1,0.5") == "plate: must be a whole number, on line 3"
+  expect curves_problem(",0,0") == "ink: can't be blank, on line 2"
+}
+
+test "readings are grouped by ink and sheet, and rounded to four places" {
+  rows = "sheet,ink,level,density\na,black,0,-0.01\nb,black,2,1\na,black,2,0.30000000000000004\n"
+  inks = with_readings(parse_curves(two_inks), rows)
+  expect inks[0].sheets.map(sheet => sheet.name) == ["a", "b"]
+  expect inks[0].sheets[0].patches
+    == [Patch { level: 0, density: -0.01 }, Patch { level: 2, density: 0.3 }]
+  expect inks[1].sheets.is_empty()
+}
+
+test "a reading that can't be right is refused with its line" {
+  expect readings_problem("a,black,0,0.2\na,blak,0,0.2") == "blak has no curve in use, on line 3"
+  expect readings_problem("a,black,{each(-1, 3)},0.2")
+    == "a level of black has to be from 0 to 2, on line 2"
+  expect readings_problem("a,black,2,{each("95", "-1.1", "1e300", "NaN")}")
+    == "a density has to be from -1 to 5, on line 2"
+  expect readings_problem("a,black,2,0,95")
+    == "a row has a different number of cells than the header, on line 2"
+}
