@@ -123,3 +123,32 @@ test "whatever fails, the table is the old one or the new one" with scenarios {
     check_all_or_nothing(command)
   })
 }
+
+test "the report gives the gain, the error that remains and each smudge" with scenarios {
+  with_files(linear_rows("black"), strip_rows("black") + "2,black,4,0.95\n", () => {
+    expected = """
+      black: new curve from 3 sheets
+        tint  level  prints  gain  target   plate  error
+         10%      1    39.0  29.0    21.0  1 -> 0  -21.0
+         20%      2    54.0  34.0    39.0  2 -> 1    0.0
+         30%      3    66.0  36.0    54.0  3 -> 2    0.0
+         40%      4    76.0  36.0    66.0  4 -> 3    0.0
+         50%      5    84.0  34.0    76.0  5 -> 4    0.0
+         60%      6    90.0  30.0    84.0  6 -> 5    0.0
+         70%      7    94.0  24.0    90.0  7 -> 6    0.0
+         80%      8    98.0  18.0    94.0  8 -> 7    0.0
+         90%      9    98.9   8.9    98.0  9 -> 8    0.0
+        error now: 7.1 points on average, 18.0 at worst (level 1)
+        expected remaining error: 1.9 points on average, 21.0 at worst (level 1)
+        left out: sheet 2, level 4, which read 91.4%
+
+      """
+    expect run_command(command) == CommandResult { stdout: expected }
+  })
+}
+
+test "the report says when the step held entries back" with scenarios {
+  with_black(() => {
+    expect run_command("{command} --max-step 0").stdout.contains("the step held back 9 entries")
+  })
+}

@@ -1,9 +1,12 @@
 // Writes the new correction table, and the report on it.
 import csv
 import printf
+import unicode
 import ./corrections { Correction, Forecast, Ink, Outcome }
 import ./refusals { Refusal }
-import ./densities
+import ./smudges { Sample }
+import ./curves { Curve }
+import ./densities { Density }
 
 pub data InkResult { ink: Ink, outcome: Outcome }
 
@@ -32,11 +35,65 @@ pub fn report(results: [InkResult]) -> Text { results.map(ink_report).join("\n")
 
 fn ink_report(result: InkResult) -> Text {
   name = printable(result.ink.name)
-  match result.outcome.verdict {
-    :corrected(_) => "{name}: new curve from {result.ink.sheets.size} sheets\n"
+  verdict = match result.outcome.verdict {
+    :corrected(correction) => {
+      "{name}: new curve from {result.ink.sheets.size} sheets\n"
+        + indented(tint_table(result.ink.in_use, correction) + summary(correction))
+    }
     :refused(refusal) => "{name}: NO NEW CURVE, because {explanation(refusal)}\n"
   }
+
+  verdict + indented(result.outcome.left_out.map(left_out_line).join(""))
 }
+
+// Shows the level nearest to every tenth percent.
+fn tint_table(in_use: Curve, correction: Correction) -> Text {
+  solid = in_use.solid_level()
+  var levels = List.filled_by(9, at => ((at + 1) * solid + 5) / 10)
+  levels.dedup()
+
+  var rows: List<List<Text>> = [["tint", "level", "prints", "gain", "target", "plate", "error"]]
+  for level in levels {
+    tint = F64(100 * level) / F64(solid)
+    forecast = correction.forecasts[level]
+    rows.push([
+      "{tint.to_fixed(0)}%",
+      "{level}",
+      points(forecast.before),
+      points(forecast.before - tint),
+      points(forecast.target),
+      "{in_use.entries[level]} -> {correction.curve.entries[level]}",
+      points(error_after(forecast)),
+    ])
+  }
+
+  unicode.format_table(rows, List.filled(rows[0].size, unicode.Align.right))
+}
+
+fn summary(correction: Correction) -> Text {
+  var lines = "error now: {error_summary(correction.forecasts.map(error_before))}\n"
+  lines.add("expected remaining error: {error_summary(correction.forecasts.map(error_after))}\n")
+  if correction.held_back > 0 {
+    entries = correction.held_back.with_noun("entry", "entries")
+    lines.add("the step held back {entries}, so print and measure again with the new curve\n")
+  }
+
+  lines
+}
+
+// `errors` has one for each level.
+fn error_summary(errors: [F64]) -> Text {
+  sizes = errors.map(error => error.abs())
+  worst = sizes.find_max_by(size => size) else panic("a curve has levels")
+  mean = sizes.sum() / F64(sizes.size)
+  "{points(mean)} points on average, {points(sizes[worst])} at worst (level {worst})"
+}
+
+fn left_out_line(sample: Sample) -> Text {
+  "left out: sheet {printable(sample.sheet)}, level {sample.level}, which read {points(sample.area)}%\n"
+}
+
+fn indented(text: Str) -> Text { text.lines().map(line => "  {line}\n").join("") }
 
 fn explanation(refusal: Refusal) -> Text {
   match refusal {
@@ -56,12 +113,13 @@ fn explanation(refusal: Refusal) -> Text {
   }
 }
 
-// It's positive if the level will still print too dark.
+// An error is positive if the level prints too dark.
+fn error_before(forecast: Forecast) -> F64 { forecast.before - forecast.target }
 fn error_after(forecast: Forecast) -> F64 { forecast.after - forecast.target }
 
 // Adding 0.0 turns a negative zero into a plain one.
 fn points(area: F64) -> Text { (area.round_to(1) + 0.0).to_fixed(1) }
 
-fn density_text(density: densities.Density) -> Text { density.text().without_trailing_zeros() }
+fn density_text(density: Density) -> Text { density.text().without_trailing_zeros() }
 
 fn printable(name: Str) -> Text { printf.replace_control_chars(name) }
