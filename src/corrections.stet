@@ -59,7 +59,7 @@ fn invert(response: Spline, in_use: Curve, target: Target, max_step: Size) -> Co
   solid = in_use.solid_level()
   areas = target.areas(solid)
   ideal = smoothed(areas.map(area => response.inverse(area)), solid / smoothing_divisor)
-  wanted = ideal.map(plate => plate.round().to_int() else panic("a plate value is on the scale"))
+  wanted = ideal.map(plate => nearest_printing(response, plate, solid))
   curve = in_use.moved_toward(wanted, max_step)
 
   forecasts = List.filled_by(solid + 1, level => Forecast {
@@ -74,6 +74,15 @@ fn invert(response: Spline, in_use: Curve, target: Target, max_step: Size) -> Co
   }
 
   Correction { curve, forecasts, held_back }
+}
+
+// Rounds `plate` up or down, whichever prints closer to it. Where the response bends, that isn't
+// always the nearer number.
+fn nearest_printing(response: Spline, plate: F64, solid: Int) -> Int {
+  below = plate.to_int(0, solid) else panic("a plate value is on the scale")
+  if below == solid { return solid }
+  midway = (response.at(F64(below)) + response.at(F64(below + 1))) / 2.0
+  if response.at(plate) > midway { below + 1 } else { below }
 }
 
 // A moving average, which takes out the wiggles that noise leaves between close patches. Its window

@@ -4,6 +4,7 @@ import csv
 import ./corrections { Ink }
 import ./curves { Curve }
 import ./densities { Density, DensityUnits, Patch, Sheet }
+import ./targets { Aim, Target }
 
 pub data BadInput { message: Text }
 
@@ -14,6 +15,9 @@ CurveRow is csv.Csv
 
 data ReadingRow { sheet: Name, ink: Name, level: Int, density: F64 }
 ReadingRow is csv.Csv
+
+data TargetRow { tint: F64, area: F64 }
+TargetRow is csv.Csv
 
 // Returns the inks in the order that they first appear, with no sheets yet.
 pub fn parse_curves(text: Str) -> List<Ink> {
@@ -61,6 +65,12 @@ pub fn with_readings(inks: [Ink], text: Str) -> List<Ink> {
     sheets = sheets_by_ink.get(ink.name) else return ink
     Ink { ..ink, sheets: sheets.map((name, patches) => Sheet { name, patches }) }
   })
+}
+
+pub fn parse_target(text: Str) -> Target {
+  aims = numbered_rows<TargetRow>(text).map(((_, row)) => Aim { tint: row.tint, area: row.area })
+  Target.through(aims)
+    else fail BadInput { message: "a target has to rise from 0,0 to 100,100, with no tint twice" }
 }
 
 // A spreadsheet may export more places than any instrument measures, so they're rounded off.

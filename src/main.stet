@@ -15,8 +15,10 @@ claim never uses files except [files.read, io.save]
 // Builds new plate curves from density readings of test strips.
 data Options {
   readings: cli.File,  // the strips, as CSV: sheet,ink,level,density
-  curves: cli.File,  // the curves that printed them, as CSV: ink,level,plate
-  out: cli.File,  // where to write the new table
+  curves: cli.File,    // the curves that printed them, as CSV: ink,level,plate
+  out: cli.File,       // where to write the new table
+  // the area that each tint should print, as CSV: tint,area (default: newsprint)
+  target: cli.File?,
   max_step: Step?,  // how many plate values an entry may move (default: 5% of the scale)
   max_solid_spread: Spread = 0.1,  // how far solid density may vary between sheets
   tolerance: Tolerance = 5.0,  // how many points from its level's median make a reading a smudge
@@ -26,6 +28,7 @@ Options is cli.Cli {
   readings as "READINGS",
   curves as "-c --curves FILE",
   out as "-o --out FILE",
+  target as "-t --target FILE",
   max_step as "--max-step N",
   max_solid_spread as "--max-solid-spread DENSITY",
   tolerance as "--tolerance POINTS"
@@ -63,7 +66,11 @@ fn load<T: Owned>(file: cli.File, out: cli.File, parse: fn(Str) -> T fails input
 fn run(options: Options) -> Bool {
   unmeasured = load(options.curves, options.out, text => inputs.parse_curves(text))
   inks = load(options.readings, options.out, text => inputs.with_readings(unmeasured, text))
-  target = Target.newsprint()
+  target = match options.target {
+    some(file) => load(file, options.out, text => inputs.parse_target(text))
+    none => Target.newsprint()
+  }
+
   results = inks.map(ink => {
     InkResult { ink, outcome: corrections.correct(ink, target, options.limits_for(ink)) }
   })

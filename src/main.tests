@@ -50,8 +50,8 @@ test "a press that prints one level too dark is moved back by one" with scenario
       "ink,level,plate,expected_error\nblack,0,0,0.0\n"
     )
     expect column_of("black", 1) == "0 1 2 3 4 5 6 7 8 9 10"
-    expect column_of("black", 2) == "0 0 1 2 3 4 5 6 7 8 10"
-    expect column_of("black", 3) == "0.0 -21.0 0.0 0.0 0.0 0.0 0.0 0.0 0.0 0.0 0.0"
+    expect column_of("black", 2) == "0 1 1 2 3 4 5 6 7 8 10"
+    expect column_of("black", 3) == "0.0 18.0 0.0 0.0 0.0 0.0 0.0 0.0 0.0 0.0 0.0"
   })
 }
 
@@ -73,7 +73,7 @@ test "an unsteady ink keeps its curve, and the others are still corrected" with 
     )
     expect column_of("cyan", 2) == "0 1 2 3 4 5 6 7 8 9 10"
     expect column_of("cyan", 3).is_blank()
-    expect column_of("black", 2) == "0 0 1 2 3 4 5 6 7 8 10"
+    expect column_of("black", 2) == "0 1 1 2 3 4 5 6 7 8 10"
     expect run_command("{command} --max-solid-spread 0.11").exit_code == 0
   })
 }
@@ -129,7 +129,7 @@ test "the report gives the gain, the error that remains and each smudge" with sc
     expected = """
       black: new curve from 3 sheets
         tint  level  prints  gain  target   plate  error
-         10%      1    39.0  29.0    21.0  1 -> 0  -21.0
+         10%      1    39.0  29.0    21.0  1 -> 1   18.0
          20%      2    54.0  34.0    39.0  2 -> 1    0.0
          30%      3    66.0  36.0    54.0  3 -> 2    0.0
          40%      4    76.0  36.0    66.0  4 -> 3    0.0
@@ -139,7 +139,7 @@ test "the report gives the gain, the error that remains and each smudge" with sc
          80%      8    98.0  18.0    94.0  8 -> 7    0.0
          90%      9    98.9   8.9    98.0  9 -> 8    0.0
         error now: 7.1 points on average, 18.0 at worst (level 1)
-        expected remaining error: 1.9 points on average, 21.0 at worst (level 1)
+        expected remaining error: 1.7 points on average, 18.0 at worst (level 1)
         left out: sheet 2, level 4, which read 91.4%
 
       """
@@ -149,6 +149,27 @@ test "the report gives the gain, the error that remains and each smudge" with sc
 
 test "the report says when the step held entries back" with scenarios {
   with_black(() => {
-    expect run_command("{command} --max-step 0").stdout.contains("the step held back 9 entries")
+    expect run_command("{command} --max-step 0").stdout.contains("the step held back 8 entries")
+  })
+}
+
+test "a target file replaces the newsprint target" with scenarios {
+  with_black(() => {
+    write_file("aim.csv", "tint,area\n50,50\n")
+    expect run_command("{command} --target aim.csv --max-step 10").exit_code == 0
+
+    // 60% and 80% are each just past halfway between two plate values.
+    expect column_of("black", 2) == "0 0 1 1 1 2 3 3 5 6 10"
+    expect run_command("strips.csv -c curves.csv -t aim.csv -o aim.csv")
+      == refusal(2, "aim.csv: --out would overwrite this input")
+  })
+}
+
+test "a target that falls, or isn't a number, is refused" with scenarios {
+  row: Str = each("60,69", "NaN,80", "60,NaN", "inf,80")
+  with_black(() => {
+    write_file("aim.csv", "tint,area\n50,70\n{row}\n")
+    expect run_command("{command} --target aim.csv")
+      == refusal(2, "aim.csv: a target has to rise from 0,0 to 100,100, with no tint twice")
   })
 }

@@ -8,11 +8,14 @@ pub type Spline { knots: List<Knot>, slopes: List<F64> }
 // Halving a scale this many times pins a position far more finely than any plate can show.
 const bisection_steps = 40
 
-pub fn Spline.new(take knots: List<Knot>) -> Spline {
-  require knots.size >= 2
-  require every at in 1..knots.size {
+pub fn is_rising(knots: [Knot]) -> Bool {
+  every at in 1..knots.size {
     knots[at - 1].x < knots[at].x and knots[at - 1].y <= knots[at].y
   }
+}
+
+pub fn Spline.new(take knots: List<Knot>) -> Spline {
+  require knots.size >= 2 and is_rising(knots)
 
   spans = List.filled_by(knots.size - 1, at => span_between(knots[at], knots[at + 1]))
   slopes = List.filled_by(knots.size, at => slope_at_knot(spans, at))
