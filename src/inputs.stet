@@ -68,7 +68,10 @@ pub fn with_readings(inks: [Ink], text: Str) -> List<Ink> {
 }
 
 pub fn parse_target(text: Str) -> Target {
-  aims = numbered_rows<TargetRow>(text).map(((_, row)) => Aim { tint: row.tint, area: row.area })
+  // Rounding keeps two tints from being so close that the slope between them overflows.
+  aims = numbered_rows<TargetRow>(text)
+    .map(((_, row)) => { Aim { tint: row.tint.round_to(4), area: row.area } })
+
   Target.through(aims)
     else fail BadInput { message: "a target has to rise from 0,0 to 100,100, with no tint twice" }
 }

@@ -3,7 +3,7 @@ import cli
 import io
 import system
 import ./corrections { Ink, Limits }
-import ./densities { Density }
+import ./densities { DensityUnits }
 import ./inputs
 import ./outputs { InkResult }
 import ./smudges { Tolerance }
@@ -19,7 +19,7 @@ data Options {
   out: cli.File,       // where to write the new table
   // the area that each tint should print, as CSV: tint,area (default: newsprint)
   target: cli.File?,
-  max_step: Step?,  // how many plate values an entry may move (default: 5% of the scale)
+  max_step: Size?,  // how many plate values an entry may move (default: 5% of the scale)
   max_solid_spread: Spread = 0.1,  // how far solid density may vary between sheets
   tolerance: Tolerance = 5.0,  // how many points from its level's median make a reading a smudge
 }
@@ -34,8 +34,7 @@ Options is cli.Cli {
   tolerance as "--tolerance POINTS"
 }
 
-type Step = Int where 0 <= it <= 1 << 56, "can't be negative"
-type Spread = Density where it >= 0, "can't be negative"
+type Spread = DensityUnits where 0 <= it <= 5
 
 // The default step is a twentieth of the scale, rounded up.
 const default_step_divisor = 20

@@ -173,3 +173,42 @@ test "a target that falls, or isn't a number, is refused" with scenarios {
       == refusal(2, "aim.csv: a target has to rise from 0,0 to 100,100, with no tint twice")
   })
 }
+
+test "a target that's all but vertical is refused" with scenarios {
+  with_black(() => {
+    write_file("aim.csv", "tint,area\n1e-320,50\n")
+    expect run_command("{command} --target aim.csv").exit_code == 2
+  })
+}
+
+type Level = Int where 0 <= it <= 10
+type Hundredths = Int where -100 <= it <= 500
+
+// `odd` readings go on all three sheets, where screening can't remove them, or on just the first.
+test "the written table keeps the rules, whatever the curve in use and the readings" (
+  inner: [Level; 9],
+  odd: List<(Level, Hundredths, Bool)>,
+  max_step: Level,
+) with scenarios {
+  in_use = [0] + inner.sorted().map(plate => Int(plate)) + [10]
+  curve_rows = List.filled_by(11, level => "k,{level},{in_use[level]}\n").join("")
+  var reading_rows = ""
+  for sheet in 1..=3 {
+    for level, plate in in_use {
+      replaced =
+        odd.first_items(3).first_where(((at, _, on_all)) => at == level and (on_all or sheet == 1))
+      hundredths = if replaced is some((_, reading, _)) { reading } else { 20 + 10 * plate }
+      reading_rows.add("{sheet},k,{level},{hundredths}e-2\n")
+    }
+  }
+
+  with_files(curve_rows, reading_rows, () => {
+    result = run_command("{command} --max-step {max_step}")
+    expect result.exit_code == if result.stdout.contains("NO NEW CURVE") { 1 } else { 0 }
+    plates = column_of("k", 2).words().map(word => word.to_int() else panic("it isn't whole"))
+    expect column_of("k", 1) == "0 1 2 3 4 5 6 7 8 9 10"
+    expect plates.is_sorted() and plates[0] == 0 and plates[10] == 10
+    for level, plate in plates { expect (plate - in_use[level]).abs() <= max_step }
+    if result.exit_code == 1 { expect plates == in_use }
+  })
+}

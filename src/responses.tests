@@ -53,3 +53,7 @@ test "more than half of the scale without a patch is refused" {
   expect fit(averages_of([(0, 0.0), (49, 70.0)]), linear(), 5.0) fails :gap(49, 100)
   expect fit(averages_of([(0, 0.0), (50, 70.0)]), linear(), 5.0).at(50.0) == 70.0
 }
+
+test "paper patches that agree on something other than the paper are refused" {
+  expect fit(averages_of([(0, 6.0), (50, 70.0)]), linear(), 5.0) fails :no_paper
+}
