@@ -21,7 +21,8 @@ pub fn Sheet.density_at(self, level: Int) -> Density? { median(@densities_at(lev
 pub fn median(densities: [Density]) -> Density? {
   claim (result is none) == densities.is_empty()
   claim if result is some(middle) {
-    densities.any(density => density <= middle) and densities.any(density => density >= middle)
+    2 * densities.count(density => density <= middle) >= densities.size
+      and 2 * densities.count(density => density >= middle) >= densities.size
   }
 
   if densities.is_empty() { return none }
