@@ -14,3 +14,20 @@
 5. An ink whose solid density varies too much between sheets gets no new curve.
 6. A smudge on one sheet doesn't bend the curve.
 7. A run never overwrites its inputs, and never leaves half a table in the output file.
+
+## Other rules
+- A sheet's solid density is the median of its solid patches. An odd sheet is never dropped as a smudge before the solids are compared.
+- Each sheet's tints are measured against its own solid, and against one paper density for all of the ink's sheets.
+- A reading is a smudge if it's beyond the tolerance in dot area, or in density as a percentage of the way from paper to solid.
+- A level is left out whole unless at least two of its readings are clean, and they're a majority. A blemish that's the same on most sheets isn't seen as a smudge.
+- An ink also gets no new curve if:
+  - it was measured on fewer than three sheets, or not at all
+  - its paper level is missing or left out, or averages more than the tolerance from 0%
+  - a sheet's solid is missing, or is less than 0.1 darker than the paper
+  - more than half of the plate scale has no usable patch
+  - the rising fit misses a level's average by more than the tolerance, as with a strip that was read backward
+- These stop the run, and no table is written: a curve in use that breaks rules 1 to 3, a reading for an ink or a level that has no curve, a density outside -1 to 5, and a target that falls or moves its ends.
+- Densities and a target's tints are rounded to four decimal places.
+- Names of inks and sheets are case-sensitive, and column names aren't. Rows may come in any order, and other columns are ignored.
+- Smoothing averages each entry with those up to 5% of the scale away, and over less near the ends.
+- An existing output file is replaced, unless it's one of the inputs.
