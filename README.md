@@ -48,7 +48,7 @@ The expected error comes from the fitted curve, so it doesn't include noise in t
 For any readings, target and options:
 - A new curve has one whole-number entry for each level of the curve in use, never decreases, and keeps blank paper and solid ink unchanged.
 - No entry moves further than the step that its ink is given.
-- An ink gets no new curve if two sheets' solid densities differ by more than its limit, or if a sheet has no solid. With three sheets or more, that check refuses nothing else.
+- An ink gets no new curve if two sheets' solid densities differ by more than its limit, or if a sheet has no solid. With three sheets or more, that check refuses nothing else. Finding each sheet's solid patches is only tested.
 - The pooled points of the isotonic fit never fall.
 
 ## What's only tested
