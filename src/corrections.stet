@@ -34,7 +34,7 @@ pub fn correct(ink: Ink, target: Target, limits: Limits) -> Outcome {
       and solids.is_steady(ink.sheets, ink.in_use.entries.size - 1, limits.max_solid_spread)
   }
 
-  samples = steady_samples(ink, limits.max_solid_spread) catch refusal {
+  samples = steady_samples(ink, limits) catch refusal {
     return Outcome { verdict: :refused(refusal) }
   }
 
@@ -47,9 +47,9 @@ pub fn correct(ink: Ink, target: Target, limits: Limits) -> Outcome {
   Outcome { verdict: :corrected(correction), left_out: screened.left_out }
 }
 
-fn steady_samples(ink: Ink, max_spread: Density) -> List<Sample> {
-  sheet_solids = solids.steady_solids(ink.sheets, ink.in_use.solid_level(), max_spread)
-  responses.samples(ink.sheets, sheet_solids)
+fn steady_samples(ink: Ink, limits: Limits) -> List<Sample> {
+  sheet_solids = solids.steady_solids(ink.sheets, ink.in_use.solid_level(), limits.max_solid_spread)
+  responses.samples(ink.sheets, sheet_solids, limits.tolerance)
 }
 
 // Finds the plate values at which `response` prints the target, and moves `in_use` toward them.

@@ -1,5 +1,5 @@
 import ./densities { DensityUnits }
-import ./press { Press, linear }
+import ./press { Press, identical_sheets, linear }
 
 fn limits_with(max_step: Size) -> Limits {
   Limits { max_step, max_solid_spread: 0.1, tolerance: 5.0 }
@@ -71,6 +71,67 @@ test "a smudge on any one paper or tint patch moves no entry by more than 1" {
   sheets[each(0, 4)].patches[each(0..10)].density += each(DensityUnits.units(1500), 0.6)
   smudged = correction_of(linear(255), sheets).curve
   for level, entry in smudged.entries { expect (entry - clean.entries[level]).abs() <= 1 }
+}
+
+// The sheet and the level of each reading that was left out.
+fn named_in(outcome: Outcome) -> List<(Text, Int)> {
+  outcome.left_out.map(sample => (sample.sheet, sample.level))
+}
+
+test "a smudge on one of three paper patches doesn't cost a clean one" {
+  var sheets = identical_sheets()
+  sheets[0].patches[0].density = 0.21
+  sheets[2].patches[0].density = 0.23
+  sheets[1].patches[0].density = 0.4
+  smudged = outcome_of(linear(255), sheets)
+  expect named_in(smudged) == [("2", 0)]
+  _ = sheets[1].patches.remove(0)
+  expect smudged.verdict == :corrected(correction_of(linear(255), sheets))
+}
+
+type SheetCount = Int where 3 <= it <= 5
+type Step = Int where 0 <= it <= 9
+
+// With this much noise, two clean highlights can be further apart than the tolerance.
+test "on noisy sheets, a smudged or scuffed paper or tint patch is as if it weren't measured" (
+  seed: u64,
+  count: SheetCount,
+  sheet: u8,
+  step: Step,
+  extra: u8,
+  is_dark: Bool,
+) {
+  var sheets = Press { spread: 2.8, noise: 0.016, seed }.print(linear(100), steps: 10)
+  sheets.truncate(count)
+  at = Int(sheet) % count
+  var patch = sheets[at].patches.remove(step)
+  without = outcome_of(linear(100), sheets)
+
+  // Noise and inking put clean readings up to 0.072 apart, so this is further than that from all.
+  shift = DensityUnits.units(1500 + 40 * Int(extra))
+  patch.density = if is_dark { patch.density + shift } else { patch.density - shift }
+  sheets[at].patches.insert(step, patch)
+  smudged = outcome_of(linear(100), sheets)
+
+  // Where noise has already cost the level a reading, the smudge can cost it its majority.
+  clean = count - 1 - without.left_out.count(sample => sample.level == patch.level)
+  if 2 * clean <= count {
+    expect smudged.left_out.count(sample => sample.level == patch.level) == count
+    return
+  }
+
+  expect smudged.verdict is :corrected(_)
+  expect smudged.verdict == without.verdict
+  expect named_in(smudged).sorted() == (named_in(without) + [("{at + 1}", patch.level)]).sorted()
+}
+
+test "a smudge counts against its level's majority" {
+  var sheets = identical_sheets()
+  sheets.push(Sheet { ..sheets[0], name: "4" })
+  sheets[0].patches[0].density = 0.24
+  expect named_in(outcome_of(linear(255), sheets)) == [("1", 0)]
+  sheets[1].patches[0].density = 0.07
+  expect outcome_of(linear(255), sheets).verdict == :refused(:no_paper)
 }
 
 test "an ink with an unsteady solid is refused" {

@@ -90,7 +90,8 @@ fn error_summary(errors: [F64]) -> Text {
 }
 
 fn left_out_line(sample: Sample) -> Text {
-  "left out: sheet {printable(sample.sheet)}, level {sample.level}, which read {points(sample.area)}%\n"
+  area = points(sample.tone.area)
+  "left out: sheet {printable(sample.sheet)}, level {sample.level}, which read {area}%\n"
 }
 
 fn indented(text: Str) -> Text { text.lines().map(line => "  {line}\n").join("") }

@@ -36,3 +36,13 @@ pub fn Press.print(self, curve: Curve, steps: Int = 20) -> List<Sheet> {
 
   sheets
 }
+
+// Three sheets that read just the same, as if printed through a straight curve of 0 to 255.
+pub fn identical_sheets() -> List<Sheet> {
+  levels = [0, 26, 51, 76, 102, 128, 153, 178, 204, 230, 255]
+  readings: List<Density> = [
+    0.22, 0.307, 0.397, 0.494, 0.601, 0.713, 0.824, 0.929, 1.022, 1.082, 1.1,
+  ]
+  patches = List.filled_by(levels.size, at => Patch { level: levels[at], density: readings[at] })
+  List.filled_by(3, at => Sheet { name: "{at + 1}", patches })
+}

@@ -2,27 +2,26 @@
 import ./curves { Curve }
 import ./densities { Density, Sheet }
 import ./isotonic { Point }
+import ./references
 import ./refusals { Refusal }
-import ./smudges { Average, Sample, Tolerance }
+import ./smudges { Average, Sample, Tolerance, Tone }
 import ./splines { Knot, Spline }
 
 // A solid that's nearer than this to the paper would give dot areas that are mostly noise.
 const min_contrast: Density = 0.1
 
 // Converts each patch to dot area against its own sheet's solid, which `solids` lists. The paper is
-// the median of all the sheets, so that one dirty paper patch can't shift a whole sheet.
-pub fn samples(sheets: [Sheet], solids: [Density]) -> List<Sample> {
+// the same for all the sheets, so that one dirty paper patch can't shift a whole sheet.
+pub fn samples(sheets: [Sheet], solids: [Density], tolerance: Tolerance) -> List<Sample> {
   require solids.size == sheets.size
 
-  paper =
-    densities.median(sheets.flat_map(sheet => sheet.densities_at(0))) else fail Refusal.no_paper
+  paper = references.clean_paper(sheets, solids, tolerance) else fail Refusal.no_paper
   var found = List<Sample>()
   for at, sheet in sheets {
     if solids[at] - paper < min_contrast { fail Refusal.faint_solid(sheet.name) }
     for patch in sheet.patches {
-      area = densities.dot_area(patch.density, paper, solids[at])
-      depth = 100.0 * F64((patch.density - paper).units) / F64((solids[at] - paper).units)
-      found.push(Sample { sheet: sheet.name, level: patch.level, area, depth })
+      tone = Tone.of(patch.density, paper, solids[at])
+      found.push(Sample { sheet: sheet.name, level: patch.level, tone })
     }
   }
 

@@ -1,10 +1,28 @@
 // Screens out smudges, by comparing the readings of each level with one another.
 import sorted
+import ./densities { Density }
 
-// One patch, on two scales that each run from 0 for paper to 100 for solid. `area` is its apparent
+// A reading, on two scales that each run from 0 for paper to 100 for solid. `area` is its apparent
 // dot area, and `depth` is linear in density. A smudge in the shadows hardly changes the area, and
 // one in the highlights hardly changes the depth.
-pub data Sample { sheet: Text, level: Int, area: F64, depth: F64 }
+pub data Tone { area: F64, depth: F64 }
+
+pub fn Tone.of(density: Density, paper: Density, solid: Density) -> Tone {
+  require paper < solid
+
+  Tone {
+    area: densities.dot_area(density, paper, solid),
+    depth: 100.0 * F64((density - paper).units) / F64((solid - paper).units),
+  }
+}
+
+// In points, on the scale where the two are further apart.
+pub fn Tone.distance(self, other: Tone) -> F64 {
+  max((@area - other.area).abs(), (@depth - other.depth).abs())
+}
+
+// One patch of one sheet.
+pub data Sample { sheet: Text, level: Int, tone: Tone }
 
 // How far a sample may be from its level's median, in points. At half the scale, nothing is odd.
 pub type Tolerance = F64 where 0.0 < it < 50.0, "has to be above 0 and below 50"
@@ -15,36 +33,63 @@ pub data Average { level: Int, area: F64, count: Size }
 // Both lists are in order of level.
 pub data Screened { averages: List<Average> = [], left_out: List<Sample> = [] }
 
-// A sample is a smudge if it's further than `tolerance` from the median on either scale. Unless at
+// How many times a level's median is taken again. The limit keeps a huge level from taking
+// quadratic time, and among that many readings, one more smudge hardly moves the median.
+pub const max_rounds = 8
+
+// A sample is a smudge if it's further than `tolerance` from its level's clean median. Unless at
 // least two samples of a level are clean, and they're a majority, the whole level is left out.
 pub fn screen(samples: [Sample], tolerance: Tolerance) -> Screened {
   var screened = Screened {}
   by_level = samples.sorted_by(sample => sample.level)
   for group in by_level.chunks_by(sample => sample.level) {
-    middle = Middle {
-      area: median(group.map(sample => sample.area)),
-      depth: median(group.map(sample => sample.depth)),
-    }
-
-    clean = group.filter(sample => is_near(sample, middle, tolerance))
+    tones = group.map(sample => sample.tone)
+    middle = clean_middle(tones, tolerance)
+    clean = tones.filter(tone => is_near(tone, middle, tolerance))
     if clean.size < 2 or 2 * clean.size <= group.size {
       screened.left_out.extend(group)
       continue
     }
 
-    area = clean.sum(sample => sample.area) / F64(clean.size)
+    area = clean.sum(tone => tone.area) / F64(clean.size)
     screened.averages.push(Average { level: group[0].level, area, count: clean.size })
-    screened.left_out.extend(group.filter(sample => not is_near(sample, middle, tolerance)))
+    screened.left_out.extend(group.filter(sample => not is_near(sample.tone, middle, tolerance)))
   }
 
   screened
 }
 
-type Middle { area: F64, depth: F64 }
+// A smudge pulls the median toward itself, which can put a clean reading on the other side beyond
+// the tolerance. So the worst reading is set aside first, and the median is taken again.
+fn clean_middle(tones: [Tone], tolerance: Tolerance) -> Tone {
+  var kept = copy tones
+  for _ in 0..max_rounds {
+    kept = without_worst(kept, tolerance, tone => tone) else break
+  }
 
-fn is_near(sample: Sample, middle: Middle, tolerance: Tolerance) -> Bool {
-  (sample.area - middle.area).abs() <= tolerance
-    and (sample.depth - middle.depth).abs() <= tolerance
+  middle_of(kept)
+}
+
+// Drops the reading that's furthest from the median, with any that tie, so their order can't
+// matter. Returns none if they're all within the tolerance, or all tie.
+pub fn without_worst<T: Plain>(
+  readings: [T],
+  tolerance: Tolerance,
+  tone_of: fn(T) -> Tone,
+) -> List<T>? {
+  middle = middle_of(readings.map(tone_of))
+  worst = try readings.map(reading => tone_of(reading).distance(middle)).max()
+  if worst <= tolerance { return none }
+  others = readings.filter(reading => tone_of(reading).distance(middle) < worst)
+  if others.is_empty() { none } else { others }
+}
+
+fn is_near(tone: Tone, middle: Tone, tolerance: Tolerance) -> Bool {
+  tone.distance(middle) <= tolerance
+}
+
+fn middle_of(tones: [Tone]) -> Tone {
+  Tone { area: median(tones.map(tone => tone.area)), depth: median(tones.map(tone => tone.depth)) }
 }
 
 fn median(values: [F64]) -> F64 {

@@ -2,8 +2,7 @@ fn samples_at(level: Int, areas: [F64]) -> List<Sample> {
   List.filled_by(areas.size, at => Sample {
     sheet: "{at + 1}",
     level,
-    area: areas[at],
-    depth: 50.0,
+    tone: Tone { area: areas[at], depth: 50.0 },
   })
 }
 
@@ -15,7 +14,7 @@ test "a dark smudge and a light scuff are left out of the average" {
 
 test "a smudge in the shadows is found by its depth" {
   var samples = samples_at(90, [98.0, 101.0, 98.0])
-  samples[1].depth += 17.0
+  samples[1].tone.depth += 17.0
   expect screen(samples, 5.0).averages == [Average { level: 90, area: 98.0, count: 2 }]
 }
 
@@ -41,4 +40,27 @@ test "one wild sample does not move the average" (area: i16) {
   expect screened.averages.size == 1
   if 60 <= area <= 72 { return }  // That's near enough to be noise.
   expect screened.averages[0].area == 66.0
+}
+
+test "a smudge doesn't take a clean reading with it" {
+  screened = screen(samples_at(40, [62.0, each(20.0, 55.0, 75.0, 99.0), 68.0]), 5.0)
+  expect screened.averages == [Average { level: 40, area: 65.0, count: 2 }]
+  expect screened.left_out.map(sample => sample.sheet) == ["2"]
+}
+
+test "nor do two smudges, on one side or on both" {
+  screened = screen(samples_at(40, [60.0, 90.0, 65.0, each(40.0, 50.0, 90.0, 95.0), 70.0]), 5.0)
+  expect screened.averages == [Average { level: 40, area: 65.0, count: 3 }]
+  expect screened.left_out.map(sample => sample.sheet) == ["2", "4"]
+}
+
+test "when two readings are equally odd, neither is preferred" {
+  expect screen(samples_at(40, [60.0, 66.0, 72.0]), 5.0).averages.is_empty()
+}
+
+test "smudges are still left out when there are more of them than rounds" {
+  areas = List.filled(30, 66.0) + List.filled_by(20, at => 80.0 + F64(at))
+  screened = screen(samples_at(40, areas), 5.0)
+  expect screened.averages == [Average { level: 40, area: 66.0, count: 30 }]
+  expect screened.left_out.size == 20
 }
