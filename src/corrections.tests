@@ -113,10 +113,14 @@ test "on noisy sheets, a smudged or scuffed paper or tint patch is as if it were
   sheets[at].patches.insert(step, patch)
   smudged = outcome_of(linear(100), sheets)
 
-  // Where noise has already cost the level a reading, the smudge can cost it its majority.
+  // Where noise has already cost the level a reading, the smudge can cost it its majority. It's
+  // still named, and how bad it is makes no difference.
   clean = count - 1 - without.left_out.count(sample => sample.level == patch.level)
   if 2 * clean <= count {
-    expect smudged.left_out.count(sample => sample.level == patch.level) == count
+    expect named_in(smudged).has(("{at + 1}", patch.level))
+    sheets[at].patches[step].density = if is_dark { 5 } else { -1 }
+    worse = outcome_of(linear(100), sheets)
+    expect worse.verdict == smudged.verdict and named_in(worse) == named_in(smudged)
     return
   }
 

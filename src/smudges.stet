@@ -46,7 +46,7 @@ pub fn screen(samples: [Sample], tolerance: Tolerance) -> Screened {
     tones = group.map(sample => sample.tone)
     middle = clean_middle(tones, tolerance)
     clean = tones.filter(tone => is_near(tone, middle, tolerance))
-    if clean.size < 2 or 2 * clean.size <= group.size {
+    if not is_enough(clean.size, group.size) {
       screened.left_out.extend(group)
       continue
     }
@@ -62,13 +62,19 @@ pub fn screen(samples: [Sample], tolerance: Tolerance) -> Screened {
 // A smudge pulls the median toward itself, which can put a clean reading on the other side beyond
 // the tolerance. So the worst reading is set aside first, and the median is taken again.
 fn clean_middle(tones: [Tone], tolerance: Tolerance) -> Tone {
-  var kept = copy tones
+  var kept = copy tones, middle = middle_of(tones)
   for _ in 0..max_rounds {
     kept = without_worst(kept, tolerance, tone => tone) else break
+    next = middle_of(kept)
+
+    // In heavy noise, the median can drift to one end of the readings, where too few agree with it.
+    if is_enough(tones.count(tone => is_near(tone, next, tolerance)), tones.size) { middle = next }
   }
 
-  middle_of(kept)
+  middle
 }
+
+fn is_enough(clean: Size, all: Size) -> Bool { clean >= 2 and 2 * clean > all }
 
 // Drops the reading that's furthest from the median, with any that tie, so their order can't
 // matter. Returns none if they're all within the tolerance, or all tie.

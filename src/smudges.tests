@@ -64,3 +64,10 @@ test "smudges are still left out when there are more of them than rounds" {
   expect screened.averages == [Average { level: 40, area: 66.0, count: 30 }]
   expect screened.left_out.size == 20
 }
+
+test "taking the median again doesn't lose a level that's only noisy" {
+  smudges: List<F64> = each([], [20.0], [99.0])
+  screened = screen(samples_at(40, [60.0, 60.0, 66.0, 69.0] + smudges), 5.0)
+  expect screened.averages == [Average { level: 40, area: 62.0, count: 3 }]
+  expect screened.left_out.map(sample => sample.tone.area) == [69.0] + smudges
+}
