@@ -48,8 +48,9 @@ pub fn correct(ink: Ink, target: Target, limits: Limits) -> Outcome {
 }
 
 fn steady_samples(ink: Ink, limits: Limits) -> List<Sample> {
-  sheet_solids = solids.steady_solids(ink.sheets, ink.in_use.solid_level(), limits.max_solid_spread)
-  responses.samples(ink.sheets, sheet_solids, limits.tolerance)
+  solid_level = ink.in_use.solid_level()
+  sheet_solids = solids.steady_solids(ink.sheets, solid_level, limits.max_solid_spread)
+  responses.samples(ink.sheets, sheet_solids, solid_level, limits.tolerance)
 }
 
 // Finds the plate values at which `response` prints the target, and moves `in_use` toward them.

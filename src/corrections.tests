@@ -1,4 +1,4 @@
-import ./densities { DensityUnits }
+import ./densities { DensityUnits, Patch }
 import ./press { Press, identical_sheets, linear }
 
 fn limits_with(max_step: Size) -> Limits {
@@ -129,6 +129,15 @@ test "on noisy sheets, a smudged or scuffed paper or tint patch is as if it were
   expect named_in(smudged).sorted() == (named_in(without) + [("{at + 1}", patch.level)]).sorted()
 }
 
+test "a smudged tint has no say in whether a solid is smudged" {
+  var sheets = Press { spread: 2.8, noise: 0.016, seed: 131156 }.print(linear(100), steps: 10)
+  sheets.truncate(4)
+  patch = sheets[0].patches.remove(1)
+  without = correction_of(linear(100), sheets)
+  sheets[0].patches.insert(1, Patch { ..patch, density: patch.density - 0.238 })
+  expect correction_of(linear(100), sheets) == without
+}
+
 test "a smudge counts against its level's majority" {
   var sheets = identical_sheets()
   sheets.push(Sheet { ..sheets[0], name: "4" })
@@ -136,6 +145,115 @@ test "a smudge counts against its level's majority" {
   expect named_in(outcome_of(linear(255), sheets)) == [("1", 0)]
   sheets[1].patches[0].density = 0.07
   expect outcome_of(linear(255), sheets).verdict == :refused(:no_paper)
+}
+
+test "a smudge or a scuff on a sheet's only solid is named, and moves nothing" {
+  var sheets = identical_sheets()
+  clean = correction_of(linear(255), sheets)
+  sheets[1].patches[10].density = each(Density(1.19), 1.145, 1.2, 1.055, 1.0)
+  smudged = outcome_of(linear(255), sheets)
+  expect named_in(smudged) == [("2", 255)]
+  expect smudged.verdict == :corrected(clean)
+}
+
+test "a sheet's other solid patches stand in for a smudged one" {
+  var sheets = identical_sheets()
+  sheets[1].patches[10].density = 1.11
+  clean = correction_of(linear(255), sheets)
+  if each(false, true) { sheets[1].patches.push(Patch { level: 255, density: 1.11 }) }
+  sheets[1].patches.push(Patch { level: 255, density: each(Density(1.17), 1.29, 0.95) })
+  smudged = outcome_of(linear(255), sheets)
+  expect named_in(smudged) == [("2", 255)]
+  expect smudged.verdict == :corrected(clean)
+}
+
+test "a sheet that really was inked more heavily or lightly keeps its own solid" {
+  solids: List<F64> =
+    each([1.1, 1.19, 1.1], [1.1, 1.01, 1.1], [1.051, 1.1, 1.149], [1.051, 1.051, 1.149, 1.149])
+  press = Press { spread: 2.8, solids }
+  outcome = outcome_of(linear(255), press.print(linear(255), steps: 10))
+  :corrected(correction) = outcome.verdict else panic("it was refused")
+  expect outcome.left_out.all(sample => sample.level < 255)
+  for level, forecast in correction.forecasts {
+    expect (forecast.before - press.true_area(linear(255), level)).abs() < 0.25
+  }
+}
+
+test "on noisy sheets, a smudged solid is replaced by the others, and no tint is blamed" (
+  seed: u64,
+  count: SheetCount,
+  sheet: u8,
+  extra: u8,
+  is_dark: Bool,
+) {
+  var sheets = Press { spread: 2.8, noise: 0.005, seed, solids: List.filled(count, 1.1) }.print(
+    linear(100),
+    10,
+  )
+  at = Int(sheet) % count
+  others = sheets.filter(other => other.name != sheets[at].name)
+  sheets[at].patches[10].density =
+    densities.median(others.map(other => other.patches[10].density)) else panic("there are others")
+  clean = correction_of(linear(100), sheets)
+
+  // That's beyond the tolerance, and within the solids' limit.
+  shift = DensityUnits.units(600 + Int(extra))
+  sheets[at].patches[10].density += if is_dark { shift } else { -shift }
+  smudged = outcome_of(linear(100), sheets)
+  expect named_in(smudged) == [("{at + 1}", 100)]
+  expect smudged.verdict == :corrected(clean)
+}
+
+// Checks that two corrections of a straight curve have fits that are within `points` of each other.
+// So are their prints, but for rounding: on the identical sheets, a plate value is up to 0.85
+// points.
+fn expect_alike(clean: Correction, other: Correction, points: F64) {
+  for level, forecast in clean.forecasts {
+    expect (other.forecasts[level].before - forecast.before).abs() < points
+    printed = clean.forecasts[other.curve.entries[level]].before
+    expect (printed - forecast.after).abs() < points + 0.85
+  }
+}
+
+// The shadows are so flat that 1.14 moves level 246 by 7 plate values, but that's little ink.
+test "a solid that's off by less than the tolerance is noise, which hardly shows in print" {
+  var sheets = identical_sheets()
+  clean = correction_of(linear(255), sheets)
+  sheets[1].patches[10].density = 1.14
+  expect named_in(outcome_of(linear(255), sheets)).is_empty()
+
+  // Each patch averages up to 0.44 points lighter, and the spline bends a little more near solid.
+  expect_alike(clean, correction_of(linear(255), sheets), 0.6)
+
+  // It does shift its sheet's tints, so at the very edge it tips one of them over the tolerance.
+  sheets[1].patches[10].density = 1.057
+  expect named_in(outcome_of(linear(255), sheets)) == [("2", 230)]
+}
+
+// On these sheets the tolerance is 0.044 in density, and less in the highlights.
+test "whatever one patch of three sheets reads, it's refused, named and ignored, or only noise" {
+  step = each(0..=10)
+  clean = correction_of(linear(255), identical_sheets())
+  beyond = [-1200, -300, -101, -100, -70, 70, 100, 101, 300, 3900]
+  for thousandths in List.filled_by(101, at => at - 50) + beyond {
+    var sheets = identical_sheets()
+    sheets[1].patches[step].density += DensityUnits.units(10 * thousandths)
+    outcome = outcome_of(linear(255), sheets)
+    if step == 10 and thousandths.abs() > 100 {
+      expect outcome.verdict is :refused(:solid_varies(_, _))
+      continue
+    }
+
+    :corrected(correction) = outcome.verdict else panic("it was refused")
+    patch = (sheets[1].name, sheets[1].patches[step].level)
+    if named_in(outcome).has(patch) {
+      expect outcome.left_out.size == 1 and correction.curve == clean.curve
+    } else {
+      expect thousandths.abs() <= 44
+      expect named_in(outcome).all(named => step == 10 and named == ("2", 230))
+      expect_alike(clean, correction, 5.0 / 3.0)  // A third of the tolerance.
+    }
+  }
 }
 
 test "an ink with an unsteady solid is refused" {

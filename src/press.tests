@@ -4,8 +4,13 @@ import ./curves { Curve }
 import ./densities { Density, DensityUnits, Patch, Sheet }
 
 // A plate fraction p prints an area of 1 - (1 - p)^spread, so 1 is no gain and 2 is 25 points.
-// Each reading is off by up to `noise`, in density.
-pub data Press { spread: F64, noise: F64 = 0.0, seed: u64 = 1 }
+// Each reading is off by up to `noise`, in density. `solids` has each sheet's true solid density.
+pub data Press {
+  spread: F64,
+  noise: F64 = 0.0,
+  seed: u64 = 1,
+  solids: List<F64> = [1.08, 1.09, 1.1, 1.11, 1.12],
+}
 
 pub fn linear(solid_level: Int) -> Curve { Curve(List.filled_by(solid_level + 1, level => level)) }
 
@@ -15,12 +20,12 @@ pub fn Press.true_area(self, curve: Curve, level: Int) -> F64 {
   100.0 * (1.0 - (1.0 - plate).pow(@spread))
 }
 
-// Prints five sheets through `curve`, each with `steps` + 1 evenly spaced patches.
+// Prints the sheets through `curve`, each with `steps` + 1 evenly spaced patches.
 pub fn Press.print(self, curve: Curve, steps: Int = 20) -> List<Sheet> {
   var rng = random.new(@seed), sheets = List<Sheet>()
-  for number in 1..=5 {
+  for at, solid in @solids {
     paper_reflects = F64(10.0).pow(-0.22)
-    solid_reflects = F64(10.0).pow(-1.07 - 0.01 * F64(number))
+    solid_reflects = F64(10.0).pow(-solid)
     var patches = List<Patch>()
     for step in 0..=steps {
       level = step * (curve.entries.size - 1) / steps
@@ -31,7 +36,7 @@ pub fn Press.print(self, curve: Curve, steps: Int = 20) -> List<Sheet> {
       patches.push(Patch { level, density })
     }
 
-    sheets.push(Sheet { name: "{number}", patches })
+    sheets.push(Sheet { name: "{at + 1}", patches })
   }
 
   sheets

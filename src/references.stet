@@ -26,3 +26,82 @@ pub fn clean_paper(sheets: [Sheet], solids: [Density], tolerance: Tolerance) -> 
 
   paper
 }
+
+// Returns the solid to measure each sheet's tints against. That's its own, from `solids`, unless
+// it's smudged. A solid that's unlike the other sheets' may also be heavier or lighter inking, but
+// inking shifts the tints along with it and a smudge doesn't, so the sheet's tints decide.
+pub fn clean_solids(
+  sheets: [Sheet],
+  solids: [Density],
+  solid_level: Int,
+  paper: Density,
+  tolerance: Tolerance,
+) -> List<Density> {
+  require solids.size == sheets.size and solids.all(solid => solid > paper)
+
+  scale = Scale { paper, tolerance }
+  middle = densities.median(solids) else return []
+  usual = scale.median_near(solids, middle)
+  stand_ins = sheets.map(sheet => scale.stand_in(sheet.densities_at(solid_level), usual))
+  if stand_ins.all(stand_in => stand_in is none) { return copy solids }
+
+  tints = scale.usual_tints(sheets, solids, solid_level)
+  List.filled_by(sheets.size, at => {
+    other = stand_ins[at] else return solids[at]
+    if scale.fits_better(sheets[at], tints, other, solids[at]) { other } else { solids[at] }
+  })
+}
+
+// What it takes to tell whether two readings agree, given a solid.
+type Scale { paper: Density, tolerance: Tolerance }
+
+fn Scale.is_near(self, reading: Density, solid: Density) -> Bool {
+  Tone.of(reading, @paper, solid).distance(Tone.of(solid, @paper, solid)) <= @tolerance
+}
+
+// The median of the readings that are near `solid`, or `solid` itself if none are.
+fn Scale.median_near(self, readings: [Density], solid: Density) -> Density {
+  densities.median(readings.filter(reading => @is_near(reading, solid))) else solid
+}
+
+// If some of a sheet's solid patches are odd, returns what its solid would be without them.
+fn Scale.stand_in(self, patches: [Density], usual: Density) -> Density? {
+  solid = @median_near(patches, usual)
+  if patches.all(patch => @is_near(patch, solid)) { none } else { solid }
+}
+
+// The clean median of each tint level, with each sheet measured against its own solid.
+fn Scale.usual_tints(self, sheets: [Sheet], solids: [Density], solid_level: Int) -> Map<Int, Tone> {
+  var by_level = Map<Int, List<Tone>>()
+  for at, sheet in sheets {
+    for patch in sheet.patches {
+      if 0 < patch.level < solid_level {
+        by_level.get_or_insert(patch.level, []).push(Tone.of(patch.density, @paper, solids[at]))
+      }
+    }
+  }
+
+  Map.of_pairs(by_level.map((level, tones) => (level, smudges.clean_middle(tones, @tolerance))))
+}
+
+// Whether a sheet's dot areas are nearer to `tints` in all against `other` than against `own`. A
+// tint that's odd either way is a smudge itself, and has no say.
+fn Scale.fits_better(
+  self,
+  sheet: Sheet,
+  tints: Map<Int, Tone>,
+  other: Density,
+  own: Density,
+) -> Bool {
+  var gained = 0.0
+  for patch in sheet.patches {
+    usual = tints.get(patch.level) else continue
+    before = Tone.of(patch.density, @paper, own)
+    after = Tone.of(patch.density, @paper, other)
+    if min(before.distance(usual), after.distance(usual)) <= @tolerance {
+      gained += (before.area - usual.area).abs() - (after.area - usual.area).abs()
+    }
+  }
+
+  gained > 0.0
+}

@@ -10,17 +10,27 @@ import ./splines { Knot, Spline }
 // A solid that's nearer than this to the paper would give dot areas that are mostly noise.
 const min_contrast: Density = 0.1
 
-// Converts each patch to dot area against its own sheet's solid, which `solids` lists. The paper is
-// the same for all the sheets, so that one dirty paper patch can't shift a whole sheet.
-pub fn samples(sheets: [Sheet], solids: [Density], tolerance: Tolerance) -> List<Sample> {
+// Converts each patch to dot area against its own sheet's solid, which `solids` lists, unless
+// that's smudged. The paper is the same for all the sheets, so one dirty patch can't shift a whole
+// sheet.
+pub fn samples(
+  sheets: [Sheet],
+  solids: [Density],
+  solid_level: Int,
+  tolerance: Tolerance,
+) -> List<Sample> {
   require solids.size == sheets.size
 
   paper = references.clean_paper(sheets, solids, tolerance) else fail Refusal.no_paper
+  if solids.find_where(solid => solid - paper < min_contrast) is some(at) {
+    fail Refusal.faint_solid(sheets[at].name)
+  }
+
+  clean_solids = references.clean_solids(sheets, solids, solid_level, paper, tolerance)
   var found = List<Sample>()
   for at, sheet in sheets {
-    if solids[at] - paper < min_contrast { fail Refusal.faint_solid(sheet.name) }
     for patch in sheet.patches {
-      tone = Tone.of(patch.density, paper, solids[at])
+      tone = Tone.of(patch.density, paper, clean_solids[at])
       found.push(Sample { sheet: sheet.name, level: patch.level, tone })
     }
   }

@@ -16,16 +16,19 @@ test "each sheet is measured against its own solid, and a dirty paper patch shif
     sheet_of("b", [(0, 0.45), (40, 0.65)]),
     sheet_of("c", [(0, 0.25), (40, 0.65)]),
   ]
-  tints = samples(sheets, [1.25, 1.25, 1.15], 5.0).filter(sample => sample.level == 40)
+  tints = samples(sheets, [1.25, 1.25, 1.15], 100, 5.0).filter(sample => sample.level == 40)
   expect tints.map(sample => sample.tone.area.to_fixed(2)) == ["66.88", "66.88", "68.86"]
 }
 
 test "dot area needs paper, and a solid that's darker than it" {
-  expect samples([sheet_of("a", [(40, 0.6)])], [1.0], 5.0) fails :no_paper
-  expect samples([sheet_of("a", [(0, 0.25)])], [each(0.1, 0.25, 0.3499)], 5.0) fails :faint_solid(
-    "a"
-  )
-  expect samples([sheet_of("a", [(0, 0.25)])], [0.35], 5.0).size == 1
+  expect samples([sheet_of("a", [(40, 0.6)])], [1.0], 100, 5.0) fails :no_paper
+  expect samples(
+    [sheet_of("a", [(0, 0.25)])],
+    [each(0.1, 0.25, 0.3499)],
+    100,
+    5.0,
+  ) fails :faint_solid("a")
+  expect samples([sheet_of("a", [(0, 0.25)])], [0.35], 100, 5.0).size == 1
   expect fit(averages_of([(40, 66.0), (80, 94.0)]), linear(), 5.0) fails :no_paper
 }
 

@@ -61,7 +61,7 @@ pub fn screen(samples: [Sample], tolerance: Tolerance) -> Screened {
 
 // A smudge pulls the median toward itself, which can put a clean reading on the other side beyond
 // the tolerance. So the worst reading is set aside first, and the median is taken again.
-fn clean_middle(tones: [Tone], tolerance: Tolerance) -> Tone {
+pub fn clean_middle(tones: [Tone], tolerance: Tolerance) -> Tone {
   var kept = copy tones, middle = middle_of(tones)
   for _ in 0..max_rounds {
     kept = without_worst(kept, tolerance, tone => tone) else break
