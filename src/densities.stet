@@ -12,17 +12,48 @@ pub data Patch { level: Int, density: Density }
 pub data Sheet { name: Text, patches: List<Patch> }
 
 pub fn Sheet.densities_at(self, level: Int) -> List<Density> {
+  // It has each density as many times as the sheet's patches at that level do.
+  claim every density: Density {
+    result.count(found => found == density)
+      == @patches.count(patch => patch.level == level and patch.density == density)
+  }
+
   @patches.filter(patch => patch.level == level).map(patch => patch.density)
 }
 
 // The sheet's density at a level, or none if it wasn't measured there.
-pub fn Sheet.density_at(self, level: Int) -> Density? { median(@densities_at(level)) }
+pub fn Sheet.density_at(self, level: Int) -> Density? {
+  claim (result is none) == every patch in @patches { patch.level != level }
+  claim if result is some(middle) { @has_median(level, middle) }
+  claim if result is some(middle) {
+    (any patch in @patches { patch.level == level and patch.density <= middle })
+      and any patch in @patches { patch.level == level and patch.density >= middle }
+  }
+
+  median(@densities_at(level))
+}
+
+// At least half of the patches at `level` are as light as `middle`, and at least half are as dark.
+// It counts the patches itself, so that a slip in the code that finds them can't change it too.
+pub spec fn Sheet.has_median(self, level: Int, middle: Density) -> Bool {
+  all = @patches.count(patch => patch.level == level)
+  as_light = @patches.count(patch => patch.level == level and patch.density <= middle)
+  as_dark = @patches.count(patch => patch.level == level and patch.density >= middle)
+  all > 0 and 2 * as_light >= all and 2 * as_dark >= all
+}
 
 pub fn median(densities: [Density]) -> Density? {
   claim (result is none) == densities.is_empty()
   claim if result is some(middle) {
     2 * densities.count(density => density <= middle) >= densities.size
       and 2 * densities.count(density => density >= middle) >= densities.size
+  }
+
+  // Of an even number, it's halfway between the middle two, rounded down.
+  claim if result is some(middle) {
+    rising = densities.sorted()
+    both = rising[(rising.size - 1) / 2].units + rising[rising.size / 2].units
+    both - 1 <= 2 * middle.units <= both
   }
 
   if densities.is_empty() { return none }

@@ -17,11 +17,63 @@ pub spec fn is_steady(sheets: [Sheet], solid_level: Int, max_spread: DensityUnit
   }
 }
 
+// This and `do_all_agree` speak only of the patches as they were read. Here, some sheet's solid
+// patches are all more than `max_spread` darker than all of another's, or a sheet has none.
+spec fn has_odd_sheet(sheets: [Sheet], solid_level: Int, max_spread: DensityUnits) -> Bool {
+  any dark in sheets {
+    any light in sheets {
+      every a in dark.patches {
+        every b in light.patches {
+          if a.level == solid_level and b.level == solid_level {
+            a.density - b.density > max_spread
+          }
+        }
+      }
+    }
+  }
+}
+
+// Every sheet has a solid patch, and no two solid patches are more than `max_spread` apart.
+spec fn do_all_agree(sheets: [Sheet], solid_level: Int, max_spread: DensityUnits) -> Bool {
+  (every sheet in sheets {
+    any patch in sheet.patches { patch.level == solid_level }
+  })
+    and every first in sheets {
+      every second in sheets {
+        every a in first.patches {
+          every b in second.patches {
+            if a.level == solid_level and b.level == solid_level {
+              a.density - b.density <= max_spread
+            }
+          }
+        }
+      }
+    }
+}
+
+// A sheet that's plainly odd is never called steady, and patches that all agree always are.
+pub proof fn steadiness_follows_the_patches(
+  sheets: [Sheet],
+  solid_level: Int,
+  max_spread: DensityUnits,
+) {
+  claim if has_odd_sheet(sheets, solid_level, max_spread) {
+    not is_steady(sheets, solid_level, max_spread)
+  }
+
+  claim if do_all_agree(sheets, solid_level, max_spread) {
+    is_steady(sheets, solid_level, max_spread)
+  }
+}
+
 // Returns each sheet's solid density. An odd sheet is never dropped as a smudge here, since that
 // would hide the variation that this looks for.
 pub fn steady_solids(sheets: [Sheet], solid_level: Int, max_spread: DensityUnits) -> List<Density> {
   claim succeeds == (sheets.size >= 3 and is_steady(sheets, solid_level, max_spread))
   claim if succeeds { result.size == sheets.size }
+  claim if succeeds {
+    every at, sheet in sheets { sheet.has_median(solid_level, result[at]) }
+  }
 
   if sheets.size < min_sheets { fail Refusal.too_few_sheets(sheets.size, min_sheets) }
   var solids = List<Density>()
