@@ -3,14 +3,28 @@ import cli
 import io
 import system
 import ./corrections { Ink, Limits }
+import ./curves
 import ./densities { DensityUnits }
 import ./inputs
 import ./outputs { InkResult }
 import ./smudges { Tolerance }
+import ./solids
 import ./targets { Target }
 
 // The table is the only file that's written, and it's replaced in one step.
 claim never uses files except [files.read, io.save]
+
+// What's saved is the table of the inks that were read, and each keeps the limits on the command
+// line.
+claim before io.save(_, saved, _) {
+  any cli.read<Options>(_, _, _, _, _) returned options {
+    any inputs.with_readings(_, _) returned inks {
+      any outputs.table_csv(results) returned text {
+        saved == text.bytes and are_within_limits(results, inks, options)
+      }
+    }
+  }
+}
 
 // Builds new plate curves from density readings of test strips.
 data Options {
@@ -41,7 +55,24 @@ const default_step_divisor = 20
 
 type Failure = bad_input(Text) | write_failed(Text)
 
+// There's a result for each ink, in order, and any new curve keeps the limits in `options`.
+spec fn are_within_limits(results: [InkResult], inks: [Ink], options: Options) -> Bool {
+  results.size == inks.size and every at, ink in inks {
+    solid = ink.in_use.entries.size - 1
+    five_percent = (5 * solid + 99) / 100
+    results[at].ink == ink
+      and if results[at].outcome.verdict is :corrected(correction) {
+        curves.is_within_step(ink.in_use, correction.curve, options.max_step else five_percent)
+          and solids.is_steady(ink.sheets, solid, options.max_solid_spread)
+      }
+  }
+}
+
 fn Options.limits_for(self, ink: Ink) -> Limits {
+  // The limits are no tighter than was asked for, either.
+  claim result.max_step == (@max_step else (5 * (ink.in_use.entries.size - 1) + 99) / 100)
+  claim result.max_solid_spread == @max_solid_spread and identical(result.tolerance, @tolerance)
+
   max_step = @max_step else ink.in_use.solid_level().ceil_div(default_step_divisor)
   Limits { max_step, max_solid_spread: @max_solid_spread, tolerance: @tolerance }
 }

@@ -1,10 +1,12 @@
 // These tests run the real main on a simulated machine.
 import server/scenarios { CommandResult, check_all_or_nothing, read_file, run_command, write_file }
+import ./densities { Density, Sheet }
+import ./press { Press, identical_sheets, linear }
 
 const command = "strips.csv -c curves.csv -o new.csv"
 
 // A scale of 0 to 10 keeps the tables short enough to work out by hand.
-fn linear_rows(ink: Str) -> Text { List.filled_by(11, at => "{ink},{at},{at}\n").join("") }
+fn linear_rows(ink: Str) -> Text { straight_rows(ink, 10) }
 
 // With paper at 0.2 and solid at 1.2, plate values 1 to 5 print 39%, 54%, 66%, 76% and 84%. Those
 // are the targets for levels 2 to 6.
@@ -153,6 +155,105 @@ test "the report says when the step held entries back" with scenarios {
   })
 }
 
+fn straight_rows(ink: Str, solid: Int) -> Text {
+  List.filled_by(solid + 1, level => "{ink},{level},{level}\n").join("")
+}
+
+fn rows_of(ink: Str, sheets: [Sheet]) -> List<Text> {
+  sheets.flat_map(sheet => {
+    sheet.patches.map(patch => "{sheet.name},{ink},{patch.level},{patch.density.text()}\n")
+  })
+}
+
+fn plates_of(ink: Str) -> List<Int> {
+  column_of(ink, 2).words().map(word => word.to_int() else panic("it isn't whole"))
+}
+
+// How far the new table has moved a straight curve, at most.
+fn largest_move(ink: Str) -> Int {
+  var largest = 0
+  for level, plate in plates_of(ink) { largest = max(largest, (plate - level).abs()) }
+  largest
+}
+
+test "the default step is 5% of each ink's own scale, rounded up" with scenarios {
+  // The press gains so much that every ink wants to move further than that.
+  steps = [(20, 1), (21, 2), (100, 5), (101, 6), (255, 13), (1023, 52)]
+  var curve_rows = "", reading_rows = ""
+  for (solid, _) in steps {
+    curve_rows.add(straight_rows("k{solid}", solid))
+    reading_rows.add(rows_of("k{solid}", Press { spread: 4.0 }.print(linear(solid))).join(""))
+  }
+
+  with_files(curve_rows, reading_rows, () => {
+    expect run_command(command).exit_code == 0
+    for (solid, step) in steps { expect largest_move("k{solid}") == step }
+    expect run_command("{command} --max-step 3").exit_code == 0
+    for (solid, _) in steps { expect largest_move("k{solid}") == 3 }
+  })
+}
+
+test "by default, solids may be 0.1 apart and no more" with scenarios {
+  solid: Str = each("1.3", "1.3001")
+  with_files(linear_rows("black"), strip_rows("black", ["1.2", solid, "1.2"]), () => {
+    expect run_command(command).exit_code == if solid == "1.3" { 0 } else { 1 }
+  })
+}
+
+// Runs the identical sheets with one of sheet 2's patches changed. Returns the lines on what was
+// left out, and whether the curve is the same as without the change.
+fn run_with_patch(step: Int, density: Density, option: Str) -> (List<Text>, Bool) {
+  var sheets = identical_sheets()
+  write_file("strips.csv", "sheet,ink,level,density\n" + rows_of("k", sheets).join(""))
+  expect run_command(command).exit_code == 0
+  clean = plates_of("k")
+
+  sheets[1].patches[step].density = density
+  write_file("strips.csv", "sheet,ink,level,density\n" + rows_of("k", sheets).join(""))
+  result = run_command("{command} {option}")
+  expect result.exit_code == 0
+  left_out = result.stdout.lines().filter_map(line => line.strip_prefix("  left out: "))
+  (left_out.map(line => copy line), plates_of("k") == clean)
+}
+
+test "the tolerance decides which readings count, and is 5 points by default" with scenarios {
+  with_files(straight_rows("k", 255), "", () => {
+    // These are 4.9 and 5.1 points darker than the other sheets' 0.713.
+    expect run_with_patch(5, 0.756, "") == ([], false)
+    expect run_with_patch(5, 0.756, "--tolerance 4.8")
+      == (["sheet 2, level 128, which read 81.7%"], true)
+    expect run_with_patch(5, 0.758, "") == (["sheet 2, level 128, which read 81.8%"], true)
+    expect run_with_patch(5, 0.758, "--tolerance 5.2") == ([], false)
+  })
+}
+
+test "the tolerance applies to paper and solid too" with scenarios {
+  with_files(straight_rows("k", 255), "", () => {
+    expect run_with_patch(0, 0.25, "") == (["sheet 2, level 0, which read 7.7%"], true)
+    expect run_with_patch(0, 0.25, "--tolerance 8") == ([], false)
+    expect run_with_patch(10, 1.19, "") == (["sheet 2, level 255, which read 102.8%"], true)
+    expect run_with_patch(10, 1.19, "--tolerance 11") == ([], false)
+    expect run_with_patch(10, 1.14, "") == ([], false)
+    expect run_with_patch(10, 1.14, "--tolerance 4")
+      == (["sheet 2, level 255, which read 101.3%"], true)
+  })
+}
+
+test "the tolerance also limits how far the patches may be from a rising curve" with scenarios {
+  // On every sheet, level 4 reads 76% and level 5 reads 62%. They're pooled at 69% between
+  // the two, and the curve climbs from there, so it misses level 5 by 12.5 points.
+  strips = strip_rows("black").replace(",0.813", ",0.555")
+  with_files(linear_rows("black"), strips, () => {
+    result = run_command(command)
+    expect result.exit_code == 1
+    expect result.stdout.starts_with(
+      "black: NO NEW CURVE, because its patches don't rise: level 4 is"
+    )
+    expect run_command("{command} --tolerance 12").exit_code == 1
+    expect run_command("{command} --tolerance 13").exit_code == 0
+  })
+}
+
 test "a target file replaces the newsprint target" with scenarios {
   with_black(() => {
     write_file("aim.csv", "tint,area\n50,50\n")
@@ -205,7 +306,7 @@ test "the written table keeps the rules, whatever the curve in use and the readi
   with_files(curve_rows, reading_rows, () => {
     result = run_command("{command} --max-step {max_step}")
     expect result.exit_code == if result.stdout.contains("NO NEW CURVE") { 1 } else { 0 }
-    plates = column_of("k", 2).words().map(word => word.to_int() else panic("it isn't whole"))
+    plates = plates_of("k")
     expect column_of("k", 1) == "0 1 2 3 4 5 6 7 8 9 10"
     expect plates.is_sorted() and plates[0] == 0 and plates[10] == 10
     for level, plate in plates { expect (plate - in_use[level]).abs() <= max_step }
