@@ -48,6 +48,12 @@ fn curve_of(ink: Str, plates: Map<Int, Int>) -> Curve {
 
 // Returns `inks`, each with the sheets that were measured for it.
 pub fn with_readings(inks: [Ink], text: Str) -> List<Ink> {
+  claim if succeeds {
+    result.size == inks.size and every at, ink in inks {
+      result[at].name == ink.name and result[at].in_use == ink.in_use
+    }
+  }
+
   solid_levels = Map.of(inks, ink => (ink.name, ink.in_use.solid_level()))
   var sheets_by_ink = Map<Text, Map<Text, List<Patch>>>()
   for (line, row) in numbered_rows<ReadingRow>(text) {

@@ -13,22 +13,59 @@ pub data InkResult { ink: Ink, outcome: Outcome }
 // The table can be read back as the next run's curves. An ink that was refused keeps its curve in
 // use, with no expected error, so that the table is always complete.
 pub fn table_csv(results: [InkResult]) -> Text {
+  claim result.bytes
+    == csv_line(["ink", "level", "plate", "expected_error"]) + results.flat_map(ink_lines)
+
   var writer = csv.Writer.for_programs(',', line_ending: :lf)
   writer.write_row(["ink", "level", "plate", "expected_error"])
-  for result in results {
+  spec header = writer.pending_text()
+  for at, result in results {
+    invariant is_plain(writer)
+    invariant writer.pending_text() == header + results[..at].flat_map(ink_lines)
+
+    spec earlier = writer.pending_text()
     for level, old_plate in result.ink.in_use.entries {
-      (plate, error) = match result.outcome.verdict {
-        :corrected(correction) => {
-          (correction.curve.entries[level], points(error_after(correction.forecasts[level])))
-        }
-        :refused(_) => (old_plate, "")
+      invariant is_plain(writer)
+      invariant writer.pending_text()
+        == earlier + range_list(0, level).flat_map(done => level_line(result, done))
+
+      plate = match result.outcome.verdict {
+        :corrected(correction) => correction.curve.entries[level]
+        :refused(_) => old_plate
       }
 
-      writer.write_row([result.ink.name, "{level}", "{plate}", error])
+      writer.write_row([result.ink.name, "{level}", "{plate}", error_cell(result.outcome, level)])
     }
   }
 
   writer.take_text()
+}
+
+// An ink has one line for each level of its curve in use, in order.
+spec fn ink_lines(of: InkResult) -> [u8] {
+  range_list(0, of.ink.in_use.entries.size).flat_map(level => level_line(of, level))
+}
+
+spec fn level_line(of: InkResult, level: Int) -> [u8] {
+  curve = if of.outcome.verdict is :corrected(correction) {
+    correction.curve
+  } else {
+    of.ink.in_use
+  }
+
+  plate = curve.entries.get(level) else return []
+  csv_line([of.ink.name, "{level}", "{plate}", error_cell(of.outcome, level)])
+}
+
+spec fn csv_line(cells: [Text]) -> [u8] { csv.format_row(cells, cells.size, ',') + ['\n'] }
+
+spec fn is_plain(writer: csv.Writer) -> Bool {
+  not writer.escapes_formulas() and writer.separator_byte() == ',' and writer.row_ending() == :lf
+}
+
+fn error_cell(outcome: Outcome, level: Int) -> Text {
+  :corrected(correction) = outcome.verdict else return ""
+  points(error_after(correction.forecasts[level]))
 }
 
 pub fn report(results: [InkResult]) -> Text { results.map(ink_report).join("\n") }
