@@ -1,5 +1,7 @@
 // These tests run the real main on a simulated machine.
+import random
 import server/scenarios { CommandResult, check_all_or_nothing, read_file, run_command, write_file }
+import ./curves { Curve }
 import ./densities { Density, Sheet }
 import ./press { Press, identical_sheets, linear }
 
@@ -311,5 +313,98 @@ test "the written table keeps the rules, whatever the curve in use and the readi
     expect plates.is_sorted() and plates[0] == 0 and plates[10] == 10
     for level, plate in plates { expect (plate - in_use[level]).abs() <= max_step }
     if result.exit_code == 1 { expect plates == in_use }
+  })
+}
+
+type Run = steady | smudged | unsteady | unmeasured
+
+table Scale | solid: Int | default_step: Int {
+  twenty    | 20         | 1
+  odd       | 41         | 3
+  percent   | 100        | 5
+  eight_bit | 255        | 13
+}
+
+data DrawnInk { scale: Scale, run: Run, bend: Level, gain: Level }
+
+// It runs from much lighter than a straight curve to much darker.
+fn DrawnInk.in_use(self) -> Curve {
+  solid = @scale.solid
+  Curve(List.filled_by(solid + 1, at => at + (@bend - 5) * at * (solid - at) / (6 * solid)))
+}
+
+fn DrawnInk.sheets(self, seed: u64) -> List<Sheet> {
+  press = Press { spread: 1.0 + F64(@gain) / 4.0, noise: 0.005, seed }
+  var sheets = press.print(@in_use(), steps: 10)
+  match @run {
+    :steady => {}
+    :smudged => sheets[1].patches[4].density += 0.3
+    :unsteady => sheets[1].patches[10].density += 0.3
+    :unmeasured => sheets.clear()
+  }
+
+  sheets
+}
+
+fn write_inputs(curve_rows: [Text], reading_rows: [Text]) {
+  write_file("curves.csv", "ink,level,plate\n" + curve_rows.join(""))
+  write_file("strips.csv", "sheet,ink,level,density\n" + reading_rows.join(""))
+}
+
+test "inks on different scales, with their rows mixed, each get the curve that they would alone" (
+  drawn: [DrawnInk; 3],
+  max_step: Level?,
+  seed: u64,
+) with scenarios {
+  if drawn.all(ink => ink.run is :unmeasured) { return }  // A file with no readings is bad input.
+  names = ["k", "K", "k2"]
+  run = if max_step is some(step) { "{command} --max-step {step}" } else { copy command }
+  curve_rows = List.filled_by(3, at => {
+    entries = drawn[at].in_use().entries
+    List.filled_by(entries.size, level => "{names[at]},{level},{entries[level]}\n")
+  })
+
+  reading_rows = List.filled_by(3, at => rows_of(names[at], drawn[at].sheets(seed +% u64(at))))
+  with_files("", "", () => {
+    var rng = random.new(seed)
+    var all_curves = curve_rows.join([])
+    var all_readings = reading_rows.join([])
+    rng.shuffle(edit all_curves)
+    rng.shuffle(edit all_readings)
+    write_inputs(all_curves, all_readings)
+    is_any_refused = drawn.any(ink => ink.run is :unsteady | :unmeasured)
+    expect run_command(run).exit_code == if is_any_refused { 1 } else { 0 }
+    expect (read_file("new.csv") else "").lines().size == all_curves.size + 1
+    mixed = names.map(name => (plates_of(name), column_of(name, 1), column_of(name, 3)))
+
+    for at, ink in drawn {
+      (plates, levels, errors) = mixed[at]
+      in_use = ink.in_use().entries
+      expect levels == List.filled_by(in_use.size, level => "{level}").join(" ")
+      expect plates.is_sorted() and plates[0] == 0 and plates[ink.scale.solid] == ink.scale.solid
+      for level, plate in plates {
+        expect (plate - in_use[level]).abs() <= (max_step else ink.scale.default_step)
+      }
+
+      if ink.run is :unsteady | :unmeasured {
+        expect plates == in_use and errors.is_blank()
+        continue
+      }
+
+      write_inputs(curve_rows[at], reading_rows[at])
+      expect run_command(run).exit_code == 0
+      expect (plates_of(names[at]), column_of(names[at], 3)) == (plates, errors)
+    }
+  })
+}
+
+test "an ink's name can hold a comma, a quote or a line break, and still be read back"
+    with scenarios {
+  cell = "\"red, \"\"warm\"\"\n485\""
+  with_files(linear_rows(cell), strip_rows(cell), () => {
+    expect run_command(command).exit_code == 0
+    inks = inputs.parse_curves(read_file("new.csv") else "")
+    expect inks.map(ink => ink.name) == ["red, \"warm\"\n485"]
+    expect inks[0].in_use.entries == [0, 1, 1, 2, 3, 4, 5, 6, 7, 8, 10]
   })
 }

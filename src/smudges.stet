@@ -51,7 +51,8 @@ pub fn screen(samples: [Sample], tolerance: Tolerance) -> Screened {
       continue
     }
 
-    area = clean.sum(tone => tone.area) / F64(clean.size)
+    // They're added in order of size, so that the order of a file's rows can't tip a rounding.
+    area = clean.map(tone => tone.area).sorted_by(each => each).sum() / F64(clean.size)
     screened.averages.push(Average { level: group[0].level, area, count: clean.size })
     screened.left_out.extend(group.filter(sample => not is_near(sample.tone, middle, tolerance)))
   }

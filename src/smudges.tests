@@ -71,3 +71,8 @@ test "taking the median again doesn't lose a level that's only noisy" {
   expect screened.averages == [Average { level: 40, area: 62.0, count: 3 }]
   expect screened.left_out.map(sample => sample.tone.area) == [69.0] + smudges
 }
+
+test "the order of the readings can't change even the last digit of an average" {
+  expect screen(samples_at(10, [0.1, 0.2, 0.3]), 5.0)
+    == screen(samples_at(10, [0.3, 0.2, 0.1]), 5.0)
+}
