@@ -14,6 +14,16 @@ import ./targets { Target }
 // The table is the only file that's written, and it's replaced in one step.
 claim never uses files except [files.read, io.save]
 
+// It's saved to --out, and only once that's known not to be any of the inputs.
+claim before io.save(path, _, _) {
+  any cli.read<Options>(_, _, _, _, _) returned options {
+    path == options.out.path()
+      and io.is_same_file(options.curves.path(), path) returned false
+      and io.is_same_file(options.readings.path(), path) returned false
+      and if options.target is some(file) { io.is_same_file(file.path(), path) returned false }
+  }
+}
+
 // What's saved is the table of the inks that were read, and each keeps the limits on the command
 // line.
 claim before io.save(_, saved, _) {
@@ -94,6 +104,8 @@ fn load<T: Owned>(file: cli.File, out: cli.File, parse: fn(Str) -> T fails input
 
 // Returns true if every ink got a new curve.
 fn run(options: Options) -> Bool {
+  claim if succeeds { io.save returned _ }
+
   unmeasured = load(options.curves, options.out, text => inputs.parse_curves(text))
   inks = load(options.readings, options.out, text => inputs.with_readings(unmeasured, text))
   target = match options.target {
@@ -121,6 +133,8 @@ fn report_error(exit_code: u8, message: Str) -> u8 {
 }
 
 fn main() -> u8 {
+  claim io.save.calls.size <= 1
+
   options = cli.read<Options>("dotgain") catch e { return cli.report(e) }
   all_corrected = run(options) catch failure {
     return match failure {
