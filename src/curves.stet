@@ -21,6 +21,7 @@ Flaw is Shown {
 
 pub fn Curve.new(take entries: List<Int>) -> Curve {
   claim if succeeds { result.entries == old entries }
+  claim if keeps_the_rules(old entries) { succeeds }
 
   if entries.size < 2 { fail Flaw.too_short }
   solid = entries.size - 1
@@ -31,6 +32,13 @@ pub fn Curve.new(take entries: List<Int>) -> Curve {
   }
 
   Curve { entries }
+}
+
+spec fn keeps_the_rules(entries: [Int]) -> Bool {
+  entries.size >= 2
+    and entries[0] == 0
+    and entries[entries.size - 1] == entries.size - 1
+    and is_rising_on_scale(entries)
 }
 
 pub fn Curve.solid_level(self) -> Int { @entries.size - 1 }

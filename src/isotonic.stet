@@ -9,13 +9,26 @@ pub data Point { x: F64, y: F64, weight: Int }
 pub fn fit(points: [Point]) -> List<Point> {
   claim every at in 1..result.size { not (result[at].y < result[at - 1].y) }
 
+  // Every observation is in one pool.
+  claim weight_of(result) == weight_of(points)
+
   var pools = List<Point>()
   by_x = points.sorted_by(point => point.x)
-  for ties in by_x.chunks_by(point => point.x) {
-    var pool = ties[0]
-    for tie in ties[1..] { pool = pooled(pool, tie) }
+  groups = by_x.chunks_by(point => point.x)
+  for at, ties in groups {
+    invariant weight_of(pools) == groups[..at].sum(group => weight_of(group))
 
+    var pool = ties[0]
+    for next in 1..ties.size {
+      invariant pool.weight == weight_of(ties[..next])
+
+      pool = pooled(pool, ties[next])
+    }
+
+    spec total = weight_of(pools) + pool.weight
     while pools.last() is some(previous) and pool.y < previous.y {
+      invariant weight_of(pools) + pool.weight == total
+
       pool = pooled(previous, pool)
       _ = pools.pop()
     }
@@ -23,8 +36,11 @@ pub fn fit(points: [Point]) -> List<Point> {
     pools.push(pool)
   }
 
+  proof sum_by_pieces(by_x, groups, point => point.weight)
   pools
 }
+
+spec fn weight_of(points: [Point]) -> Int { points.sum(point => point.weight) }
 
 fn pooled(first: Point, second: Point) -> Point {
   weight = first.weight + second.weight

@@ -40,9 +40,17 @@ pub const max_rounds = 8
 // A sample is a smudge if it's further than `tolerance` from its level's clean median. Unless at
 // least two samples of a level are clean, and they're a majority, the whole level is left out.
 pub fn screen(samples: [Sample], tolerance: Tolerance) -> Screened {
+  // No reading is dropped without a word, and no level rests on just one.
+  claim result.averages.sum(average => average.count) + result.left_out.size == samples.size
+  claim every average in result.averages { average.count >= 2 }
+
   var screened = Screened {}
   by_level = samples.sorted_by(sample => sample.level)
-  for group in by_level.chunks_by(sample => sample.level) {
+  groups = by_level.chunks_by(sample => sample.level)
+  for at, group in groups {
+    invariant screened.averages.sum(average => average.count) + screened.left_out.size
+      == groups[..at].sum(done => done.size)
+
     tones = group.map(sample => sample.tone)
     middle = clean_middle(tones, tolerance)
     clean = tones.filter(tone => is_near(tone, middle, tolerance))
@@ -57,6 +65,7 @@ pub fn screen(samples: [Sample], tolerance: Tolerance) -> Screened {
     screened.left_out.extend(group.filter(sample => not is_near(sample.tone, middle, tolerance)))
   }
 
+  proof sum_by_pieces(by_level, groups, _ => 1)
   screened
 }
 
