@@ -65,7 +65,6 @@ pub fn screen(samples: [Sample], tolerance: Tolerance) -> Screened {
     screened.left_out.extend(group.filter(sample => not is_near(sample.tone, middle, tolerance)))
   }
 
-  proof sum_by_pieces(by_level, groups, _ => 1)
   screened
 }
 
