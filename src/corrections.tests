@@ -1,5 +1,7 @@
 import ./densities { DensityUnits, Patch }
 import ./press { Press, identical_sheets, linear }
+import ./splines { Knot }
+import ./targets { Aim }
 
 fn limits_with(max_step: Size) -> Limits {
   Limits { max_step, max_solid_spread: 0.1, tolerance: 5.0 }
@@ -31,6 +33,17 @@ test "a clean run is brought to the target, and the forecasts are true" {
   expect correction.held_back == 0
   for level, forecast in correction.forecasts {
     expect (forecast.before - press.true_area(linear(255), level)).abs() < 0.1
+    expect (forecast.after - press.true_area(correction.curve, level)).abs() < 0.1
+  }
+}
+
+test "the forecasts are true on a second run, and a settled curve isn't held back" {
+  press = Press { spread: 3.0 }
+  in_use = correction_of(linear(255), press.print(linear(255))).curve
+  correction = correction_of(in_use, press.print(in_use, steps: 255), max_step: 3)
+  expect correction.held_back == 0
+  for level, forecast in correction.forecasts {
+    expect (forecast.before - press.true_area(in_use, level)).abs() < 0.1
     expect (forecast.after - press.true_area(correction.curve, level)).abs() < 0.1
   }
 }
@@ -276,4 +289,13 @@ test "a refusal still lists the readings that were left out" {
 test "smoothing evens out a step, and leaves a line and the ends alone" {
   expect smoothed([0.0, 0.0, 0.0, 6.0, 6.0, 6.0], 1) == [0.0, 0.0, 2.0, 4.0, 6.0, 6.0]
   expect smoothed([0.0, 1.0, 2.0, 3.0, 4.0], 9) == [0.0, 1.0, 2.0, 3.0, 4.0]
+}
+
+test "smoothing reaches 5% of the scale to each side" {
+  // With no gain on the press, an entry is the target's area, and this target jumps at level 50.
+  aims = [Aim { tint: 49.0, area: 49.0 }, Aim { tint: 50.0, area: 83.0 }]
+    + List.filled_by(48, at => Aim { tint: F64(at + 1), area: F64(at + 1) })
+  target = Target.through(aims) else panic("they rise")
+  press = Spline([Knot { x: 0.0, y: 0.0 }, Knot { x: 100.0, y: 100.0 }])
+  expect invert(press, linear(100), target, 100).curve.entries[43..46] == [43, 44, 48]
 }

@@ -54,3 +54,11 @@ test "a reading that can't be right is refused with its line" {
   expect readings_problem("a,black,2,0,95")
     == "a row has a different number of cells than the header, on line 2"
 }
+
+test "a density is rounded to the nearest, and a target's tint keeps four places" {
+  expect density_of(0.29996) == 0.3
+  expect density_of(0.30004) == 0.3
+  expect parse_target("tint,area\n12.5,30\n").areas(8)[1] == 30.0
+  expect parse_target("tint,area\n50,70\n50.0001,71\n") succeeds
+  expect parse_target("tint,area\n50,70\n50.00001,71\n") fails BadInput { .. }
+}

@@ -151,6 +151,56 @@ test "the report gives the gain, the error that remains and each smudge" with sc
   })
 }
 
+test "the report starts from the curve in use, at the level nearest each tint" with scenarios {
+  // These strips print plate values 1 and 2 as 39% and 76%, so the cubic has 92.8% at 3.
+  strips = ["1", "2", "3"].map(sheet => {
+    "{sheet},k,0,0.2\n{sheet},k,2,0.388\n{sheet},k,3,0.7\n{sheet},k,4,1.2\n"
+  })
+
+  with_files("k,0,0\nk,1,0\nk,2,1\nk,3,2\nk,4,4\n", strips.join(""), () => {
+    rows = run_command(command).stdout.lines()[2..7].map(row => row.words().list().join(" "))
+    expect rows == [
+      "0% 0 0.0 0.0 0.0 0 -> 0 0.0",
+      "25% 1 0.0 -25.0 46.9 0 -> 1 -7.8",
+      "50% 2 39.0 -11.0 76.0 1 -> 2 0.0",
+      "75% 3 76.0 1.0 92.1 2 -> 3 0.7",
+      "100% 4 100.0 0.0 100.0 4 -> 4 0.0",
+    ]
+  })
+}
+
+// The reason that the report gives for refusing black, once `from` in its strips reads `to`.
+fn reason_with(from: Str, to: Str) -> Text {
+  write_file("strips.csv", "sheet,ink,level,density\n" + strip_rows("black").replace(from, to))
+  result = run_command("{command} --max-solid-spread 5")
+  expect result.exit_code == 1 and plates_of("black") == linear(10).entries
+  copy result.stdout.lines()[0].trim_prefix("black: NO NEW CURVE, because ")
+}
+
+test "each refusal says what to look at, and keeps the curve in use" with scenarios {
+  with_black(() => {
+    expect reason_with("3,black", "2,black") == "it was measured on 2 sheets, and 3 are needed"
+    expect reason_with("2,black,10,1.2\n", "") == "sheet 2 has no solid patch"
+    expect reason_with("2,black,10,1.2", "2,black,10,0.29")
+      == "the solid on sheet 2 is too faint to tell from paper"
+    expect reason_with("black,0,", "black,1,") == "it has too few paper patches that agree"
+    write_file("curves.csv", "ink,level,plate\n" + straight_rows("black", 20))
+    write_file(
+      "strips.csv",
+      "sheet,ink,level,density\n" + strip_rows("black").replace(",10,", ",20,"),
+    )
+    expect run_command(command).stdout
+      == "black: NO NEW CURVE, because it has no usable patch between plate values 9 and 20\n"
+  })
+}
+
+test "a name can't put control characters in the report" with scenarios {
+  with_files(linear_rows("k\u{1b}[2J"), strip_rows("k\u{1b}[2J"), () => {
+    result = run_command(command)
+    expect result.exit_code == 0 and not result.stdout.contains("\u{1b}")
+  })
+}
+
 test "the report says when the step held entries back" with scenarios {
   with_black(() => {
     expect run_command("{command} --max-step 0").stdout.contains("the step held back 8 entries")

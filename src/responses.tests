@@ -60,5 +60,33 @@ test "more than half of the scale without a patch is refused" {
 }
 
 test "paper patches that agree on something other than the paper are refused" {
-  expect fit(averages_of([(0, 6.0), (50, 70.0)]), linear(), 5.0) fails :no_paper
+  expect fit(averages_of([(0, each(6.0, -6.0)), (50, 70.0)]), linear(), 5.0) fails :no_paper
+}
+
+test "half of an odd scale is rounded up" {
+  curve = Curve([0, 1, 2, 3, 4, 5])
+  expect fit(averages_of([(0, 0.0), (3, 80.0)]), curve, 5.0).at(3.0) == 80.0
+  expect fit(averages_of([(0, 0.0), (4, 90.0)]), curve, 5.0) fails :gap(0, 4)
+}
+
+test "a level counts once for each of its clean readings" {
+  measured = averages_of([(0, 0.0), (48, 73.0)]) + [Average { level: 52, area: 71.0, count: 9 }]
+  expect fit(measured, linear(), 5.0).at(51.0) == 71.5
+}
+
+// The area of the first sheet's last patch.
+fn first_area(sheets: [Sheet], solids: [Density]) -> Text {
+  samples(sheets, solids, 100, 5.0)[sheets[0].patches.size - 1].tone.area.to_fixed(2)
+}
+
+test "the paper leaves out each of several smudges" {
+  papers: List<Density> = [0.24, 0.25, 0.26, 0.4, 0.5]
+  sheets = papers.map(paper => sheet_of("a", [(0, paper), (40, 0.65)]))
+  expect first_area(sheets, List.filled(5, Density(1.25))) == "66.88"
+}
+
+test "with no tints to speak for it, an odd solid isn't called a smudge" {
+  solids: List<Density> = [1.19, 1.1, 1.1]
+  sheets = solids.map(solid => sheet_of("a", [(0, 0.22), (100, solid)]))
+  expect first_area(sheets, solids) == "100.00"
 }

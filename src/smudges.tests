@@ -76,3 +76,9 @@ test "the order of the readings can't change even the last digit of an average" 
   expect screen(samples_at(10, [0.1, 0.2, 0.3]), 5.0)
     == screen(samples_at(10, [0.3, 0.2, 0.1]), 5.0)
 }
+
+test "eight smudges on one side cost no clean reading" {
+  clean = List.filled(4, 60.0) + [64.0] + List.filled(4, 68.0)
+  screened = screen(samples_at(40, clean + List.filled_by(8, at => 80.0 + F64(at))), 5.0)
+  expect screened.averages == [Average { level: 40, area: 64.0, count: 9 }]
+}

@@ -32,5 +32,12 @@ ln -s curves.csv link.csv
 expect_exit 2 "$PROGRAM" strips.csv -c curves.csv -o link.csv
 expect_text err 'would overwrite'
 
+# A report that's lost isn't a success, and the table is still there.
+if [ -w /dev/full ]; then
+  expect_exit 3 sh -c '"$PROGRAM" strips.csv -c curves.csv -o kept.csv > /dev/full'
+  expect_text err 'the table was saved'
+  cmp new.csv kept.csv
+fi
+
 expect_exit 0 "$PROGRAM" --help
 expect_text out usage
