@@ -90,3 +90,9 @@ test "with no tints to speak for it, an odd solid isn't called a smudge" {
   sheets = solids.map(solid => sheet_of("a", [(0, 0.22), (100, solid)]))
   expect first_area(sheets, solids) == "100.00"
 }
+
+test "one tint is enough to show that a solid is smudged" {
+  solids: List<Density> = [1.19, 1.1, 1.1]
+  sheets = solids.map(solid => sheet_of("a", [(0, 0.22), (50, 0.713), (100, solid)]))
+  expect first_area(sheets, solids) == "102.84"  // (1 - 10^-0.97) / (1 - 10^-0.88)
+}
