@@ -71,7 +71,12 @@ pub fn screen(samples: [Sample], tolerance: Tolerance) -> Screened {
 // A smudge pulls the median toward itself, which can put a clean reading on the other side beyond
 // the tolerance. So the worst reading is set aside first, and the median is taken again.
 pub fn clean_middle(tones: [Tone], tolerance: Tolerance) -> Tone {
-  var kept = copy tones, middle = middle_of(tones)
+  var middle = middle_of(tones)
+
+  // Most levels are clean.
+  if tones.all(tone => is_near(tone, middle, tolerance)) { return middle }
+
+  var kept = copy tones
   for _ in 0..max_rounds {
     kept = without_worst(kept, tolerance, tone => tone) else break
     next = middle_of(kept)
