@@ -5,7 +5,7 @@
 - **Were the strips printed through the curve in use?** We assume so. Strips that bypassed it would give a wrong correction, and the readings can't show which happened.
 - **What does the step limit?** We take it as the distance from an entry to the same entry of the curve in use, and not to its neighbor. The default, 5% of the scale, is our choice.
 - **How much solid variation is too much?** By default, more than 0.10 density between the darkest sheet and the lightest. That's our choice too.
-- **Should a solid patch have a tighter tolerance than a tint?** It has the same one, so 1.14 among solids of 1.10 is noise, and isn't reported. That moves shadow entries by up to 7 of 255, which is about half a point of dot area before rounding. `--tolerance 4` catches it.
+- **Should a solid patch have a tighter tolerance than a tint?** It has the same one, so 1.14 among solids of 1.10 is noise, and isn't reported. On three otherwise identical sheets, that moves a shadow entry by 7 of 255, which is about half a point of dot area before rounding. `--tolerance 4` catches it.
 
 ## Rules that must always hold
 1. Every table has one whole-number entry for each input level.
@@ -13,9 +13,9 @@
 3. Blank paper stays blank, and solid ink stays solid.
 4. No entry moves further from the curve in use than the allowed step.
 5. An ink whose solid density varies too much between sheets gets no new curve.
-6. A smudge on one sheet doesn't bend the curve. A smudge is a level's worst reading, when that's beyond the tolerance from the level's median. Where the level's other readings agree:
+6. A smudge on one sheet doesn't bend the curve. A smudge is a level's worst reading, when that's beyond the tolerance from the level's median. Where the level's other readings agree, so that none would be left out without it:
    - On paper or a tint, the report names it, the others are kept, and the curve is exactly the one that comes from not measuring that patch.
-   - On a solid, rule 5 comes first. Otherwise the report names it, and its sheet is measured against its other solid patches, or else the other sheets' solids. But if the sheet's clean tints fit its own solid at least as well, it's inking and not a smudge.
+   - On a solid, rule 5 comes first. Otherwise the report names it, and its sheet is measured against its other solid patches, or else the median of the sheets' solids that agree. But if the sheet's clean tints fit its own solid at least as well, it's inking and not a smudge.
    - A blemish within the tolerance can't be told from noise, so it's averaged in and isn't named. On a solid, it shifts its sheet's tints, and can tip one of them over the tolerance.
 7. A run never overwrites its inputs, and never leaves half a table in the output file.
 

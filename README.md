@@ -40,21 +40,32 @@ All are CSV, with a header row.
 The exit code is 0 if every ink got a new curve, 1 if the table was written but some ink didn't, 2 for bad input or options, and 3 if the table or the report couldn't be written.
 
 ## How it works
-Density becomes apparent dot area by the Murray-Davies equation. Readings that are far from their level's median are left out. Weighted isotonic regression fits area to plate value, and a monotone cubic joins the fitted points. That curve is inverted at the target, smoothed, rounded and limited to the step.
+Density becomes apparent dot area by the Murray-Davies equation. Readings that are far from their level's median are left out, and a smudged paper or solid patch isn't used to measure the tints. Weighted isotonic regression fits area to plate value, and a monotone cubic joins the fitted points. That curve is inverted at the target, smoothed, rounded and limited to the step.
 
 The expected error comes from the fitted curve, so it doesn't include noise in the readings or drift on the press.
 
 ## What's proved
-For any readings, target and options:
-- A new curve has one whole-number entry for each level of the curve in use, never decreases, and keeps blank paper and solid ink unchanged.
-- No entry moves further than the step that its ink is given.
-- An ink gets no new curve if two sheets' solid densities differ by more than its limit, or if a sheet has no solid. With three sheets or more, that check refuses nothing else. Finding each sheet's solid patches is only tested.
-- The pooled points of the isotonic fit never fall.
+These hold for any readings, target and options, once they've been parsed:
+- **Curves.** A new curve has one whole-number entry for each level of the curve in use, never decreases, and keeps blank paper and solid ink unchanged.
+- **The step.** No entry moves further than `--max-step`, or without it, 5% of that ink's scale, rounded up.
+- **Solids.** An ink gets no new curve if two sheets' solid densities differ by more than `--max-solid-spread`, or if a sheet has no solid. A sheet's solid density is a median of its patches at the solid level. With three sheets or more, that check refuses nothing else.
+- **The saved table** has one line for each level of each ink, with the plate value from its new curve, or from the curve in use if it was refused. What the `expected_error` column holds is only tested.
+- **Files.** A run saves one file at most, which is `--out`, and only after finding that it isn't the same file as any input. That doesn't cover another program moving files during the run.
+- **Screening** accounts for every reading: the number averaged and the number left out add up, and each average has at least two. Which ones it leaves out is only tested.
+- **The isotonic fit's** pooled points never fall, and their weights add up to those of the points that it was given.
+
+The proofs rely on the claims of Stet's standard and CSV libraries. They don't say that an ink gets a new curve, that the curve is a good one, or that the program can't panic.
+
+## What's checked at run time
+- A curve in use is checked against the rules for curves as it's read. That check is proved to accept exactly the curves that keep them.
+- Densities, options and the target are checked against their ranges.
+- Indexes, arithmetic, and that a spline's points rise. If one of those checks failed, the run would stop with a panic.
 
 ## What's only tested
-- Reading the files and the options, and writing each curve into the table. Generated cases check the rules for curves again on the written file.
-- Dot area, smudge screening and the other reasons for refusing an ink.
+- Parsing the files and the options, the default spread and tolerance, the report and the exit codes. Generated cases check the rules for curves again on the written file, with several inks on different scales and their rows mixed.
+- That a smudge doesn't bend the curve, as rule 6 in NOTES.md words it. That's tried on generated noisy sets of three to five sheets, and by sweeping each patch of three identical sheets. In that sweep, a blemish that's too faint to be reported moves the fit by less than a third of the tolerance.
+- Dot area, what `--tolerance` decides, and the other reasons for refusing an ink.
 - That the fit is the closest rising one, against the textbook formula.
 - That good strips get a curve, which is smooth and reaches the target, and that the expected error is right. These use a simulated press. No real press data has been tried.
-- That an input is never overwritten, and that a crash or a failing disk leaves the old table or the new one.
+- That a link to an input counts as that input, and that a crash or a failing disk leaves the old table or the new one.
 - Size: four 16-bit curves with 327,680 readings take about a second.
