@@ -62,7 +62,7 @@ The proofs rely on the claims of Stet's standard and CSV libraries. They don't s
 - Indexes, arithmetic, and that a spline's points rise. If one of those checks failed, the run would stop with a panic.
 
 ## What's only tested
-- Parsing the files and the options, the default spread and tolerance, the report and the exit codes. Generated cases check the rules for curves again on the written file, with several inks on different scales and their rows mixed.
+- Parsing the files and the options, sorting the readings by ink and sheet, the default spread and tolerance, the report and the exit codes. Generated cases check the rules for curves again on the written file, with several inks on different scales and their rows mixed.
 - That a smudge doesn't bend the curve, as rule 6 in NOTES.md words it. That's tried on generated noisy sets of three to five sheets, and by sweeping each patch of three identical sheets. In that sweep, a blemish that's too faint to be reported moves the fit by less than a third of the tolerance.
 - Dot area, what `--tolerance` decides, and the other reasons for refusing an ink.
 - That the fit is the closest rising one, against the textbook formula.
