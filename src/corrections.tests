@@ -142,6 +142,28 @@ test "on noisy sheets, a smudged or scuffed paper or tint patch is as if it were
   expect named_in(smudged).sorted() == (named_in(without) + [("{at + 1}", patch.level)]).sorted()
 }
 
+test "a smudge that's measured again doesn't outvote the clean sheets" {
+  step = each(0, 4)
+  times = each(2, 3)
+  var sheets = identical_sheets()
+  clean = correction_of(linear(255), sheets)
+  sheets[1].patches[step].density += 0.07
+  smudge = sheets[1].patches[step]
+  sheets[1].patches.grow_by(times - 1, smudge)
+  smudged = outcome_of(linear(255), sheets)
+  expect named_in(smudged) == List.filled(times, (sheets[1].name, smudge.level))
+  expect smudged.verdict == :corrected(clean)
+}
+
+test "a smudge doesn't confirm itself at a level that no other sheet has" {
+  var sheets = identical_sheets()
+  clean = correction_of(linear(255), sheets)
+  sheets[1].patches.grow_by(2, Patch { level: 38, density: 0.39 })
+  smudged = outcome_of(linear(255), sheets)
+  expect named_in(smudged) == [("2", 38), ("2", 38)]
+  expect smudged.verdict == :corrected(clean)
+}
+
 test "a smudged tint has no say in whether a solid is smudged" {
   var sheets = Press { spread: 2.8, noise: 0.016, seed: 131156 }.print(linear(100), steps: 10)
   sheets.truncate(4)
