@@ -164,6 +164,41 @@ test "a smudge doesn't confirm itself at a level that no other sheet has" {
   expect smudged.verdict == :corrected(clean)
 }
 
+// In hundredths of density.
+type Blemish = Int where -15 <= it <= 15
+
+test "however often a sheet's patches are measured, it has no more say than another sheet" (
+  seed: u64,
+  count: SheetCount,
+  repeated: List<(u8, u8, Blemish, Step)>,
+) {
+  var once = Press { spread: 1.5, noise: 0.005, seed }.print(linear(100), steps: 4)
+  once.truncate(count)
+  for (sheet, step, blemish, _) in repeated.first_items(1) {
+    once[Int(sheet) % count].patches[Int(step) % 5].density += DensityUnits.units(100 * blemish)
+  }
+
+  var again = copy once
+  for (sheet, step, _, times) in repeated {
+    at = Int(sheet) % count
+    again[at].patches.grow_by(times, once[at].patches[Int(step) % 5])
+  }
+
+  expected = outcome_of(linear(100), once)
+  outcome = outcome_of(linear(100), again)
+  expect Set.of(named_in(outcome)) == Set.of(named_in(expected))
+  (:corrected(first), :corrected(second)) = (expected.verdict, outcome.verdict) else {
+    expect outcome.verdict == expected.verdict
+    return
+  }
+
+  // The mean of equal floats can differ from them in its last digit.
+  expect second.curve == first.curve
+  for level, forecast in first.forecasts {
+    expect (second.forecasts[level].before - forecast.before).abs() < 1e-9
+  }
+}
+
 test "a smudged tint has no say in whether a solid is smudged" {
   var sheets = Press { spread: 2.8, noise: 0.016, seed: 131156 }.print(linear(100), steps: 10)
   sheets.truncate(4)

@@ -44,6 +44,9 @@ pub fn screen(samples: [Sample], tolerance: Tolerance) -> Screened {
   claim result.averages.sum(average => average.count) + result.left_out.size == samples.size
   claim every average in result.averages { average.count >= 2 }
 
+  // A sheet can't vouch for itself, however often it was measured.
+  claim every average in result.averages { is_on_two_sheets(samples, average.level) }
+
   var screened = Screened {}
   by_level = samples.sorted_by(sample => sample.level)
   groups = by_level.chunks_by(sample => sample.level)
@@ -66,6 +69,14 @@ pub fn screen(samples: [Sample], tolerance: Tolerance) -> Screened {
   }
 
   screened
+}
+
+spec fn is_on_two_sheets(samples: [Sample], level: Int) -> Bool {
+  any first in samples {
+    any second in samples {
+      first.level == level and second.level == level and first.sheet != second.sheet
+    }
+  }
 }
 
 // A smudge pulls the median toward itself, which can put a clean reading on the other side beyond
