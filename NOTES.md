@@ -24,7 +24,8 @@
 - Each sheet's tints are measured against its own solid, unless that's smudged, and against one paper density for all of the ink's sheets.
 - A reading is a smudge if it's beyond the tolerance in dot area, or in density as a percentage of the way from paper to solid.
 - A level's worst reading is set aside before the others are judged, and the median is taken again, up to eight times. Readings that tie for worst are set aside together. The last median that has a clean majority is used.
-- A level is left out whole unless at least two of its readings are clean, and they're a majority. A blemish that's the same on most sheets isn't seen as a smudge.
+- Each sheet has one vote in a level's median, majority and mean. If it has several readings of that level, they share the vote.
+- A level is left out whole unless its clean readings are from at least two sheets, and have most of the votes. A blemish that's the same on most sheets isn't seen as a smudge.
 - An ink also gets no new curve if:
   - it was measured on fewer than three sheets, or not at all
   - its paper level is missing or left out, or averages more than the tolerance from 0%

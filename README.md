@@ -51,7 +51,7 @@ These hold for any readings, target and options, once they've been parsed:
 - **Solids.** An ink gets no new curve if two sheets' solid densities differ by more than `--max-solid-spread`, or if a sheet has no solid. A sheet's solid density is a median of its patches at the solid level. With three sheets or more, that check refuses nothing else.
 - **The saved table** has one line for each level of each ink, with the plate value from its new curve, or from the curve in use if it was refused. What the `expected_error` column holds is only tested.
 - **Files.** A run saves one file at most, which is `--out`, and only after finding that it isn't the same file as any input. That doesn't cover another program moving files during the run.
-- **Screening** accounts for every reading: the number averaged and the number left out add up, and each average has at least two. Which ones it leaves out is only tested.
+- **Screening** accounts for every reading: the number averaged and the number left out add up, each average has at least two, and a level that's on only one sheet is never used. Which ones it leaves out is only tested.
 - **The isotonic fit's** pooled points never fall, and their weights add up to those of the points that it was given.
 
 The proofs rely on the claims of Stet's standard and CSV libraries. They don't say that an ink gets a new curve, that the curve is a good one, or that the program can't panic.
@@ -64,6 +64,7 @@ The proofs rely on the claims of Stet's standard and CSV libraries. They don't s
 ## What's only tested
 - Parsing the files and the options, sorting the readings by ink and sheet, the default spread and tolerance, the report and the exit codes. Generated cases check the rules for curves again on the written file, with several inks on different scales and their rows mixed.
 - That a smudge doesn't bend the curve, as rule 6 in NOTES.md words it. That's tried on generated noisy sets of three to five sheets, and by sweeping each patch of three identical sheets. In that sweep, a blemish that's too faint to be reported moves the fit by less than a third of the tolerance.
+- That measuring a patch again gives its sheet no more say in screening or in a level's average.
 - Dot area, what `--tolerance` decides, and the other reasons for refusing an ink.
 - That the fit is the closest rising one, against the textbook formula.
 - That good strips get a curve, which is smooth and reaches the target, and that the expected error is right. These use a simulated press. No real press data has been tried.

@@ -199,6 +199,14 @@ test "however often a sheet's patches are measured, it has no more say than anot
   }
 }
 
+test "a tint that's measured again has no more say in whether a solid is smudged" {
+  var sheets = Press { spread: 1.5, noise: 0.005, seed: 0 }.print(linear(100), steps: 4)
+  sheets[3].patches[4].density += 0.04
+  expect named_in(outcome_of(linear(100), sheets)) == [("4", 100)]
+  sheets[3].patches.push(sheets[3].patches[1])
+  expect named_in(outcome_of(linear(100), sheets)) == [("4", 100)]
+}
+
 test "a smudged tint has no say in whether a solid is smudged" {
   var sheets = Press { spread: 2.8, noise: 0.016, seed: 131156 }.print(linear(100), steps: 10)
   sheets.truncate(4)

@@ -1,30 +1,40 @@
 // Chooses the densities that stand for 0% and 100%. A smudge in one of those would shift every tint
 // that's measured against it, so it has to be found before the tints are screened.
-import ./densities { Density, Sheet }
-import ./smudges { Tolerance, Tone }
+import ./densities { Density, DensityUnits, Sheet }
+import ./smudges { Sample, Tolerance, Tone }
+import ./votes
 
 // A paper patch, and the solid of its sheet.
-data PaperPatch { density: Density, solid: Density }
+data PaperPatch { sheet: Text, density: Density, solid: Density }
 
 // The median of all the sheets' paper patches, without the smudged ones, or none if there are no
 // such patches. `solids` has each sheet's solid.
 pub fn clean_paper(sheets: [Sheet], solids: [Density], tolerance: Tolerance) -> Density? {
   var patches = List<PaperPatch>()
   for at, sheet in sheets {
-    for density in sheet.densities_at(0) { patches.push(PaperPatch { density, solid: solids[at] }) }
+    for density in sheet.densities_at(0) {
+      patches.push(PaperPatch { sheet: sheet.name, density, solid: solids[at] })
+    }
   }
 
-  var paper = try densities.median(patches.map(patch => patch.density))
+  if patches.is_empty() { return none }
+  var paper = median_paper(patches)
   for _ in 0..smudges.max_rounds {
     if solids.any(solid => solid <= paper) { break }  // There's no scale to judge them on.
     patches = smudges.without_worst(patches, tolerance, patch => {
-      Tone.of(patch.density, paper, patch.solid)
+      Sample { sheet: patch.sheet, level: 0, tone: Tone.of(patch.density, paper, patch.solid) }
     }) else break
 
-    paper = densities.median(patches.map(patch => patch.density)) else panic("some are kept")
+    paper = median_paper(patches)
   }
 
   paper
+}
+
+fn median_paper(patches: [PaperPatch]) -> Density {
+  shares = votes.shares(patches.map(patch => patch.sheet[..]))
+  units = votes.median(patches.map(patch => F64(patch.density.units)), shares)
+  DensityUnits.units(units.floor().to_int() else panic("it's between two densities"))
 }
 
 // Returns the solid to measure each sheet's tints against. That's its own, from `solids`, unless
@@ -72,20 +82,22 @@ fn Scale.stand_in(self, patches: [Density], usual: Density) -> Density? {
 
 // The clean median of each tint level, with each sheet measured against its own solid.
 fn Scale.usual_tints(self, sheets: [Sheet], solids: [Density], solid_level: Int) -> Map<Int, Tone> {
-  var by_level = Map<Int, List<Tone>>()
+  var by_level = Map<Int, List<Sample>>()
   for at, sheet in sheets {
     for patch in sheet.patches {
       if 0 < patch.level < solid_level {
-        by_level.get_or_insert(patch.level, []).push(Tone.of(patch.density, @paper, solids[at]))
+        tone = Tone.of(patch.density, @paper, solids[at])
+        sample = Sample { sheet: sheet.name, level: patch.level, tone }
+        by_level.get_or_insert(patch.level, []).push(sample)
       }
     }
   }
 
-  Map.of_pairs(by_level.map((level, tones) => (level, smudges.clean_middle(tones, @tolerance))))
+  Map.of_pairs(by_level.map((level, group) => (level, smudges.clean_middle(group, @tolerance))))
 }
 
 // Whether a sheet's dot areas are nearer to `tints` in all against `other` than against `own`. A
-// tint that's odd either way is a smudge itself, and has no say.
+// tint that's odd either way is a smudge itself, and has no say. A level's readings share its say.
 fn Scale.fits_better(
   self,
   sheet: Sheet,
@@ -93,13 +105,17 @@ fn Scale.fits_better(
   other: Density,
   own: Density,
 ) -> Bool {
+  var readings = Map<Int, Int>()
+  for patch in sheet.patches { readings.increment(patch.level) }
+
   var gained = 0.0
   for patch in sheet.patches {
     usual = tints.get(patch.level) else continue
     before = Tone.of(patch.density, @paper, own)
     after = Tone.of(patch.density, @paper, other)
     if min(before.distance(usual), after.distance(usual)) <= @tolerance {
-      gained += (before.area - usual.area).abs() - (after.area - usual.area).abs()
+      times = readings.get(patch.level) else panic("every level was counted")
+      gained += ((before.area - usual.area).abs() - (after.area - usual.area).abs()) / F64(times)
     }
   }
 

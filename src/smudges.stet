@@ -1,6 +1,6 @@
 // Screens out smudges, by comparing the readings of each level with one another.
-import sorted
 import ./densities { Density }
+import ./votes
 
 // A reading, on two scales that each run from 0 for paper to 100 for solid. `area` is its apparent
 // dot area, and `depth` is linear in density. A smudge in the shadows hardly changes the area, and
@@ -27,7 +27,7 @@ pub data Sample { sheet: Text, level: Int, tone: Tone }
 // How far a sample may be from its level's median, in points. At half the scale, nothing is odd.
 pub type Tolerance = F64 where 0.0 < it < 50.0, "has to be above 0 and below 50"
 
-// The mean area of the `count` clean patches of one level.
+// The mean area of the `count` clean patches of one level, with each sheet counting the same.
 pub data Average { level: Int, area: F64, count: Size }
 
 // Both lists are in order of level.
@@ -37,8 +37,9 @@ pub data Screened { averages: List<Average> = [], left_out: List<Sample> = [] }
 // quadratic time, and among that many readings, one more smudge hardly moves the median.
 pub const max_rounds = 8
 
-// A sample is a smudge if it's further than `tolerance` from its level's clean median. Unless at
-// least two samples of a level are clean, and they're a majority, the whole level is left out.
+// A sample is a smudge if it's further than `tolerance` from its level's clean median. Unless a
+// level's clean samples are from two sheets or more, and have most of its votes, it's left out
+// whole.
 pub fn screen(samples: [Sample], tolerance: Tolerance) -> Screened {
   // No reading is dropped without a word, and no level rests on just one.
   claim result.averages.sum(average => average.count) + result.left_out.size == samples.size
@@ -54,18 +55,17 @@ pub fn screen(samples: [Sample], tolerance: Tolerance) -> Screened {
     invariant screened.averages.sum(average => average.count) + screened.left_out.size
       == groups[..at].sum(done => done.size)
 
-    tones = group.map(sample => sample.tone)
-    middle = clean_middle(tones, tolerance)
-    clean = tones.filter(tone => is_near(tone, middle, tolerance))
-    if not is_enough(clean.size, group.size) {
+    middle = clean_middle(group, tolerance)
+    clean = group.filter(sample => sample.is_near(middle, tolerance))
+    has_two_sheets = clean.any(sample => sample.sheet != clean[0].sheet)
+    if not (has_two_sheets and has_majority(group, middle, tolerance)) {
       screened.left_out.extend(group)
       continue
     }
 
-    // They're added in order of size, so that the order of a file's rows can't tip a rounding.
-    area = clean.map(tone => tone.area).sorted_by(each => each).sum() / F64(clean.size)
+    area = votes.mean(clean.map(sample => sample.tone.area), shares_of(clean))
     screened.averages.push(Average { level: group[0].level, area, count: clean.size })
-    screened.left_out.extend(group.filter(sample => not is_near(sample.tone, middle, tolerance)))
+    screened.left_out.extend(group.filter(sample => not sample.is_near(middle, tolerance)))
   }
 
   screened
@@ -81,49 +81,62 @@ spec fn is_on_two_sheets(samples: [Sample], level: Int) -> Bool {
 
 // A smudge pulls the median toward itself, which can put a clean reading on the other side beyond
 // the tolerance. So the worst reading is set aside first, and the median is taken again.
-pub fn clean_middle(tones: [Tone], tolerance: Tolerance) -> Tone {
-  var middle = middle_of(tones)
+pub fn clean_middle(samples: [Sample], tolerance: Tolerance) -> Tone {
+  var middle = middle_of(samples)
 
   // Most levels are clean.
-  if tones.all(tone => is_near(tone, middle, tolerance)) { return middle }
+  if samples.all(sample => sample.is_near(middle, tolerance)) { return middle }
 
-  var kept = copy tones
+  var kept = copy samples
   for _ in 0..max_rounds {
-    kept = without_worst(kept, tolerance, tone => tone) else break
+    kept = without_worst(kept, tolerance, sample => sample) else break
     next = middle_of(kept)
 
     // In heavy noise, the median can drift to one end of the readings, where too few agree with it.
-    if is_enough(tones.count(tone => is_near(tone, next, tolerance)), tones.size) { middle = next }
+    if has_majority(samples, next, tolerance) { middle = next }
   }
 
   middle
 }
 
-fn is_enough(clean: Size, all: Size) -> Bool { clean >= 2 and 2 * clean > all }
+// Whether the samples that are near `middle` have most of the votes.
+fn has_majority(samples: [Sample], middle: Tone, tolerance: Tolerance) -> Bool {
+  shares = shares_of(samples)
+  var near = 0.0
+  for at, sample in samples {
+    if sample.is_near(middle, tolerance) { near += shares[at] }
+  }
+
+  votes.is_majority(near, shares.sum())
+}
 
 // Drops the reading that's furthest from the median, with any that tie, so their order can't
 // matter. Returns none if they're all within the tolerance, or all tie.
-pub fn without_worst<T: Plain>(
+pub fn without_worst<T: Copy + Owned>(
   readings: [T],
   tolerance: Tolerance,
-  tone_of: fn(T) -> Tone,
+  sample_of: fn(T) -> Sample,
 ) -> List<T>? {
-  middle = middle_of(readings.map(tone_of))
-  worst = try readings.map(reading => tone_of(reading).distance(middle)).max()
+  samples = readings.map(sample_of)
+  middle = middle_of(samples)
+  worst = try samples.map(sample => sample.tone.distance(middle)).max()
   if worst <= tolerance { return none }
-  others = readings.filter(reading => tone_of(reading).distance(middle) < worst)
+  others = readings.filter(reading => sample_of(reading).tone.distance(middle) < worst)
   if others.is_empty() { none } else { others }
 }
 
-fn is_near(tone: Tone, middle: Tone, tolerance: Tolerance) -> Bool {
-  tone.distance(middle) <= tolerance
+fn Sample.is_near(self, middle: Tone, tolerance: Tolerance) -> Bool {
+  @tone.distance(middle) <= tolerance
 }
 
-fn middle_of(tones: [Tone]) -> Tone {
-  Tone { area: median(tones.map(tone => tone.area)), depth: median(tones.map(tone => tone.depth)) }
+fn middle_of(samples: [Sample]) -> Tone {
+  shares = shares_of(samples)
+  Tone {
+    area: votes.median(samples.map(sample => sample.tone.area), shares),
+    depth: votes.median(samples.map(sample => sample.tone.depth), shares),
+  }
 }
 
-fn median(values: [F64]) -> F64 {
-  quantiles = sorted.quantiles(values, [0.5]) else panic("a level has a sample, which is a number")
-  quantiles[0]
+fn shares_of(samples: [Sample]) -> List<F64> {
+  votes.shares(samples.map(sample => sample.sheet[..]))
 }

@@ -30,7 +30,8 @@ test "a level with no clean majority is left out whole" {
 }
 
 test "levels are screened apart, in whatever order they come" {
-  samples = samples_at(80, [94.0]) + samples_at(40, [66.0, 68.0]) + samples_at(80, [96.0])
+  shadows = samples_at(80, [94.0, 96.0])
+  samples = [shadows[0]] + samples_at(40, [66.0, 68.0]) + [shadows[1]]
   expect screen(samples, 5.0).averages
     == [Average { level: 40, area: 67.0, count: 2 }, Average { level: 80, area: 95.0, count: 2 }]
 }
