@@ -82,6 +82,16 @@ test "an unsteady ink keeps its curve, and the others are still corrected" with 
   })
 }
 
+test "a smudge beside a thin solid doesn't make the ink pass as steady" with scenarios {
+  strips = strip_rows("black", ["1.2", "1.0", "1.2"]) + "2,black,10,1.4\n"
+  with_files(linear_rows("black"), strips, () => {
+    result = run_command(command)
+    expect result.exit_code == 1 and plates_of("black") == linear(10).entries
+    expect result.stdout
+      == "black: NO NEW CURVE, because the solid patches on sheet 2 disagree, at 1 and 1.4\n"
+  })
+}
+
 test "a table can be read back as the curves in use" with scenarios {
   with_files(linear_rows("black") + linear_rows("cyan"), strip_rows("black"), () => {
     expect run_command(command).exit_code == 1
