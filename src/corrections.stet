@@ -32,6 +32,7 @@ pub fn correct(ink: Ink, target: Target, limits: Limits) -> Outcome {
   claim if result.verdict is :corrected(correction) {
     curves.is_within_step(ink.in_use, correction.curve, limits.max_step)
       and solids.is_steady(ink.sheets, ink.in_use.entries.size - 1, limits.max_solid_spread)
+      and solids.have_close_solids(ink.sheets, ink.in_use.entries.size - 1, limits.max_solid_spread)
   }
 
   samples = steady_samples(ink, limits) catch refusal {

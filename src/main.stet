@@ -74,6 +74,7 @@ spec fn are_within_limits(results: [InkResult], inks: [Ink], options: Options) -
       and if results[at].outcome.verdict is :corrected(correction) {
         curves.is_within_step(ink.in_use, correction.curve, options.max_step else five_percent)
           and solids.is_steady(ink.sheets, solid, options.max_solid_spread)
+          and solids.have_close_solids(ink.sheets, solid, options.max_solid_spread)
       }
   }
 }

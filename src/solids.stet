@@ -51,6 +51,22 @@ spec fn do_all_agree(sheets: [Sheet], solid_level: Int, max_spread: DensityUnits
     }
 }
 
+// Any two sheets have solid patches that really read within `max_spread` of each other.
+pub spec fn have_close_solids(sheets: [Sheet], solid_level: Int, max_spread: DensityUnits) -> Bool {
+  every first in sheets {
+    every second in sheets {
+      any a in first.patches {
+        any b in second.patches {
+          a.level == solid_level
+            and b.level == solid_level
+            and a.density - b.density <= max_spread
+            and b.density - a.density <= max_spread
+        }
+      }
+    }
+  }
+}
+
 // A sheet that's plainly odd is never called steady, and patches that all agree always are.
 pub proof fn steadiness_follows_the_patches(
   sheets: [Sheet],
@@ -70,6 +86,7 @@ pub proof fn steadiness_follows_the_patches(
 // would hide the variation that this looks for.
 pub fn steady_solids(sheets: [Sheet], solid_level: Int, max_spread: DensityUnits) -> List<Density> {
   claim succeeds == (sheets.size >= 3 and is_steady(sheets, solid_level, max_spread))
+  claim if succeeds { have_close_solids(sheets, solid_level, max_spread) }
   claim if succeeds { result.size == sheets.size }
   claim if succeeds {
     every at, sheet in sheets { sheet.has_median(solid_level, result[at]) }
