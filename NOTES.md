@@ -21,6 +21,7 @@
 
 ## Other rules
 - A sheet's solid density is the median of its solid patches. An odd sheet is never dropped as a smudge before the solids are compared.
+- A sheet's own solids disagree if its two middle ones are further apart than another sheet's, by more than twice the allowed spread. That refuses the ink, since their median could hide a sheet that's too light or too dark.
 - Each sheet's tints are measured against its own solid, unless that's smudged, and against one paper density for all of the ink's sheets.
 - A reading is a smudge if it's beyond the tolerance in dot area, or in density as a percentage of the way from paper to solid.
 - A level's worst reading is set aside before the others are judged, and the median is taken again, up to eight times. Readings that tie for worst are set aside together. The last median that has a clean majority is used.

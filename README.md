@@ -48,7 +48,7 @@ The expected error comes from the fitted curve, so it doesn't include noise in t
 These hold for any readings, target and options, once they've been parsed:
 - **Curves.** A new curve has one whole-number entry for each level of the curve in use, never decreases, and keeps blank paper and solid ink unchanged.
 - **The step.** No entry moves further than `--max-step`, or without it, 5% of that ink's scale, rounded up.
-- **Solids.** An ink gets no new curve if two sheets' solid densities differ by more than `--max-solid-spread`, or if a sheet has no solid. A sheet's solid density is a median of its patches at the solid level. With three sheets or more, that check refuses nothing else.
+- **Solids.** An ink gets no new curve if two sheets' solid densities differ by more than `--max-solid-spread`, or if a sheet has no solid. A sheet's solid density is a median of its patches at the solid level. Nor does it get one unless every two sheets have solid patches that really read within that spread of each other. With three sheets or more, the only other thing that this check refuses is a sheet whose own solids disagree, as NOTES.md words it. Solid patches that are all within the spread always pass.
 - **The saved table** has one line for each level of each ink, with the plate value from its new curve, or from the curve in use if it was refused. What the `expected_error` column holds is only tested.
 - **Files.** A run saves one file at most, which is `--out`, and only after finding that it isn't the same file as any input. That doesn't cover another program moving files during the run.
 - **Screening** accounts for every reading: the number averaged and the number left out add up, each average has at least two, and a level that's on only one sheet is never used. Which ones it leaves out is only tested.

@@ -33,6 +33,28 @@ pub fn Sheet.density_at(self, level: Int) -> Density? {
   median(@densities_at(level))
 }
 
+// The two readings that a median is halfway between. Of an odd number, they're the same one.
+pub data MiddlePair { lighter: Density, darker: Density }
+
+pub fn MiddlePair.gap(self) -> DensityUnits { @darker - @lighter }
+
+pub fn Sheet.middle_pair(self, level: Int) -> MiddlePair? {
+  claim (result is none) == every patch in @patches { patch.level != level }
+  claim if result is some(pair) {
+    (any patch in @patches { patch.level == level and patch.density == pair.lighter })
+      and any patch in @patches { patch.level == level and patch.density == pair.darker }
+  }
+
+  claim if result is some(pair) and @density_at(level) is some(middle) {
+    both = pair.lighter.units + pair.darker.units
+    both - 1 <= 2 * middle.units <= both
+  }
+
+  rising = @densities_at(level).sorted()
+  if rising.is_empty() { return none }
+  MiddlePair { lighter: rising[(rising.size - 1) / 2], darker: rising[rising.size / 2] }
+}
+
 // At least half of the patches at `level` are as light as `middle`, and at least half are as dark.
 // It counts the patches itself, so that a slip in the code that finds them can't change it too.
 pub spec fn Sheet.has_median(self, level: Int, middle: Density) -> Bool {

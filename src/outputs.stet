@@ -142,6 +142,10 @@ fn explanation(refusal: Refusal) -> Text {
     :solid_varies(lightest, darkest) => {
       "its solid density varies too much, from {density_text(lightest)} to {density_text(darkest)}"
     }
+    :split_solid(sheet, lighter, darker) => {
+      readings = "{density_text(lighter)} and {density_text(darker)}"
+      "the solid patches on sheet {printable(sheet)} disagree, at {readings}"
+    }
     :no_paper => "it has too few paper patches that agree"
     :faint_solid(sheet) => "the solid on sheet {printable(sheet)} is too faint to tell from paper"
     :gap(low, high) => "it has no usable patch between plate values {low} and {high}"

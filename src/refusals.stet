@@ -5,6 +5,7 @@ pub type Refusal =
   | too_few_sheets(found: Int, needed: Int)
   | no_solid(sheet: Text)
   | solid_varies(lightest: Density, darkest: Density)
+  | split_solid(sheet: Text, lighter: Density, darker: Density)
   | no_paper
   | faint_solid(sheet: Text)
   | gap(low_plate: Int, high_plate: Int)

@@ -17,6 +17,17 @@ pub spec fn is_steady(sheets: [Sheet], solid_level: Int, max_spread: DensityUnit
   }
 }
 
+// No sheet's two middle solid patches are further apart than another's by over twice `max_spread`.
+spec fn has_no_split_solid(sheets: [Sheet], solid_level: Int, max_spread: DensityUnits) -> Bool {
+  every first in sheets {
+    every second in sheets {
+      first.middle_pair(solid_level) is some(a)
+        and second.middle_pair(solid_level) is some(b)
+        and a.gap().units - b.gap().units <= 2 * max_spread.units
+    }
+  }
+}
+
 // This and `do_all_agree` speak only of the patches as they were read. Here, some sheet's solid
 // patches are all more than `max_spread` darker than all of another's, or a sheet has none.
 spec fn has_odd_sheet(sheets: [Sheet], solid_level: Int, max_spread: DensityUnits) -> Bool {
@@ -79,13 +90,17 @@ pub proof fn steadiness_follows_the_patches(
 
   claim if do_all_agree(sheets, solid_level, max_spread) {
     is_steady(sheets, solid_level, max_spread)
+      and has_no_split_solid(sheets, solid_level, max_spread)
   }
 }
 
 // Returns each sheet's solid density. An odd sheet is never dropped as a smudge here, since that
 // would hide the variation that this looks for.
 pub fn steady_solids(sheets: [Sheet], solid_level: Int, max_spread: DensityUnits) -> List<Density> {
-  claim succeeds == (sheets.size >= 3 and is_steady(sheets, solid_level, max_spread))
+  claim succeeds
+    == (sheets.size >= 3
+      and is_steady(sheets, solid_level, max_spread)
+      and has_no_split_solid(sheets, solid_level, max_spread))
   claim if succeeds { have_close_solids(sheets, solid_level, max_spread) }
   claim if succeeds { result.size == sheets.size }
   claim if succeeds {
@@ -100,5 +115,21 @@ pub fn steady_solids(sheets: [Sheet], solid_level: Int, max_spread: DensityUnits
 
   (some(lightest), some(darkest)) = (solids.min(), solids.max()) else panic("there are sheets")
   if darkest - lightest > max_spread { fail Refusal.solid_varies(lightest, darkest) }
+  check_for_split_solid(sheets, solid_level, max_spread)
   solids
+}
+
+// Halfway between a thin solid and a smudged one, a sheet's median can match another sheet's,
+// though both patches are more than `max_spread` from it. Patches that differ in the same way on
+// every sheet are uneven inking across the press, and not variation between sheets.
+fn check_for_split_solid(sheets: [Sheet], solid_level: Int, max_spread: DensityUnits) {
+  claim succeeds == has_no_split_solid(sheets, solid_level, max_spread)
+
+  pairs = sheets.map(sheet => sheet.middle_pair(solid_level) else panic("each sheet has a solid"))
+  narrowest = pairs.map(pair => pair.gap()).min() else panic("there are sheets")
+  for at, pair in pairs {
+    if pair.gap() - narrowest > max_spread + max_spread {
+      fail Refusal.split_solid(sheets[at].name, pair.lighter, pair.darker)
+    }
+  }
 }

@@ -28,6 +28,16 @@ test "several solids on one sheet count as their median" {
   expect steady_solids(sheets_of([[0.9, 1.4, 0.92], [0.9], [0.9]]), 100, 0.1) == [0.92, 0.9, 0.9]
 }
 
+test "two solids may be the spread to each side of the other sheets', and no further" {
+  expect steady_solids(sheets_of([[0.9], [1.0, 0.8], [0.9]]), 100, 0.1) == [0.9, 0.9, 0.9]
+  split = sheets_of([[0.9], [1.0001, 0.7999], [0.9]])
+  expect steady_solids(split, 100, 0.1) fails :split_solid("2", 0.7999, 1.0001)
+}
+
+test "solids that are uneven in the same way on every sheet are steady" {
+  expect steady_solids(sheets_of([[0.8, 1.0], [0.8, 1.0], [0.8, 1.0]]), 100, 0) == [0.9, 0.9, 0.9]
+}
+
 test "steadiness can't be judged without three sheets that each have a solid" {
   expect steady_solids([], 100, 0.1) fails :too_few_sheets(0, 3)
   expect steady_solids(sheets_of([[0.9], [0.9]]), 100, 0.1) fails :too_few_sheets(2, 3)
