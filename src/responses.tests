@@ -96,3 +96,10 @@ test "one tint is enough to show that a solid is smudged" {
   sheets = solids.map(solid => sheet_of("a", [(0, 0.22), (50, 0.713), (100, solid)]))
   expect first_area(sheets, solids) == "102.84"  // (1 - 10^-0.97) / (1 - 10^-0.88)
 }
+
+test "a hair of noise in plugged shadows doesn't move the point where they plug" {
+  plugs_at = each(60, 70)
+  open = List.filled_by(plugs_at / 10, at => (10 * at, F64(1000 * at) / F64(plugs_at)))
+  plugged = [(plugs_at, 100.0), (80, 99.9), (90, 99.9), (95, 99.9), (98, 99.9)]
+  expect fit(averages_of(open + plugged), linear(), 5.0).at(F64(plugs_at)) >= 99.9
+}
