@@ -103,3 +103,30 @@ test "a hair of noise in plugged shadows doesn't move the point where they plug"
   plugged = [(plugs_at, 100.0), (80, 99.9), (90, 99.9), (95, 99.9), (98, 99.9)]
   expect fit(averages_of(open + plugged), linear(), 5.0).at(F64(plugs_at)) >= 99.9
 }
+
+type Width = Int where 1 <= it <= 8
+type Tenths = Int where -10 <= it <= 10
+
+// Each tint is some plate values past the last, and prints darker by `rise`, if there is one.
+data DrawnTint { width: Width, rise: u8?, noise: Tenths }
+
+test "on any press that never falls, the fit is no further out at a patch than the noise" (
+  drawn: [DrawnTint; 12],
+) {
+  total_rise = drawn.sum(tint => Int(tint.rise else 0)) + 1
+  var truth = List<(Int, F64)>(), readings: List<(Int, F64)> = [(0, 0.0)]
+  var level = 0, risen = 0, noise = 0.0
+  for tint in drawn {
+    level += tint.width
+    risen += Int(tint.rise else 0)
+    area = F64(100 * risen) / F64(total_rise)
+    truth.push((level, area))
+    readings.push((level, area + F64(tint.noise) / 10.0))
+    noise = max(noise, F64(tint.noise.abs()) / 10.0)
+  }
+
+  response = fit(averages_of(readings), Curve(List.filled_by(level + 2, at => at)), 5.0)
+  for (plate, area) in truth {
+    expect (response.at(F64(plate)) - area).abs() <= noise + 1e-9
+  }
+}
