@@ -40,7 +40,7 @@ All are CSV, with a header row.
 The exit code is 0 if every ink got a new curve, 1 if the table was written but some ink didn't, 2 for bad input or options, and 3 if the table or the report couldn't be written.
 
 ## How it works
-Density becomes apparent dot area by the Murray-Davies equation. Readings that are far from their level's median are left out, and a smudged paper or solid patch isn't used to measure the tints. Weighted isotonic regression fits area to plate value, and a monotone cubic joins the fitted points. That curve is inverted at the target, smoothed, rounded and limited to the step.
+Density becomes apparent dot area by the Murray-Davies equation. Readings that are far from their level's median are left out, and a smudged paper or solid patch isn't used to measure the tints. Weighted isotonic regression fits area to plate value, and a monotone cubic joins the fitted points. At each measured tint, it's held between the darkest average up to there and the lightest from there on. That curve is inverted at the target, smoothed, rounded and limited to the step.
 
 The expected error comes from the fitted curve, so it doesn't include noise in the readings or drift on the press.
 
@@ -66,7 +66,7 @@ The proofs rely on the claims of Stet's standard and CSV libraries. They don't s
 - That a smudge doesn't bend the curve, as rule 6 in NOTES.md words it. That's tried on generated noisy sets of three to five sheets, and by sweeping each patch of three identical sheets. In that sweep, a blemish that's too faint to be reported moves the fit by less than a third of the tolerance.
 - That measuring a patch again gives its sheet no more say in screening or in a level's average.
 - Dot area, what `--tolerance` decides, and the other reasons for refusing an ink.
-- That the fit is the closest rising one, against the textbook formula.
+- That the pooled points are the closest rising ones, against the textbook formula. On generated presses of any rising shape, the fitted curve is no further out at a measured tint than the worst noise.
 - That good strips get a curve, which is smooth and reaches the target, and that the expected error is right. These use a simulated press. No real press data has been tried.
 - That a link to an input counts as that input, and that a crash or a failing disk leaves the old table or the new one.
 - Size: four 16-bit curves with 327,680 readings take about a second.

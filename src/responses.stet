@@ -54,14 +54,46 @@ pub fn fit(measured: [Average], in_use: Curve, tolerance: Tolerance) -> Spline {
     }
   }
 
-  inner = isotonic.fit(tints).map(pool => Knot { x: pool.x, y: pool.y.clamp(0.0, 100.0) })
-  response = Spline([Knot { x: 0.0, y: 0.0 }] + inner + [Knot { x: F64(solid), y: 100.0 }])
+  response = rising_curve(tints.sorted_by(tint => tint.x), solid)
   for at, average in averages {
     miss = (response.at(F64(plates[at])) - average.area).abs()
     if miss > tolerance { fail Refusal.not_rising(average.level, miss) }
   }
 
   response
+}
+
+// A curve through the pools' centers alone would round off the ends of a flat stretch, such as
+// plugged shadows. So at each tint it's held between the darkest reading up to there and the
+// lightest from there on. `tints` are in order of x.
+fn rising_curve(tints: [Point], solid: Int) -> Spline {
+  pools = isotonic.fit(tints)
+  centered = paper_to_solid(pools.map(pool => Knot { x: pool.x, y: pool.y }), solid)
+
+  var ceilings = tints.map(tint => tint.y), floors = tints.map(tint => tint.y)
+  for at in 1..tints.size { ceilings[at] = max(ceilings[at], ceilings[at - 1]) }
+  for at in reverse 1..tints.size { floors[at - 1] = min(floors[at - 1], floors[at]) }
+
+  // Rounding merges a center with a tint that it only misses by a float's error.
+  var plates = (tints + pools).map(point => point.x.round_to(6)).sorted_by(x => x)
+  plates.dedup()
+
+  var knots = List<Knot>(), y = 0.0
+  for x in plates {
+    ceiling = ceilings[tints.partition_point(tint => tint.x <= x) - 1]
+    floor = floors[tints.partition_point(tint => tint.x < x)]
+    held = max(floor, min(centered.at(x), ceiling))
+    y = max(y, held)  // Where the cubic is nearly flat, its last digit can fall.
+    knots.push(Knot { x, y })
+  }
+
+  paper_to_solid(knots, solid)
+}
+
+// The curve from 0% to 100% through `tints`. Noise can put one past an end, so it's held there.
+fn paper_to_solid(tints: [Knot], solid: Int) -> Spline {
+  inner = tints.map(tint => Knot { ..tint, y: tint.y.clamp(0.0, 100.0) })
+  Spline([Knot { x: 0.0, y: 0.0 }] + inner + [Knot { x: F64(solid), y: 100.0 }])
 }
 
 // The median was a safe first guess at the paper, but any error in it goes into every highlight.
