@@ -351,6 +351,13 @@ test "a refusal still lists the readings that were left out" {
   expect outcome.left_out.size == 5
 }
 
+test "on a press that drops its smallest dots, the lightest tints still print" {
+  press = Press { spread: 2.8, dropout: 0.05 }
+  curve = correction_of(linear(100), press.print(linear(100), steps: 100)).curve
+  for level in 1..100 { expect press.true_area(curve, level) > 0.0 }
+  expect true_error(press, curve) < 1.5  // One plate value is up to 2.9 points.
+}
+
 test "smoothing evens out a step, and leaves a line and the ends alone" {
   expect smoothed([0.0, 0.0, 0.0, 6.0, 6.0, 6.0], 1) == [0.0, 0.0, 2.0, 4.0, 6.0, 6.0]
   expect smoothed([0.0, 1.0, 2.0, 3.0, 4.0], 9) == [0.0, 1.0, 2.0, 3.0, 4.0]

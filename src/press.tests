@@ -7,6 +7,7 @@ import ./densities { Density, DensityUnits, Patch, Sheet }
 // Each reading is off by up to `noise`, in density. `solids` has each sheet's true solid density.
 pub data Press {
   spread: F64,
+  dropout: F64 = 0.0,  // Dots up to this fraction print nothing, and p is measured from there.
   noise: F64 = 0.0,
   seed: u64 = 1,
   solids: List<F64> = [1.08, 1.09, 1.1, 1.11, 1.12],
@@ -17,7 +18,8 @@ pub fn linear(solid_level: Int) -> Curve { Curve(List.filled_by(solid_level + 1,
 // In percent.
 pub fn Press.true_area(self, curve: Curve, level: Int) -> F64 {
   plate = F64(curve.entries[level]) / F64(curve.entries.size - 1)
-  100.0 * (1.0 - (1.0 - plate).pow(@spread))
+  printing = max(0.0, plate - @dropout) / (1.0 - @dropout)
+  100.0 * (1.0 - (1.0 - printing).pow(@spread))
 }
 
 // Prints the sheets through `curve`, each with `steps` + 1 evenly spaced patches.
