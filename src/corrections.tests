@@ -358,6 +358,24 @@ test "on a press that drops its smallest dots, the lightest tints still print" {
   expect true_error(press, curve) < 1.5  // One plate value is up to 2.9 points.
 }
 
+type DeadPlates = Int where 0 <= it <= 30
+
+test "wherever a press starts to print and plugs, each tint is within a plate value of its target" (
+  dropped: DeadPlates,
+  plugged: DeadPlates,
+  extra_levels: u8,
+) {
+  // It's straight in between, and so is the target, so there's nothing to smooth away.
+  solid = 100 + Int(extra_levels)
+  per_plate = 100.0 / F64(solid - dropped - plugged)
+  areas = List.filled_by(solid + 1, plate => (F64(plate - dropped) * per_plate).clamp(0.0, 100.0))
+  press = Spline(List.filled_by(solid + 1, plate => Knot { x: F64(plate), y: areas[plate] }))
+  no_gain = Target.through([]) else panic("it rises")
+  for level, plate in invert(press, linear(solid), no_gain, solid).curve.entries {
+    expect (areas[plate] - F64(100 * level) / F64(solid)).abs() < per_plate
+  }
+}
+
 test "smoothing evens out a step, and leaves a line and the ends alone" {
   expect smoothed([0.0, 0.0, 0.0, 6.0, 6.0, 6.0], 1) == [0.0, 0.0, 2.0, 4.0, 6.0, 6.0]
   expect smoothed([0.0, 1.0, 2.0, 3.0, 4.0], 9) == [0.0, 1.0, 2.0, 3.0, 4.0]
