@@ -36,5 +36,5 @@
 - These stop the run, and no table is written: a curve in use that breaks rules 1 to 3, a reading for an ink or a level that has no curve, a density outside -1 to 5, and a target that falls or moves its ends.
 - Densities and a target's tints are rounded to four decimal places.
 - Names of inks and sheets are case-sensitive, and column names aren't. Rows may come in any order, and other columns are ignored.
-- Smoothing averages each entry with those up to 5% of the scale away, and over less near the ends.
+- Smoothing averages each entry with those up to 5% of the scale away, and over less near the ends. Paper and solid aren't averaged in, so a curve may jump beside them, past plate values that print no tint.
 - An existing output file is replaced, unless it's one of the inputs.

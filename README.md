@@ -67,6 +67,6 @@ The proofs rely on the claims of Stet's standard and CSV libraries. They don't s
 - That measuring a patch again gives its sheet no more say in screening or in a level's average.
 - Dot area, what `--tolerance` decides, and the other reasons for refusing an ink.
 - That the pooled points are the closest rising ones, against the textbook formula. On generated presses of any rising shape, the fitted curve is no further out at a measured tint than the worst noise.
-- That good strips get a curve, which is smooth and reaches the target, and that the expected error is right. These use a simulated press. No real press data has been tried.
+- That good strips get a curve, which is smooth and reaches the target, and that the expected error is right. These use simulated presses, some of which drop small dots or plug. No real press data has been tried.
 - That a link to an input counts as that input, and that a crash or a failing disk leaves the old table or the new one.
 - Size: four 16-bit curves with 327,680 readings take about a second.

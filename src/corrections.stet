@@ -60,8 +60,11 @@ fn invert(response: Spline, in_use: Curve, target: Target, max_step: Size) -> Co
 
   solid = in_use.solid_level()
   areas = target.areas(solid)
-  ideal = smoothed(areas.map(area => response.inverse(area)), solid / smoothing_divisor)
-  wanted = ideal.map(plate => nearest_printing(response, plate, solid))
+
+  // Paper and solid stay out of the smoothing. Where a press drops its smallest dots or plugs its
+  // largest, they'd pull the nearest tints into plate values that print no tint.
+  ideal = smoothed(areas[1..solid].map(area => response.inverse(area)), solid / smoothing_divisor)
+  wanted = [0] + ideal.map(plate => nearest_printing(response, plate, solid)) + [solid]
   curve = in_use.moved_toward(wanted, max_step)
 
   forecasts = List.filled_by(solid + 1, level => Forecast {
