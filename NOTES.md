@@ -6,6 +6,9 @@
 - **What does the step limit?** We take it as the distance from an entry to the same entry of the curve in use, and not to its neighbor. The default, 5% of the scale, is our choice.
 - **How much solid variation is too much?** By default, more than 0.10 density between the darkest sheet and the lightest. That's our choice too.
 - **Should a solid patch have a tighter tolerance than a tint?** It has the same one, so 1.14 among solids of 1.10 is noise, and isn't reported. On three otherwise identical sheets, that moves a shadow entry by 7 of 255, which is about half a point of dot area before rounding. `--tolerance 4` catches it.
+- **Should a strip need closer patches?** They may be half of the scale apart, and the expected error trusts the curve between them. On a press that drops dots of up to 5%, patches at every 25% leave the 10% tint 7 points too light, with an expected error of 0.1. A tighter limit would refuse short strips.
+- **Should tints that all read the same refuse the ink?** If they all read as paper, say, nothing falls, so the ink gets a new curve and the run exits with 0. Only the large errors in the report show it. A limit on the error would refuse it.
+- **Should two clean readings have to agree with each other?** Each only has to be within the tolerance of their midpoint. So if two of three sheets are smudged at one level, the fainter smudge can be averaged in: 0.713, 0.783 and 0.853 put the level 2.7 points too dark. Asking for more would lose levels that are only noisy.
 
 ## Rules that must always hold
 1. Every table has one whole-number entry for each input level.
@@ -13,7 +16,7 @@
 3. Blank paper stays blank, and solid ink stays solid.
 4. No entry moves further from the curve in use than the allowed step.
 5. An ink whose solid density varies too much between sheets gets no new curve.
-6. A smudge on one sheet doesn't bend the curve. A smudge is a level's worst reading, when that's beyond the tolerance from the level's median. Where the level's other readings agree, so that none would be left out without it:
+6. A smudge on one sheet doesn't bend the curve, even if it's measured again. A smudge is a level's worst reading, when that's beyond the tolerance from the level's median. Where the level's other readings agree, so that none would be left out without it:
    - On paper or a tint, the report names it, the others are kept, and the curve is exactly the one that comes from not measuring that patch.
    - On a solid, rule 5 comes first. Otherwise the report names it, and its sheet is measured against its other solid patches, or else the median of the sheets' solids that agree. But if the sheet's clean tints fit its own solid at least as well, it's inking and not a smudge.
    - A blemish within the tolerance can't be told from noise, so it's averaged in and isn't named. On a solid, it shifts its sheet's tints, and can tip one of them over the tolerance.
@@ -35,6 +38,6 @@
   - the rising fit misses a level's average by more than the tolerance, as with a strip that was read backward
 - These stop the run, and no table is written: a curve in use that breaks rules 1 to 3, a reading for an ink or a level that has no curve, a density outside -1 to 5, and a target that falls or moves its ends.
 - Densities and a target's tints are rounded to four decimal places.
-- Names of inks and sheets are case-sensitive, and column names aren't. Rows may come in any order, and other columns are ignored.
+- Names of inks and sheets are case-sensitive, and column names aren't. Rows may come in any order, and other columns are ignored, though no two may have the same name. A blank line is skipped, but a row of empty cells stops the run.
 - Smoothing averages each entry with those up to 5% of the scale away, and over less near the ends. Paper and solid aren't averaged in, so a curve may jump beside them, past plate values that print no tint.
 - An existing output file is replaced, unless it's one of the inputs.

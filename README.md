@@ -42,7 +42,7 @@ The exit code is 0 if every ink got a new curve, 1 if the table was written but 
 ## How it works
 Density becomes apparent dot area by the Murray-Davies equation. Readings that are far from their level's median are left out, and a smudged paper or solid patch isn't used to measure the tints. Weighted isotonic regression fits area to plate value, and a monotone cubic joins the fitted points. At each measured tint, it's held between the darkest average up to there and the lightest from there on. That curve is inverted at the target, smoothed, rounded and limited to the step.
 
-The expected error comes from the fitted curve, so it doesn't include noise in the readings or drift on the press.
+The expected error comes from the fitted curve, so it doesn't include noise in the readings, drift on the press, or what the press does between the measured tints. With few tints, it can be several points too low.
 
 ## What's proved
 These hold for any readings, target and options, once they've been parsed:
@@ -51,7 +51,7 @@ These hold for any readings, target and options, once they've been parsed:
 - **Solids.** An ink gets no new curve if two sheets' solid densities differ by more than `--max-solid-spread`, or if a sheet has no solid. A sheet's solid density is a median of its patches at the solid level. Nor does it get one unless every two sheets have solid patches that really read within that spread of each other. With three sheets or more, the only other thing that this check refuses is a sheet whose own solids disagree, as NOTES.md words it. Solid patches that are all within the spread always pass.
 - **The saved table** has one line for each level of each ink, with the plate value from its new curve, or from the curve in use if it was refused. What the `expected_error` column holds is only tested.
 - **Files.** A run saves one file at most, which is `--out`, and only after finding that it isn't the same file as any input. That doesn't cover another program moving files during the run.
-- **Screening** accounts for every reading: the number averaged and the number left out add up, each average has at least two, and a level that's on only one sheet is never used. Which ones it leaves out is only tested.
+- **Screening** accounts for every reading: the number averaged and the number left out add up, each average has at least two, and a level that's on only one sheet gets no average. Which ones it leaves out is only tested.
 - **The isotonic fit's** pooled points never fall, and their weights add up to those of the points that it was given.
 
 The proofs rely on the claims of Stet's standard and CSV libraries. They don't say that an ink gets a new curve, that the curve is a good one, or that the program can't panic.
