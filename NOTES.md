@@ -1,14 +1,7 @@
 # Notes
 
 ## Open questions
-- **What is the target?** SPEC.md doesn't give one. The default is the usual newsprint aim of 26 points of gain in the midtones, in whole points. It wasn't checked against a copy of ISO 12647-3. `--target` takes any other, including no gain at all.
-- **Were the strips printed through the curve in use?** We assume so. Strips that bypassed it would give a wrong correction, and the readings can't show which happened.
-- **What does the step limit?** We take it as the distance from an entry to the same entry of the curve in use, and not to its neighbor. The default, 5% of the scale, is our choice.
-- **How much solid variation is too much?** By default, more than 0.10 density between the darkest sheet and the lightest. That's our choice too.
-- **Should a solid patch have a tighter tolerance than a tint?** It has the same one, so 1.14 among solids of 1.10 is noise, and isn't reported. On three otherwise identical sheets, that moves a shadow entry by 7 of 255, which is about half a point of dot area before rounding. `--tolerance 4` catches it.
-- **Should a strip need closer patches?** They may be half of the scale apart, and the expected error trusts the curve between them. On a press that drops dots of up to 5%, patches at every 25% leave the 10% tint 7 points too light, with an expected error of 0.1. A tighter limit would refuse short strips.
-- **Should tints that all read the same refuse the ink?** If they all read as paper, say, nothing falls, so the ink gets a new curve and the run exits with 0. Only the large errors in the report show it. A limit on the error would refuse it.
-- **Should two clean readings have to agree with each other?** Each only has to be within the tolerance of their midpoint. So if two of three sheets are smudged at one level, the fainter smudge can be averaged in: 0.713, 0.783 and 0.853 put the level 2.7 points too dark. Asking for more would lose levels that are only noisy.
+None.
 
 ## Rules that must always hold
 1. Every table has one whole-number entry for each input level.
@@ -21,15 +14,21 @@
    - On a solid, rule 5 comes first. Otherwise the report names it, and its sheet is measured against its other solid patches, or else the median of the sheets' solids that agree. But if the sheet's clean tints fit its own solid at least as well, it's inking and not a smudge.
    - A blemish within the tolerance can't be told from noise, so it's averaged in and isn't named. On a solid, it shifts its sheet's tints, and can tip one of them over the tolerance.
 7. A run never overwrites its inputs, and never leaves half a table in the output file.
+8. Readings that are equally far out are treated alike, and one exactly at the tolerance is kept. That goes for paper and solid patches too.
+9. An ink whose tints barely change across half of the scale keeps its old curve.
+10. Every row of readings counts once, for the ink, sheet and level that it names.
 
 ## Other rules
 - A sheet's solid density is the median of its solid patches. An odd sheet is never dropped as a smudge before the solids are compared.
 - A sheet's own solids disagree if its two middle ones are further apart than another sheet's, by more than twice the allowed spread. That refuses the ink, since their median could hide a sheet that's too light or too dark.
 - Each sheet's tints are measured against its own solid, unless that's smudged, and against one paper density for all of the ink's sheets.
-- A reading is a smudge if it's beyond the tolerance in dot area, or in density as a percentage of the way from paper to solid.
+- A reading is a smudge if it's beyond the tolerance in dot area, or in density as a percentage of the way from paper to solid. The larger of the two is how far out it is. Paper, tints and solids have the same tolerance.
+- Clean readings only have to be near their median, and not near each other.
 - A level's worst reading is set aside before the others are judged, and the median is taken again, up to eight times. Readings that tie for worst are set aside together. The last median that has a clean majority is used.
 - Each sheet has one vote in a level's median, majority and mean. If it has several readings of that level, they share the vote.
 - A level is left out whole unless its clean readings are from at least two sheets, and have most of the votes. A blemish that's the same on most sheets isn't seen as a smudge.
+- An ink's usable levels are paper at 0%, the tints that survive screening, and solid at 100%. Solid counts even if its patches were left out, since the tints were still measured against a solid.
+- If two neighboring usable levels are more than a fifth of the scale apart (in levels, rounded up), a corrected ink's report warns of it. It names only the widest gap, and the lowest of equals. The table and the exit code don't change.
 - An ink also gets no new curve if:
   - it was measured on fewer than three sheets, or not at all
   - its paper level is missing or left out, or averages more than the tolerance from 0%

@@ -44,6 +44,8 @@ Density becomes apparent dot area by the Murray-Davies equation. Readings that a
 
 The expected error comes from the fitted curve, so it doesn't include noise in the readings, drift on the press, or what the press does between the measured tints. With few tints, it can be several points too low.
 
+If two of three sheets are smudged at one level, the fainter smudge can be averaged in. With paper at 0.22 and solid at 1.10, a clean 0.713 beside smudges of 0.783 and 0.9 puts the level 2.7 points too dark, and only the 0.9 is named.
+
 ## What's proved
 These hold for any readings, target and options, once they've been parsed:
 - **Curves.** A new curve has one whole-number entry for each level of the curve in use, never decreases, and keeps blank paper and solid ink unchanged.
