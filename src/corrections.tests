@@ -389,3 +389,32 @@ test "smoothing reaches 5% of the scale to each side" {
   press = Spline([Knot { x: 0.0, y: 0.0 }, Knot { x: 100.0, y: 100.0 }])
   expect invert(press, linear(100), target, 100).curve.entries[43..46] == [43, 44, 48]
 }
+
+// A sheet for each solid, all with the same paper and tints.
+fn sheets_with_solids(readings: [Density]) -> List<Sheet> {
+  List.filled_by(readings.size, at => {
+    var sheet = Sheet { ..identical_sheets()[0], name: "{at + 1}" }
+    sheet.patches[10].density = readings[at]
+    sheet
+  })
+}
+
+test "solids that are equally far from a median with five places are treated alike" {
+  outcome = outcome_of(linear(255), sheets_with_solids([1.056, 1.1, 1.1001, 1.1441]))
+  expect named_in(outcome) == [("1", 255), ("4", 255)]
+}
+
+test "a sheet whose tints fit either solid equally well keeps its own" {
+  var sheets = sheets_with_solids([DensityUnits.units(100 * each(115..=120)), 1.1, 1.1])
+
+  // With tints on only two sheets, each level's median is halfway between them.
+  sheets[2].patches.remove_range(1, 10)
+  expect named_in(outcome_of(linear(255), sheets)).is_empty()
+}
+
+test "solids that tie for worst go together, even with only a shadow to judge them by" {
+  apart = DensityUnits.units(10 * each(48..=50))
+  var sheets = sheets_with_solids([1.1 - apart, 1.1, 1.1 + apart])
+  for edit sheet in sheets { sheet.patches.retain(patch => patch.level is 0 | 230 | 255) }
+  expect named_in(outcome_of(linear(255), sheets)) == [("1", 255), ("2", 255), ("3", 255)]
+}

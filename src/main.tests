@@ -468,3 +468,81 @@ test "an ink's name can hold a comma, a quote or a line break, and still be read
     expect inks[0].in_use.entries == [0, 1, 1, 2, 3, 4, 5, 6, 7, 8, 10]
   })
 }
+
+// These have the density at each level from 0, as `sheet_rows` takes them.
+const dark_strip = "0.22 0.32 0.42 0.52 0.62 0.72 0.82 0.91 0.99 1.06 1.1"
+const pale_strip = "0.25 0.32 0.4 0.48 0.55 0.62 0.68 0.74 0.79 0.83 0.85"
+
+// A dash in `strip` is a level that wasn't measured.
+fn sheet_rows(sheet: Str, ink: Str, strip: Str) -> Text {
+  var rows = ""
+  for level, density in strip.words().list() {
+    if density != "-" { rows.add("{sheet},{ink},{level},{density}\n") }
+  }
+
+  rows
+}
+
+// A sheet for each of `readings`, which takes the place of `usual` in its strip.
+fn varied_rows(ink: Str, strip: Str, usual: Str, readings: [Str]) -> Text {
+  sheets = List.filled_by(readings.size, at => {
+    sheet_rows("{at + 1}", ink, strip.replace(usual, readings[at]))
+  })
+
+  sheets.join("")
+}
+
+test "readings that tie for worst go together, and their level is left out" with scenarios {
+  (readings, areas) = each(
+    ("0.713 0.783 0.853", [78.2, 83.7, 88.4]),
+    ("0.69 0.76 0.83", [76.2, 82.0, 86.9]),
+    ("0.7 0.77 0.84", [77.0, 82.7, 87.6]),
+  )
+
+  strips = varied_rows("black", dark_strip, "0.72", readings.words().list())
+  with_files(linear_rows("black"), strips, () => {
+    expected = """
+      black: new curve from 3 sheets
+        tint  level  prints  gain  target   plate  error
+         10%      1    23.7  13.7    21.0  1 -> 1    2.7
+         20%      2    42.5  22.5    39.0  2 -> 2    3.5
+         30%      3    57.5  27.5    54.0  3 -> 3    3.5
+         40%      4    69.3  29.3    66.0  4 -> 4    3.3
+         50%      5    78.7  28.7    76.0  5 -> 5    2.7
+         60%      6    86.3  26.3    84.0  6 -> 6    2.3
+         70%      7    91.7  21.7    90.0  7 -> 7    1.7
+         80%      8    95.6  15.6    94.0  8 -> 8    1.6
+         90%      9    98.5   8.5    98.0  9 -> 9    0.5
+        error now: 2.0 points on average, 3.5 at worst (level 2)
+        expected remaining error: 2.0 points on average, 3.5 at worst (level 2)
+        left out: sheet 1, level 5, which read {areas[0].to_fixed(1)}%
+        left out: sheet 2, level 5, which read {areas[1].to_fixed(1)}%
+        left out: sheet 3, level 5, which read {areas[2].to_fixed(1)}%
+
+      """
+    expect run_command(command) == CommandResult { stdout: expected }
+  })
+}
+
+test "a reading that's exactly at the tolerance is kept" with scenarios {
+  strips = varied_rows("yellow", pale_strip, "0.62", ["0.62", "0.62", "0.65"])
+  with_files(linear_rows("yellow"), strips, () => {
+    expected = """
+      yellow: new curve from 3 sheets
+        tint  level  prints  gain  target   plate  error
+         10%      1    19.9   9.9    21.0  1 -> 1   -1.1
+         20%      2    39.0  19.0    39.0  2 -> 2    0.0
+         30%      3    54.9  24.9    54.0  3 -> 3    0.9
+         40%      4    66.6  26.6    66.0  4 -> 4    0.6
+         50%      5    77.8  27.8    76.0  5 -> 5    1.8
+         60%      6    83.9  23.9    84.0  6 -> 6   -0.1
+         70%      7    90.3  20.3    90.0  7 -> 7    0.3
+         80%      8    95.0  15.0    94.0  8 -> 8    1.0
+         90%      9    98.4   8.4    98.0  9 -> 9    0.4
+        error now: 0.6 points on average, 1.8 at worst (level 5)
+        expected remaining error: 0.6 points on average, 1.8 at worst (level 5)
+
+      """
+    expect run_command(command) == CommandResult { stdout: expected }
+  })
+}
