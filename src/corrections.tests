@@ -1,5 +1,6 @@
 import ./densities { DensityUnits, Patch }
 import ./press { Press, identical_sheets, linear }
+import ./references
 import ./splines { Knot }
 import ./targets { Aim }
 
@@ -417,4 +418,74 @@ test "solids that tie for worst go together, even with only a shadow to judge th
   var sheets = sheets_with_solids([1.1 - apart, 1.1, 1.1 + apart])
   for edit sheet in sheets { sheet.patches.retain(patch => patch.level is 0 | 230 | 255) }
   expect named_in(outcome_of(linear(255), sheets)) == [("1", 255), ("2", 255), ("3", 255)]
+}
+
+// These are in ten-thousandths of density, so that the test's own arithmetic is exact.
+type PaperUnits = Int where 0 <= it <= 3000
+type Excess = Int where -2 <= it <= 400
+
+type ContrastTenths = Int where 4 <= it <= 15
+type ToleranceTenths = Int where 10 <= it <= 80
+
+// In the darker half of the scale, density decides how far out a reading is, and not dot area.
+test "on any ink, shadows or solids that are equally far out are kept or named together" (
+  paper: PaperUnits,
+  contrast: ContrastTenths,
+  tolerance: ToleranceTenths,
+  drawn_excess: Excess,
+  has_highlight: Bool,
+) {
+  strip = [(0, 0), (10, 100 * contrast), (50, 750 * contrast), (100, 1000 * contrast)].filter(
+    ((level, _)) => has_highlight or level != 10
+  )
+
+  limits = Limits { max_step: 5, max_solid_spread: 5, tolerance: F64(tolerance) / 10.0 }
+  inner_offsets: List<List<Int>> = [[0], [0, 0], [0, 1], [0, 0, 0], [0, 0, 1, 1]]
+  for odd_level in [50, 100] {
+    for inner in inner_offsets {
+      for excess in [-1, 0, 1, drawn_excess] {
+        // The outer two are `excess` beyond the tolerance, or half a unit more if the rest differ.
+        split = inner[inner.size - 1]
+        apart = tolerance * contrast + excess
+        offsets = [-apart] + inner + [split + apart]
+        sheets = List.filled_by(offsets.size, at => Sheet {
+          name: "{at}",
+          patches: strip.map(((level, units)) => {
+            offset = if level == odd_level { offsets[at] } else { 0 }
+            Patch { level, density: DensityUnits.units(paper + units + offset) }
+          }),
+        })
+
+        ink = Ink { name: "black", in_use: linear(100), sheets }
+        named = named_in(correct(ink, Target.newsprint(), limits))
+          .filter(((_, level)) => level == odd_level)
+
+        whole_level = sheets.map(sheet => (sheet.name, odd_level))
+        if 2 * excess + split <= 0 {
+          expect named.is_empty()
+        } else if inner.size > 2 {
+          expect named == [whole_level[0], whole_level[sheets.size - 1]]
+        } else {
+          expect named == whole_level
+        }
+      }
+    }
+  }
+}
+
+// On paper, dot area decides, so the readings that tie are those on each side of an even split.
+test "when the sheets split evenly on the paper, tints are measured from halfway between" (
+  first: PaperUnits,
+  second: PaperUnits,
+  contrast: ContrastTenths,
+) {
+  papers = [first, 2 * second, first, 2 * second]
+  sheets = List.filled_by(4, at => Sheet {
+    name: "{at}",
+    patches: [Patch { level: 0, density: DensityUnits.units(papers[at]) }],
+  })
+
+  solid: Density = DensityUnits.units(6000 + 1000 * contrast)
+  expect references.clean_paper(sheets, List.filled(4, solid), 5.0)
+    == DensityUnits.units((first + 2 * second) / 2)
 }
