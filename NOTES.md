@@ -14,17 +14,18 @@ None.
    - On a solid, rule 5 comes first. Otherwise the report names it, and its sheet is measured against its other solid patches, or else the median of the sheets' solids that agree. But if the sheet's clean tints fit its own solid at least as well, it's inking and not a smudge.
    - A blemish within the tolerance can't be told from noise, so it's averaged in and isn't named. On a solid, it shifts its sheet's tints, and can tip one of them over the tolerance.
 7. A run never overwrites its inputs, and never leaves half a table in the output file.
-8. Readings that are equally far out are treated alike, and one exactly at the tolerance is kept. That goes for paper and solid patches too.
+8. Readings that are equally far out are treated alike, and one exactly at the tolerance is kept. That goes for paper and solid patches too, though it's still each sheet's tints that say whether its odd solid is inking (rule 6).
 9. An ink whose tints barely change across half of the scale keeps its old curve.
 10. Every row of readings counts once, for the ink, sheet and level that it names.
 
 ## Other rules
-- A sheet's solid density is the median of its solid patches. An odd sheet is never dropped as a smudge before the solids are compared.
+- A sheet's solid density is the median of its solid patches, rounded down to four places. An odd sheet is never dropped as a smudge before the solids are compared.
 - A sheet's own solids disagree if its two middle ones are further apart than another sheet's, by more than twice the allowed spread. That refuses the ink, since their median could hide a sheet that's too light or too dark.
 - Each sheet's tints are measured against its own solid, unless that's smudged, and against one paper density for all of the ink's sheets.
+- If a sheet's tints fit its own odd solid and the usual one equally well, they're compared once more, after the other sheets' smudged solids have been replaced.
 - A reading is a smudge if it's beyond the tolerance in dot area, or in density as a percentage of the way from paper to solid. The larger of the two is how far out it is. Paper, tints and solids have the same tolerance.
 - Clean readings only have to be near their median, and not near each other.
-- A level's worst reading is set aside before the others are judged, and the median is taken again, up to eight times. Readings that tie for worst are set aside together. The last median that has a clean majority is used.
+- A level's worst reading is set aside before the others are judged, and the median is taken again, up to eight times. Readings that tie for worst are set aside together. The last median that has a clean majority is used, and every reading is then judged by it.
 - Each sheet has one vote in a level's median, majority and mean. If it has several readings of that level, they share the vote.
 - A level is left out whole unless its clean readings are from at least two sheets, and have most of the votes. A blemish that's the same on most sheets isn't seen as a smudge.
 - An ink's usable levels are paper at 0%, the tints that survive screening, and solid at 100%. Solid counts even if its patches were left out, since the tints were still measured against a solid.
@@ -36,7 +37,7 @@ None.
   - more than half of the plate scale has no usable patch
   - the rising fit misses a level's average by more than the tolerance, as with a strip that was read backward
 - These stop the run, and no table is written: a curve in use that breaks rules 1 to 3, a reading for an ink or a level that has no curve, a density outside -1 to 5, and a target that falls or moves its ends.
-- Densities and a target's tints are rounded to four decimal places.
+- Densities and a target's tints are rounded to four decimal places. Distances within a billionth of a point of each other count as equal.
 - Names of inks and sheets are case-sensitive, and column names aren't. Rows may come in any order, and other columns are ignored, though no two may have the same name. A blank line is skipped, but a row of empty cells stops the run.
 - Smoothing averages each entry with those up to 5% of the scale away, and over less near the ends. Paper and solid aren't averaged in, so a curve may jump beside them, past plate values that print no tint.
 - An existing output file is replaced, unless it's one of the inputs.

@@ -402,7 +402,9 @@ fn sheets_with_solids(readings: [Density]) -> List<Sheet> {
 
 test "solids that are equally far from a median with five places are treated alike" {
   outcome = outcome_of(linear(255), sheets_with_solids([1.056, 1.1, 1.1001, 1.1441]))
-  expect named_in(outcome) == [("1", 255), ("4", 255)]
+
+  // The outer two are just beyond the tolerance, which leaves the level with no majority.
+  expect named_in(outcome) == [("1", 255), ("2", 255), ("3", 255), ("4", 255)]
 }
 
 test "a sheet whose tints fit either solid equally well keeps its own" {

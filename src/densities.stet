@@ -36,7 +36,16 @@ pub fn Sheet.density_at(self, level: Int) -> Density? {
 // The two readings that a median is halfway between. Of an odd number, they're the same one.
 pub data MiddlePair { lighter: Density, darker: Density }
 
+pub fn MiddlePair.of(densities: [Density]) -> MiddlePair? {
+  rising = densities.sorted()
+  if rising.is_empty() { return none }
+  MiddlePair { lighter: rising[(rising.size - 1) / 2], darker: rising[rising.size / 2] }
+}
+
 pub fn MiddlePair.gap(self) -> DensityUnits { @darker - @lighter }
+
+// It's rounded down to a density's four places.
+pub fn MiddlePair.halfway(self) -> Density { @lighter + @gap().div(2, :down) }
 
 pub fn Sheet.middle_pair(self, level: Int) -> MiddlePair? {
   claim (result is none) == every patch in @patches { patch.level != level }
@@ -50,9 +59,7 @@ pub fn Sheet.middle_pair(self, level: Int) -> MiddlePair? {
     both - 1 <= 2 * middle.units <= both
   }
 
-  rising = @densities_at(level).sorted()
-  if rising.is_empty() { return none }
-  MiddlePair { lighter: rising[(rising.size - 1) / 2], darker: rising[rising.size / 2] }
+  MiddlePair.of(@densities_at(level))
 }
 
 // At least half of the patches at `level` are as light as `middle`, and at least half are as dark.
@@ -78,11 +85,7 @@ pub fn median(densities: [Density]) -> Density? {
     both - 1 <= 2 * middle.units <= both
   }
 
-  if densities.is_empty() { return none }
-  ordered = densities.sorted()
-  lower = ordered[(ordered.size - 1) / 2]
-  upper = ordered[ordered.size / 2]
-  lower + (upper - lower).div(2, :down)
+  (try MiddlePair.of(densities)).halfway()
 }
 
 // The apparent dot area of a tint, in percent, by the Murray-Davies equation. Noise can put it a

@@ -1,6 +1,7 @@
 // Chooses the densities that stand for 0% and 100%. A smudge in one of those would shift every tint
 // that's measured against it, so it has to be found before the tints are screened.
-import ./densities { Density, DensityUnits, Sheet }
+import ./densities { Density, DensityUnits, MiddlePair, Sheet }
+import ./rounding { exceeds }
 import ./smudges { Sample, Tolerance, Tone }
 import ./votes
 
@@ -46,36 +47,49 @@ pub fn clean_solids(
   solid_level: Int,
   paper: Density,
   tolerance: Tolerance,
-) -> List<Density> {
+) -> List<MiddlePair> {
   require solids.size == sheets.size and solids.all(solid => solid > paper)
 
   scale = Scale { paper, tolerance }
-  middle = densities.median(solids) else return []
+  middle = MiddlePair.of(solids) else return []
   usual = scale.median_near(solids, middle)
-  stand_ins = sheets.map(sheet => scale.stand_in(sheet.densities_at(solid_level), usual))
-  if stand_ins.all(stand_in => stand_in is none) { return copy solids }
+  var chosen = solids.map(solid => MiddlePair { lighter: solid, darker: solid })
+  var undecided = List<(Int, MiddlePair)>()
+  for at, sheet in sheets {
+    other = scale.stand_in(sheet.densities_at(solid_level), usual) else continue
+    if other.halfway() != solids[at] { undecided.push((at, other)) }
+  }
 
-  tints = scale.usual_tints(sheets, solids, solid_level)
-  List.filled_by(sheets.size, at => {
-    other = stand_ins[at] else return solids[at]
-    if scale.fits_better(sheets[at], tints, other, solids[at]) { other } else { solids[at] }
-  })
+  // One smudged solid can get its sheet's tints set aside, and leave their median halfway between
+  // a second one's and a clean sheet's. So a sheet that ties is judged again without the first.
+  for _ in 0..2 {
+    if undecided.is_empty() { break }
+    tints = scale.usual_tints(sheets, chosen.map(solid => solid.halfway()), solid_level)
+    for (at, other) in replace(edit undecided, []) {
+      gained = scale.improvement(sheets[at], tints, other.halfway(), solids[at])
+      if exceeds(gained, 0.0) { chosen[at] = other }
+      if not exceeds(gained.abs(), 0.0) { undecided.push((at, other)) }
+    }
+  }
+
+  chosen
 }
 
 // What it takes to tell whether two readings agree, given a solid.
 type Scale { paper: Density, tolerance: Tolerance }
 
-fn Scale.is_near(self, reading: Density, solid: Density) -> Bool {
-  Tone.of(reading, @paper, solid).distance(Tone.of(solid, @paper, solid)) <= @tolerance
+fn Scale.is_near(self, reading: Density, solid: MiddlePair) -> Bool {
+  distance = Tone.of_solid(reading, @paper, solid).distance(Tone { area: 100.0, depth: 100.0 })
+  not exceeds(distance, @tolerance)
 }
 
 // The median of the readings that are near `solid`, or `solid` itself if none are.
-fn Scale.median_near(self, readings: [Density], solid: Density) -> Density {
-  densities.median(readings.filter(reading => @is_near(reading, solid))) else solid
+fn Scale.median_near(self, readings: [Density], solid: MiddlePair) -> MiddlePair {
+  MiddlePair.of(readings.filter(reading => @is_near(reading, solid))) else solid
 }
 
 // If some of a sheet's solid patches are odd, returns what its solid would be without them.
-fn Scale.stand_in(self, patches: [Density], usual: Density) -> Density? {
+fn Scale.stand_in(self, patches: [Density], usual: MiddlePair) -> MiddlePair? {
   solid = @median_near(patches, usual)
   if patches.all(patch => @is_near(patch, solid)) { none } else { solid }
 }
@@ -96,15 +110,15 @@ fn Scale.usual_tints(self, sheets: [Sheet], solids: [Density], solid_level: Int)
   Map.of_pairs(by_level.map((level, group) => (level, smudges.clean_middle(group, @tolerance))))
 }
 
-// Whether a sheet's dot areas are nearer to `tints` in all against `other` than against `own`. A
+// How much nearer a sheet's dot areas are to `tints` in all against `other` than against `own`. A
 // tint that's odd either way is a smudge itself, and has no say. A level's readings share its say.
-fn Scale.fits_better(
+fn Scale.improvement(
   self,
   sheet: Sheet,
   tints: Map<Int, Tone>,
   other: Density,
   own: Density,
-) -> Bool {
+) -> F64 {
   var readings = Map<Int, Int>()
   for patch in sheet.patches { readings.increment(patch.level) }
 
@@ -113,11 +127,11 @@ fn Scale.fits_better(
     usual = tints.get(patch.level) else continue
     before = Tone.of(patch.density, @paper, own)
     after = Tone.of(patch.density, @paper, other)
-    if min(before.distance(usual), after.distance(usual)) <= @tolerance {
+    if not exceeds(min(before.distance(usual), after.distance(usual)), @tolerance) {
       times = readings.get(patch.level) else panic("every level was counted")
       gained += ((before.area - usual.area).abs() - (after.area - usual.area).abs()) / F64(times)
     }
   }
 
-  gained > 0.0
+  gained
 }

@@ -4,6 +4,7 @@ import ./densities { Density, Sheet }
 import ./isotonic { Point }
 import ./references
 import ./refusals { Refusal }
+import ./rounding { exceeds }
 import ./smudges { Average, Sample, Tolerance, Tone }
 import ./splines { Knot, Spline }
 
@@ -30,7 +31,12 @@ pub fn samples(
   var found = List<Sample>()
   for at, sheet in sheets {
     for patch in sheet.patches {
-      tone = Tone.of(patch.density, paper, clean_solids[at])
+      tone = if patch.level == solid_level {
+        Tone.of_solid(patch.density, paper, clean_solids[at])
+      } else {
+        Tone.of(patch.density, paper, clean_solids[at].halfway())
+      }
+
       found.push(Sample { sheet: sheet.name, level: patch.level, tone })
     }
   }
@@ -57,7 +63,7 @@ pub fn fit(measured: [Average], in_use: Curve, tolerance: Tolerance) -> Spline {
   response = rising_curve(tints.sorted_by(tint => tint.x), solid)
   for at, average in averages {
     miss = (response.at(F64(plates[at])) - average.area).abs()
-    if miss > tolerance { fail Refusal.not_rising(average.level, miss) }
+    if exceeds(miss, tolerance) { fail Refusal.not_rising(average.level, miss) }
   }
 
   response
@@ -100,7 +106,7 @@ fn paper_to_solid(tints: [Knot], solid: Int) -> Spline {
 // Now that the smudges are out, the mean of the paper patches is a closer one.
 fn zeroed_on_paper(averages: [Average], tolerance: Tolerance) -> List<Average> {
   paper = averages.first_where(average => average.level == 0) else fail Refusal.no_paper
-  if paper.area.abs() > tolerance { fail Refusal.no_paper }
+  if exceeds(paper.area.abs(), tolerance) { fail Refusal.no_paper }
   averages.map(average => {
     Average { ..average, area: 100.0 * (average.area - paper.area) / (100.0 - paper.area) }
   })

@@ -1,5 +1,6 @@
 // Screens out smudges, by comparing the readings of each level with one another.
-import ./densities { Density }
+import ./densities { Density, MiddlePair }
+import ./rounding { exceeds }
 import ./votes
 
 // A reading, on two scales that each run from 0 for paper to 100 for solid. `area` is its apparent
@@ -13,6 +14,18 @@ pub fn Tone.of(density: Density, paper: Density, solid: Density) -> Tone {
   Tone {
     area: densities.dot_area(density, paper, solid),
     depth: 100.0 * F64((density - paper).units) / F64((solid - paper).units),
+  }
+}
+
+// A solid patch's depth is taken from the exact median. Rounding that down would favor a light
+// patch over a dark one that's just as far out.
+pub fn Tone.of_solid(density: Density, paper: Density, solid: MiddlePair) -> Tone {
+  require paper < solid.halfway()
+
+  contrast = F64((solid.lighter - paper).units + (solid.darker - paper).units) / 2.0
+  Tone {
+    area: densities.dot_area(density, paper, solid.halfway()),
+    depth: 100.0 * F64((density - paper).units) / contrast,
   }
 }
 
@@ -120,13 +133,13 @@ pub fn without_worst<T: Copy + Owned>(
   samples = readings.map(sample_of)
   middle = middle_of(samples)
   worst = try samples.map(sample => sample.tone.distance(middle)).max()
-  if worst <= tolerance { return none }
-  others = readings.filter(reading => sample_of(reading).tone.distance(middle) < worst)
+  if not exceeds(worst, tolerance) { return none }
+  others = readings.filter(reading => exceeds(worst, sample_of(reading).tone.distance(middle)))
   if others.is_empty() { none } else { others }
 }
 
 fn Sample.is_near(self, middle: Tone, tolerance: Tolerance) -> Bool {
-  @tone.distance(middle) <= tolerance
+  not exceeds(@tone.distance(middle), tolerance)
 }
 
 fn middle_of(samples: [Sample]) -> Tone {
