@@ -546,3 +546,61 @@ test "a reading that's exactly at the tolerance is kept" with scenarios {
     expect run_command(command) == CommandResult { stdout: expected }
   })
 }
+
+fn three_sheets(ink: Str, strip: Str) -> Text {
+  ["1", "2", "3"].map(sheet => sheet_rows(sheet, ink, strip)).join("")
+}
+
+fn flat_strip(tint: Str) -> Text { "0.22 " + "{tint} ".repeat(9) + "1.1" }
+
+test "an ink with no tone scale keeps its curve, and the others are corrected" with scenarios {
+  flat_inks = [("cyan", "0.22"), ("magenta", "1.1"), ("yellow", "0.6")]
+  curve_rows = flat_inks.map(((ink, _)) => linear_rows(ink)).join("") + linear_rows("black")
+  strips = flat_inks.map(((ink, tint)) => three_sheets(ink, flat_strip(tint))).join("")
+  with_files(curve_rows, strips + three_sheets("black", dark_strip), () => {
+    expected = """
+      cyan: NO NEW CURVE, because its tints barely change from level 0 to level 9
+
+      magenta: NO NEW CURVE, because its tints barely change from level 1 to level 10
+
+      yellow: NO NEW CURVE, because its tints barely change from level 1 to level 9
+
+      black: new curve from 3 sheets
+        tint  level  prints  gain  target   plate  error
+         10%      1    23.7  13.7    21.0  1 -> 1    2.7
+         20%      2    42.5  22.5    39.0  2 -> 2    3.5
+         30%      3    57.5  27.5    54.0  3 -> 3    3.5
+         40%      4    69.3  29.3    66.0  4 -> 4    3.3
+         50%      5    78.8  28.8    76.0  5 -> 5    2.8
+         60%      6    86.3  26.3    84.0  6 -> 6    2.3
+         70%      7    91.7  21.7    90.0  7 -> 7    1.7
+         80%      8    95.6  15.6    94.0  8 -> 8    1.6
+         90%      9    98.5   8.5    98.0  9 -> 9    0.5
+        error now: 2.0 points on average, 3.5 at worst (level 2)
+        expected remaining error: 2.0 points on average, 3.5 at worst (level 2)
+
+      """
+    expect run_command(command) == CommandResult { exit_code: 1, stdout: expected }
+    for (ink, _) in flat_inks {
+      expect plates_of(ink) == linear(10).entries and column_of(ink, 3).is_blank()
+    }
+  })
+}
+
+test "half of the scale has to rise by 5 points, whatever the tolerance" with scenarios {
+  // These midtones are 4.8 and 5.3 points short of solid.
+  strips = three_sheets("cyan", "0.22 - - - - 0.98 - - - - 1.1")
+    + three_sheets("black", "0.22 - - - - 0.97 - - - - 1.1")
+
+  with_files(linear_rows("cyan") + linear_rows("black"), strips, () => {
+    for option in ["", "--tolerance 1", "--tolerance 20"] {
+      result = run_command("{command} {option}")
+      expect result.exit_code == 1
+      expect result.stdout.lines()[..3] == [
+        "cyan: NO NEW CURVE, because its tints barely change from level 5 to level 10",
+        "",
+        "black: new curve from 3 sheets",
+      ]
+    }
+  })
+}
