@@ -1,0 +1,80 @@
+import random
+import ./corrections { Ink, Limits }
+import ./curves { Curve }
+import ./densities { Density, DensityUnits, Patch, Sheet }
+import ./outputs { InkResult }
+import ./targets { Target }
+
+// Strips from a press that never falls. `areas` has what each plate value prints, and `usable` the
+// levels that are on all three sheets. The other levels are on one, so screening leaves them out.
+data DrawnStrips { plates: List<Int>, areas: List<F64>, usable: List<Int> }
+
+fn DrawnStrips.new(edit rng: random.Rng) -> DrawnStrips {
+  solid = 1 + rng.below(21)
+  plates = [0] + List.filled_by(solid - 1, _ => Int(rng.below(solid + 1))).sorted() + [solid]
+
+  // In steps of 0.7, no rise is so near to 5 points that rounding a density could tip it.
+  width = 1 + rng.below(30)
+  lightest = rng.below(144 - width)
+  steps = List.filled_by(solid - 1, _ => lightest + rng.below(width)).sorted()
+  areas = [0.0] + steps.map(step => 0.7 * F64(step)) + [100.0]
+
+  levels = List.filled_by(solid + 1, level => Int(level))
+  usable = levels.filter(level => level == 0 or level == solid or rng.below(3) > 0)
+  DrawnStrips { plates, areas, usable }
+}
+
+fn DrawnStrips.solid(self) -> Int { @plates.size - 1 }
+
+fn density_of(area: F64) -> Density {
+  density = 0.2 - (1.0 - 0.009 * area).log10()
+  DensityUnits.from_float(density, :half_even) else panic("a reading is a number")
+}
+
+fn DrawnStrips.report(self, tolerance: F64) -> Text {
+  all = List.filled_by(@plates.size, level => {
+    Patch { level, density: density_of(@areas[@plates[level]]) }
+  })
+
+  common = all.filter(patch => @usable.has(patch.level))
+  sheets =
+    [Sheet { name: "1", patches: all }] + ["2", "3"].map(name => Sheet { name, patches: common })
+
+  ink = Ink { name: "k", in_use: Curve(@plates), sheets }
+  limits = Limits { max_step: 1, max_solid_spread: 0.1, tolerance }
+  outputs.report([InkResult { ink, outcome: corrections.correct(ink, Target.newsprint(), limits) }])
+}
+
+// A slow model, which tries every pair of levels.
+fn DrawnStrips.refusal(self) -> Text? {
+  for at in 1..@usable.size {
+    (low, high) = (@plates[@usable[at - 1]], @plates[@usable[at]])
+    if 2 * (high - low) > @solid() + 1 {
+      return "it has no usable patch between plate values {low} and {high}"
+    }
+  }
+
+  for first in @usable {
+    for second in reverse @usable {
+      (low, high) = (@plates[first], @plates[second])
+      if first < second and 2 * (high - low) + 1 >= @solid() and @areas[high] - @areas[low] < 5.0 {
+        return "its tints barely change from level {first} to level {second}"
+      }
+    }
+  }
+
+  none
+}
+
+test "on any scale and curve in use, just the strips with a tone scale get a curve" (seed: u64) {
+  var rng = random.new(seed)
+  for _ in 0..20 {
+    strips = DrawnStrips(edit rng)
+    expected = match strips.refusal() {
+      some(reason) => "k: NO NEW CURVE, because {reason}"
+      none => "k: new curve from 3 sheets"
+    }
+
+    expect strips.report(tolerance: F64(1 + rng.below(49))).lines()[0] == expected
+  }
+}
