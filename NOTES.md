@@ -28,7 +28,7 @@ None.
 - A level's worst reading is set aside before the others are judged, and the median is taken again, up to eight times. Readings that tie for worst are set aside together. The last median that has a clean majority is used, and every reading is then judged by it.
 - Each sheet has one vote in a level's median, majority and mean. If it has several readings of that level, they share the vote.
 - A level is left out whole unless its clean readings are from at least two sheets, and have most of the votes. A blemish that's the same on most sheets isn't seen as a smudge.
-- An ink's usable levels are paper at 0%, the tints that survive screening, and solid at 100%. Solid counts even if its patches were left out, since the tints were still measured against a solid.
+- An ink's usable levels are paper at 0%, the tints that survive screening, and solid at 100%. As in the fit, 0% is the mean of the clean paper patches. Solid counts even if its patches were left out, since the tints were still measured against a solid.
 - If two neighboring usable levels are more than a fifth of the scale apart (in levels, rounded up), a corrected ink's report warns of it. It names only the widest gap, and the lowest of equals. The table and the exit code don't change.
 - An ink also gets no new curve if:
   - it was measured on fewer than three sheets, or not at all
@@ -36,6 +36,7 @@ None.
   - a sheet's solid is missing, or is less than 0.1 darker than the paper
   - more than half of the plate scale has no usable patch
   - the rising fit misses a level's average by more than the tolerance, as with a strip that was read backward
+  - none of those applies, but its tints barely change: two usable levels have plate values, in the curve in use, at least half of the scale apart (rounded down), and the higher averages less than 5 points above the lower. `--tolerance` doesn't change that 5. Of such pairs, the report names the one with the lowest first level, and then the highest second.
 - These stop the run, and no table is written: a curve in use that breaks rules 1 to 3, a reading for an ink or a level that has no curve, a density outside -1 to 5, and a target that falls or moves its ends.
 - Densities and a target's tints are rounded to four decimal places. Distances within a billionth of a point of each other count as equal.
 - Names of inks and sheets are case-sensitive, and column names aren't. Rows may come in any order, and other columns are ignored, though no two may have the same name. A blank line is skipped, but a row of empty cells stops the run.

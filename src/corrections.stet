@@ -3,10 +3,11 @@ import ./curves { Curve }
 import ./densities { Density, Sheet }
 import ./refusals { Refusal }
 import ./responses
-import ./smudges { Sample, Tolerance }
+import ./smudges { Average, Sample, Tolerance }
 import ./solids
 import ./splines { Spline }
 import ./targets { Target }
+import ./tone_scales
 
 pub data Ink { name: Text, in_use: Curve, sheets: List<Sheet> = [] }
 
@@ -35,16 +36,23 @@ pub fn correct(ink: Ink, target: Target, limits: Limits) -> Outcome {
       and solids.have_close_solids(ink.sheets, ink.in_use.entries.size - 1, limits.max_solid_spread)
   }
 
+  // The levels that survive screening have to show a tone scale.
+  claim if result.verdict is :corrected(_) {
+    kept = smudges.screen(steady_samples(ink, limits), limits.tolerance).averages
+    levels =
+      tone_scales.usable_levels(responses.zeroed_on_paper(kept, limits.tolerance), ink.in_use)
+    not tone_scales.has_flat_half(levels, ink.in_use.entries.size - 1)
+  }
+
   samples = steady_samples(ink, limits) catch refusal {
     return Outcome { verdict: :refused(refusal) }
   }
 
   screened = smudges.screen(samples, limits.tolerance)
-  response = responses.fit(screened.averages, ink.in_use, limits.tolerance) catch refusal {
+  correction = correction_from(screened.averages, ink.in_use, target, limits) catch refusal {
     return Outcome { verdict: :refused(refusal), left_out: screened.left_out }
   }
 
-  correction = invert(response, ink.in_use, target, limits.max_step)
   Outcome { verdict: :corrected(correction), left_out: screened.left_out }
 }
 
@@ -52,6 +60,18 @@ fn steady_samples(ink: Ink, limits: Limits) -> List<Sample> {
   solid_level = ink.in_use.solid_level()
   sheet_solids = solids.steady_solids(ink.sheets, solid_level, limits.max_solid_spread)
   responses.samples(ink.sheets, sheet_solids, solid_level, limits.tolerance)
+}
+
+fn correction_from(
+  averages: [Average],
+  in_use: Curve,
+  target: Target,
+  limits: Limits,
+) -> Correction {
+  response = responses.fit(averages, in_use, limits.tolerance)  // Its refusals come first.
+  levels = tone_scales.usable_levels(responses.zeroed_on_paper(averages, limits.tolerance), in_use)
+  tone_scales.check_for_flat_half(levels, in_use.solid_level())
+  invert(response, in_use, target, limits.max_step)
 }
 
 // Finds the plate values at which `response` prints the target, and moves `in_use` toward them.

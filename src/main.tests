@@ -604,3 +604,31 @@ test "half of the scale has to rise by 5 points, whatever the tolerance" with sc
     }
   })
 }
+
+test "a strip that was read backward is still refused for not rising" with scenarios {
+  strips = three_sheets("black", "0.22 1.06 0.99 0.91 0.82 0.72 0.62 0.52 0.42 0.32 1.1")
+  with_files(linear_rows("black"), strips, () => {
+    expect run_command(command).stdout.contains("because its patches don't rise")
+  })
+}
+
+test "solid counts as 100% even when its patches are left out" with scenarios {
+  strip = "0.22 0.5 0.7 0.8 0.85 1 1 1 1 1 1.1"
+  with_files(linear_rows("k"), varied_rows("k", strip, "1.1", ["1.05", "1.1", "1.15"]), () => {
+    expect run_command(command).stdout.lines() == [
+      "k: NO NEW CURVE, because its tints barely change from level 5 to level 10",
+      "  left out: sheet 1, level 10, which read 98.1%",
+      "  left out: sheet 2, level 10, which read 100.0%",
+      "  left out: sheet 3, level 10, which read 101.7%",
+    ]
+  })
+}
+
+test "a rise from paper is measured from the mean of its patches" with scenarios {
+  // The midtone is 5.2 points above their median, and 4.4 above their mean.
+  strips = varied_rows("k", "0.22 - - - - 0.24 - - - - 1.1", "0.22", ["0.22", "0.22", "0.23"])
+  with_files(linear_rows("k"), strips, () => {
+    expect run_command(command).stdout
+      == "k: NO NEW CURVE, because its tints barely change from level 0 to level 5\n"
+  })
+}

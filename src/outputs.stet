@@ -152,6 +152,7 @@ fn explanation(refusal: Refusal) -> Text {
     :not_rising(level, miss) => {
       "its patches don't rise: level {level} is {points(miss)} points off the fitted curve"
     }
+    :flat(low, high) => "its tints barely change from level {low} to level {high}"
   }
 }
 

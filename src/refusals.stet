@@ -10,3 +10,4 @@ pub type Refusal =
   | faint_solid(sheet: Text)
   | gap(low_plate: Int, high_plate: Int)
   | not_rising(level: Int, miss: F64)
+  | flat(low_level: Int, high_level: Int)

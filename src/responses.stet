@@ -104,7 +104,7 @@ fn paper_to_solid(tints: [Knot], solid: Int) -> Spline {
 
 // The median was a safe first guess at the paper, but any error in it goes into every highlight.
 // Now that the smudges are out, the mean of the paper patches is a closer one.
-fn zeroed_on_paper(averages: [Average], tolerance: Tolerance) -> List<Average> {
+pub fn zeroed_on_paper(averages: [Average], tolerance: Tolerance) -> List<Average> {
   paper = averages.first_where(average => average.level == 0) else fail Refusal.no_paper
   if exceeds(paper.area.abs(), tolerance) { fail Refusal.no_paper }
   averages.map(average => {

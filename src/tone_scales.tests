@@ -1,6 +1,5 @@
 import random
 import ./corrections { Ink, Limits }
-import ./curves { Curve }
 import ./densities { Density, DensityUnits, Patch, Sheet }
 import ./outputs { InkResult }
 import ./targets { Target }
@@ -77,4 +76,19 @@ test "on any scale and curve in use, just the strips with a tone scale get a cur
 
     expect strips.report(tolerance: F64(1 + rng.below(49))).lines()[0] == expected
   }
+}
+
+test "a rise of exactly 5 points is enough" {
+  tenths = 7 * each(0..=135)
+  low = UsableLevel { level: 1, plate: 1, area: F64(tenths) / 10.0 }
+  high = UsableLevel { level: 3, plate: 3, area: F64(tenths + 50) / 10.0 }
+  expect check_for_flat_half([low, high], 4) succeeds
+  lighter = UsableLevel { ..high, area: high.area - 1e-6 }
+  expect check_for_flat_half([low, lighter], 4) fails :flat(1, 3)
+}
+
+test "the highest flat level is named, even past a darker one or below the first" {
+  areas = [(1, 50.0), (6, 56.0), (7, 54.0), (8, 56.0), (9, 49.0)]
+  levels = areas.map(((level, area)) => UsableLevel { level, plate: level, area })
+  expect check_for_flat_half(levels, 10) fails :flat(1, 9)
 }
