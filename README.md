@@ -42,7 +42,11 @@ The exit code is 0 if every ink got a new curve, 1 if the table was written but 
 ## How it works
 Density becomes apparent dot area by the Murray-Davies equation. Readings that are far from their level's median are left out, and a smudged paper or solid patch isn't used to measure the tints. Weighted isotonic regression fits area to plate value, and a monotone cubic joins the fitted points. At each measured tint, it's held between the darkest average up to there and the lightest from there on. That curve is inverted at the target, smoothed, rounded and limited to the step.
 
-The expected error comes from the fitted curve, so it doesn't include noise in the readings, drift on the press, or what the press does between the measured tints. With few tints, it can be several points too low.
+The expected error comes from the fitted curve, so it doesn't include noise in the readings, drift on the press, or what the press does between the measured tints. With few tints, it can be several points too low. So if usable patches are more than a fifth of the scale apart, the report names the widest gap:
+
+    no usable patch between levels 0 and 5, so the error there may be larger
+
+An ink whose tints rise by less than 5 points across half of the plate scale gets no new curve.
 
 If two of three sheets are smudged at one level, the fainter smudge can be averaged in. With paper at 0.22 and solid at 1.10, a clean 0.713 beside smudges of 0.783 and 0.9 puts the level 2.7 points too dark, and only the 0.9 is named.
 

@@ -7,7 +7,7 @@ import ./smudges { Average, Sample, Tolerance }
 import ./solids
 import ./splines { Spline }
 import ./targets { Target }
-import ./tone_scales
+import ./tone_scales { Gap }
 
 pub data Ink { name: Text, in_use: Curve, sheets: List<Sheet> = [] }
 
@@ -21,6 +21,7 @@ pub data Correction {
   curve: Curve,
   forecasts: List<Forecast>,  // There's one for each level.
   held_back: Size,            // How many entries the step kept from going further.
+  wide_gap: Gap? = none,      // Where the patches are too far apart to trust the forecasts.
 }
 
 pub type Verdict = corrected(Correction) | refused(Refusal)
@@ -71,7 +72,8 @@ fn correction_from(
   response = responses.fit(averages, in_use, limits.tolerance)  // Its refusals come first.
   levels = tone_scales.usable_levels(responses.zeroed_on_paper(averages, limits.tolerance), in_use)
   tone_scales.check_for_flat_half(levels, in_use.solid_level())
-  invert(response, in_use, target, limits.max_step)
+  correction = invert(response, in_use, target, limits.max_step)
+  Correction { ..correction, wide_gap: tone_scales.wide_gap(levels, in_use.solid_level()) }
 }
 
 // Finds the plate values at which `response` prints the target, and moves `in_use` toward them.

@@ -110,6 +110,11 @@ fn tint_table(in_use: Curve, correction: Correction) -> Text {
 fn summary(correction: Correction) -> Text {
   var lines = "error now: {error_summary(correction.forecasts.map(error_before))}\n"
   lines.add("expected remaining error: {error_summary(correction.forecasts.map(error_after))}\n")
+  if correction.wide_gap is some(gap) {
+    levels = "levels {gap.low} and {gap.high}"
+    lines.add("no usable patch between {levels}, so the error there may be larger\n")
+  }
+
   if correction.held_back > 0 {
     entries = correction.held_back.with_noun("entry", "entries")
     lines.add("the step held back {entries}, so print and measure again with the new curve\n")

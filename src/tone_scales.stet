@@ -7,6 +7,9 @@ import ./smudges { Average }
 // How many points darker a level has to print than one that's half of the scale below it.
 const min_rise = 5.0
 
+// Levels that are more than a fifth of the scale apart get a warning.
+const gap_divisor = 5
+
 pub data UsableLevel { level: Int, plate: Int, area: F64 }
 
 // Paper, the tints among `averages`, and solid, in that order. The ends are 0% and 100% by
@@ -77,4 +80,21 @@ fn lightest_from_each_plate(levels: [UsableLevel], solid: Int) -> List<F64> {
   }
 
   lightest
+}
+
+// Two neighboring usable levels.
+pub data Gap { low: Int, high: Int }
+
+// The widest gap and the lowest of equals, if it's more than a fifth of the scale, rounded up.
+pub fn wide_gap(levels: [UsableLevel], solid: Int) -> Gap? {
+  var widest: Gap? = none, width = solid.ceil_div(gap_divisor)
+  for at in 1..levels.size {
+    (low, high) = (levels[at - 1].level, levels[at].level)
+    if high - low > width {
+      widest = Gap { low, high }
+      width = high - low
+    }
+  }
+
+  widest
 }

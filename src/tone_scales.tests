@@ -92,3 +92,21 @@ test "the highest flat level is named, even past a darker one or below the first
   levels = areas.map(((level, area)) => UsableLevel { level, plate: level, area })
   expect check_for_flat_half(levels, 10) fails :flat(1, 9)
 }
+
+test "on any scale and curve in use, the warning names the widest gap in levels" (seed: u64) {
+  var rng = random.new(seed)
+  for _ in 0..60 {
+    strips = DrawnStrips(edit rng)
+    usable = strips.usable
+    gaps = List.filled_by(usable.size - 1, at => (usable[at], usable[at + 1]))
+    (low, high) = gaps.sorted_by(((from, to)) => (from - to, from))[0]
+    report = strips.report(tolerance: 5.0)
+    warnings = report.lines().filter(line => line.contains("may be larger"))
+    if strips.refusal() is none and 5 * (high - low - 1) >= strips.solid() {
+      expect warnings
+        == ["  no usable patch between levels {low} and {high}, so the error there may be larger"]
+    } else {
+      expect warnings.is_empty()
+    }
+  }
+}
