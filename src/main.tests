@@ -701,3 +701,21 @@ test "the warning comes before the line on the step, and a refused ink has none"
     expect run_command(command) == CommandResult { exit_code: 1, stdout: expected }
   })
 }
+
+test "a row that repeats another still counts" with scenarios {
+  strips = three_sheets("black", dark_strip) + "2,black,10,1.25\n".repeat(2)
+  with_files(linear_rows("black"), strips, () => {
+    stdout = "black: NO NEW CURVE, because its solid density varies too much, from 1.1 to 1.25\n"
+    expect run_command(command) == CommandResult { exit_code: 1, stdout }
+  })
+}
+
+test "sheets whose names differ only in case are different sheets" with scenarios {
+  strips = ["a", "b", "c"].map(sheet => sheet_rows(sheet, "black", dark_strip)).join("")
+    + sheet_rows("A", "black", dark_strip.replace("1.1", "1.25"))
+
+  with_files(linear_rows("black"), strips, () => {
+    stdout = "black: NO NEW CURVE, because its solid density varies too much, from 1.1 to 1.25\n"
+    expect run_command(command) == CommandResult { exit_code: 1, stdout }
+  })
+}
