@@ -54,9 +54,29 @@ pub fn with_readings(inks: [Ink], text: Str) -> List<Ink> {
     }
   }
 
+  // Every row counts once, for the ink, sheet and level that it names.
+  claim if succeeds { are_filed(numbered_rows<ReadingRow>(text), result) }
+
   solid_levels = Map.of(inks, ink => (ink.name, ink.in_use.solid_level()))
   var sheets_by_ink = Map<Text, Map<Text, List<Patch>>>()
-  for (line, row) in numbered_rows<ReadingRow>(text) {
+  rows = numbered_rows<ReadingRow>(text)
+  for at, (line, row) in rows {
+    invariant every (_, done) in rows[..at] {
+      solid_levels.has(done.ink)
+        and sheets_by_ink.get(done.ink) is some(filed)
+        and filed.has(done.sheet)
+    }
+
+    invariant every ink: Text {
+      every sheet: Text {
+        if sheets_by_ink.get(ink) is some(filed) and filed.get(sheet) is some(patches) {
+          patches.size > 0 and patches == patches_in(rows[..at], ink, sheet)
+        } else {
+          patches_in(rows[..at], ink, sheet).size == 0
+        }
+      }
+    }
+
     solid = solid_levels.get(row.ink) else fail at_line(line, "{row.ink} has no curve in use")
     if not (0 <= row.level <= solid) {
       fail at_line(line, "a level of {row.ink} has to be from 0 to {solid}")
@@ -67,9 +87,62 @@ pub fn with_readings(inks: [Ink], text: Str) -> List<Ink> {
     sheets.get_or_insert(row.sheet, []).push(Patch { level: row.level, density })
   }
 
-  inks.map(ink => {
-    sheets = sheets_by_ink.get(ink.name) else return ink
-    Ink { ..ink, sheets: sheets.map((name, patches) => Sheet { name, patches }) }
+  measured = inks.map(ink => Ink { ..ink, sheets: sheets_of(ink.name, sheets_by_ink) })
+  prove every (_, row) in rows {
+    any ink in inks { ink.name == row.ink }
+  }
+
+  prove every (_, row) in rows {
+    any ink in measured { ink.name == row.ink }
+  }
+
+  prove are_filed(rows, measured)
+  measured
+}
+
+fn sheets_of(ink: Str, sheets_by_ink: Map<Text, Map<Text, List<Patch>>>) -> List<Sheet> {
+  claim every at, sheet in result {
+    sheets_by_ink.get(ink) is some(filed)
+      and filed.get(sheet.name) == sheet.patches
+      and every earlier in result[..at] { earlier.name != sheet.name }
+  }
+
+  claim if sheets_by_ink.get(ink) is some(filed) {
+    every name: Text {
+      if filed.has(name) {
+        any sheet in result { sheet.name == name }
+      }
+    }
+  }
+
+  sheets = sheets_by_ink.get(ink) else return []
+  sheets.map((name, patches) => Sheet { name, patches })
+}
+
+// Each row's ink and sheet are there, no sheet is empty or listed twice, and each has just the
+// patches of its own rows.
+spec fn are_filed(rows: [(Int, ReadingRow)], inks: [Ink]) -> Bool {
+  (every (_, row) in rows {
+    any ink in inks {
+      ink.name == row.ink and any sheet in ink.sheets { sheet.name == row.sheet }
+    }
+  })
+    and every ink in inks {
+      every at, sheet in ink.sheets {
+        sheet.patches.size > 0
+          and sheet.patches == patches_in(rows, ink.name, sheet.name)
+          and every earlier in ink.sheets[..at] { earlier.name != sheet.name }
+      }
+    }
+}
+
+spec fn patches_in(rows: [(Int, ReadingRow)], ink: Text, sheet: Text) -> [Patch] {
+  rows.flat_map(((_, row)) => {
+    if row.ink == ink and row.sheet == sheet and density_of(row.density) is some(density) {
+      [Patch { level: row.level, density }]
+    } else {
+      []
+    }
   })
 }
 

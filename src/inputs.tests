@@ -1,3 +1,5 @@
+import random
+
 const two_inks = "ink,level,plate\nblack,0,0\ncyan,1,1\nblack,2,2\ncyan,0,0\nblack,1,0\n"
 
 fn curves_problem(rows: Str) -> Text {
@@ -61,4 +63,34 @@ test "a density is rounded to the nearest, and a target's tint keeps four places
   expect parse_target("tint,area\n12.5,30\n").areas(8)[1] == 30.0
   expect parse_target("tint,area\n50,70\n50.0001,71\n") succeeds
   expect parse_target("tint,area\n50,70\n50.00001,71\n") fails BadInput { .. }
+}
+
+// The claim on `with_readings` starts from the parsed rows, and this starts from the text.
+test "every row is filed once, under just the names and the level that it has" (
+  seed: u64,
+  count: u8,
+) {
+  names: List<Text> = ["a", "A", "é", "É", "1", "01", "1.0", "#1", "a 1", "a1", "a,1", "sheet"]
+  readings: List<Density> = [-1, 0, 1.1, 1.1001, 5]
+  var rng = random.new(seed), rows = List<(Text, Text, Int, Density)>()
+  for _ in 0..=Int(count) {
+    (sheet, ink) = (names[rng.below(names.size)], names[rng.below(names.size)])
+    row = (sheet, ink, Int(rng.below(3)), readings[rng.below(readings.size)])
+    rows.grow_by(1 + rng.below(3), row)
+  }
+
+  lines =
+    rows.map(((sheet, ink, level, density)) => "\"{sheet}\",\"{ink}\",{level},{density.text()}\n")
+  unmeasured = names.map(name => Ink { name, in_use: Curve([0, 0, 2]) })
+  var filed = List<(Text, Text, Int, Density)>()
+  for ink in with_readings(unmeasured, "sheet,ink,level,density\n" + lines.join("")) {
+    for sheet in ink.sheets {
+      expect ink.sheets.count(other => other.name == sheet.name) == 1
+      for patch in sheet.patches {
+        filed.push((sheet.name, ink.name, patch.level, patch.density))
+      }
+    }
+  }
+
+  expect filed.sorted() == rows.sorted()
 }

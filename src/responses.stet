@@ -1,6 +1,6 @@
 // Works out an ink's response on the press: the dot area that each plate value prints.
 import ./curves { Curve }
-import ./densities { Density, Sheet }
+import ./densities { Density, Patch, Sheet }
 import ./isotonic { Point }
 import ./references
 import ./refusals { Refusal }
@@ -22,6 +22,11 @@ pub fn samples(
 ) -> List<Sample> {
   require solids.size == sheets.size
 
+  // Each patch becomes one sample, with the same sheet and level.
+  claim if succeeds {
+    labels_of(result) == sheets.flat_map(sheet => labels_on(sheet, sheet.patches))
+  }
+
   paper = references.clean_paper(sheets, solids, tolerance) else fail Refusal.no_paper
   if solids.find_where(solid => solid - paper < min_contrast) is some(at) {
     fail Refusal.faint_solid(sheets[at].name)
@@ -30,7 +35,12 @@ pub fn samples(
   clean_solids = references.clean_solids(sheets, solids, solid_level, paper, tolerance)
   var found = List<Sample>()
   for at, sheet in sheets {
-    for patch in sheet.patches {
+    invariant labels_of(found) == sheets[..at].flat_map(done => labels_on(done, done.patches))
+
+    spec earlier = labels_of(found)
+    for next, patch in sheet.patches {
+      invariant labels_of(found) == earlier + labels_on(sheet, sheet.patches[..next])
+
       tone = if patch.level == solid_level {
         Tone.of_solid(patch.density, paper, clean_solids[at])
       } else {
@@ -42,6 +52,14 @@ pub fn samples(
   }
 
   found
+}
+
+spec fn labels_of(found: [Sample]) -> [(Text, Int)] {
+  found.map(sample => (sample.sheet, sample.level))
+}
+
+spec fn labels_on(sheet: Sheet, patches: [Patch]) -> [(Text, Int)] {
+  patches.map(patch => (sheet.name, patch.level))
 }
 
 // Fits dot area to plate value. The strips were printed through `in_use`, so a patch's plate value

@@ -1,5 +1,3 @@
-import ./densities { Patch }
-
 fn sheet_of(name: Str, readings: [(Int, Density)]) -> Sheet {
   Sheet { name, patches: readings.map(((level, density)) => Patch { level, density }) }
 }

@@ -22,6 +22,9 @@ awk 'BEGIN {
 
 "$PROGRAM" strips.csv -c curves.csv -o new.csv --max-step 2000 > report
 
+# The file's last row is a sheet's only solid, so this shows that it was read to the end.
+[ "$(grep -c 'new curve from 20 sheets' report)" = 4 ] || { echo "a sheet was lost"; exit 1; }
+
 awk -F, 'function stop(why) { print why ": " $0; failed = 1; exit }
   NR == 1 { next }
   $2 != (NR - 2) % 65536 || $3 !~ /^[0-9]+$/ { stop("not one whole entry for each level") }
