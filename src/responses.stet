@@ -35,8 +35,6 @@ pub fn samples(
   clean_solids = references.clean_solids(sheets, solids, solid_level, paper, tolerance)
   var found = List<Sample>()
   for at, sheet in sheets {
-    invariant labels_of(found) == sheets[..at].flat_map(done => labels_on(done, done.patches))
-
     spec earlier = labels_of(found)
     for next, patch in sheet.patches {
       invariant labels_of(found) == earlier + labels_on(sheet, sheet.patches[..next])

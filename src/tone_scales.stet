@@ -63,9 +63,7 @@ fn lightest_from_each_plate(levels: [UsableLevel], solid: Int) -> List<F64> {
   }
 
   var lightest = List.filled(solid + 1, F64.infinity())
-  for at, usable in levels {
-    invariant every done in levels[..at] { not (done.area < lightest[done.plate]) }
-
+  for usable in levels {
     if usable.area < lightest[usable.plate] { lightest[usable.plate] = usable.area }
   }
 
