@@ -55,6 +55,8 @@ These hold for any readings, target and options, once they've been parsed:
 - **Curves.** A new curve has one whole-number entry for each level of the curve in use, never decreases, and keeps blank paper and solid ink unchanged.
 - **The step.** No entry moves further than `--max-step`, or without it, 5% of that ink's scale, rounded up.
 - **Solids.** An ink gets no new curve if two sheets' solid densities differ by more than `--max-solid-spread`, or if a sheet has no solid. A sheet's solid density is a median of its patches at the solid level. Nor does it get one unless every two sheets have solid patches that really read within that spread of each other. With three sheets or more, the only other thing that this check refuses is a sheet whose own solids disagree, as NOTES.md words it. Solid patches that are all within the spread always pass.
+- **Rows.** Each sheet of each ink has exactly the patches of the rows that name it, with their levels and rounded densities. No row is lost or counted twice, and no sheet is made up or split. Unless the ink is refused first, each patch reaches screening once, with its sheet and level.
+- **Flat strips.** An ink gets no new curve if two usable levels are at least half of the plate scale apart (rounded down), and the higher is less than 5 points darker, allowing a billionth of a point for rounding. That check refuses nothing else. Working out the usable levels and their areas, and which pair is named, are only tested.
 - **The saved table** has one line for each level of each ink, with the plate value from its new curve, or from the curve in use if it was refused. What the `expected_error` column holds is only tested.
 - **Files.** A run saves one file at most, which is `--out`, and only after finding that it isn't the same file as any input. That doesn't cover another program moving files during the run.
 - **Screening** accounts for every reading: the number averaged and the number left out add up, each average has at least two, and a level that's on only one sheet gets no average. Which ones it leaves out is only tested.
@@ -68,7 +70,9 @@ The proofs rely on the claims of Stet's standard and CSV libraries. They don't s
 - Indexes, arithmetic, and that a spline's points rise. If one of those checks failed, the run would stop with a panic.
 
 ## What's only tested
-- Parsing the files and the options, sorting the readings by ink and sheet, the default spread and tolerance, the report and the exit codes. Generated cases check the rules for curves again on the written file, with several inks on different scales and their rows mixed.
+- Parsing the files and the options, the default spread and tolerance, the report and the exit codes. Generated cases check the rules for curves again on the written file, with several inks on different scales and their rows mixed. Others check that no row is lost or changed as the file is parsed.
+- That readings which are equally far out are treated alike, and that one exactly at the tolerance is kept. That's tried on shadows and solids, with generated inks and tolerances, and on paper that splits the sheets evenly.
+- The warning about a gap, against a model, on generated scales and curves in use.
 - That a smudge doesn't bend the curve, as rule 6 in NOTES.md words it. That's tried on generated noisy sets of three to five sheets, and by sweeping each patch of three identical sheets. In that sweep, a blemish that's too faint to be reported moves the fit by less than a third of the tolerance.
 - That measuring a patch again gives its sheet no more say in screening or in a level's average.
 - Dot area, what `--tolerance` decides, and the other reasons for refusing an ink.
