@@ -56,7 +56,7 @@ These hold for any readings, target and options, once they've been parsed:
 - **The step.** No entry moves further than `--max-step`, or without it, 5% of that ink's scale, rounded up.
 - **Solids.** An ink gets no new curve if two sheets' solid densities differ by more than `--max-solid-spread`, or if a sheet has no solid. A sheet's solid density is a median of its patches at the solid level. Nor does it get one unless every two sheets have solid patches that really read within that spread of each other. With three sheets or more, the only other thing that this check refuses is a sheet whose own solids disagree, as NOTES.md words it. Solid patches that are all within the spread always pass.
 - **Rows.** Each sheet of each ink has exactly the patches of the rows that name it, with their levels and rounded densities. No row is lost or counted twice, and no sheet is made up or split. Unless the ink is refused first, each patch reaches screening once, with its sheet and level.
-- **Flat strips.** An ink gets no new curve if two usable levels are at least half of the plate scale apart (rounded down), and the higher is less than 5 points darker, allowing a billionth of a point for rounding. That check refuses nothing else. Working out the usable levels and their areas, and which pair is named, are only tested.
+- **Flat strips.** An ink gets no new curve if two usable levels are at least half of the plate scale apart (rounded down), and the higher is less than 5 points darker, allowing a billionth of a point for rounding. That check refuses nothing else. Working out the usable levels and their areas, which pair is named, and that the command passes this verdict on to the table are only tested.
 - **The saved table** has one line for each level of each ink, with the plate value from its new curve, or from the curve in use if it was refused. What the `expected_error` column holds is only tested.
 - **Files.** A run saves one file at most, which is `--out`, and only after finding that it isn't the same file as any input. That doesn't cover another program moving files during the run.
 - **Screening** accounts for every reading: the number averaged and the number left out add up, each average has at least two, and a level that's on only one sheet gets no average. Which ones it leaves out is only tested.
