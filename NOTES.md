@@ -17,6 +17,9 @@ None.
 8. Readings that are equally far out are treated alike, and one exactly at the tolerance is kept. That goes for paper and solid patches too, though it's still each sheet's tints that say whether its odd solid is inking (rule 6).
 9. An ink whose tints barely change across half of the scale keeps its old curve.
 10. Every row of readings counts once, for the ink, sheet and level that it names.
+11. The gray inks all get new curves, or all keep their old ones.
+12. Balancing never leaves a wider worst spread than correcting each ink alone.
+13. An ink that `--gray` doesn't name gets the same entries and report as without it.
 
 ## Other rules
 - A sheet's solid density is the median of its solid patches, rounded down to four places. An odd sheet is never dropped as a smudge before the solids are compared.
@@ -37,8 +40,15 @@ None.
   - more than half of the plate scale has no usable patch
   - the rising fit misses a level's average by more than the tolerance, as with a strip that was read backward
   - none of those applies, but its tints barely change: two usable levels have plate values, in the curve in use, at least half of the scale apart (rounded down), and the higher averages less than 5 points above the lower. `--tolerance` doesn't change that 5. Of such pairs, the report names the one with the lowest first level, and then the highest second.
+  - it has no reason of its own, but it's a gray ink and another one has. The report names the first of those in the order of `--gray`.
+- At each level, a gray ink's reach runs from its fitted area at its entry in use minus the step, to that at its entry plus the step, keeping both on the scale. The shared aim is the median of the target, the darkest of the reaches' light ends, and the lightest of their dark ends.
+- Each gray ink is corrected toward the shared aims as it would be toward a target. If that would break rule 12, they're all corrected alone.
+- A gray ink's targets and errors refer to the real target, and its `the step held back` line is the one that it would have alone.
+- A level's spread is the darkest gray ink's fitted area minus the lightest's, and the worst spread is the widest of any level. Of equals, the report names the lowest level, and the ink that's first in `--gray`. A spread that would print as 0.0 reads `none`, though it can still be over `--max-gray-spread`.
+- The report has no gray section if the gray inks were refused, and no `balancing changed` line if no entry changed.
+- `--gray` takes two or more different inks, which have curves in use on the same scale. Spaces around a name are ignored, and every comma ends one, so an ink with a comma in its name can't be gray. Any other list stops the run, as does `--max-gray-spread` without `--gray`.
 - These stop the run, and no table is written: a curve in use that breaks rules 1 to 3, a reading for an ink or a level that has no curve, a density outside -1 to 5, and a target that falls or moves its ends.
-- Densities and a target's tints are rounded to four decimal places. Distances within a billionth of a point of each other count as equal.
+- Densities and a target's tints are rounded to four decimal places. Distances, areas and spreads within a billionth of a point of each other count as equal.
 - Names of inks and sheets are case-sensitive, and column names aren't. Rows may come in any order, and other columns are ignored, though no two may have the same name. A blank line is skipped, but a row of empty cells stops the run.
 - Smoothing averages each entry with those up to 5% of the scale away, and over less near the ends. Paper and solid aren't averaged in, so a curve may jump beside them, past plate values that print no tint.
 - An existing output file is replaced, unless it's one of the inputs.
