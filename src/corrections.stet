@@ -26,6 +26,7 @@ pub data Correction {
 
 pub type Verdict = corrected(Correction) | refused(Refusal)
 pub data Outcome { verdict: Verdict, left_out: List<Sample> = [] }
+pub data InkResult { ink: Ink, outcome: Outcome }
 
 // Each entry is averaged with those up to a twentieth of the scale away.
 const smoothing_divisor = 20

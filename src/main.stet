@@ -2,11 +2,11 @@
 import cli
 import io
 import system
-import ./corrections { Ink, Limits }
+import ./corrections { Ink, InkResult, Limits }
 import ./curves
 import ./densities { DensityUnits }
 import ./inputs
-import ./outputs { InkResult }
+import ./outputs
 import ./smudges { Tolerance }
 import ./solids
 import ./targets { Target }

@@ -2,13 +2,11 @@
 import csv
 import printf
 import unicode
-import ./corrections { Correction, Forecast, Ink, Outcome }
+import ./corrections { Correction, Forecast, InkResult, Outcome }
 import ./refusals { Refusal }
 import ./smudges { Sample }
 import ./curves { Curve }
 import ./densities { Density }
-
-pub data InkResult { ink: Ink, outcome: Outcome }
 
 // The table can be read back as the next run's curves. An ink that was refused keeps its curve in
 // use, with no expected error, so that the table is always complete.

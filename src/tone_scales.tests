@@ -1,7 +1,7 @@
 import random
-import ./corrections { Ink, Limits }
+import ./corrections { Ink, InkResult, Limits }
 import ./densities { Density, DensityUnits, Patch, Sheet }
-import ./outputs { InkResult }
+import ./outputs
 import ./targets { Target }
 
 // Strips from a press that never falls. `areas` has what each plate value prints, and `usable` the
