@@ -1,5 +1,5 @@
-// Reads the CSV files that the technician supplies. Columns are found by name, and others are
-// ignored.
+// Reads the CSV files and the list of gray inks that the technician supplies. Columns are found by
+// name, and others are ignored.
 import csv
 import ./corrections { Ink }
 import ./curves { Curve }
@@ -153,6 +153,29 @@ pub fn parse_target(text: Str) -> Target {
 
   Target.through(aims)
     else fail BadInput { message: "a target has to rise from 0,0 to 100,100, with no tint twice" }
+}
+
+// Returns the names in `list`, which has commas between them.
+pub fn parse_gray(inks: [Ink], list: Str) -> List<Text> {
+  names = list.split(',').map(name => copy name.trim())
+  if names.any(name => name.is_empty()) { fail BadInput { message: "a name can't be blank" } }
+  if names.size < 2 { fail BadInput { message: "it needs two inks or more" } }
+
+  var solids = List<Int>()
+  for at, name in names {
+    if names[..at].has(name) { fail BadInput { message: "{name} is named twice" } }
+    ink = inks.first_where(known => known.name == name)
+      else fail BadInput { message: "{name} has no curve in use" }
+
+    solids.push(ink.in_use.solid_level())
+  }
+
+  if solids.find_where(solid => solid != solids[0]) is some(odd) {
+    scales = "{names[0]} runs to {solids[0]}, and {names[odd]} to {solids[odd]}"
+    fail BadInput { message: "the inks have to be on one scale, but {scales}" }
+  }
+
+  names
 }
 
 // A spreadsheet may export more places than any instrument measures, so they're rounded off.

@@ -5,6 +5,7 @@ import system
 import ./corrections { Ink, InkResult, Limits }
 import ./curves
 import ./densities { DensityUnits }
+import ./grays
 import ./inputs
 import ./outputs
 import ./smudges { Tolerance }
@@ -46,6 +47,7 @@ data Options {
   max_step: Size?,  // how many plate values an entry may move (default: 5% of the scale)
   max_solid_spread: Spread = 0.1,  // how far solid density may vary between sheets
   tolerance: Tolerance = 5.0,  // how many points from its level's median make a reading a smudge
+  gray: Text?,  // the inks to keep in balance, such as cyan,magenta,yellow
 }
 
 Options is cli.Cli {
@@ -55,7 +57,8 @@ Options is cli.Cli {
   target as "-t --target FILE",
   max_step as "--max-step N",
   max_solid_spread as "--max-solid-spread DENSITY",
-  tolerance as "--tolerance POINTS"
+  tolerance as "--tolerance POINTS",
+  gray as "--gray INKS"
 }
 
 type Spread = DensityUnits where 0 <= it <= 5
@@ -88,6 +91,12 @@ fn Options.limits_for(self, ink: Ink) -> Limits {
   Limits { max_step, max_solid_spread: @max_solid_spread, tolerance: @tolerance }
 }
 
+// The list is empty without --gray.
+fn Options.gray_names(self, inks: [Ink]) -> List<Text> {
+  list = @gray else return []
+  inputs.parse_gray(inks, list) catch e { fail Failure.bad_input("--gray: {e.message}") }
+}
+
 // Reads an input file and parses it. It can't be the output too: after the curves in use were
 // replaced, running the same command again would apply the same correction twice.
 fn load<T: Owned>(file: cli.File, out: cli.File, parse: fn(Str) -> T fails inputs.BadInput) -> T {
@@ -108,16 +117,18 @@ fn run(options: Options) -> Bool {
   claim if succeeds { io.save returned _ }
 
   unmeasured = load(options.curves, options.out, text => inputs.parse_curves(text))
+  gray_names = options.gray_names(unmeasured)
   inks = load(options.readings, options.out, text => inputs.with_readings(unmeasured, text))
   target = match options.target {
     some(file) => load(file, options.out, text => inputs.parse_target(text))
     none => Target.newsprint()
   }
 
-  results = inks.map(ink => {
+  alone = inks.map(ink => {
     InkResult { ink, outcome: corrections.correct(ink, target, options.limits_for(ink)) }
   })
 
+  results = grays.together(alone, gray_names)
   io.save(options.out.path(), outputs.table_csv(results)) catch e {
     fail Failure.write_failed(e.unquoted())
   }

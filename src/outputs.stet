@@ -156,6 +156,7 @@ fn explanation(refusal: Refusal) -> Text {
       "its patches don't rise: level {level} is {points(miss)} points off the fitted curve"
     }
     :flat(low, high) => "its tints barely change from level {low} to level {high}"
+    :gray_with(ink) => "it prints gray with {printable(ink)}, which got none"
   }
 }
 

@@ -11,3 +11,4 @@ pub type Refusal =
   | gap(low_plate: Int, high_plate: Int)
   | not_rising(level: Int, miss: F64)
   | flat(low_level: Int, high_level: Int)
+  | gray_with(refused_ink: Text)
