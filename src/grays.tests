@@ -2,7 +2,7 @@
 import server/scenarios { CommandResult, read_file, run_command, write_file }
 import ./corrections { Ink }
 import ./curves { Curve }
-import ./densities { DensityUnits, Patch, Sheet }
+import ./densities { Density, DensityUnits, Patch, Sheet }
 import ./main
 import ./press { Press, linear }
 
@@ -172,5 +172,204 @@ test "a gray ink that wasn't measured holds the others back, and its name is mad
     result = run_with("--gray c,m\u{1b}")
     expect result.exit_code == 1 and not result.stdout.contains("\u{1b}")
     expect result.stdout.starts_with("c: NO NEW CURVE, because it prints gray with m")
+  })
+}
+
+test "inks that print alike have no spread, and meet a limit of 0" with scenarios {
+  inks = [
+    measured("cyan", linear(10), [
+      "0.221 0.319 0.425 0.537 0.654 0.774 0.884 0.981 1.057 1.095 1.101",
+      "0.223 0.324 0.422 0.54 0.659 0.778 0.888 0.991 1.066 1.097 1.105",
+      "0.222 0.317 0.428 0.536 0.649 0.77 0.884 0.98 1.048 1.083 1.096",
+    ]),
+    measured("magenta", linear(10), [
+      "0.221 0.319 0.425 0.537 0.654 0.774 0.884 0.981 1.057 1.095 1.101",
+      "0.223 0.324 0.422 0.54 0.659 0.778 0.888 0.991 1.066 1.097 1.105",
+      "0.222 0.317 0.428 0.536 0.649 0.77 0.884 0.98 1.048 1.083 1.096",
+    ]),
+  ]
+
+  stdout = """
+    cyan: new curve from 3 sheets
+      tint  level  prints  gain  target   plate  error
+       10%      1    23.3  13.3    21.0  1 -> 1    2.3
+       20%      2    43.0  23.0    39.0  2 -> 2    4.0
+       30%      3    59.5  29.5    54.0  3 -> 3    5.5
+       40%      4    72.6  32.6    66.0  4 -> 3   -6.5
+       50%      5    82.9  32.9    76.0  5 -> 4   -3.4
+       60%      6    90.2  30.2    84.0  6 -> 5   -1.1
+       70%      7    95.3  25.3    90.0  7 -> 6    0.2
+       80%      8    98.4  18.4    94.0  8 -> 7    1.3
+       90%      9    99.7   9.7    98.0  9 -> 8    0.4
+      error now: 3.9 points on average, 6.9 at worst (level 5)
+      expected remaining error: 2.2 points on average, 6.5 at worst (level 4)
+
+    magenta: new curve from 3 sheets
+      tint  level  prints  gain  target   plate  error
+       10%      1    23.3  13.3    21.0  1 -> 1    2.3
+       20%      2    43.0  23.0    39.0  2 -> 2    4.0
+       30%      3    59.5  29.5    54.0  3 -> 3    5.5
+       40%      4    72.6  32.6    66.0  4 -> 3   -6.5
+       50%      5    82.9  32.9    76.0  5 -> 4   -3.4
+       60%      6    90.2  30.2    84.0  6 -> 5   -1.1
+       70%      7    95.3  25.3    90.0  7 -> 6    0.2
+       80%      8    98.4  18.4    94.0  8 -> 7    1.3
+       90%      9    99.7   9.7    98.0  9 -> 8    0.4
+      error now: 3.9 points on average, 6.9 at worst (level 5)
+      expected remaining error: 2.2 points on average, 6.5 at worst (level 4)
+
+    gray (cyan, magenta): in balance with the new curves
+      spread now: none
+      expected spread: none
+
+    """
+
+  with_inks(inks, () => {
+    expect run_with("--gray cyan,magenta --max-gray-spread 0") == CommandResult { stdout }
+  })
+}
+
+test "a refused ink that isn't gray decides the exit code, and the gray section stays"
+    with scenarios {
+  inks = [
+    measured("cyan", linear(20), [
+      "0.22 0.302 0.393 0.499 0.596 0.71 0.827 0.931 1.033 1.088 1.106",
+      "0.214 0.302 0.399 0.49 0.601 0.71 0.823 0.933 1.018 1.083 1.098",
+      "0.218 0.304 0.396 0.495 0.601 0.708 0.815 0.926 1.014 1.073 1.091",
+    ]),
+    measured("magenta", linear(20), [
+      "0.223 0.304 0.398 0.504 0.615 0.721 0.836 0.938 1.03 1.075 1.086",
+      "0.218 0.31 0.402 0.503 0.612 0.721 0.834 0.937 1.023 1.081 1.096",
+      "0.215 0.311 0.398 0.501 0.612 0.725 0.838 0.949 1.036 1.09 1.109",
+    ]),
+    measured("yellow", linear(20), [
+      "0.221 0.283 0.351 0.422 0.506 0.598 0.697 0.815 0.926 1.04 1.112",
+      "0.221 0.279 0.35 0.425 0.509 0.597 0.696 0.806 0.915 1.026 1.104",
+      "0.219 0.28 0.355 0.425 0.513 0.595 0.704 0.808 0.924 1.042 1.104",
+    ]),
+    measured("black", linear(10), [
+      "0.221 0.319 0.425 0.537 0.654 0.774 0.884 0.981 1.057 1.095 1.101",
+      "0.223 0.324 0.422 0.54 0.659 0.778 0.888 0.991 1.066 1.097 1.25",
+      "0.222 0.317 0.428 0.536 0.649 0.77 0.884 0.98 1.048 1.083 1.096",
+    ]),
+  ]
+
+  stdout = """
+    cyan: new curve from 3 sheets
+      tint  level  prints  gain  target     plate  error
+       10%      2    20.5  10.5    21.0    2 -> 2   -0.5
+       20%      4    38.8  18.8    39.0    4 -> 4   -0.2
+       30%      6    54.3  24.3    54.0    6 -> 6    0.3
+       40%      8    67.4  27.4    66.0    8 -> 8    1.4
+       50%     10    78.1  28.1    76.0  10 -> 10    2.1
+       60%     12    86.5  26.5    84.0  12 -> 11   -1.4
+       70%     14    92.8  22.8    90.0  14 -> 13   -0.1
+       80%     16    97.1  17.1    94.0  16 -> 15    1.2
+       90%     18    99.4   9.4    98.0  18 -> 17    0.5
+      error now: 1.4 points on average, 3.1 at worst (level 15)
+      expected remaining error: 0.7 points on average, 2.2 at worst (level 11)
+
+    magenta: new curve from 3 sheets
+      tint  level  prints  gain  target     plate  error
+       10%      2    21.5  11.5    21.0    2 -> 2    0.5
+       20%      4    39.2  19.2    39.0    4 -> 4    0.2
+       30%      6    55.3  25.3    54.0    6 -> 6    1.3
+       40%      8    68.8  28.8    66.0    8 -> 8    2.8
+       50%     10    79.1  29.1    76.0   10 -> 9   -1.7
+       60%     12    87.4  27.4    84.0  12 -> 11   -0.4
+       70%     14    93.4  23.4    90.0  14 -> 13    0.7
+       80%     16    97.4  17.4    94.0  16 -> 15    1.7
+       90%     18    99.5   9.5    98.0  18 -> 17    0.7
+      error now: 1.9 points on average, 3.6 at worst (level 15)
+      expected remaining error: 1.0 points on average, 2.8 at worst (level 8)
+      the step held back 3 entries, so print and measure again with the new curve
+
+    yellow: new curve from 3 sheets
+      tint  level  prints  gain  target     plate  error
+       10%      2    14.9   4.9    21.0    2 -> 3    1.6
+       20%      4    30.1  10.1    39.0    4 -> 5   -2.3
+       30%      6    43.0  13.0    54.0    6 -> 7   -4.4
+       40%      8    55.9  15.9    66.0    8 -> 9   -4.6
+       50%     10    66.6  16.6    76.0  10 -> 11   -4.2
+       60%     12    76.8  16.8    84.0  12 -> 13   -2.7
+       70%     14    85.3  15.3    90.0  14 -> 15   -1.1
+       80%     16    92.1  12.1    94.0  16 -> 17    1.0
+       90%     18    97.4   7.4    98.0  18 -> 18   -0.6
+      error now: 5.8 points on average, 11.0 at worst (level 6)
+      expected remaining error: 2.2 points on average, 4.6 at worst (level 9)
+      the step held back 9 entries, so print and measure again with the new curve
+
+    black: NO NEW CURVE, because its solid density varies too much, from 1.096 to 1.25
+
+    gray (cyan, magenta, yellow): OUT OF BALANCE with the new curves
+      spread now: 12.9 points at worst (level 8), magenta over yellow
+      expected spread: 7.4 points at worst (level 8), magenta over yellow
+
+    """
+
+  with_inks(inks, () => {
+    expect run_with("--gray cyan,magenta,yellow") == CommandResult { exit_code: 1, stdout }
+  })
+}
+
+// The report's lines from the gray section on.
+fn gray_section(result: CommandResult) -> List<Text> {
+  lines = result.stdout.lines()
+  start = lines.find_where(line => line.starts_with("gray (")) else return []
+  lines[start..].map(line => copy line)
+}
+
+// An ink on a scale of 0 to 2, whose one tint reads `density`. Its paper is 0.2, and its solid 1.2.
+fn one_tint(name: Str, density: Density) -> Ink {
+  readings: List<Density> = [0.2, density, 1.2]
+  patches = List.filled_by(3, level => Patch { level, density: readings[level] })
+  Ink { name, in_use: linear(2), sheets: List.filled_by(3, at => Sheet { name: "{at}", patches }) }
+}
+
+test "the limit is 5 points by default, is compared unrounded, and doesn't change the table"
+    with scenarios {
+  // These print 4.995 and 5.002 points darker than 0.7 does.
+  density: Density = each(DensityUnits.units(7666), 0.7667)
+  (exit_code, state) = if density == 0.7666 { (0, "in balance") } else { (4, "OUT OF BALANCE") }
+  with_inks([one_tint("c", 0.7), one_tint("m", density)], () => {
+    result = run_with("--gray c,m")
+    expect result.exit_code == exit_code
+    expect gray_section(result) == [
+      "gray (c, m): {state} with the new curves",
+      "  spread now: 5.0 points at worst (level 1), m over c",
+      "  expected spread: 5.0 points at worst (level 1), m over c",
+    ]
+
+    saved = read_file("o.csv") else panic("no table was written")
+    for (limit, code) in [("0", 4), ("4.99", 4), ("5.01", 0), ("100", 0)] {
+      expect run_with("--gray c,m --max-gray-spread {limit}").exit_code == code
+      expect read_file("o.csv") == saved
+    }
+  })
+}
+
+test "a spread that prints as none can still be over the limit" with scenarios {
+  with_inks([one_tint("c", 0.7), one_tint("m", 0.7004)], () => {
+    result = run_with("--gray c,m --max-gray-spread 0")
+    expect result.exit_code == 4
+    expect gray_section(result)[1..] == ["  spread now: none", "  expected spread: none"]
+  })
+}
+
+test "a limit that's out of range, or has no gray inks, stops the run" with scenarios {
+  with_inks([printed("c", 2.5), printed("m", 2.0)], () => {
+    expect_stopped("--max-gray-spread 5", "--max-gray-spread needs --gray (see --help)")
+    for limit in ["-0.1", "100.1", "NaN", "inf", "wide"] {
+      result = run_with("--gray c,m --max-gray-spread {limit}")
+      expect result.exit_code == 2 and result.stderr.contains("--max-gray-spread")
+      expect read_file("o.csv") is none
+    }
+  })
+}
+
+test "a name can't put control characters in the gray section" with scenarios {
+  with_inks([printed("c\u{1b}", 2.5), printed("m\u{1b}", 2.0)], () => {
+    section = gray_section(run_with("--gray c\u{1b},m\u{1b}")).join("")
+    expect section.contains(" over ") and not section.contains("\u{1b}")
   })
 }

@@ -48,7 +48,8 @@ data Options {
   max_solid_spread: Spread = 0.1,  // how far solid density may vary between sheets
   tolerance: Tolerance = 5.0,  // how many points from its level's median make a reading a smudge
   gray: Text?,  // the inks to keep in balance, such as cyan,magenta,yellow
-}
+  max_gray_spread: GraySpread?,  // how many points apart the gray inks may print (default: 5)
+} where gray is not none or max_gray_spread is none, "--max-gray-spread needs --gray"
 
 Options is cli.Cli {
   readings as "READINGS",
@@ -58,10 +59,14 @@ Options is cli.Cli {
   max_step as "--max-step N",
   max_solid_spread as "--max-solid-spread DENSITY",
   tolerance as "--tolerance POINTS",
-  gray as "--gray INKS"
+  gray as "--gray INKS",
+  max_gray_spread as "--max-gray-spread POINTS"
 }
 
 type Spread = DensityUnits where 0 <= it <= 5
+type GraySpread = F64 where 0.0 <= it <= 100.0, "has to be from 0 to 100"
+
+const default_gray_spread: GraySpread = 5.0
 
 // The default step is a twentieth of the scale, rounded up.
 const default_step_divisor = 20
@@ -112,8 +117,8 @@ fn load<T: Owned>(file: cli.File, out: cli.File, parse: fn(Str) -> T fails input
   parse(text) catch e { fail Failure.bad_input("{file.text()}: {e.message}") }
 }
 
-// Returns true if every ink got a new curve.
-fn run(options: Options) -> Bool {
+// Returns the exit code.
+fn run(options: Options) -> u8 {
   claim if succeeds { io.save returned _ }
 
   unmeasured = load(options.curves, options.out, text => inputs.parse_curves(text))
@@ -129,15 +134,18 @@ fn run(options: Options) -> Bool {
   })
 
   results = grays.together(alone, gray_names)
+  balance = grays.balance_of(results, gray_names, options.max_gray_spread else default_gray_spread)
+
   io.save(options.out.path(), outputs.table_csv(results)) catch e {
     fail Failure.write_failed(e.unquoted())
   }
 
-  io.write_stdout(outputs.report(results)) catch e {
+  io.write_stdout(outputs.report(results, balance)) catch e {
     fail Failure.write_failed("the table was saved, but the report was lost: {e.unquoted()}")
   }
 
-  results.all(result => result.outcome.verdict is :corrected(_))
+  if results.any(result => result.outcome.verdict is :refused(_)) { return 1 }
+  if balance is some(gray) and not gray.is_within_limit { 4 } else { 0 }
 }
 
 fn report_error(exit_code: u8, message: Str) -> u8 {
@@ -148,12 +156,10 @@ fn main() -> u8 {
   claim io.save.calls.size <= 1
 
   options = cli.read<Options>("dotgain") catch e { return cli.report(e) }
-  all_corrected = run(options) catch failure {
-    return match failure {
+  run(options) catch failure {
+    match failure {
       :bad_input(message) => report_error(2, message)
       :write_failed(message) => report_error(3, message)
     }
   }
-
-  if all_corrected { 0 } else { 1 }
 }

@@ -3,8 +3,10 @@ import csv
 import printf
 import unicode
 import ./corrections { Correction, Forecast, InkResult, Outcome }
+import ./grays { Balance }
 import ./refusals { Refusal }
 import ./smudges { Sample }
+import ./spreads { Spread }
 import ./curves { Curve }
 import ./densities { Density }
 
@@ -66,7 +68,11 @@ fn error_cell(outcome: Outcome, level: Int) -> Text {
   points(error_after(correction.forecasts[level]))
 }
 
-pub fn report(results: [InkResult]) -> Text { results.map(ink_report).join("\n") }
+pub fn report(results: [InkResult], gray: Balance? = none) -> Text {
+  var sections = results.map(ink_report)
+  if gray is some(balance) { sections.push(gray_report(balance)) }
+  sections.join("\n")
+}
 
 fn ink_report(result: InkResult) -> Text {
   name = printable(result.ink.name)
@@ -132,6 +138,20 @@ fn error_summary(errors: [F64]) -> Text {
 fn left_out_line(sample: Sample) -> Text {
   area = points(sample.tone.area)
   "left out: sheet {printable(sample.sheet)}, level {sample.level}, which read {area}%\n"
+}
+
+fn gray_report(balance: Balance) -> Text {
+  state = if balance.is_within_limit { "in balance" } else { "OUT OF BALANCE" }
+  var lines = "spread now: {spread_summary(balance.now)}\n"
+  lines.add("expected spread: {spread_summary(balance.expected)}\n")
+  "gray ({printable(balance.names.join(", "))}): {state} with the new curves\n" + indented(lines)
+}
+
+fn spread_summary(spread: Spread) -> Text {
+  width = points(spread.points)
+  if width == "0.0" { return "none" }
+  inks = "{printable(spread.darkest)} over {printable(spread.lightest)}"
+  "{width} points at worst (level {spread.level}), {inks}"
 }
 
 fn indented(text: Str) -> Text { text.lines().map(line => "  {line}\n").join("") }

@@ -1,0 +1,41 @@
+// Measures how far apart the gray inks print.
+import ./rounding { exceeds }
+
+// The darkest ink's area minus the lightest's, at one level.
+pub data Spread { points: F64, level: Int, darkest: Text, lightest: Text }
+
+// Each of `levels` has an area for each of `names`. Ties go to the lowest level, and to the ink
+// that's named first.
+pub fn worst(levels: [List<F64>], names: [Text]) -> Spread {
+  widths = levels.map(areas => highest(areas) - lowest(areas))
+  points = highest(widths)
+  level = first_equal(widths, points)
+  areas = levels[level]
+  darkest = names[first_equal(areas, highest(areas))]
+  lightest = names[first_equal(areas, lowest(areas))]
+  Spread { points, level, darkest, lightest }
+}
+
+fn highest(amounts: [F64]) -> F64 { amounts.max() else panic("there are inks and levels") }
+fn lowest(amounts: [F64]) -> F64 { amounts.min() else panic("there are inks and levels") }
+
+fn first_equal(amounts: [F64], wanted: F64) -> Int {
+  amounts.find_where(amount => not exceeds(amount, wanted) and not exceeds(wanted, amount))
+    else panic("it's one of the amounts")
+}
+
+test "the worst spread is the widest at any level" {
+  expect worst([[0.0, 0.0, 0.0], [32.0, 30.0, 37.0], [66.0, 60.0, 61.0]], ["c", "m", "y"])
+    == Spread { points: 7.0, level: 1, darkest: "y", lightest: "m" }
+}
+
+test "spreads within a billionth of a point tie, and the lowest level is named" {
+  (extra, level) = each((0.0, 0), (5e-10, 0), (2e-9, 1))
+  expect worst([[30.0, 34.0], [64.0 + extra, 60.0]], ["c", "m"]).level == level
+}
+
+test "areas within a billionth of a point tie, and the first ink is named" {
+  (extra, named) = each((0.0, "b over a"), (5e-10, "b over a"), (2e-9, "d over c"))
+  spread = worst([[30.0, 34.0, 30.0 - extra, 34.0 + extra]], ["a", "b", "c", "d"])
+  expect "{spread.darkest} over {spread.lightest}" == named
+}
