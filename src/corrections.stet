@@ -19,8 +19,10 @@ pub data Forecast { target: F64, before: F64, after: F64 }
 
 pub data Correction {
   curve: Curve,
+  response: Spline,  // The fitted area at each plate value.
+  max_step: Size,
   forecasts: List<Forecast>,  // There's one for each level.
-  held_back: Size,            // How many entries the step kept from going further.
+  held_back: Size,            // How many entries the step kept from the target.
   wide_gap: Gap? = none,      // Where the patches are too far apart to trust the forecasts.
 }
 
@@ -83,11 +85,7 @@ fn invert(response: Spline, in_use: Curve, target: Target, max_step: Size) -> Co
 
   solid = in_use.solid_level()
   areas = target.areas(solid)
-
-  // Paper and solid stay out of the smoothing. Where a press drops its smallest dots or plugs its
-  // largest, they'd pull the nearest tints into plate values that print no tint.
-  ideal = smoothed(areas[1..solid].map(area => response.inverse(area)), solid / smoothing_divisor)
-  wanted = [0] + ideal.map(plate => nearest_printing(response, plate, solid)) + [solid]
+  wanted = plates_for(response, areas)
   curve = in_use.moved_toward(wanted, max_step)
 
   forecasts = List.filled_by(solid + 1, level => Forecast {
@@ -101,7 +99,28 @@ fn invert(response: Spline, in_use: Curve, target: Target, max_step: Size) -> Co
     if (wanted[level] - in_use.entries[level]).abs() > max_step { held_back += 1 }
   }
 
-  Correction { curve, forecasts, held_back }
+  Correction { curve, response, max_step, forecasts, held_back }
+}
+
+// Corrects `in_use` toward `aims` instead, which has an area for each level. The forecasts' targets
+// and the count of entries held back still refer to the real target.
+pub fn Correction.aimed_at(self, aims: [F64], in_use: Curve) -> Correction {
+  curve = in_use.moved_toward(plates_for(@response, aims), @max_step)
+  forecasts = List.filled_by(@forecasts.size, level => {
+    Forecast { ..@forecasts[level], after: @response.at(F64(curve.entries[level])) }
+  })
+
+  Correction { ..self, curve, forecasts }
+}
+
+// The plate value that each level needs to print its area, smoothed and rounded.
+fn plates_for(response: Spline, areas: [F64]) -> List<Int> {
+  solid = areas.size - 1
+
+  // Paper and solid stay out of the smoothing. Where a press drops its smallest dots or plugs its
+  // largest, they'd pull the nearest tints into plate values that print no tint.
+  ideal = smoothed(areas[1..solid].map(area => response.inverse(area)), solid / smoothing_divisor)
+  [0] + ideal.map(plate => nearest_printing(response, plate, solid)) + [solid]
 }
 
 // Rounds `plate` up or down, whichever prints closer to it. Where the response bends, that isn't

@@ -2,15 +2,36 @@
 // order of --gray, and `alone` has every ink's result as it would be without that option.
 import ./corrections { Correction, Forecast, InkResult, Outcome }
 import ./rounding { exceeds }
-import ./spreads { Spread }
+import ./spreads { Spread, highest, lowest }
+import ./curves { Curve }
 
-// The worst spreads with the curves in use and with the new ones.
-pub data Balance { names: List<Text>, now: Spread, expected: Spread, is_within_limit: Bool }
+pub data Balance {
+  names: List<Text>,
+  now: Spread,       // The worst spread with the curves in use.
+  expected: Spread,  // The worst with the new curves.
+  is_within_limit: Bool,
+  changed: Size,  // How many entries differ from those that the inks would get alone.
+}
+
+// A gray ink that gets a new curve.
+data GrayInk { in_use: Curve, correction: Correction }
+
+// The lightest and darkest areas that the step lets an ink print at one level.
+data Reach { light: F64, dark: F64 }
 
 // Returns the result to write for each ink.
 pub fn together(alone: [InkResult], names: [Text]) -> List<InkResult> {
-  cause = names.first_where(name => is_refused(alone, name)) else return alone
-  alone.map(own => if names.has(own.ink.name) { refused_with(own, cause) } else { own })
+  if names.is_empty() { return alone }
+  if names.first_where(name => is_refused(alone, name)) is some(cause) {
+    return alone.map(own => if names.has(own.ink.name) { refused_with(own, cause) } else { own })
+  }
+
+  aims = shared_aims(gray_inks(alone, names))
+  balanced = alone.map(own => if names.has(own.ink.name) { aimed_at(own, aims) } else { own })
+
+  // Smoothing and rounding can leave the inks further apart than they would be alone.
+  is_wider = exceeds(expected_spread(balanced, names).points, expected_spread(alone, names).points)
+  if is_wider { alone } else { balanced }
 }
 
 fn is_refused(results: [InkResult], name: Text) -> Bool {
@@ -23,12 +44,57 @@ fn refused_with(own: InkResult, cause: Text) -> InkResult {
   InkResult { ..own, outcome: Outcome { ..own.outcome, verdict: :refused(:gray_with(cause)) } }
 }
 
+fn aimed_at(own: InkResult, aims: [F64]) -> InkResult {
+  correction = correction_of(own).aimed_at(aims, own.ink.in_use)
+  InkResult { ..own, outcome: Outcome { ..own.outcome, verdict: :corrected(correction) } }
+}
+
+// Where the step keeps one ink from the target, the others go to meet it.
+fn shared_aims(inks: [GrayInk]) -> List<F64> {
+  forecasts = inks[0].correction.forecasts
+  List.filled_by(forecasts.size, level => {
+    reaches = inks.map(ink => ink.reach(level))
+    darkest_light_end = highest(reaches.map(reach => reach.light))
+    lightest_dark_end = lowest(reaches.map(reach => reach.dark))
+    median(forecasts[level].target, darkest_light_end, lightest_dark_end)
+  })
+}
+
+fn GrayInk.reach(self, level: Int) -> Reach {
+  plate = @in_use.entries[level]
+  step = @correction.max_step
+  Reach {
+    light: @correction.response.at(F64(max(plate - step, 0))),
+    dark: @correction.response.at(F64(min(plate + step, @in_use.solid_level()))),
+  }
+}
+
+fn median(a: F64, b: F64, c: F64) -> F64 { a.clamp(min(b, c), max(b, c)) }
+
 // Returns none if there are no gray inks, or if they were refused.
-pub fn balance_of(results: [InkResult], names: [Text], max_spread: F64) -> Balance? {
+pub fn balance_of(
+  alone: [InkResult],
+  results: [InkResult],
+  names: [Text],
+  max_spread: F64,
+) -> Balance? {
   if names.is_empty() or names.any(name => is_refused(results, name)) { return none }
   now = worst_spread(results, names, forecast => forecast.before)
   expected = expected_spread(results, names)
-  Balance { names, now, expected, is_within_limit: not exceeds(expected.points, max_spread) }
+  is_within_limit = not exceeds(expected.points, max_spread)
+  changed = changed_entries(gray_inks(alone, names), gray_inks(results, names))
+  Balance { names, now, expected, is_within_limit, changed }
+}
+
+fn changed_entries(alone: [GrayInk], written: [GrayInk]) -> Size {
+  var changed = 0
+  for at, ink in written {
+    for level, plate in ink.correction.curve.entries {
+      if plate != alone[at].correction.curve.entries[level] { changed += 1 }
+    }
+  }
+
+  changed
 }
 
 fn expected_spread(results: [InkResult], names: [Text]) -> Spread {
@@ -36,16 +102,22 @@ fn expected_spread(results: [InkResult], names: [Text]) -> Spread {
 }
 
 fn worst_spread(results: [InkResult], names: [Text], area_of: fn(Forecast) -> F64) -> Spread {
-  inks = names.map(name => correction_of(results, name))
-  levels = List.filled_by(inks[0].forecasts.size, level => {
-    inks.map(ink => area_of(ink.forecasts[level]))
+  inks = gray_inks(results, names)
+  levels = List.filled_by(inks[0].correction.forecasts.size, level => {
+    inks.map(ink => area_of(ink.correction.forecasts[level]))
   })
 
   spreads.worst(levels, names)
 }
 
-fn correction_of(results: [InkResult], name: Text) -> Correction {
-  found = results.first_where(result => result.ink.name == name) else panic("it has a curve in use")
-  :corrected(correction) = found.outcome.verdict else panic("no gray ink was refused")
+fn gray_inks(results: [InkResult], names: [Text]) -> List<GrayInk> {
+  names.map(name => {
+    own = results.first_where(result => result.ink.name == name) else panic("it has a curve in use")
+    GrayInk { in_use: own.ink.in_use, correction: correction_of(own) }
+  })
+}
+
+fn correction_of(own: InkResult) -> Correction {
+  :corrected(correction) = own.outcome.verdict else panic("no gray ink was refused")
   correction
 }

@@ -373,3 +373,272 @@ test "a name can't put control characters in the gray section" with scenarios {
     expect section.contains(" over ") and not section.contains("\u{1b}")
   })
 }
+
+test "the other gray inks go to meet one that the step keeps too dark" with scenarios {
+  inks = [
+    measured("cyan", linear(100), [
+      "0.22 0.336 0.46 0.598 0.72 0.847 0.959 1.035 1.092 1.104 1.106",
+      "0.214 0.335 0.465 0.587 0.724 0.846 0.954 1.035 1.075 1.098 1.098",
+      "0.218 0.338 0.462 0.592 0.723 0.843 0.945 1.027 1.071 1.089 1.091",
+    ]),
+    measured("magenta", linear(100), [
+      "0.223 0.315 0.421 0.538 0.659 0.772 0.886 0.98 1.055 1.083 1.086",
+      "0.218 0.321 0.426 0.537 0.656 0.771 0.885 0.98 1.049 1.089 1.096",
+      "0.215 0.323 0.421 0.536 0.657 0.777 0.89 0.992 1.062 1.098 1.109",
+    ]),
+    measured("yellow", linear(100), [
+      "0.221 0.301 0.388 0.478 0.58 0.688 0.799 0.917 1.011 1.083 1.112",
+      "0.221 0.297 0.387 0.48 0.582 0.687 0.797 0.907 0.998 1.068 1.104",
+      "0.219 0.297 0.391 0.48 0.587 0.685 0.806 0.91 1.009 1.085 1.104",
+    ]),
+    measured("black", linear(100), [
+      "0.217 0.31 0.408 0.511 0.621 0.743 0.842 0.95 1.035 1.079 1.099",
+      "0.222 0.313 0.405 0.509 0.614 0.727 0.849 0.952 1.035 1.081 1.094",
+      "0.217 0.309 0.413 0.509 0.624 0.739 0.843 0.949 1.032 1.083 1.098",
+    ]),
+  ]
+
+  stdout = """
+    cyan: new curve from 3 sheets
+      tint  level  prints  gain  target     plate  error
+       10%     10    27.6  17.6    21.0   10 -> 7   -1.1
+       20%     20    49.6  29.6    39.0  20 -> 15    0.3
+       30%     30    66.6  36.6    54.0  30 -> 25    4.7
+       40%     40    79.2  39.2    66.0  40 -> 35    7.4
+       50%     50    88.0  38.0    76.0  50 -> 45    8.0
+       60%     60    94.0  34.0    84.0  60 -> 55    7.3
+       70%     70    97.5  27.5    90.0  70 -> 65    6.0
+       80%     80    99.3  19.3    94.0  80 -> 75    4.6
+       90%     90   100.0  10.0    98.0  90 -> 85    1.7
+      error now: 8.0 points on average, 13.2 at worst (level 38)
+      expected remaining error: 4.1 points on average, 8.0 at worst (level 50)
+      the step held back 78 entries, so print and measure again with the new curve
+
+    magenta: new curve from 3 sheets
+      tint  level  prints  gain  target     plate  error
+       10%     10    23.9  13.9    21.0   10 -> 9    0.7
+       20%     20    43.2  23.2    39.0  20 -> 18    0.6
+       30%     30    59.9  29.9    54.0  30 -> 29    4.4
+       40%     40    73.3  33.3    66.0  40 -> 38    4.9
+       50%     50    83.1  33.1    76.0  50 -> 47    4.5
+       60%     60    90.5  30.5    84.0  60 -> 57    4.6
+       70%     70    95.5  25.5    90.0  70 -> 67    4.2
+       80%     80    98.5  18.5    94.0  80 -> 77    3.8
+       90%     90    99.8   9.8    98.0  90 -> 89    1.7
+      error now: 4.6 points on average, 7.3 at worst (level 43)
+      expected remaining error: 2.9 points on average, 5.3 at worst (level 35)
+      the step held back 60 entries, so print and measure again with the new curve
+
+    yellow: new curve from 3 sheets
+      tint  level  prints  gain  target     plate  error
+       10%     10    18.9   8.9    21.0  10 -> 11   -0.3
+       20%     20    36.9  16.9    39.0  20 -> 22    1.1
+       30%     30    51.6  21.6    54.0  30 -> 35    4.6
+       40%     40    65.1  25.1    66.0  40 -> 45    4.6
+       50%     50    75.7  25.7    76.0  50 -> 55    4.4
+       60%     60    84.7  24.7    84.0  60 -> 65    4.4
+       70%     70    91.5  21.5    90.0  70 -> 75    4.1
+       80%     80    96.1  16.1    94.0  80 -> 85    3.8
+       90%     90    99.0   9.0    98.0  90 -> 95    1.7
+      error now: 1.3 points on average, 2.4 at worst (level 28)
+      expected remaining error: 2.8 points on average, 4.8 at worst (level 35)
+
+    black: new curve from 3 sheets
+      tint  level  prints  gain  target     plate  error
+       10%     10    22.0  12.0    21.0  10 -> 10    1.0
+       20%     20    40.8  20.8    39.0  20 -> 19    0.1
+       30%     30    56.3  26.3    54.0  30 -> 28   -0.6
+       40%     40    69.5  29.5    66.0  40 -> 37   -0.2
+       50%     50    80.3  30.3    76.0  50 -> 46    0.3
+       60%     60    88.0  28.0    84.0  60 -> 55    0.4
+       70%     70    93.9  23.9    90.0  70 -> 65    1.2
+       80%     80    97.6  17.6    94.0  80 -> 75    2.0
+       90%     90    99.4   9.4    98.0  90 -> 85    0.7
+      error now: 2.6 points on average, 4.3 at worst (level 51)
+      expected remaining error: 0.6 points on average, 2.0 at worst (level 80)
+      the step held back 37 entries, so print and measure again with the new curve
+
+    gray (cyan, magenta, yellow): in balance with the new curves
+      spread now: 15.0 points at worst (level 31), cyan over yellow
+      expected spread: 3.7 points at worst (level 43), cyan over magenta
+      balancing changed 161 entries
+
+    """
+
+  with_inks(inks, () => {
+    expect run_with("--gray cyan,magenta,yellow") == CommandResult { stdout }
+  })
+}
+
+test "they meet one that's kept too light, from any curves in use and toward any target"
+    with scenarios {
+  cyan = Curve([
+    0, 0, 1, 1, 2, 3, 3, 4, 5, 6, 6, 7, 8, 9, 9, 10, 11, 12, 13, 14, 14, 15, 16, 17, 18, 19, 20, 21,
+    22, 23, 24, 25, 25, 26, 27, 28, 29, 30, 31, 32, 33, 34, 35, 36, 37, 38, 39, 40, 41, 42, 44, 45,
+    46, 47, 48, 49, 50, 51, 52, 53, 54, 55, 56, 57, 59, 60, 61, 62, 63, 64, 65, 66, 67, 69, 70, 71,
+    72, 73, 74, 75, 77, 78, 79, 80, 81, 82, 83, 85, 86, 87, 88, 89, 90, 92, 93, 94, 95, 96, 98, 99,
+    100,
+  ])
+
+  magenta = Curve([
+    0, 1, 1, 2, 3, 4, 5, 5, 6, 7, 8, 9, 10, 11, 12, 12, 13, 14, 15, 16, 17, 18, 19, 20, 21, 22, 23,
+    24, 25, 26, 27, 28, 29, 30, 31, 32, 33, 33, 34, 35, 36, 38, 39, 40, 41, 42, 43, 44, 45, 46, 47,
+    48, 49, 50, 51, 52, 53, 54, 55, 56, 57, 58, 59, 60, 61, 62, 63, 64, 65, 66, 68, 69, 70, 71, 72,
+    73, 74, 75, 76, 77, 78, 79, 80, 81, 83, 84, 85, 86, 87, 88, 89, 90, 91, 92, 93, 95, 96, 97, 98,
+    99, 100,
+  ])
+
+  inks = [
+    measured("cyan", cyan, [
+      "0.216 0.26 0.314 0.381 0.455 0.553 0.653 0.765 0.899 1.026 1.101",
+      "0.219 0.258 0.312 0.387 0.456 0.551 0.653 0.762 0.902 1.027 1.11",
+      "0.214 0.257 0.309 0.388 0.457 0.553 0.645 0.765 0.9 1.021 1.105",
+    ]),
+    measured("magenta", magenta, [
+      "0.214 0.272 0.338 0.417 0.495 0.595 0.7 0.814 0.935 1.04 1.103",
+      "0.22 0.277 0.34 0.413 0.493 0.593 0.697 0.819 0.923 1.037 1.095",
+      "0.214 0.279 0.341 0.425 0.494 0.599 0.7 0.823 0.936 1.047 1.112",
+    ]),
+    measured("yellow", linear(100), [
+      "0.218 0.283 0.357 0.438 0.52 0.615 0.718 0.831 0.944 1.044 1.095",
+      "0.223 0.285 0.358 0.438 0.523 0.614 0.716 0.829 0.943 1.035 1.089",
+      "0.228 0.285 0.356 0.441 0.524 0.621 0.72 0.832 0.944 1.049 1.105",
+    ]),
+  ]
+
+  stdout = """
+    cyan: new curve from 3 sheets
+      tint  level  prints  gain  target     plate  error
+       10%     10    10.6   0.6    18.2   6 -> 10   -1.5
+       20%     20    22.6   2.6    35.0  14 -> 18   -6.5
+       30%     30    37.0   7.0    49.9  24 -> 28   -7.5
+       40%     40    48.7   8.7    62.4  33 -> 37   -8.7
+       50%     50    61.9  11.9    72.0  44 -> 48   -5.7
+       60%     60    72.6  12.6    79.9  54 -> 58   -3.6
+       70%     70    82.3  12.3    87.1  65 -> 69   -1.6
+       80%     80    91.1  11.1    93.2  77 -> 80   -0.2
+       90%     90    97.0   7.0    97.6  88 -> 90    0.0
+      error now: 7.2 points on average, 14.2 at worst (level 32)
+      expected remaining error: 3.5 points on average, 9.0 at worst (level 35)
+      the step held back 69 entries, so print and measure again with the new curve
+
+    magenta: new curve from 3 sheets
+      tint  level  prints  gain  target     plate  error
+       10%     10    14.8   4.8    18.2    8 -> 9   -1.8
+       20%     20    28.5   8.5    35.0  17 -> 17   -6.5
+       30%     30    42.8  12.8    49.9  27 -> 26   -8.5
+       40%     40    54.3  14.3    62.4  36 -> 35   -9.3
+       50%     50    67.0  17.0    72.0  47 -> 46   -6.1
+       60%     60    77.1  17.1    79.9  57 -> 56   -3.7
+       70%     70    86.2  16.2    87.1  68 -> 67   -1.6
+       80%     80    92.8  12.8    93.2  78 -> 78   -0.4
+       90%     90    97.7   7.7    97.6  89 -> 89    0.1
+      error now: 3.4 points on average, 8.3 at worst (level 37)
+      expected remaining error: 3.6 points on average, 9.5 at worst (level 37)
+      the step held back 31 entries, so print and measure again with the new curve
+
+    yellow: new curve from 3 sheets
+      tint  level  prints  gain  target     plate  error
+       10%     10    15.2   5.2    18.2  10 -> 11   -1.5
+       20%     20    30.7  10.7    35.0  20 -> 19   -5.9
+       30%     30    45.2  15.2    49.9  30 -> 28   -7.4
+       40%     40    57.5  17.5    62.4  40 -> 37   -8.4
+       50%     50    68.8  18.8    72.0  50 -> 47   -6.4
+       60%     60    78.5  18.5    79.9  60 -> 58   -3.2
+       70%     70    87.0  17.0    87.1  70 -> 68   -1.7
+       80%     80    93.5  13.5    93.2  80 -> 79   -0.2
+       90%     90    98.0   8.0    97.6  90 -> 89    0.1
+      error now: 2.2 points on average, 4.9 at worst (level 38)
+      expected remaining error: 3.5 points on average, 8.7 at worst (level 31)
+
+    gray (yellow, cyan, magenta): in balance with the new curves
+      spread now: 9.5 points at worst (level 32), yellow over cyan
+      expected spread: 1.4 points at worst (level 14), magenta over cyan
+      balancing changed 148 entries
+
+    """
+
+  with_inks(inks, () => {
+    write_file("t.csv", "tint,area\n50,72\n")
+    expect run_with("--gray 'yellow, cyan, magenta' --max-step 4 --target t.csv")
+      == CommandResult { stdout }
+  })
+}
+
+test "inks that can't meet are out of balance, and their table is still written" with scenarios {
+  inks = [
+    measured("cyan", linear(100), [
+      "0.218 0.326 0.444 0.566 0.698 0.823 0.929 1.028 1.076 1.11 1.104",
+      "0.216 0.331 0.446 0.567 0.696 0.817 0.922 1.008 1.064 1.09 1.095",
+      "0.218 0.327 0.452 0.565 0.69 0.812 0.919 1.009 1.069 1.093 1.091",
+    ]),
+    measured("magenta", linear(100), [
+      "0.218 0.277 0.349 0.415 0.5 0.588 0.691 0.796 0.919 1.024 1.093",
+      "0.219 0.284 0.347 0.425 0.506 0.588 0.691 0.798 0.911 1.033 1.099",
+      "0.22 0.28 0.35 0.427 0.499 0.592 0.688 0.798 0.918 1.028 1.102",
+    ]),
+    measured("yellow", linear(100), [
+      "0.22 0.301 0.391 0.485 0.584 0.699 0.807 0.913 1.02 1.086 1.111",
+      "0.225 0.305 0.387 0.482 0.591 0.695 0.802 0.913 1.012 1.091 1.11",
+      "0.216 0.295 0.385 0.479 0.577 0.69 0.801 0.908 1.012 1.071 1.103",
+    ]),
+  ]
+
+  stdout = """
+    cyan: new curve from 3 sheets
+      tint  level  prints  gain  target     plate  error
+       10%     10    25.9  15.9    21.0   10 -> 8    0.1
+       20%     20    47.4  27.4    39.0  20 -> 15   -1.7
+       30%     30    63.6  33.6    54.0  30 -> 25    2.0
+       40%     40    76.8  36.8    66.0  40 -> 35    4.7
+       50%     50    86.3  36.3    76.0  50 -> 45    6.0
+       60%     60    92.5  32.5    84.0  60 -> 55    5.7
+       70%     70    96.8  26.8    90.0  70 -> 65    5.0
+       80%     80    99.0  19.0    94.0  80 -> 75    4.1
+       90%     90   100.0  10.0    98.0  90 -> 85    1.7
+      error now: 6.6 points on average, 10.8 at worst (level 41)
+      expected remaining error: 3.0 points on average, 6.1 at worst (level 53)
+      the step held back 73 entries, so print and measure again with the new curve
+
+    magenta: new curve from 3 sheets
+      tint  level  prints  gain  target     plate  error
+       10%     10    15.2   5.2    21.0  10 -> 14    0.1
+       20%     20    29.7   9.7    39.0  20 -> 25   -2.4
+       30%     30    43.1  13.1    54.0  30 -> 35   -4.8
+       40%     40    55.1  15.1    66.0  40 -> 45   -5.3
+       50%     50    66.1  16.1    76.0  50 -> 55   -4.6
+       60%     60    76.3  16.3    84.0  60 -> 65   -3.3
+       70%     70    84.8  14.8    90.0  70 -> 75   -1.3
+       80%     80    92.1  12.1    94.0  80 -> 85    1.0
+       90%     90    97.4   7.4    98.0  90 -> 95    0.9
+      error now: 6.2 points on average, 11.1 at worst (level 34)
+      expected remaining error: 2.4 points on average, 5.3 at worst (level 39)
+      the step held back 58 entries, so print and measure again with the new curve
+
+    yellow: new curve from 3 sheets
+      tint  level  prints  gain  target     plate  error
+       10%     10    19.3   9.3    21.0  10 -> 11    0.2
+       20%     20    36.7  16.7    39.0  20 -> 21   -0.6
+       30%     30    52.0  22.0    54.0  30 -> 31   -0.6
+       40%     40    65.2  25.2    66.0  40 -> 41    0.4
+       50%     50    76.3  26.3    76.0  50 -> 50    0.3
+       60%     60    84.9  24.9    84.0  60 -> 59    0.1
+       70%     70    91.5  21.5    90.0  70 -> 67   -0.3
+       80%     80    96.4  16.4    94.0  80 -> 77    1.2
+       90%     90    99.1   9.1    98.0  90 -> 90    1.1
+      error now: 1.3 points on average, 2.5 at worst (level 79)
+      expected remaining error: 0.5 points on average, 1.3 at worst (level 85)
+      the step held back 1 entry, so print and measure again with the new curve
+
+    gray (cyan, magenta, yellow): OUT OF BALANCE with the new curves
+      spread now: 21.7 points at worst (level 39), cyan over magenta
+      expected spread: 10.8 points at worst (level 47), cyan over magenta
+      balancing changed 55 entries
+
+    """
+
+  with_inks(inks, () => {
+    expect run_with("--gray cyan,magenta,yellow") == CommandResult { exit_code: 4, stdout }
+    expect lines_of("cyan")[50] == "cyan,50,45,6.0"
+  })
+}

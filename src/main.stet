@@ -134,7 +134,8 @@ fn run(options: Options) -> u8 {
   })
 
   results = grays.together(alone, gray_names)
-  balance = grays.balance_of(results, gray_names, options.max_gray_spread else default_gray_spread)
+  max_spread = options.max_gray_spread else default_gray_spread
+  balance = grays.balance_of(alone, results, gray_names, max_spread)
 
   io.save(options.out.path(), outputs.table_csv(results)) catch e {
     fail Failure.write_failed(e.unquoted())

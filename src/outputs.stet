@@ -144,6 +144,10 @@ fn gray_report(balance: Balance) -> Text {
   state = if balance.is_within_limit { "in balance" } else { "OUT OF BALANCE" }
   var lines = "spread now: {spread_summary(balance.now)}\n"
   lines.add("expected spread: {spread_summary(balance.expected)}\n")
+  if balance.changed > 0 {
+    lines.add("balancing changed {balance.changed.with_noun("entry", "entries")}\n")
+  }
+
   "gray ({printable(balance.names.join(", "))}): {state} with the new curves\n" + indented(lines)
 }
 

@@ -16,8 +16,8 @@ pub fn worst(levels: [List<F64>], names: [Text]) -> Spread {
   Spread { points, level, darkest, lightest }
 }
 
-fn highest(amounts: [F64]) -> F64 { amounts.max() else panic("there are inks and levels") }
-fn lowest(amounts: [F64]) -> F64 { amounts.min() else panic("there are inks and levels") }
+pub fn highest(amounts: [F64]) -> F64 { amounts.max() else panic("there are inks and levels") }
+pub fn lowest(amounts: [F64]) -> F64 { amounts.min() else panic("there are inks and levels") }
 
 fn first_equal(amounts: [F64], wanted: F64) -> Int {
   amounts.find_where(amount => not exceeds(amount, wanted) and not exceeds(wanted, amount))
