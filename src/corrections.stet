@@ -3,6 +3,7 @@ import ./curves { Curve }
 import ./densities { Density, Sheet }
 import ./refusals { Refusal }
 import ./responses
+import ./rounding { are_equal }
 import ./smudges { Average, Sample, Tolerance }
 import ./solids
 import ./splines { Spline }
@@ -105,7 +106,14 @@ fn invert(response: Spline, in_use: Curve, target: Target, max_step: Size) -> Co
 // Corrects `in_use` toward `aims` instead, which has an area for each level. The forecasts' targets
 // and the count of entries held back still refer to the real target.
 pub fn Correction.aimed_at(self, aims: [F64], in_use: Curve) -> Correction {
-  curve = in_use.moved_toward(plates_for(@response, aims), @max_step)
+  // An aim that isn't the target is a fitted area, so it may be the height of a flat stretch. If it
+  // were a float's error above that, it would be inverted to the far end.
+  areas = List.filled_by(aims.size, level => {
+    target = @forecasts[level].target
+    if are_equal(aims[level], target) { target } else { @response.snapped_to_knot(aims[level]) }
+  })
+
+  curve = in_use.moved_toward(plates_for(@response, areas), @max_step)
   forecasts = List.filled_by(@forecasts.size, level => {
     Forecast { ..@forecasts[level], after: @response.at(F64(curve.entries[level])) }
   })

@@ -642,3 +642,23 @@ test "inks that can't meet are out of balance, and their table is still written"
     expect lines_of("cyan")[50] == "cyan,50,45,6.0"
   })
 }
+
+// An ink on a straight curve, whose sheets all read `strip`.
+fn repeated(name: Str, solid: Int, strip: Str, sheets: Size = 3) -> Ink {
+  measured(name, linear(solid), List.filled(sheets, strip))
+}
+
+test "a float's error doesn't decide which end of a flat stretch an ink aims at" with scenarios {
+  // Levels 70 and 80 read the same. The last digit of their mean depends on the number of sheets.
+  flat = "0.22 0.33 0.44 0.56 0.68 0.8 0.92 1.01 1.01 1.09 1.1"
+  inks = [
+    repeated("c", 100, flat),
+    repeated("m", 100, flat, sheets: each(3..=7)),
+    repeated("y", 100, "0.22 0.3 0.39 0.48 0.58 0.69 0.8 0.91 1.01 1.08 1.1"),
+  ]
+
+  with_inks(inks, () => {
+    expect gray_section(run_with("--gray c,m,y"))[3] == "  balancing changed 72 entries"
+    expect lines_of("m") == lines_of("c").map(line => line.replace("c", "m"))
+  })
+}

@@ -5,6 +5,7 @@
 const slack = 1e-9
 
 pub fn exceeds(points: F64, limit: F64) -> Bool { points - slack > limit }
+pub fn are_equal(a: F64, b: F64) -> Bool { not exceeds(a, b) and not exceeds(b, a) }
 
 test "a float's error isn't an excess, but a millionth of a point is" {
   expect not exceeds(0.1 + 0.2, 0.3)

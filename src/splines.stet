@@ -1,5 +1,6 @@
 // A smooth curve through points that never fall. It's a monotone cubic (PCHIP), so it doesn't
 // overshoot between them.
+import ./rounding { are_equal, exceeds }
 
 pub data Knot { x: F64, y: F64 }
 
@@ -45,6 +46,12 @@ pub fn Spline.inverse(self, y: F64) -> F64 {
   }
 
   high
+}
+
+// The height of the first knot that's at `y` but for a float's error, or else `y` itself.
+pub fn Spline.snapped_to_knot(self, y: F64) -> F64 {
+  first = @knots.partition_point(knot => exceeds(y, knot.y))
+  if @knots.get(first) is some(knot) and are_equal(knot.y, y) { knot.y } else { y }
 }
 
 // The straight line between two neighboring knots.

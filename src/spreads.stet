@@ -1,5 +1,5 @@
 // Measures how far apart the gray inks print.
-import ./rounding { exceeds }
+import ./rounding { are_equal }
 
 // The darkest ink's area minus the lightest's, at one level.
 pub data Spread { points: F64, level: Int, darkest: Text, lightest: Text }
@@ -20,8 +20,7 @@ pub fn highest(amounts: [F64]) -> F64 { amounts.max() else panic("there are inks
 pub fn lowest(amounts: [F64]) -> F64 { amounts.min() else panic("there are inks and levels") }
 
 fn first_equal(amounts: [F64], wanted: F64) -> Int {
-  amounts.find_where(amount => not exceeds(amount, wanted) and not exceeds(wanted, amount))
-    else panic("it's one of the amounts")
+  amounts.find_where(amount => are_equal(amount, wanted)) else panic("it's one of the amounts")
 }
 
 test "the worst spread is the widest at any level" {
