@@ -1,10 +1,13 @@
 // These tests run the real main with --gray, on a simulated machine.
+import random
 import server/scenarios { CommandResult, read_file, run_command, write_file }
-import ./corrections { Ink }
+import ./corrections { Ink, Limits }
 import ./curves { Curve }
 import ./densities { Density, DensityUnits, Patch, Sheet }
 import ./main
 import ./press { Press, linear }
+import ./splines { Spline }
+import ./targets { Target }
 
 // Each of `strips` has one sheet's densities, at every tenth of the scale.
 fn measured(name: Str, in_use: Curve, strips: [Str]) -> Ink {
@@ -660,5 +663,164 @@ test "a float's error doesn't decide which end of a flat stretch an ink aims at"
   with_inks(inks, () => {
     expect gray_section(run_with("--gray c,m,y"))[3] == "  balancing changed 72 entries"
     expect lines_of("m") == lines_of("c").map(line => line.replace("c", "m"))
+  })
+}
+
+test "one changed entry is counted in the singular" with scenarios {
+  inks = [
+    repeated("c", 20, "0.22 0.31 0.4 0.5 0.6 0.71 0.82 0.93 0.93 1.08 1.1"),
+    repeated("y", 20, "0.22 0.3 0.39 0.48 0.58 0.69 0.8 0.91 1.01 1.08 1.1"),
+  ]
+
+  with_inks(inks, () => {
+    expect gray_section(run_with("--gray c,y"))[3] == "  balancing changed 1 entry"
+  })
+}
+
+test "if no ink may move, or each may go anywhere, balancing changes nothing" with scenarios {
+  step = each(0, 100, 1 << 56)
+  with_inks([printed("c", 3.0, solid: 100), printed("m", 1.5, solid: 100)], () => {
+    expect run_with("--max-step {step}").exit_code == 0
+    alone = read_file("o.csv")
+    expect gray_section(run_with("--max-step {step} --gray c,m")).size == 3
+    expect read_file("o.csv") == alone
+  })
+}
+
+type Amount = Int where 0 <= it <= 10
+
+// These are drawn from `rng`, since most generated inks would be alike. One in eight is unsteady.
+fn random_ink(name: Str, solid: Int, edit rng: random.Rng) -> Ink {
+  bend = rng.below(7) - 3
+  in_use = Curve(List.filled_by(solid + 1, at => at + bend * at * (solid - at) / (12 * solid)))
+  dropout = if rng.below(4) == 0 { 0.12 } else { 0.0 }
+  seed = u64(rng.below(1000))
+  var sheets =
+    Press { spread: 1.5 + 1.5 * rng.float(), dropout, noise: 0.005, seed }.print(in_use, steps: 10)
+  if rng.below(3) == 0 { sheets[1].patches[4].density += 0.3 }
+  if rng.below(8) == 0 { sheets[2].patches[10].density += 0.3 }
+  Ink { name, in_use, sheets }
+}
+
+// Returns four inks, and the names of two or more of them in any order.
+fn random_run(seed: u64) -> (List<Ink>, List<Text>) {
+  var rng = random.new(seed), names: List<Text> = ["c", "m", "y", "C"]
+  solid = [10, 20, 41, 100][rng.below(4)]
+  inks = names.map(name => random_ink(name, solid, edit rng))
+  rng.shuffle(edit names)
+  names.truncate(2 + rng.below(3))
+  (inks, names)
+}
+
+test "gray inks are refused together, and the others are as they'd be without --gray" (
+  seed: u64,
+  step: Amount,
+) with scenarios {
+  (inks, names) = random_run(seed)
+  with_inks(inks, () => {
+    alone = run_with("--max-step {step}").stdout.split_text("\n\n").map(part => copy part.trim())
+    lines_alone = inks.map(ink => lines_of(ink.name))
+    cause = names.first_where(name => alone.any(part => part.starts_with("{name}: NO NEW CURVE")))
+
+    result = run_with("--max-step {step} --gray {names.join(",")}")
+    parts = result.stdout.split_text("\n\n").map(part => copy part.trim())
+    expect gray_section(result).is_empty() == (cause is not none)
+    expect (result.exit_code == 1) == alone.any(part => part.contains("NO NEW CURVE"))
+    for at, ink in inks {
+      if not names.has(ink.name) or alone[at].contains("NO NEW CURVE") {
+        expect parts[at] == alone[at] and lines_of(ink.name) == lines_alone[at]
+      } else if cause is some(other) {
+        expect parts[at].lines()[0]
+          == "{ink.name}: NO NEW CURVE, because it prints gray with {other}, which got none"
+        expect parts[at].cut_text("left out").1 == alone[at].cut_text("left out").1
+        expect lines_of(ink.name) == old_lines(ink)
+      } else {
+        for same in ["new curve from", "error now", "the step held back", "left out"] {
+          expect parts[at].lines().filter(line => line.contains(same))
+            == alone[at].lines().filter(line => line.contains(same))
+        }
+      }
+    }
+  })
+}
+
+// A slow model of balancing. It takes each ink's fit, and its entries alone, from the program.
+data ModelInk { in_use: List<Int>, fit: Spline, entries: List<Int> }
+
+fn ModelInk.area(self, plate: Int) -> F64 { @fit.at(F64(plate.clamp(0, @in_use.size - 1))) }
+
+fn model_aim(inks: [ModelInk], level: Int, target: F64, step: Int) -> F64 {
+  light_ends = inks.map(ink => ink.area(ink.in_use[level] - step)).sorted_by(area => area)
+  dark_ends = inks.map(ink => ink.area(ink.in_use[level] + step)).sorted_by(area => area)
+  [target, light_ends[inks.size - 1], dark_ends[0]].sorted_by(area => area)[1]
+}
+
+fn ModelInk.toward(self, aims: [F64], step: Int) -> ModelInk {
+  solid = @in_use.size - 1
+  inverted = aims.map(aim => @fit.inverse(aim - 1e-12))
+  var entries: List<Int> = [0]
+  for level in 1..solid {
+    radius = min(solid / 20, min(level - 1, solid - 1 - level))
+    plate = inverted[level - radius..level + radius + 1].sum() / F64(2 * radius + 1)
+    below = plate.to_int() else panic("it's a number")
+    is_up = @area(below + 1) - @fit.at(plate) < @fit.at(plate) - @area(below)
+    rounded = if is_up { below + 1 } else { below }
+    entries.push(rounded.clamp(@in_use[level] - step, @in_use[level] + step))
+  }
+
+  ModelInk { ..self, entries: entries + [solid] }
+}
+
+fn model_spread(inks: [ModelInk]) -> F64 {
+  var widest = 0.0
+  for dark in inks {
+    for light in inks {
+      for level, plate in dark.entries {
+        widest = max(widest, dark.area(plate) - light.area(light.entries[level]))
+      }
+    }
+  }
+
+  widest
+}
+
+// Returns none if the ink is refused.
+fn model_ink(ink: Ink, max_step: Size) -> ModelInk? {
+  limits = Limits { max_step, max_solid_spread: 0.1, tolerance: 5.0 }
+  :corrected(alone) = corrections.correct(ink, Target.newsprint(), limits).verdict else return none
+  ModelInk { in_use: ink.in_use.entries, fit: alone.response, entries: alone.curve.entries }
+}
+
+test "the table and the gray section agree with a slow model" (seed: u64, step: Amount)
+    with scenarios {
+  (inks, names) = random_run(seed)
+  alone = names.filter_map(name => model_ink(try inks.first_where(ink => ink.name == name), step))
+  if alone.size < names.size { return }  // The test above covers refusals.
+
+  wanted = Target.newsprint().areas(inks[0].in_use.solid_level())
+  aims = List.filled_by(wanted.size, level => model_aim(alone, level, wanted[level], step))
+  var written = alone.map(ink => ink.toward(aims, step))
+  if model_spread(written) > model_spread(alone) + 1e-9 { written = alone }
+
+  with_inks(inks, () => {
+    section = gray_section(run_with("--max-step {step} --gray {names.join(",")}"))
+    var changed = 0
+    for at, ink in written {
+      lines = lines_of(names[at])
+      for level, plate in ink.entries {
+        error = (ink.area(plate) - wanted[level]).round_to(1) + 0.0
+        expect lines[level] == "{names[at]},{level},{plate},{error.to_fixed(1)}"
+        if plate != alone[at].entries[level] { changed += 1 }
+      }
+    }
+
+    spread = model_spread(written)
+    expect section[0].contains("OUT OF BALANCE") == (spread > 5.0)
+    expect section[2].words().list()[2] == if spread < 0.05 { "none" } else { spread.to_fixed(1) }
+    if changed == 0 {
+      expect section.size == 3
+    } else {
+      expect section[3].starts_with("  balancing changed {changed} entr")
+    }
   })
 }
