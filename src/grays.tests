@@ -312,6 +312,10 @@ test "a refused ink that isn't gray decides the exit code, and the gray section 
 
   with_inks(inks, () => {
     expect run_with("--gray cyan,magenta,yellow") == CommandResult { exit_code: 1, stdout }
+
+    // The shared aims would leave these inks further apart, so each was corrected alone.
+    saved = read_file("o.csv")
+    expect run_with("").exit_code == 1 and read_file("o.csv") == saved
   })
 }
 
