@@ -37,6 +37,7 @@ const smoothing_divisor = 20
 pub fn correct(ink: Ink, target: Target, limits: Limits) -> Outcome {
   claim if result.verdict is :corrected(correction) {
     curves.is_within_step(ink.in_use, correction.curve, limits.max_step)
+      and correction.max_step == limits.max_step
       and solids.is_steady(ink.sheets, ink.in_use.entries.size - 1, limits.max_solid_spread)
       and solids.have_close_solids(ink.sheets, ink.in_use.entries.size - 1, limits.max_solid_spread)
   }
@@ -106,6 +107,8 @@ fn invert(response: Spline, in_use: Curve, target: Target, max_step: Size) -> Co
 // Corrects `in_use` toward `aims` instead, which has an area for each level. The forecasts' targets
 // and the count of entries held back still refer to the real target.
 pub fn Correction.aimed_at(self, aims: [F64], in_use: Curve) -> Correction {
+  claim curves.is_within_step(in_use, result.curve, @max_step)
+
   // An aim that isn't the target is a fitted area, so it may be the height of a flat stretch. If it
   // were a float's error above that, it would be inverted to the far end.
   areas = List.filled_by(aims.size, level => {

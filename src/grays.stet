@@ -3,7 +3,7 @@
 import ./corrections { Correction, Forecast, InkResult, Outcome }
 import ./rounding { exceeds }
 import ./spreads { Spread, highest, lowest }
-import ./curves { Curve }
+import ./curves { Curve, is_within_step }
 
 pub data Balance {
   names: List<Text>,
@@ -21,6 +21,24 @@ data Reach { light: F64, dark: F64 }
 
 // Returns the result to write for each ink.
 pub fn together(alone: [InkResult], names: [Text]) -> List<InkResult> {
+  claim is_all_or_none(result, names)
+  claim result.size == alone.size and every at, own in alone {
+    if names.has(own.ink.name) { keeps_limits(own, result[at]) } else { identical(result[at], own) }
+  }
+
+  // The gray inks are only refused if one of them would be alone.
+  spec are_sound = every own in alone {
+    if names.has(own.ink.name) { is_corrected(own) }
+  }
+
+  claim every own in result {
+    if names.has(own.ink.name) { is_corrected(own) == are_sound }
+  }
+
+  claim if names.size > 0 and are_sound {
+    not (expected_spread(result, names).points - 1e-9 > expected_spread(alone, names).points)
+  }
+
   if names.is_empty() { return alone }
   if names.first_where(name => is_refused(alone, name)) is some(cause) {
     return alone.map(own => if names.has(own.ink.name) { refused_with(own, cause) } else { own })
@@ -33,6 +51,29 @@ pub fn together(alone: [InkResult], names: [Text]) -> List<InkResult> {
   is_wider = exceeds(expected_spread(balanced, names).points, expected_spread(alone, names).points)
   if is_wider { alone } else { balanced }
 }
+
+pub spec fn is_all_or_none(results: [InkResult], names: [Text]) -> Bool {
+  every one in results {
+    every other in results {
+      if names.has(one.ink.name) and names.has(other.ink.name) {
+        is_corrected(one) == is_corrected(other)
+      }
+    }
+  }
+}
+
+// It's the same ink, and it only has a new curve if it would alone, and within the same step.
+spec fn keeps_limits(alone: InkResult, written: InkResult) -> Bool {
+  written.ink == alone.ink
+    and if written.outcome.verdict is :corrected(correction) {
+      alone.outcome.verdict is :corrected(own)
+        and correction.max_step == own.max_step
+        and (correction.curve == own.curve
+          or is_within_step(alone.ink.in_use, correction.curve, own.max_step))
+    }
+}
+
+spec fn is_corrected(own: InkResult) -> Bool { own.outcome.verdict is :corrected(_) }
 
 fn is_refused(results: [InkResult], name: Text) -> Bool {
   results.any(result => result.ink.name == name and result.outcome.verdict is :refused(_))

@@ -37,6 +37,15 @@ claim before io.save(_, saved, _) {
   }
 }
 
+// In that table, the gray inks all have new curves, or all have their old ones.
+claim before io.save(_, saved, _) {
+  any Options.gray_names(_, _) returned names {
+    any outputs.table_csv(results) returned text {
+      saved == text.bytes and grays.is_all_or_none(results, names)
+    }
+  }
+}
+
 // Builds new plate curves from density readings of test strips.
 data Options {
   readings: cli.File,  // the strips, as CSV: sheet,ink,level,density
@@ -81,6 +90,7 @@ spec fn are_within_limits(results: [InkResult], inks: [Ink], options: Options) -
     results[at].ink == ink
       and if results[at].outcome.verdict is :corrected(correction) {
         curves.is_within_step(ink.in_use, correction.curve, options.max_step else five_percent)
+          and correction.max_step == (options.max_step else five_percent)
           and solids.is_steady(ink.sheets, solid, options.max_solid_spread)
           and solids.have_close_solids(ink.sheets, solid, options.max_solid_spread)
       }
@@ -117,6 +127,14 @@ fn load<T: Owned>(file: cli.File, out: cli.File, parse: fn(Str) -> T fails input
   parse(text) catch e { fail Failure.bad_input("{file.text()}: {e.message}") }
 }
 
+fn corrected_alone(inks: [Ink], target: Target, options: Options) -> List<InkResult> {
+  claim are_within_limits(result, inks, options)
+
+  inks.map(ink => {
+    InkResult { ink, outcome: corrections.correct(ink, target, options.limits_for(ink)) }
+  })
+}
+
 // Returns the exit code.
 fn run(options: Options) -> u8 {
   claim if succeeds { io.save returned _ }
@@ -129,11 +147,9 @@ fn run(options: Options) -> u8 {
     none => Target.newsprint()
   }
 
-  alone = inks.map(ink => {
-    InkResult { ink, outcome: corrections.correct(ink, target, options.limits_for(ink)) }
-  })
-
+  alone = corrected_alone(inks, target, options)
   results = grays.together(alone, gray_names)
+  prove are_within_limits(results, inks, options)
   max_spread = options.max_gray_spread else default_gray_spread
   balance = grays.balance_of(alone, results, gray_names, max_spread)
 

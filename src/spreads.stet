@@ -7,6 +7,10 @@ pub data Spread { points: F64, level: Int, darkest: Text, lightest: Text }
 // Each of `levels` has an area for each of `names`. Ties go to the lowest level, and to the ink
 // that's named first.
 pub fn worst(levels: [List<F64>], names: [Text]) -> Spread {
+  // No level's spread is wider, and some level's is that wide.
+  claim every areas in levels { not (width_of(areas) > result.points) }
+  claim any areas in levels { identical(width_of(areas), result.points) }
+
   widths = levels.map(areas => highest(areas) - lowest(areas))
   points = highest(widths)
   level = first_equal(widths, points)
@@ -14,6 +18,14 @@ pub fn worst(levels: [List<F64>], names: [Text]) -> Spread {
   darkest = names[first_equal(areas, highest(areas))]
   lightest = names[first_equal(areas, lowest(areas))]
   Spread { points, level, darkest, lightest }
+}
+
+spec fn width_of(areas: [F64]) -> F64 {
+  if areas.max() is some(darkest) and areas.min() is some(lightest) {
+    darkest - lightest
+  } else {
+    0.0
+  }
 }
 
 pub fn highest(amounts: [F64]) -> F64 { amounts.max() else panic("there are inks and levels") }
