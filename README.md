@@ -36,8 +36,10 @@ All are CSV, with a header row.
 | `--max-step N` | 5% of the scale, rounded up | How many plate values an entry may move from the curve in use. |
 | `--max-solid-spread DENSITY` | 0.1 | How far apart the darkest and lightest sheets' solids may be. |
 | `--tolerance POINTS` | 5 | How far from its level's median a reading may be before it's a smudge. |
+| `--gray INKS` | | Two or more inks on one scale to keep in balance, such as `cyan,magenta,yellow`. |
+| `--max-gray-spread POINTS` | 5 | How far apart the gray inks may be expected to print, from 0 to 100. It needs `--gray`. |
 
-The exit code is 0 if every ink got a new curve, 1 if the table was written but some ink didn't, 2 for bad input or options, and 3 if the table or the report couldn't be written.
+The exit code is 0 if every ink got a new curve, 1 if the table was written but some ink didn't, 2 for bad input or options, 3 if the table or the report couldn't be written, and 4 if every ink got a new curve but the gray inks are out of balance.
 
 ## How it works
 Density becomes apparent dot area by the Murray-Davies equation. Readings that are far from their level's median are left out, and a smudged paper or solid patch isn't used to measure the tints. Weighted isotonic regression fits area to plate value, and a monotone cubic joins the fitted points. At each measured tint, it's held between the darkest average up to there and the lightest from there on. That curve is inverted at the target, smoothed, rounded and limited to the step.
@@ -50,6 +52,16 @@ An ink whose tints rise by less than 5 points across half of the plate scale get
 
 If two of three sheets are smudged at one level, the fainter smudge can be averaged in. With paper at 0.22 and solid at 1.10, a clean 0.713 beside smudges of 0.783 and 0.9 puts the level 2.7 points too dark, and only the 0.9 is named.
 
+## Gray balance
+A color cast shows more than a slightly dark picture. So where the step keeps one of the `--gray` inks from the target, the others go to meet it, unless that would leave a wider worst spread than correcting each alone. A level's spread is the darkest gray ink's area minus the lightest's. Targets and errors still refer to the real target, so an ink's expected error can be larger than its error now. The report ends with:
+
+    gray (cyan, magenta, yellow): in balance with the new curves
+      spread now: 15.0 points at worst (level 31), cyan over yellow
+      expected spread: 3.7 points at worst (level 43), cyan over magenta
+      balancing changed 161 entries
+
+If the expected spread is over `--max-gray-spread`, that says `OUT OF BALANCE`, and the same table is written. If any gray ink is refused, they all are, and there's no gray section.
+
 ## What's proved
 These hold for any readings, target and options, once they've been parsed:
 - **Curves.** A new curve has one whole-number entry for each level of the curve in use, never decreases, and keeps blank paper and solid ink unchanged.
@@ -57,6 +69,8 @@ These hold for any readings, target and options, once they've been parsed:
 - **Solids.** An ink gets no new curve if two sheets' solid densities differ by more than `--max-solid-spread`, or if a sheet has no solid. A sheet's solid density is a median of its patches at the solid level. Nor does it get one unless every two sheets have solid patches that really read within that spread of each other. With three sheets or more, the only other thing that this check refuses is a sheet whose own solids disagree, as NOTES.md words it. Solid patches that are all within the spread always pass.
 - **Rows.** Each sheet of each ink has exactly the patches of the rows that name it, with their levels and rounded densities. No row is lost or counted twice, and no sheet is made up or split. Unless the ink is refused first, each patch reaches screening once, with its sheet and level.
 - **Flat strips.** An ink gets no new curve if two usable levels are at least half of the plate scale apart (rounded down), and the higher is less than 5 points darker, allowing a billionth of a point for rounding. That check refuses nothing else. Working out the usable levels and their areas, which pair is named, and that the command passes this verdict on to the table are only tested.
+- **Gray inks.** In the saved table, they all have new curves, or all have their old ones. Balancing refuses them only if one would be refused alone, and passes on every other ink's result unchanged. That those inks' entries and reports then match a run without `--gray` is only tested.
+- **The worst spread** is the widest of any level, among the areas that it's given. That those are the gray inks' fitted areas, and which level and inks are named, are only tested.
 - **The saved table** has one line for each level of each ink, with the plate value from its new curve, or from the curve in use if it was refused. What the `expected_error` column holds is only tested.
 - **Files.** A run saves one file at most, which is `--out`, and only after finding that it isn't the same file as any input. That doesn't cover another program moving files during the run.
 - **Screening** accounts for every reading: the number averaged and the number left out add up, each average has at least two, and a level that's on only one sheet gets no average. Which ones it leaves out is only tested.
@@ -66,12 +80,14 @@ The proofs rely on the claims of Stet's standard and CSV libraries. They don't s
 
 ## What's checked at run time
 - A curve in use is checked against the rules for curves as it's read. That check is proved to accept exactly the curves that keep them.
+- Balancing never leaves a wider worst spread than correcting each ink alone, allowing a billionth of a point. Each run compares the two, and it's proved that balanced curves which fail that check aren't used.
 - Densities, options and the target are checked against their ranges.
 - Indexes, arithmetic, and that a spline's points rise. If one of those checks failed, the run would stop with a panic.
 
 ## What's only tested
 - Parsing the files and the options, the default spread and tolerance, the report and the exit codes. Generated cases check the rules for curves again on the written file, with several inks on different scales and their rows mixed. Others check that no row is lost or changed as the file is parsed.
 - That readings which are equally far out are treated alike, and that one exactly at the tolerance is kept. That's tried on shadows and solids, with generated inks and tolerances, and on paper that splits the sheets evenly.
+- The shared aims, and the gray inks' entries, errors and expected spread, against a model on generated presses. The model uses the program's fit and its inverse.
 - The warning about a gap, against a model, on generated scales and curves in use.
 - That a smudge doesn't bend the curve, as rule 6 in NOTES.md words it. That's tried on generated noisy sets of three to five sheets, and by sweeping each patch of three identical sheets. In that sweep, a blemish that's too faint to be reported moves the fit by less than a third of the tolerance.
 - That measuring a patch again gives its sheet no more say in screening or in a level's average.
@@ -79,4 +95,4 @@ The proofs rely on the claims of Stet's standard and CSV libraries. They don't s
 - That the pooled points are the closest rising ones, against the textbook formula. On generated presses of any rising shape, the fitted curve is no further out at a measured tint than the worst noise.
 - That good strips get a curve, which is smooth and reaches the target, and that the expected error is right. These use simulated presses, some of which drop small dots or plug. No real press data has been tried.
 - That a link to an input counts as that input, and that a crash or a failing disk leaves the old table or the new one.
-- Size: four 16-bit curves with 327,680 readings take about a second.
+- Size: four 16-bit curves with 327,680 readings take about a second. Balancing three that were measured at every level takes about a second and a half.

@@ -1,9 +1,9 @@
 // Keeps the inks that print gray together in balance. Throughout, `names` lists those inks in the
 // order of --gray, and `alone` has every ink's result as it would be without that option.
 import ./corrections { Correction, Forecast, InkResult, Outcome }
+import ./curves { Curve, is_within_step }
 import ./rounding { exceeds }
 import ./spreads { Spread, highest, lowest }
-import ./curves { Curve, is_within_step }
 
 pub data Balance {
   names: List<Text>,
