@@ -1,7 +1,10 @@
 # Notes
 
 ## Open questions
-None.
+The ticket for `--good-enough` doesn't mention `--gray`.
+- **Should a gray ink that's good enough keep its curve when another isn't?** The ticket says that such an ink keeps it, but that would break rule 11. For now the rule wins, and they all get new curves.
+- **Should gray inks keep their curves if each is good enough, but they're out of balance?** For now they do, as the ticket says, and the run exits with 4. Each later run will do the same, until `--good-enough` is lowered. It can't happen if that's at most half of `--max-gray-spread`.
+- **Should the gray section be reworded when they keep their curves?** For now it still says `with the new curves`, meaning those in the new table.
 
 ## Rules that must always hold
 1. Every table has one whole-number entry for each input level.
@@ -20,6 +23,8 @@ None.
 11. The gray inks all get new curves, or all keep their old ones.
 12. Balancing never leaves a wider worst spread than correcting each ink alone.
 13. An ink that `--gray` doesn't name gets the same entries and report as without it.
+14. An ink that's reported as keeping its curve has exactly its old entries in the table.
+15. No ink is reported as good enough if any of its levels is further from the target than `--good-enough` allows.
 
 ## Other rules
 - A sheet's solid density is the median of its solid patches, rounded down to four places. An odd sheet is never dropped as a smudge before the solids are compared.
@@ -32,7 +37,7 @@ None.
 - Each sheet has one vote in a level's median, majority and mean. If it has several readings of that level, they share the vote.
 - A level is left out whole unless its clean readings are from at least two sheets, and have most of the votes. A blemish that's the same on most sheets isn't seen as a smudge.
 - An ink's usable levels are paper at 0%, the tints that survive screening, and solid at 100%. As in the fit, 0% is the mean of the clean paper patches. Solid counts even if its patches were left out, since the tints were still measured against a solid.
-- If two neighboring usable levels are more than a fifth of the scale apart (in levels, rounded up), a corrected ink's report warns of it. It names only the widest gap, and the lowest of equals. The table and the exit code don't change.
+- If two neighboring usable levels are more than a fifth of the scale apart (in levels, rounded up), the ink's report warns of it, unless it's refused. It names only the widest gap, and the lowest of equals. The table and the exit code don't change.
 - An ink also gets no new curve if:
   - it was measured on fewer than three sheets, or not at all
   - its paper level is missing or left out, or averages more than the tolerance from 0%
@@ -47,6 +52,9 @@ None.
 - A level's spread is the darkest gray ink's fitted area minus the lightest's, and the worst spread is the widest of any level. Of equals, the report names the lowest level, and the ink that's first in `--gray`. A spread that would print as 0.0 reads `none`, though it can still be over `--max-gray-spread`.
 - The report has no gray section if the gray inks were refused, and no `balancing changed` line if no entry changed.
 - `--gray` takes two or more different inks, which have curves in use on the same scale. Spaces around a name are ignored, and every comma ends one, so an ink with a comma in its name can't be gray. Any other list stops the run, as does `--max-gray-spread` without `--gray`.
+- An ink is good enough if, with its curve in use, no level's fitted area is more than `--good-enough` points from the target, either way. Every refusal comes first, including that of a gray ink because of another.
+- The gray inks keep their curves only if they're all good enough (rule 11). Otherwise their entries, their reports and the gray section are as they'd be without `--good-enough`.
+- Gray inks that keep their curves aren't balanced, so their expected spread is their spread now, even if new curves would narrow it. It's still held to `--max-gray-spread`. In rule 12, and in the `balancing changed` and `the step held back` lines, an ink that's corrected alone gets a new curve, however good its old one is.
 - These stop the run, and no table is written: a curve in use that breaks rules 1 to 3, a reading for an ink or a level that has no curve, a density outside -1 to 5, and a target that falls or moves its ends.
 - Densities and a target's tints are rounded to four decimal places. Distances, areas and spreads within a billionth of a point of each other count as equal.
 - Names of inks and sheets are case-sensitive, and column names aren't. Rows may come in any order, and other columns are ignored, though no two may have the same name. A blank line is skipped, but a row of empty cells stops the run.
