@@ -1,57 +1,13 @@
 // These tests run the real main with --gray, on a simulated machine.
 import random
-import server/scenarios { CommandResult, read_file, run_command, write_file }
+import server/scenarios { CommandResult, read_file, write_file }
 import ./corrections { Ink, Limits }
 import ./curves { Curve }
-import ./densities { Density, DensityUnits, Patch, Sheet }
-import ./main
+import ./densities { Density, DensityUnits }
 import ./press { Press, linear }
+import ./runs { gray_section, lines_of, measured, one_tint, printed, repeated, run_with, with_inks }
 import ./splines { Spline }
 import ./targets { Target }
-
-// Each of `strips` has one sheet's densities, at every tenth of the scale.
-fn measured(name: Str, in_use: Curve, strips: [Str]) -> Ink {
-  sheets = List.filled_by(strips.size, at => {
-    readings = strips[at].words().list()
-    patches = List.filled_by(11, tenth => Patch {
-      level: tenth * in_use.solid_level() / 10,
-      density: DensityUnits.read(readings[tenth]) else panic("a reading is a number"),
-    })
-
-    Sheet { name: "{at + 1}", patches }
-  })
-
-  Ink { name, in_use, sheets }
-}
-
-// An ink from a clean run of the simulated press.
-fn printed(name: Str, spread: F64, solid: Int = 20) -> Ink {
-  Ink { name, in_use: linear(solid), sheets: Press { spread }.print(linear(solid), steps: 10) }
-}
-
-fn with_inks(inks: [Ink], scene: fn()) {
-  var plates = "ink,level,plate\n", readings = "sheet,ink,level,density\n"
-  for ink in inks {
-    for level, plate in ink.in_use.entries { plates.add("{ink.name},{level},{plate}\n") }
-    for sheet in ink.sheets {
-      for patch in sheet.patches {
-        readings.add("{sheet.name},{ink.name},{patch.level},{patch.density.text()}\n")
-      }
-    }
-  }
-
-  scenarios.run(main.main, autostart: false, files: [("c.csv", plates), ("r.csv", readings)], scene)
-}
-
-fn run_with(options: Str) -> CommandResult {
-  run_command("r.csv --curves c.csv --out o.csv {options}")
-}
-
-// One ink's lines of the new table.
-fn lines_of(name: Str) -> List<Text> {
-  saved = read_file("o.csv") else panic("no table was written")
-  saved.lines().filter(line => line.starts_with("{name},")).map(line => copy line)
-}
 
 // What the table has for an ink that was refused.
 fn old_lines(ink: Ink) -> List<Text> {
@@ -317,20 +273,6 @@ test "a refused ink that isn't gray decides the exit code, and the gray section 
     saved = read_file("o.csv")
     expect run_with("").exit_code == 1 and read_file("o.csv") == saved
   })
-}
-
-// The report's lines from the gray section on.
-fn gray_section(result: CommandResult) -> List<Text> {
-  lines = result.stdout.lines()
-  start = lines.find_where(line => line.starts_with("gray (")) else return []
-  lines[start..].map(line => copy line)
-}
-
-// An ink on a scale of 0 to 2, whose one tint reads `density`. Its paper is 0.2, and its solid 1.2.
-fn one_tint(name: Str, density: Density) -> Ink {
-  readings: List<Density> = [0.2, density, 1.2]
-  patches = List.filled_by(3, level => Patch { level, density: readings[level] })
-  Ink { name, in_use: linear(2), sheets: List.filled_by(3, at => Sheet { name: "{at}", patches }) }
 }
 
 test "the limit is 5 points by default, is compared unrounded, and doesn't change the table"
@@ -648,11 +590,6 @@ test "inks that can't meet are out of balance, and their table is still written"
     expect run_with("--gray cyan,magenta,yellow") == CommandResult { exit_code: 4, stdout }
     expect lines_of("cyan")[50] == "cyan,50,45,6.0"
   })
-}
-
-// An ink on a straight curve, whose sheets all read `strip`.
-fn repeated(name: Str, solid: Int, strip: Str, sheets: Size = 3) -> Ink {
-  measured(name, linear(solid), List.filled(sheets, strip))
 }
 
 test "a float's error doesn't decide which end of a flat stretch an ink aims at" with scenarios {

@@ -1,0 +1,70 @@
+// Helpers for tests that make up inks, and run the real main on them on a simulated machine.
+import server/scenarios { CommandResult, read_file, run_command }
+import ./corrections { Ink }
+import ./curves { Curve }
+import ./densities { Density, DensityUnits, Patch, Sheet }
+import ./main
+import ./press { Press, linear }
+
+// Each of `strips` has one sheet's densities, at every tenth of the scale.
+pub fn measured(name: Str, in_use: Curve, strips: [Str]) -> Ink {
+  sheets = List.filled_by(strips.size, at => {
+    readings = strips[at].words().list()
+    patches = List.filled_by(11, tenth => Patch {
+      level: tenth * in_use.solid_level() / 10,
+      density: DensityUnits.read(readings[tenth]) else panic("a reading is a number"),
+    })
+
+    Sheet { name: "{at + 1}", patches }
+  })
+
+  Ink { name, in_use, sheets }
+}
+
+// An ink from a clean run of the simulated press.
+pub fn printed(name: Str, spread: F64, solid: Int = 20) -> Ink {
+  Ink { name, in_use: linear(solid), sheets: Press { spread }.print(linear(solid), steps: 10) }
+}
+
+pub fn with_inks(inks: [Ink], scene: fn()) {
+  var plates = "ink,level,plate\n", readings = "sheet,ink,level,density\n"
+  for ink in inks {
+    for level, plate in ink.in_use.entries { plates.add("{ink.name},{level},{plate}\n") }
+    for sheet in ink.sheets {
+      for patch in sheet.patches {
+        readings.add("{sheet.name},{ink.name},{patch.level},{patch.density.text()}\n")
+      }
+    }
+  }
+
+  scenarios.run(main.main, autostart: false, files: [("c.csv", plates), ("r.csv", readings)], scene)
+}
+
+pub fn run_with(options: Str) -> CommandResult {
+  run_command("r.csv --curves c.csv --out o.csv {options}")
+}
+
+// One ink's lines of the new table.
+pub fn lines_of(name: Str) -> List<Text> {
+  saved = read_file("o.csv") else panic("no table was written")
+  saved.lines().filter(line => line.starts_with("{name},")).map(line => copy line)
+}
+
+// The report's lines from the gray section on.
+pub fn gray_section(result: CommandResult) -> List<Text> {
+  lines = result.stdout.lines()
+  start = lines.find_where(line => line.starts_with("gray (")) else return []
+  lines[start..].map(line => copy line)
+}
+
+// An ink on a scale of 0 to 2, whose one tint reads `density`. Its paper is 0.2, and its solid 1.2.
+pub fn one_tint(name: Str, density: Density) -> Ink {
+  readings: List<Density> = [0.2, density, 1.2]
+  patches = List.filled_by(3, level => Patch { level, density: readings[level] })
+  Ink { name, in_use: linear(2), sheets: List.filled_by(3, at => Sheet { name: "{at}", patches }) }
+}
+
+// An ink on a straight curve, whose sheets all read `strip`.
+pub fn repeated(name: Str, solid: Int, strip: Str, sheets: Size = 3) -> Ink {
+  measured(name, linear(solid), List.filled(sheets, strip))
+}
