@@ -18,6 +18,10 @@ pub data Limits { max_step: Size, max_solid_spread: Density, tolerance: Toleranc
 // What one level is meant to print, and what the fit says it prints with the old curve and the new.
 pub data Forecast { target: F64, before: F64, after: F64 }
 
+// An error is positive if the level prints too dark.
+pub fn Forecast.error_before(self) -> F64 { @before - @target }
+pub fn Forecast.error_after(self) -> F64 { @after - @target }
+
 pub data Correction {
   curve: Curve,
   response: Spline,  // The fitted area at each plate value.
@@ -27,12 +31,24 @@ pub data Correction {
   wide_gap: Gap? = none,      // Where the patches are too far apart to trust the forecasts.
 }
 
-pub type Verdict = corrected(Correction) | refused(Refusal)
+// What's expected of a curve in use that's good enough to keep.
+pub data Kept { forecasts: List<Forecast>, wide_gap: Gap? }
+
+pub type Verdict = corrected(Correction) | kept(Kept) | refused(Refusal)
 pub data Outcome { verdict: Verdict, left_out: List<Sample> = [] }
 pub data InkResult { ink: Ink, outcome: Outcome }
 
 // Each entry is averaged with those up to a twentieth of the scale away.
 const smoothing_divisor = 20
+
+// A refused ink has none.
+pub fn Outcome.forecasts(self) -> [Forecast]? {
+  match @verdict {
+    :corrected(correction) => correction.forecasts[..]
+    :kept(kept) => kept.forecasts[..]
+    :refused(_) => none
+  }
+}
 
 pub fn correct(ink: Ink, target: Target, limits: Limits) -> Outcome {
   claim if result.verdict is :corrected(correction) {

@@ -5,6 +5,7 @@ import system
 import ./corrections { Ink, InkResult, Limits }
 import ./curves
 import ./densities { DensityUnits }
+import ./good_enough
 import ./grays
 import ./inputs
 import ./outputs
@@ -56,8 +57,10 @@ data Options {
   max_step: Size?,  // how many plate values an entry may move (default: 5% of the scale)
   max_solid_spread: Spread = 0.1,  // how far solid density may vary between sheets
   tolerance: Tolerance = 5.0,  // how many points from its level's median make a reading a smudge
-  gray: Text?,  // the inks to keep in balance, such as cyan,magenta,yellow
-  max_gray_spread: GraySpread?,  // how many points apart the gray inks may print (default: 5)
+  // keep an ink's curve if every level prints within this many points of the target
+  good_enough: Points?,
+  gray: Text?,               // the inks to keep in balance, such as cyan,magenta,yellow
+  max_gray_spread: Points?,  // how many points apart the gray inks may print (default: 5)
 } where gray is not none or max_gray_spread is none, "--max-gray-spread needs --gray"
 
 Options is cli.Cli {
@@ -68,14 +71,15 @@ Options is cli.Cli {
   max_step as "--max-step N",
   max_solid_spread as "--max-solid-spread DENSITY",
   tolerance as "--tolerance POINTS",
+  good_enough as "--good-enough POINTS",
   gray as "--gray INKS",
   max_gray_spread as "--max-gray-spread POINTS"
 }
 
 type Spread = DensityUnits where 0 <= it <= 5
-type GraySpread = F64 where 0.0 <= it <= 100.0, "has to be from 0 to 100"
+type Points = F64 where 0.0 <= it <= 100.0, "has to be from 0 to 100"
 
-const default_gray_spread: GraySpread = 5.0
+const default_gray_spread: Points = 5.0
 
 // The default step is a twentieth of the scale, rounded up.
 const default_step_divisor = 20
@@ -148,7 +152,12 @@ fn run(options: Options) -> u8 {
   }
 
   alone = corrected_alone(inks, target, options)
-  results = grays.together(alone, gray_names)
+  proposed = grays.together(alone, gray_names)
+  results = match options.good_enough {
+    some(limit) => good_enough.keep_curves(proposed, gray_names, limit)
+    none => proposed
+  }
+
   prove are_within_limits(results, inks, options)
   max_spread = options.max_gray_spread else default_gray_spread
   balance = grays.balance_of(alone, results, gray_names, max_spread)

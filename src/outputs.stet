@@ -2,13 +2,14 @@
 import csv
 import printf
 import unicode
-import ./corrections { Correction, Forecast, InkResult, Outcome }
+import ./corrections { Correction, Forecast, InkResult, Kept, Outcome }
 import ./grays { Balance }
 import ./refusals { Refusal }
 import ./smudges { Sample }
 import ./spreads { Spread }
 import ./curves { Curve }
 import ./densities { Density }
+import ./tone_scales { Gap }
 
 // The table can be read back as the next run's curves. An ink that was refused keeps its curve in
 // use, with no expected error, so that the table is always complete.
@@ -31,7 +32,7 @@ pub fn table_csv(results: [InkResult]) -> Text {
 
       plate = match result.outcome.verdict {
         :corrected(correction) => correction.curve.entries[level]
-        :refused(_) => old_plate
+        :kept(_) | :refused(_) => old_plate
       }
 
       writer.write_row([result.ink.name, "{level}", "{plate}", error_cell(result.outcome, level)])
@@ -64,8 +65,8 @@ spec fn is_plain(writer: csv.Writer) -> Bool {
 }
 
 fn error_cell(outcome: Outcome, level: Int) -> Text {
-  :corrected(correction) = outcome.verdict else return ""
-  points(error_after(correction.forecasts[level]))
+  forecasts = outcome.forecasts() else return ""
+  points(forecasts[level].error_after())
 }
 
 pub fn report(results: [InkResult], gray: Balance? = none) -> Text {
@@ -76,10 +77,15 @@ pub fn report(results: [InkResult], gray: Balance? = none) -> Text {
 
 fn ink_report(result: InkResult) -> Text {
   name = printable(result.ink.name)
+  in_use = result.ink.in_use
   verdict = match result.outcome.verdict {
     :corrected(correction) => {
       "{name}: new curve from {result.ink.sheets.size} sheets\n"
-        + indented(tint_table(result.ink.in_use, correction) + summary(correction))
+        + indented(tint_table(in_use, correction.curve, correction.forecasts) + summary(correction))
+    }
+    :kept(kept) => {
+      "{name}: keeps its curve, good enough on {result.ink.sheets.size} sheets\n"
+        + indented(tint_table(in_use, in_use, kept.forecasts) + kept_summary(kept))
     }
     :refused(refusal) => "{name}: NO NEW CURVE, because {explanation(refusal)}\n"
   }
@@ -88,7 +94,7 @@ fn ink_report(result: InkResult) -> Text {
 }
 
 // Shows the level nearest to every tenth percent.
-fn tint_table(in_use: Curve, correction: Correction) -> Text {
+fn tint_table(in_use: Curve, written: Curve, forecasts: [Forecast]) -> Text {
   solid = in_use.solid_level()
   var levels = List.filled_by(9, at => ((at + 1) * solid + 5) / 10)
   levels.dedup()
@@ -96,15 +102,15 @@ fn tint_table(in_use: Curve, correction: Correction) -> Text {
   var rows: List<List<Text>> = [["tint", "level", "prints", "gain", "target", "plate", "error"]]
   for level in levels {
     tint = F64(100 * level) / F64(solid)
-    forecast = correction.forecasts[level]
+    forecast = forecasts[level]
     rows.push([
       "{tint.to_fixed(0)}%",
       "{level}",
       points(forecast.before),
       points(forecast.before - tint),
       points(forecast.target),
-      "{in_use.entries[level]} -> {correction.curve.entries[level]}",
-      points(error_after(forecast)),
+      "{in_use.entries[level]} -> {written.entries[level]}",
+      points(forecast.error_after()),
     ])
   }
 
@@ -112,19 +118,27 @@ fn tint_table(in_use: Curve, correction: Correction) -> Text {
 }
 
 fn summary(correction: Correction) -> Text {
-  var lines = "error now: {error_summary(correction.forecasts.map(error_before))}\n"
-  lines.add("expected remaining error: {error_summary(correction.forecasts.map(error_after))}\n")
-  if correction.wide_gap is some(gap) {
-    levels = "levels {gap.low} and {gap.high}"
-    lines.add("no usable patch between {levels}, so the error there may be larger\n")
-  }
-
+  remaining = error_summary(correction.forecasts.map(forecast => forecast.error_after()))
+  var lines = error_now_line(correction.forecasts)
+  lines.add("expected remaining error: {remaining}\n")
+  lines.add(gap_warning(correction.wide_gap))
   if correction.held_back > 0 {
     entries = correction.held_back.with_noun("entry", "entries")
     lines.add("the step held back {entries}, so print and measure again with the new curve\n")
   }
 
   lines
+}
+
+fn kept_summary(kept: Kept) -> Text { error_now_line(kept.forecasts) + gap_warning(kept.wide_gap) }
+
+fn error_now_line(forecasts: [Forecast]) -> Text {
+  "error now: {error_summary(forecasts.map(forecast => forecast.error_before()))}\n"
+}
+
+fn gap_warning(wide_gap: Gap?) -> Text {
+  gap = wide_gap else return ""
+  "no usable patch between levels {gap.low} and {gap.high}, so the error there may be larger\n"
 }
 
 // `errors` has one for each level.
@@ -183,10 +197,6 @@ fn explanation(refusal: Refusal) -> Text {
     :gray_with(ink) => "it prints gray with {printable(ink)}, which got none"
   }
 }
-
-// An error is positive if the level prints too dark.
-fn error_before(forecast: Forecast) -> F64 { forecast.before - forecast.target }
-fn error_after(forecast: Forecast) -> F64 { forecast.after - forecast.target }
 
 // Adding 0.0 turns a negative zero into a plain one.
 fn points(area: F64) -> Text { (area.round_to(1) + 0.0).to_fixed(1) }

@@ -6,11 +6,13 @@ import ./densities { Density, DensityUnits, Patch, Sheet }
 import ./main
 import ./press { Press, linear }
 
-// Each of `strips` has one sheet's densities, at every tenth of the scale.
+// Each of `strips` has one sheet's densities, at every tenth of the scale. A dash is a tenth
+// that wasn't measured.
 pub fn measured(name: Str, in_use: Curve, strips: [Str]) -> Ink {
   sheets = List.filled_by(strips.size, at => {
     readings = strips[at].words().list()
-    patches = List.filled_by(11, tenth => Patch {
+    tenths = List.filled_by(11, tenth => tenth).filter(tenth => readings[tenth] != "-")
+    patches = tenths.map(tenth => Patch {
       level: tenth * in_use.solid_level() / 10,
       density: DensityUnits.read(readings[tenth]) else panic("a reading is a number"),
     })

@@ -1,0 +1,23 @@
+// Leaves an ink's curve alone when it's good enough, since a new one would only chase noise.
+import ./corrections { Forecast, InkResult, Kept, Outcome, Verdict }
+import ./rounding { exceeds }
+
+// `proposed` has the results that would be written without --good-enough, so every refusal stands.
+// `limit` is in points.
+pub fn keep_curves(proposed: [InkResult], gray_names: [Text], limit: F64) -> List<InkResult> {
+  proposed.map(own => {
+    if not gray_names.has(own.ink.name) and is_good_enough(own, limit) { kept(own) } else { own }
+  })
+}
+
+fn is_good_enough(own: InkResult, limit: F64) -> Bool {
+  own.outcome.verdict is :corrected(correction)
+    and correction.forecasts.all(forecast => not exceeds(forecast.error_before().abs(), limit))
+}
+
+fn kept(own: InkResult) -> InkResult {
+  :corrected(correction) = own.outcome.verdict else panic("a refused ink isn't good enough")
+  forecasts = correction.forecasts.map(forecast => Forecast { ..forecast, after: forecast.before })
+  verdict = Verdict.kept(Kept { forecasts, wide_gap: correction.wide_gap })
+  InkResult { ..own, outcome: Outcome { ..own.outcome, verdict } }
+}

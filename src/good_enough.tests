@@ -1,0 +1,269 @@
+// These tests run the real main with --good-enough, on a simulated machine.
+import server/scenarios { CommandResult, read_file, write_file }
+import ./corrections { Ink }
+import ./curves { Curve }
+import ./press { linear }
+import ./runs { lines_of, measured, repeated, run_with, with_inks }
+
+// A curve that has settled on a press with about 30 points of gain.
+fn settled() -> Curve {
+  Curve([
+    0, 1, 2, 3, 4, 5, 6, 7, 8, 9, 10, 11, 12, 13, 13, 14, 15, 16, 17, 18, 19, 20, 21, 22, 23, 24,
+    25, 26, 27, 28, 28, 29, 30, 31, 32, 33, 34, 35, 35, 36, 37, 38, 39, 40, 41, 42, 42, 43, 44, 45,
+    46, 47, 48, 49, 49, 50, 51, 52, 53, 54, 55, 55, 56, 57, 58, 59, 60, 61, 61, 62, 63, 64, 64, 65,
+    66, 66, 67, 68, 69, 69, 70, 71, 72, 73, 74, 75, 77, 78, 79, 80, 81, 83, 84, 85, 86, 88, 89, 91,
+    92, 95, 100,
+  ])
+}
+
+// One column of the new table, for one ink.
+fn column_of(name: Str, column: Int) -> List<Text> {
+  lines_of(name).map(line => copy line.split(',').list()[column])
+}
+
+fn has_old_entries(ink: Ink) -> Bool {
+  column_of(ink.name, 2) == ink.in_use.entries.map(plate => "{plate}")
+}
+
+test "an ink that's good enough keeps its curve, and one that isn't is corrected" with scenarios {
+  cyan = Curve([
+    0, 1, 2, 3, 5, 6, 7, 8, 9, 10, 11, 13, 14, 15, 16, 17, 18, 19, 20, 21, 22, 24, 25, 26, 27, 28,
+    29, 30, 31, 32, 33, 34, 35, 36, 37, 38, 39, 40, 41, 42, 43, 44, 45, 45, 46, 47, 48, 49, 50, 51,
+    52, 53, 54, 55, 56, 57, 58, 58, 59, 60, 61, 62, 63, 64, 65, 65, 66, 67, 68, 69, 69, 70, 71, 72,
+    72, 73, 74, 74, 75, 76, 76, 77, 78, 79, 80, 81, 82, 84, 85, 86, 87, 88, 89, 90, 91, 92, 93, 94,
+    95, 97, 100,
+  ])
+
+  inks = [
+    measured("cyan", cyan, [
+      "0.225 0.31 0.414 0.535 0.65 0.742 0.845 0.923 0.997 1.055 1.074",
+      "0.217 0.32 0.422 0.534 0.645 0.741 0.842 0.923 0.987 1.065 1.092",
+      "0.212 0.322 0.415 0.532 0.647 0.751 0.853 0.945 1.009 1.084 1.119",
+    ]),
+    measured("black", settled(), [
+      "0.222 0.311 0.399 0.485 0.586 0.69 0.793 0.896 0.96 1.058 1.124",
+      "0.221 0.304 0.396 0.488 0.589 0.686 0.787 0.878 0.939 1.031 1.106",
+      "0.219 0.306 0.404 0.489 0.598 0.685 0.803 0.883 0.956 1.059 1.109",
+      "0.231 0.305 0.399 0.491 0.595 0.693 0.798 0.894 0.964 1.057 1.115",
+    ]),
+  ]
+
+  stdout = """
+    cyan: new curve from 3 sheets
+      tint  level  prints  gain  target     plate  error
+       10%     10    23.6  13.6    21.0  11 -> 10    0.6
+       20%     20    42.4  22.4    39.0  22 -> 20    0.1
+       30%     30    59.6  29.6    54.0  33 -> 29   -0.4
+       40%     40    72.4  32.4    66.0  43 -> 38    0.4
+       50%     50    81.0  31.0    76.0  52 -> 47    0.5
+       60%     60    88.2  28.2    84.0  61 -> 56    0.4
+       70%     70    93.0  23.0    90.0  69 -> 64    0.1
+       80%     80    96.2  16.2    94.0  76 -> 71    0.0
+       90%     90    99.0   9.0    98.0  87 -> 82    0.0
+      error now: 3.5 points on average, 6.4 at worst (level 40)
+      expected remaining error: 0.3 points on average, 0.9 at worst (level 64)
+      the step held back 23 entries, so print and measure again with the new curve
+
+    black: keeps its curve, good enough on 4 sheets
+      tint  level  prints  gain  target     plate  error
+       10%     10    20.0  10.0    21.0  10 -> 10   -1.0
+       20%     20    38.3  18.3    39.0  19 -> 19   -0.7
+       30%     30    52.4  22.4    54.0  28 -> 28   -1.6
+       40%     40    65.7  25.7    66.0  37 -> 37   -0.3
+       50%     50    75.5  25.5    76.0  46 -> 46   -0.5
+       60%     60    84.0  24.0    84.0  55 -> 55    0.0
+       70%     70    89.9  19.9    90.0  63 -> 63   -0.1
+       80%     80    93.5  13.5    94.0  70 -> 70   -0.5
+       90%     90    97.7   7.7    98.0  81 -> 81   -0.3
+      error now: 0.5 points on average, 2.3 at worst (level 14)
+
+    """
+
+  with_inks(inks, () => {
+    expect run_with("--good-enough 2.5") == CommandResult { stdout }
+    expect has_old_entries(inks[1]) and not has_old_entries(inks[0])
+    expect lines_of("black")[14] == "black,14,13,-2.3"
+  })
+}
+
+test "the worst error is compared unrounded" with scenarios {
+  inks = [
+    measured("black", settled(), [
+      "0.224 0.317 0.398 0.494 0.589 0.693 0.796 0.88 0.959 1.038 1.102",
+      "0.223 0.308 0.407 0.488 0.585 0.693 0.793 0.876 0.954 1.036 1.078",
+      "0.226 0.306 0.404 0.497 0.591 0.694 0.789 0.882 0.953 1.043 1.106",
+    ]),
+    measured("blue", settled(), [
+      "0.219 0.308 0.4 0.486 0.584 0.69 0.79 0.871 0.947 1.025 1.073",
+      "0.22 0.311 0.401 0.496 0.588 0.702 0.803 0.885 0.956 1.05 1.098",
+      "0.225 0.304 0.397 0.494 0.587 0.689 0.799 0.877 0.947 1.033 1.085",
+    ]),
+  ]
+
+  stdout = """
+    black: new curve from 3 sheets
+      tint  level  prints  gain  target     plate  error
+       10%     10    20.8  10.8    21.0  10 -> 10   -0.2
+       20%     20    39.0  19.0    39.0  19 -> 19    0.0
+       30%     30    53.3  23.3    54.0  28 -> 28   -0.7
+       40%     40    65.6  25.6    66.0  37 -> 37   -0.4
+       50%     50    76.3  26.3    76.0  46 -> 46    0.3
+       60%     60    84.3  24.3    84.0  55 -> 55    0.3
+       70%     70    90.0  20.0    90.0  63 -> 63    0.0
+       80%     80    94.1  14.1    94.0  70 -> 70    0.1
+       90%     90    97.9   7.9    98.0  81 -> 82    0.0
+      error now: 0.3 points on average, 1.5 at worst (level 14)
+      expected remaining error: 0.2 points on average, 1.0 at worst (level 16)
+
+    blue: keeps its curve, good enough on 3 sheets
+      tint  level  prints  gain  target     plate  error
+       10%     10    20.9  10.9    21.0  10 -> 10   -0.1
+       20%     20    39.0  19.0    39.0  19 -> 19    0.0
+       30%     30    53.7  23.7    54.0  28 -> 28   -0.3
+       40%     40    65.9  25.9    66.0  37 -> 37   -0.1
+       50%     50    76.8  26.8    76.0  46 -> 46    0.8
+       60%     60    85.1  25.1    84.0  55 -> 55    1.1
+       70%     70    90.3  20.3    90.0  63 -> 63    0.3
+       80%     80    94.2  14.2    94.0  70 -> 70    0.2
+       90%     90    98.1   8.1    98.0  81 -> 81    0.1
+      error now: 0.4 points on average, 1.5 at worst (level 14)
+
+    """
+
+  with_inks(inks, () => {
+    expect run_with("--good-enough 1.5") == CommandResult { stdout }
+  })
+}
+
+test "a kept ink's report names a gap and a smudge, and no entries held back" with scenarios {
+  black = measured("black", linear(20), [
+    "0.22 0.274 0.352 0.426 - - 0.694 0.801 0.927 1.044 1.106",
+    "0.224 0.284 0.349 0.687 - - 0.702 0.822 0.929 1.035 1.109",
+    "0.23 0.281 0.353 0.429 - - 0.7 0.811 0.925 1.048 1.1",
+    "0.221 0.283 0.342 0.423 - - 0.709 0.821 0.946 1.06 1.114",
+  ])
+
+  stdout = """
+    black: keeps its curve, good enough on 4 sheets
+      tint  level  prints  gain  target     plate  error
+       10%      2    14.1   4.1    16.6    2 -> 2   -2.5
+       20%      4    28.8   8.8    31.9    4 -> 4   -3.1
+       30%      6    42.8  12.8    45.9    6 -> 6   -3.0
+       40%      8    55.1  15.1    58.9    8 -> 8   -3.8
+       50%     10    66.5  16.5    70.0  10 -> 10   -3.5
+       60%     12    76.7  16.7    79.3  12 -> 12   -2.5
+       70%     14    85.5  15.5    87.0  14 -> 14   -1.5
+       80%     16    92.5  12.5    92.6  16 -> 16   -0.1
+       90%     18    97.7   7.7    97.0  18 -> 18    0.7
+      error now: 2.0 points on average, 3.8 at worst (level 9)
+      no usable patch between levels 6 and 12, so the error there may be larger
+      left out: sheet 2, level 6, which read 75.5%
+
+    """
+
+  with_inks([black], () => {
+    write_file("t.csv", "tint,area\n25,39\n50,70\n75,90\n")
+    expect run_with("--good-enough 4 --max-step 0 --target t.csv") == CommandResult { stdout }
+  })
+}
+
+test "an ink that's refused is still refused, however close it prints" with scenarios {
+  inks = [
+    measured("magenta", settled(), [
+      "0.222 0.305 0.388 0.48 0.574 0.665 0.759 0.836 0.902 0.972 1.015",
+      "0.221 0.31 0.398 0.487 0.586 0.688 0.79 0.883 0.951 1.043 1.102",
+      "0.218 0.312 0.403 0.499 0.602 0.715 0.817 0.918 1.0 1.101 1.173",
+    ]),
+    measured("black", settled(), [
+      "0.224 0.316 0.396 0.491 0.585 0.688 0.79 0.875 0.955 1.035 1.102",
+      "0.223 0.307 0.405 0.485 0.581 0.688 0.787 0.871 0.95 1.033 1.078",
+      "0.226 0.305 0.402 0.494 0.587 0.69 0.783 0.877 0.948 1.041 1.106",
+    ]),
+  ]
+
+  stdout = """
+    magenta: NO NEW CURVE, because its solid density varies too much, from 1.015 to 1.173
+
+    black: keeps its curve, good enough on 3 sheets
+      tint  level  prints  gain  target     plate  error
+       10%     10    20.5  10.5    21.0  10 -> 10   -0.5
+       20%     20    38.6  18.6    39.0  19 -> 19   -0.4
+       30%     30    52.9  22.9    54.0  28 -> 28   -1.1
+       40%     40    65.1  25.1    66.0  37 -> 37   -0.9
+       50%     50    75.9  25.9    76.0  46 -> 46   -0.1
+       60%     60    83.9  23.9    84.0  55 -> 55   -0.1
+       70%     70    89.7  19.7    90.0  63 -> 63   -0.3
+       80%     80    93.9  13.9    94.0  70 -> 70   -0.1
+       90%     90    97.7   7.7    98.0  81 -> 81   -0.3
+      error now: 0.4 points on average, 1.8 at worst (level 14)
+
+    """
+
+  with_inks(inks, () => {
+    expect run_with("--good-enough {each(2, 100)}") == CommandResult { exit_code: 1, stdout }
+    expect column_of("magenta", 3).all(error => error == "")
+  })
+}
+
+// Its level 9 prints solid, which is exactly 2 points too dark.
+fn two_points_out() -> Ink {
+  repeated("black", 10, "0.22 0.31 0.402 0.498 0.594 0.694 0.794 0.898 0.976 1.1 1.1")
+}
+
+test "an ink that's at the limit, or within a billionth of it, keeps its curve" with scenarios {
+  stdout = """
+    black: keeps its curve, good enough on 3 sheets
+      tint  level  prints  gain  target   plate  error
+       10%      1    21.6  11.6    21.0  1 -> 1    0.6
+       20%      2    39.4  19.4    39.0  2 -> 2    0.4
+       30%      3    54.5  24.5    54.0  3 -> 3    0.5
+       40%      4    66.5  26.5    66.0  4 -> 4    0.5
+       50%      5    76.5  26.5    76.0  5 -> 5    0.5
+       60%      6    84.5  24.5    84.0  6 -> 6    0.5
+       70%      7    91.0  21.0    90.0  7 -> 7    1.0
+       80%      8    95.0  15.0    94.0  8 -> 8    1.0
+       90%      9   100.0  10.0    98.0  9 -> 9    2.0
+      error now: 0.6 points on average, 2.0 at worst (level 9)
+
+    """
+
+  with_inks([two_points_out()], () => {
+    expect run_with("--good-enough {each("2", "1.9999999995")}") == CommandResult { stdout }
+    expect column_of("black", 3).join(" ") == "0.0 0.6 0.4 0.5 0.5 0.5 0.5 1.0 1.0 2.0 0.0"
+  })
+}
+
+test "an ink that's just over the limit gets a new curve, even if it's the same" with scenarios {
+  stdout = """
+    black: new curve from 3 sheets
+      tint  level  prints  gain  target   plate  error
+       10%      1    21.6  11.6    21.0  1 -> 1    0.6
+       20%      2    39.4  19.4    39.0  2 -> 2    0.4
+       30%      3    54.5  24.5    54.0  3 -> 3    0.5
+       40%      4    66.5  26.5    66.0  4 -> 4    0.5
+       50%      5    76.5  26.5    76.0  5 -> 5    0.5
+       60%      6    84.5  24.5    84.0  6 -> 6    0.5
+       70%      7    91.0  21.0    90.0  7 -> 7    1.0
+       80%      8    95.0  15.0    94.0  8 -> 8    1.0
+       90%      9   100.0  10.0    98.0  9 -> 9    2.0
+      error now: 0.6 points on average, 2.0 at worst (level 9)
+      expected remaining error: 0.6 points on average, 2.0 at worst (level 9)
+
+    """
+
+  with_inks([two_points_out()], () => {
+    limit: Str = each("1.99", "1.999999998", "0")
+    expect run_with("--good-enough {limit}") == CommandResult { stdout }
+  })
+}
+
+test "a limit that isn't from 0 to 100 stops the run" with scenarios {
+  with_inks([two_points_out()], () => {
+    for limit in ["100.5", "-0.1", "NaN", "inf", "close", "''", ""] {
+      result = run_with("--good-enough {limit}")
+      expect result.exit_code == 2 and result.stdout == ""
+      expect result.stderr.lines()[0].contains("--good-enough")
+      expect read_file("o.csv") is none
+    }
+  })
+}
