@@ -5,8 +5,11 @@ import ./rounding { exceeds }
 // `proposed` has the results that would be written without --good-enough, so every refusal stands.
 // `limit` is in points.
 pub fn keep_curves(proposed: [InkResult], gray_names: [Text], limit: F64) -> List<InkResult> {
+  // The gray inks all get new curves or all keep their old ones, so one can't keep its curve alone.
+  grays_keep = proposed.all(own => not gray_names.has(own.ink.name) or is_good_enough(own, limit))
   proposed.map(own => {
-    if not gray_names.has(own.ink.name) and is_good_enough(own, limit) { kept(own) } else { own }
+    keeps = if gray_names.has(own.ink.name) { grays_keep } else { is_good_enough(own, limit) }
+    if keeps { kept(own) } else { own }
   })
 }
 

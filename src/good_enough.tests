@@ -3,7 +3,7 @@ import server/scenarios { CommandResult, read_file, write_file }
 import ./corrections { Ink }
 import ./curves { Curve }
 import ./press { linear }
-import ./runs { lines_of, measured, repeated, run_with, with_inks }
+import ./runs { gray_section, lines_of, measured, one_tint, printed, repeated, run_with, with_inks }
 
 // A curve that has settled on a press with about 30 points of gain.
 fn settled() -> Curve {
@@ -265,5 +265,88 @@ test "a limit that isn't from 0 to 100 stops the run" with scenarios {
       expect result.stderr.lines()[0].contains("--good-enough")
       expect read_file("o.csv") is none
     }
+  })
+}
+
+// The first line of each ink's report.
+fn verdicts(result: CommandResult) -> List<Text> {
+  lines = result.stdout.lines().filter(line => line.contains(": ") and not line.starts_with(" "))
+  lines.filter(line => not line.starts_with("gray (")).map(line => copy line)
+}
+
+// At worst, these print about 3, 2.6 and 11 points from the target.
+fn two_close_and_one_dark() -> List<Ink> {
+  [printed("c", 2.0, solid: 100), printed("m", 2.1, solid: 100), printed("y", 2.9, solid: 100)]
+}
+
+test "gray inks that are all good enough keep their curves, whatever another ink needs"
+    with scenarios {
+  inks = two_close_and_one_dark()
+  with_inks(inks, () => {
+    result = run_with("--good-enough 4 --gray m,c")
+    expect result.exit_code == 0
+    expect verdicts(result) == [
+      "c: keeps its curve, good enough on 5 sheets",
+      "m: keeps its curve, good enough on 5 sheets",
+      "y: new curve from 5 sheets",
+    ]
+
+    expect inks.map(has_old_entries) == [true, true, false]
+    expect gray_section(result) == [
+      "gray (m, c): in balance with the new curves",
+      "  spread now: 1.8 points at worst (level 39), m over c",
+      "  expected spread: 1.8 points at worst (level 39), m over c",
+    ]
+  })
+}
+
+test "if one gray ink isn't good enough, they all get the curves that they would without the option"
+    with scenarios {
+  inks = two_close_and_one_dark()
+  with_inks(inks, () => {
+    without = run_with("--gray c,m,y")
+    saved = read_file("o.csv")
+    expect run_with("--good-enough 4 --gray c,m,y") == without and read_file("o.csv") == saved
+    expect not inks.any(has_old_entries)
+  })
+}
+
+test "an ink that isn't gray keeps its curve while the gray inks get new ones" with scenarios {
+  inks = two_close_and_one_dark()
+  with_inks(inks, () => {
+    expect verdicts(run_with("--good-enough 4 --gray m,y")) == [
+      "c: keeps its curve, good enough on 5 sheets",
+      "m: new curve from 5 sheets",
+      "y: new curve from 5 sheets",
+    ]
+
+    expect inks.map(has_old_entries) == [true, false, false]
+  })
+}
+
+test "a gray ink that's good enough is still refused with another" with scenarios {
+  with_inks([printed("c", 2.0), Ink { name: "m", in_use: linear(20) }], () => {
+    result = run_with("--good-enough 100 --gray c,m")
+    expect result.exit_code == 1
+    expect result.stdout.lines() == [
+      "c: NO NEW CURVE, because it prints gray with m, which got none",
+      "",
+      "m: NO NEW CURVE, because it was measured on 0 sheets, and 3 are needed",
+    ]
+  })
+}
+
+test "gray inks that keep their curves can be out of balance" with scenarios {
+  // These print 3 points lighter and 3 points darker than the target.
+  with_inks([one_tint("c", 0.6647), one_tint("m", 0.7391)], () => {
+    result = run_with("--good-enough 3.1 --gray c,m")
+    expect result.exit_code == 4 and verdicts(result).all(line => line.contains("keeps its curve"))
+    expect gray_section(result) == [
+      "gray (c, m): OUT OF BALANCE with the new curves",
+      "  spread now: 6.0 points at worst (level 1), m over c",
+      "  expected spread: 6.0 points at worst (level 1), m over c",
+    ]
+
+    expect run_with("--good-enough 3.1 --gray c,m --max-gray-spread 6.2").exit_code == 0
   })
 }

@@ -1,5 +1,6 @@
 // Keeps the inks that print gray together in balance. Throughout, `names` lists those inks in the
-// order of --gray, and `alone` has every ink's result as it would be without that option.
+// order of --gray, and `alone` has every ink's result as it would be without that option
+// or --good-enough.
 import ./corrections { Correction, Forecast, InkResult, Outcome }
 import ./curves { Curve, is_within_step }
 import ./rounding { exceeds }
@@ -8,7 +9,7 @@ import ./spreads { Spread, highest, lowest }
 pub data Balance {
   names: List<Text>,
   now: Spread,       // The worst spread with the curves in use.
-  expected: Spread,  // The worst with the new curves.
+  expected: Spread,  // The worst with the curves that are written.
   is_within_limit: Bool,
   changed: Size,  // How many entries differ from those that the inks would get alone.
 }
@@ -19,7 +20,7 @@ data GrayInk { in_use: Curve, correction: Correction }
 // The lightest and darkest areas that the step lets an ink print at one level.
 data Reach { light: F64, dark: F64 }
 
-// Returns the result to write for each ink.
+// Returns the result to write for each ink, unless it's then found to be good enough.
 pub fn together(alone: [InkResult], names: [Text]) -> List<InkResult> {
   claim is_all_or_none(result, names)
   claim result.size == alone.size and every at, own in alone {
@@ -123,7 +124,12 @@ pub fn balance_of(
   now = worst_spread(results, names, forecast => forecast.before)
   expected = expected_spread(results, names)
   is_within_limit = not exceeds(expected.points, max_spread)
-  changed = changed_entries(gray_inks(alone, names), gray_inks(results, names))
+  changed = if names.all(name => named(results, name).outcome.verdict is :kept(_)) {
+    0
+  } else {
+    changed_entries(gray_inks(alone, names), gray_inks(results, names))
+  }
+
   Balance { names, now, expected, is_within_limit, changed }
 }
 
@@ -143,22 +149,26 @@ fn expected_spread(results: [InkResult], names: [Text]) -> Spread {
 }
 
 fn worst_spread(results: [InkResult], names: [Text], area_of: fn(Forecast) -> F64) -> Spread {
-  inks = gray_inks(results, names)
-  levels = List.filled_by(inks[0].correction.forecasts.size, level => {
-    inks.map(ink => area_of(ink.correction.forecasts[level]))
+  inks = names.map(name => {
+    named(results, name).outcome.forecasts() else panic("no gray ink was refused")
   })
 
+  levels = List.filled_by(inks[0].size, level => inks.map(forecasts => area_of(forecasts[level])))
   spreads.worst(levels, names)
 }
 
 fn gray_inks(results: [InkResult], names: [Text]) -> List<GrayInk> {
   names.map(name => {
-    own = results.first_where(result => result.ink.name == name) else panic("it has a curve in use")
+    own = named(results, name)
     GrayInk { in_use: own.ink.in_use, correction: correction_of(own) }
   })
 }
 
+fn named(results: [InkResult], name: Text) -> read InkResult {
+  results.first_where(result => result.ink.name == name) else panic("it has a curve in use")
+}
+
 fn correction_of(own: InkResult) -> Correction {
-  :corrected(correction) = own.outcome.verdict else panic("no gray ink was refused")
+  :corrected(correction) = own.outcome.verdict else panic("the gray inks have new curves")
   correction
 }
