@@ -1,9 +1,12 @@
 // These tests run the real main with --good-enough, on a simulated machine.
 import server/scenarios { CommandResult, read_file, write_file }
-import ./corrections { Ink }
+import ./corrections { Ink, Limits }
 import ./curves { Curve }
-import ./press { linear }
-import ./runs { gray_section, lines_of, measured, one_tint, printed, repeated, run_with, with_inks }
+import ./press { Press, linear }
+import ./runs {
+  gray_section, lines_of, measured, one_tint, printed, random_run, repeated, run_with, with_inks,
+}
+import ./targets { Target }
 
 // A curve that has settled on a press with about 30 points of gain.
 fn settled() -> Curve {
@@ -349,4 +352,94 @@ test "gray inks that keep their curves can be out of balance" with scenarios {
 
     expect run_with("--good-enough 3.1 --gray c,m --max-gray-spread 6.2").exit_code == 0
   })
+}
+
+// A slow model of each level's error with the curve in use, or none if the ink is refused alone.
+// It takes the fit from the program.
+fn model_errors(ink: Ink) -> List<F64>? {
+  limits = Limits { max_step: 0, max_solid_spread: 0.1, tolerance: 5.0 }
+  :corrected(alone) = corrections.correct(ink, Target.newsprint(), limits).verdict else return none
+  wanted = Target.newsprint().areas(ink.in_use.solid_level())
+  List.filled_by(wanted.size, at => alone.response.at(F64(ink.in_use.entries[at])) - wanted[at])
+}
+
+fn model_worst(ink: Ink) -> F64? { (try model_errors(ink)).map(error => error.abs()).max() }
+
+fn model_keeps(ink: Ink, gray: [Ink], limit: F64) -> Bool {
+  together: List<Ink> = if gray.has(ink) { copy gray } else { [ink] }
+  together.all(one => model_worst(one) is some(worst) and worst <= limit + 1e-9)
+}
+
+fn sections_of(result: CommandResult) -> List<Text> {
+  result.stdout.split_text("\n\n").map(section => copy section.trim())
+}
+
+type Step = Int where 0 <= it <= 10
+
+// The limit is one ink's worst error, or just under it.
+test "the inks that a slow model keeps have their old entries, and nothing else changes" (
+  seed: u64,
+  step: Step,
+  has_gray: Bool,
+  is_under: Bool,
+) with scenarios {
+  (inks, names) = random_run(seed)
+  gray = inks.filter(ink => has_gray and names.has(ink.name))
+  options = "--max-step {step}" + if has_gray { " --gray {names.join(",")}" } else { "" }
+  edge = model_worst(inks[0]) else 100.0
+  limit = if is_under { edge - 1e-8 } else { edge }
+
+  with_inks(inks, () => {
+    without = run_with(options)
+    lines_without = inks.map(ink => lines_of(ink.name))
+    result = run_with("{options} --good-enough {limit}")
+    for at, ink in inks {
+      section = sections_of(result)[at]
+      usual = sections_of(without)[at]
+      if not model_keeps(ink, gray, limit) {
+        expect section == usual and lines_of(ink.name) == lines_without[at]
+        continue
+      }
+
+      errors = model_errors(ink) else panic("it wasn't refused")
+      expect has_old_entries(ink)
+      expect column_of(ink.name, 3) == errors.map(error => (error.round_to(1) + 0.0).to_fixed(1))
+      expect section.lines()[0] == "{ink.name}: keeps its curve, good enough on 5 sheets"
+      expect section.lines()[11..] == usual.lines()[11..].filter(line => {
+        not line.contains("expected remaining error") and not line.contains("the step held back")
+      })
+    }
+
+    expect (result.exit_code == 1) == (without.exit_code == 1)
+    if gray.any(ink => model_keeps(ink, gray, limit)) {
+      now = gray_section(without)[1]
+      expect gray_section(result)[1..] == [now, now.replace("spread now", "expected spread")]
+    } else {
+      expect result.exit_code == without.exit_code
+      expect gray_section(result) == gray_section(without)
+    }
+  })
+}
+
+// Prints through `in_use` and runs the command, and returns the curve in its table.
+fn next_curve(press: Press, in_use: Curve, options: Str) -> Curve {
+  var entries = List<Int>()
+  with_inks([Ink { name: "k", in_use, sheets: press.print(in_use) }], () => {
+    expect run_with(options).exit_code == 0
+    entries = column_of("k", 2).map(plate => plate.to_int() else panic("it isn't whole"))
+  })
+
+  Curve(entries)
+}
+
+test "a settled press keeps its curve through noise, but not when it drifts" with scenarios {
+  in_use = next_curve(Press { spread: 2.3 }, linear(255), "--max-step 255")
+  for seed in 1..=10 {
+    noisy = Press { spread: 2.3, noise: 0.01, seed: u64(seed) }
+    expect next_curve(noisy, in_use, "") != in_use
+    expect next_curve(noisy, in_use, "--good-enough 3") == in_use
+    for spread in [2.0, 2.6] {
+      expect next_curve(Press { ..noisy, spread }, in_use, "--good-enough 3") != in_use
+    }
+  }
 }

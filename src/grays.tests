@@ -1,11 +1,12 @@
 // These tests run the real main with --gray, on a simulated machine.
-import random
 import server/scenarios { CommandResult, read_file, write_file }
 import ./corrections { Ink, Limits }
 import ./curves { Curve }
 import ./densities { Density, DensityUnits }
-import ./press { Press, linear }
-import ./runs { gray_section, lines_of, measured, one_tint, printed, repeated, run_with, with_inks }
+import ./press { linear }
+import ./runs {
+  gray_section, lines_of, measured, one_tint, printed, random_run, repeated, run_with, with_inks,
+}
 import ./splines { Spline }
 import ./targets { Target }
 
@@ -629,29 +630,6 @@ test "if no ink may move, or each may go anywhere, balancing changes nothing" wi
 }
 
 type Amount = Int where 0 <= it <= 10
-
-// These are drawn from `rng`, since most generated inks would be alike. One in eight is unsteady.
-fn random_ink(name: Str, solid: Int, edit rng: random.Rng) -> Ink {
-  bend = rng.below(7) - 3
-  in_use = Curve(List.filled_by(solid + 1, at => at + bend * at * (solid - at) / (12 * solid)))
-  dropout = if rng.below(4) == 0 { 0.12 } else { 0.0 }
-  seed = u64(rng.below(1000))
-  var sheets =
-    Press { spread: 1.5 + 1.5 * rng.float(), dropout, noise: 0.005, seed }.print(in_use, steps: 10)
-  if rng.below(3) == 0 { sheets[1].patches[4].density += 0.3 }
-  if rng.below(8) == 0 { sheets[2].patches[10].density += 0.3 }
-  Ink { name, in_use, sheets }
-}
-
-// Returns four inks, and the names of two or more of them in any order.
-fn random_run(seed: u64) -> (List<Ink>, List<Text>) {
-  var rng = random.new(seed), names: List<Text> = ["c", "m", "y", "C"]
-  solid = [10, 20, 41, 100][rng.below(4)]
-  inks = names.map(name => random_ink(name, solid, edit rng))
-  rng.shuffle(edit names)
-  names.truncate(2 + rng.below(3))
-  (inks, names)
-}
 
 test "gray inks are refused together, and the others are as they'd be without --gray" (
   seed: u64,

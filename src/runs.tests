@@ -1,4 +1,5 @@
 // Helpers for tests that make up inks, and run the real main on them on a simulated machine.
+import random
 import server/scenarios { CommandResult, read_file, run_command }
 import ./corrections { Ink }
 import ./curves { Curve }
@@ -69,4 +70,27 @@ pub fn one_tint(name: Str, density: Density) -> Ink {
 // An ink on a straight curve, whose sheets all read `strip`.
 pub fn repeated(name: Str, solid: Int, strip: Str, sheets: Size = 3) -> Ink {
   measured(name, linear(solid), List.filled(sheets, strip))
+}
+
+// These are drawn from `rng`, since most generated inks would be alike. One in eight is unsteady.
+fn random_ink(name: Str, solid: Int, edit rng: random.Rng) -> Ink {
+  bend = rng.below(7) - 3
+  in_use = Curve(List.filled_by(solid + 1, at => at + bend * at * (solid - at) / (12 * solid)))
+  dropout = if rng.below(4) == 0 { 0.12 } else { 0.0 }
+  seed = u64(rng.below(1000))
+  var sheets =
+    Press { spread: 1.5 + 1.5 * rng.float(), dropout, noise: 0.005, seed }.print(in_use, steps: 10)
+  if rng.below(3) == 0 { sheets[1].patches[4].density += 0.3 }
+  if rng.below(8) == 0 { sheets[2].patches[10].density += 0.3 }
+  Ink { name, in_use, sheets }
+}
+
+// Returns four inks, and the names of two or more of them in any order.
+pub fn random_run(seed: u64) -> (List<Ink>, List<Text>) {
+  var rng = random.new(seed), names: List<Text> = ["c", "m", "y", "C"]
+  solid = [10, 20, 41, 100][rng.below(4)]
+  inks = names.map(name => random_ink(name, solid, edit rng))
+  rng.shuffle(edit names)
+  names.truncate(2 + rng.below(3))
+  (inks, names)
 }
