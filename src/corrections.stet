@@ -58,6 +58,21 @@ pub fn correct(ink: Ink, target: Target, limits: Limits) -> Outcome {
       and solids.have_close_solids(ink.sheets, ink.in_use.entries.size - 1, limits.max_solid_spread)
   }
 
+  // Each level has a forecast, which starts from the target and the fitted area at its entry in
+  // use.
+  claim if result.verdict is :corrected(correction) {
+    correction.forecasts.size == ink.in_use.entries.size
+      and every level, plate in ink.in_use.entries {
+        identical(correction.forecasts[level].before, correction.response.at(F64(plate)))
+          and identical(
+            correction.forecasts[level].target,
+            target.areas(ink.in_use.solid_level())[level],
+          )
+      }
+  }
+
+  claim result.verdict is not :kept(_)
+
   // The levels that survive screening have to show a tone scale.
   claim if result.verdict is :corrected(_) {
     kept = smudges.screen(steady_samples(ink, limits), limits.tolerance).averages

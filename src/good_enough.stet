@@ -1,16 +1,43 @@
 // Leaves an ink's curve alone when it's good enough, since a new one would only chase noise.
 import ./corrections { Forecast, InkResult, Kept, Outcome, Verdict }
+import ./grays
 import ./rounding { exceeds }
 
 // `proposed` has the results that would be written without --good-enough, so every refusal stands.
 // `limit` is in points.
 pub fn keep_curves(proposed: [InkResult], gray_names: [Text], limit: F64) -> List<InkResult> {
+  claim result.size == proposed.size and every at, own in proposed {
+    if may_keep(own, proposed, gray_names, limit) {
+      result[at].ink == own.ink and result[at].outcome.verdict is :kept(_)
+    } else {
+      identical(result[at], own)
+    }
+  }
+
+  claim if grays.is_all_or_none(proposed, gray_names) { grays.is_all_or_none(result, gray_names) }
+
   // The gray inks all get new curves or all keep their old ones, so one can't keep its curve alone.
   grays_keep = proposed.all(own => not gray_names.has(own.ink.name) or is_good_enough(own, limit))
   proposed.map(own => {
     keeps = if gray_names.has(own.ink.name) { grays_keep } else { is_good_enough(own, limit) }
     if keeps { kept(own) } else { own }
   })
+}
+
+spec fn may_keep(own: InkResult, proposed: [InkResult], gray_names: [Text], limit: F64) -> Bool {
+  prints_within(own, limit)
+    and if gray_names.has(own.ink.name) {
+      every other in proposed {
+        if gray_names.has(other.ink.name) { prints_within(other, limit) }
+      }
+    }
+}
+
+// The ink wasn't refused, and with its curve in use, no level is more than `limit` from the target.
+pub spec fn prints_within(own: InkResult, limit: F64) -> Bool {
+  own.outcome.verdict is :corrected(correction) and every forecast in correction.forecasts {
+    not ((forecast.before - forecast.target).abs() - 1e-9 > limit)
+  }
 }
 
 fn is_good_enough(own: InkResult, limit: F64) -> Bool {

@@ -27,6 +27,8 @@ pub fn together(alone: [InkResult], names: [Text]) -> List<InkResult> {
     if names.has(own.ink.name) { keeps_limits(own, result[at]) } else { identical(result[at], own) }
   }
 
+  claim every at, own in alone { keeps_errors_now(own, result[at]) }
+
   // The gray inks are only refused if one of them would be alone.
   spec are_sound = every own in alone {
     if names.has(own.ink.name) { is_corrected(own) }
@@ -72,6 +74,22 @@ spec fn keeps_limits(alone: InkResult, written: InkResult) -> Bool {
         and (correction.curve == own.curve
           or is_within_step(alone.ink.in_use, correction.curve, own.max_step))
     }
+}
+
+// Balancing doesn't say that an ink is good enough, or change the figures that decide it.
+spec fn keeps_errors_now(alone: InkResult, written: InkResult) -> Bool {
+  match written.outcome.verdict {
+    :corrected(correction) => {
+      alone.outcome.verdict is :corrected(own)
+        and correction.forecasts.size == own.forecasts.size
+        and every level, forecast in own.forecasts {
+          identical(correction.forecasts[level].before, forecast.before)
+            and identical(correction.forecasts[level].target, forecast.target)
+        }
+    }
+    :kept(_) => alone.outcome.verdict is :kept(_)
+    :refused(_) => true
+  }
 }
 
 spec fn is_corrected(own: InkResult) -> Bool { own.outcome.verdict is :corrected(_) }

@@ -47,6 +47,26 @@ claim before io.save(_, saved, _) {
   }
 }
 
+// An ink in it only counts as good enough if its own fit is within --good-enough at every level.
+claim before io.save(_, saved, _) {
+  any cli.read<Options>(_, _, _, _, _) returned options {
+    any corrected_alone(_, _, _) returned alone {
+      any outputs.table_csv(results) returned text {
+        saved == text.bytes and are_rightly_kept(results, alone, options)
+      }
+    }
+  }
+}
+
+// The report is of the same results as the table.
+claim before io.write_stdout(printed) {
+  any outputs.report(results, _) returned report {
+    any outputs.table_csv(tabled) returned _ {
+      printed == report.bytes and identical(tabled, results)
+    }
+  }
+}
+
 // Builds new plate curves from density readings of test strips.
 data Options {
   readings: cli.File,  // the strips, as CSV: sheet,ink,level,density
@@ -101,6 +121,14 @@ spec fn are_within_limits(results: [InkResult], inks: [Ink], options: Options) -
   }
 }
 
+spec fn are_rightly_kept(results: [InkResult], alone: [InkResult], options: Options) -> Bool {
+  results.size == alone.size and every at, own in alone {
+    if results[at].outcome.verdict is :kept(_) {
+      options.good_enough is some(limit) and good_enough.prints_within(own, limit)
+    }
+  }
+}
+
 fn Options.limits_for(self, ink: Ink) -> Limits {
   // The limits are no tighter than was asked for, either.
   claim result.max_step == (@max_step else (5 * (ink.in_use.entries.size - 1) + 99) / 100)
@@ -133,10 +161,20 @@ fn load<T: Owned>(file: cli.File, out: cli.File, parse: fn(Str) -> T fails input
 
 fn corrected_alone(inks: [Ink], target: Target, options: Options) -> List<InkResult> {
   claim are_within_limits(result, inks, options)
+  claim every own in result { own.outcome.verdict is not :kept(_) }
 
   inks.map(ink => {
     InkResult { ink, outcome: corrections.correct(ink, target, options.limits_for(ink)) }
   })
+}
+
+fn results_to_write(alone: [InkResult], gray_names: [Text], options: Options) -> List<InkResult> {
+  proved require every own in alone { own.outcome.verdict is not :kept(_) }
+  claim are_rightly_kept(result, alone, options)
+
+  proposed = grays.together(alone, gray_names)
+  limit = options.good_enough else return proposed
+  good_enough.keep_curves(proposed, gray_names, limit)
 }
 
 // Returns the exit code.
@@ -152,12 +190,7 @@ fn run(options: Options) -> u8 {
   }
 
   alone = corrected_alone(inks, target, options)
-  proposed = grays.together(alone, gray_names)
-  results = match options.good_enough {
-    some(limit) => good_enough.keep_curves(proposed, gray_names, limit)
-    none => proposed
-  }
-
+  results = results_to_write(alone, gray_names, options)
   prove are_within_limits(results, inks, options)
   max_spread = options.max_gray_spread else default_gray_spread
   balance = grays.balance_of(alone, results, gray_names, max_spread)

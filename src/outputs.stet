@@ -75,22 +75,25 @@ pub fn report(results: [InkResult], gray: Balance? = none) -> Text {
   sections.join("\n")
 }
 
-fn ink_report(result: InkResult) -> Text {
-  name = printable(result.ink.name)
-  in_use = result.ink.in_use
-  verdict = match result.outcome.verdict {
+fn ink_report(own: InkResult) -> Text {
+  claim result.starts_with(printable(own.ink.name) + ": keeps its curve")
+    == (own.outcome.verdict is :kept(_))
+
+  name = printable(own.ink.name)
+  in_use = own.ink.in_use
+  verdict = match own.outcome.verdict {
     :corrected(correction) => {
-      "{name}: new curve from {result.ink.sheets.size} sheets\n"
+      "{name}: new curve from {own.ink.sheets.size} sheets\n"
         + indented(tint_table(in_use, correction.curve, correction.forecasts) + summary(correction))
     }
     :kept(kept) => {
-      "{name}: keeps its curve, good enough on {result.ink.sheets.size} sheets\n"
+      "{name}: keeps its curve, good enough on {own.ink.sheets.size} sheets\n"
         + indented(tint_table(in_use, in_use, kept.forecasts) + kept_summary(kept))
     }
     :refused(refusal) => "{name}: NO NEW CURVE, because {explanation(refusal)}\n"
   }
 
-  verdict + indented(result.outcome.left_out.map(left_out_line).join(""))
+  verdict + indented(own.outcome.left_out.map(left_out_line).join(""))
 }
 
 // Shows the level nearest to every tenth percent.
