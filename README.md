@@ -29,17 +29,18 @@ All are CSV, with a header row.
 | Readings | `sheet,ink,level,density` | Print the strips **through the curves in use**, and measure at least three sheets, with paper (level 0), tints and solid (the last level). |
 | `--curves` | `ink,level,plate` | A row for every level from 0 to solid, such as 100, 255 or 65535. Plate values use the same scale. With no curve yet, make `plate` equal `level`. |
 | `--target` | `tint,area` | Optional, in percent. The single row `50,50` asks for no gain. By default, 10% to 90% aim at 21, 39, 54, 66, 76, 84, 90, 94 and 98. |
-| `--out` | `ink,level,plate,expected_error` | The new table, which can be the next run's `--curves`. A refused ink keeps its old entries, with a blank error. |
+| `--out` | `ink,level,plate,expected_error` | The new table, which can be the next run's `--curves`. A refused ink keeps its old entries, with a blank error. One that's good enough keeps them too, with the errors that they leave. |
 
 | Option | Default | |
 |-|-|-|
 | `--max-step N` | 5% of the scale, rounded up | How many plate values an entry may move from the curve in use. |
 | `--max-solid-spread DENSITY` | 0.1 | How far apart the darkest and lightest sheets' solids may be. |
 | `--tolerance POINTS` | 5 | How far from its level's median a reading may be before it's a smudge. |
+| `--good-enough POINTS` | | Keep an ink's curve if no level prints further than this from the target, from 0 to 100. |
 | `--gray INKS` | | Two or more inks on one scale to keep in balance, such as `cyan,magenta,yellow`. |
 | `--max-gray-spread POINTS` | 5 | How far apart the gray inks may be expected to print, from 0 to 100. It needs `--gray`. |
 
-The exit code is 0 if every ink got a new curve, 1 if the table was written but some ink didn't, 2 for bad input or options, 3 if the table or the report couldn't be written, and 4 if every ink got a new curve but the gray inks are out of balance.
+The exit code is 0 if every ink got a new curve or was good enough, 1 if the table was written but some ink was refused, 2 for bad input or options, 3 if the table or the report couldn't be written, and 4 if no ink was refused but the gray inks are out of balance.
 
 ## How it works
 Density becomes apparent dot area by the Murray-Davies equation. Readings that are far from their level's median are left out, and a smudged paper or solid patch isn't used to measure the tints. Weighted isotonic regression fits area to plate value, and a monotone cubic joins the fitted points. At each measured tint, it's held between the darkest average up to there and the lightest from there on. That curve is inverted at the target, smoothed, rounded and limited to the step.
@@ -51,6 +52,15 @@ The expected error comes from the fitted curve, so it doesn't include noise in t
 An ink whose tints rise by less than 5 points across half of the plate scale gets no new curve.
 
 If two of three sheets are smudged at one level, the fainter smudge can be averaged in. With paper at 0.22 and solid at 1.10, a clean 0.713 beside smudges of 0.783 and 0.9 puts the level 2.7 points too dark, and only the 0.9 is named.
+
+## Keeping a curve
+Once a press has settled, each new curve only chases the noise in the readings. With `--good-enough`, an ink keeps its curve if the worst figure of its `error now` line is within that many points, before rounding. Its report has no expected remaining error, and begins:
+
+    black: keeps its curve, good enough on 4 sheets
+
+An ink that would be refused is still refused, however close it prints.
+
+**The `--gray` inks keep their curves only if they're all good enough.** Otherwise they all get the curves that they would without `--good-enough`. Two that are kept can be twice `--good-enough` apart, so a value over half of `--max-gray-spread` can leave them out of balance.
 
 ## Gray balance
 A color cast shows more than a slightly dark picture. So where the step keeps one of the `--gray` inks from the target, the others go to meet it, unless that would leave a wider worst spread than correcting each alone. A level's spread is the darkest gray ink's area minus the lightest's. Targets and errors still refer to the real target, so an ink's expected error can be larger than its error now. The report ends with:
@@ -70,8 +80,9 @@ These hold for any readings, target and options, once they've been parsed:
 - **Rows.** Each sheet of each ink has exactly the patches of the rows that name it, with their levels and rounded densities. No row is lost or counted twice, and no sheet is made up or split. Unless the ink is refused first, each patch reaches screening once, with its sheet and level.
 - **Flat strips.** An ink gets no new curve if two usable levels are at least half of the plate scale apart (rounded down), and the higher is less than 5 points darker, allowing a billionth of a point for rounding. That check refuses nothing else. Working out the usable levels and their areas, which pair is named, and that the command passes this verdict on to the table are only tested.
 - **Gray inks.** In the saved table, they all have new curves, or all have their old ones. Balancing refuses them only if one would be refused alone, and passes on every other ink's result unchanged. That those inks' entries and reports then match a run without `--gray` is only tested.
+- **Keeping a curve.** An ink's report begins `keeps its curve` only if it was found good enough, and then the saved table has exactly its old entries. It's only found good enough if `--good-enough` was given, it wouldn't be refused, and no level's fitted area is further than that from the target, allowing a billionth of a point. The step that decides keeps every such ink, unless it's gray and another gray ink isn't good enough, and passes on every other result unchanged. That the command hands on the right target, always takes that step when asked, and joins the inks' reports together is only tested.
 - **The worst spread** is the widest of any level, among the areas that it's given. That those are the gray inks' fitted areas, and which level and inks are named, are only tested.
-- **The saved table** has one line for each level of each ink, with the plate value from its new curve, or from the curve in use if it was refused. What the `expected_error` column holds is only tested.
+- **The saved table** has one line for each level of each ink, with the plate value from its new curve, or from the curve in use if it was refused or good enough. What the `expected_error` column holds is only tested.
 - **Files.** A run saves one file at most, which is `--out`, and only after finding that it isn't the same file as any input. That doesn't cover another program moving files during the run.
 - **Screening** accounts for every reading: the number averaged and the number left out add up, each average has at least two, and a level that's on only one sheet gets no average. Which ones it leaves out is only tested.
 - **The isotonic fit's** pooled points never fall, and their weights add up to those of the points that it was given.
@@ -80,7 +91,7 @@ The proofs rely on the claims of Stet's standard and CSV libraries. They don't s
 
 ## What's checked at run time
 - A curve in use is checked against the rules for curves as it's read. That check is proved to accept exactly the curves that keep them.
-- Balancing never leaves a wider worst spread than correcting each ink alone, allowing a billionth of a point. Each run compares the two, and it's proved that balanced curves which fail that check aren't used.
+- Balancing never leaves a wider worst spread than correcting each ink alone, allowing a billionth of a point. Each run compares the two, and it's proved that balanced curves which fail that check aren't used. Gray inks that keep their curves aren't balanced, and may be further apart than new curves would leave them.
 - Densities, options and the target are checked against their ranges.
 - Indexes, arithmetic, and that a spline's points rise. If one of those checks failed, the run would stop with a panic.
 
@@ -88,6 +99,7 @@ The proofs rely on the claims of Stet's standard and CSV libraries. They don't s
 - Parsing the files and the options, the default spread and tolerance, the report and the exit codes. Generated cases check the rules for curves again on the written file, with several inks on different scales and their rows mixed. Others check that no row is lost or changed as the file is parsed.
 - That readings which are equally far out are treated alike, and that one exactly at the tolerance is kept. That's tried on shadows and solids, with generated inks and tolerances, and on paper that splits the sheets evenly.
 - The shared aims, and the gray inks' entries, errors and expected spread, against a model on generated presses. The model uses the program's fit and its inverse.
+- A kept ink's errors and report, and that the option changes nothing for the other inks, against a model on generated presses, with and without `--gray`. The model uses the program's fit.
 - The warning about a gap, against a model, on generated scales and curves in use.
 - That a smudge doesn't bend the curve, as rule 6 in NOTES.md words it. That's tried on generated noisy sets of three to five sheets, and by sweeping each patch of three identical sheets. In that sweep, a blemish that's too faint to be reported moves the fit by less than a third of the tolerance.
 - That measuring a patch again gives its sheet no more say in screening or in a level's average.
@@ -95,4 +107,4 @@ The proofs rely on the claims of Stet's standard and CSV libraries. They don't s
 - That the pooled points are the closest rising ones, against the textbook formula. On generated presses of any rising shape, the fitted curve is no further out at a measured tint than the worst noise.
 - That good strips get a curve, which is smooth and reaches the target, and that the expected error is right. These use simulated presses, some of which drop small dots or plug. No real press data has been tried.
 - That a link to an input counts as that input, and that a crash or a failing disk leaves the old table or the new one.
-- Size: four 16-bit curves with 327,680 readings take about a second. Balancing three that were measured at every level takes about a second and a half.
+- Size: four 16-bit curves with 327,680 readings take about a second. Balancing three that were measured at every level takes about a second and a half, with or without `--good-enough`.
