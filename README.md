@@ -60,6 +60,8 @@ Once a press has settled, each new curve only chases the noise in the readings. 
 
 An ink that would be refused is still refused, however close it prints.
 
+The figure comes from the fitted curve, which may miss a level's readings by up to `--tolerance`. So where a tint prints darker than the next one, an ink can be kept although every sheet reads that tint beyond the limit.
+
 **The `--gray` inks keep their curves only if they're all good enough.** Otherwise they all get the curves that they would without `--good-enough`. Two that are kept can be twice `--good-enough` apart, so a value over half of `--max-gray-spread` can leave them out of balance.
 
 ## Gray balance
@@ -73,21 +75,31 @@ A color cast shows more than a slightly dark picture. So where the step keeps on
 If the expected spread is over `--max-gray-spread`, that says `OUT OF BALANCE`, and the same table is written. If any gray ink is refused, they all are, and there's no gray section.
 
 ## What's proved
-These hold for any readings, target and options, once they've been parsed:
+These hold for any readings, target and options, once they've been parsed.
+
+Of the whole run:
 - **Curves.** A new curve has one whole-number entry for each level of the curve in use, never decreases, and keeps blank paper and solid ink unchanged.
 - **The step.** No entry moves further than `--max-step`, or without it, 5% of that ink's scale, rounded up.
-- **Solids.** An ink gets no new curve if two sheets' solid densities differ by more than `--max-solid-spread`, or if a sheet has no solid. A sheet's solid density is a median of its patches at the solid level. Nor does it get one unless every two sheets have solid patches that really read within that spread of each other. With three sheets or more, the only other thing that this check refuses is a sheet whose own solids disagree, as NOTES.md words it. Solid patches that are all within the spread always pass.
-- **Rows.** Each sheet of each ink has exactly the patches of the rows that name it, with their levels and rounded densities. No row is lost or counted twice, and no sheet is made up or split. Unless the ink is refused first, each patch reaches screening once, with its sheet and level.
-- **Flat strips.** An ink gets no new curve if two usable levels are at least half of the plate scale apart (rounded down), and the higher is less than 5 points darker, allowing a billionth of a point for rounding. That check refuses nothing else. Working out the usable levels and their areas, which pair is named, and that the command passes this verdict on to the table are only tested.
-- **Gray inks.** In the saved table, they all have new curves, or all have their old ones. Balancing refuses them only if one would be refused alone, and passes on every other ink's result unchanged. That those inks' entries and reports then match a run without `--gray` is only tested.
-- **Keeping a curve.** An ink's report begins `keeps its curve` only if it was found good enough, and then the saved table has exactly its old entries. It's only found good enough if `--good-enough` was given, it wouldn't be refused, and no level's fitted area is further than that from the target, allowing a billionth of a point. The step that decides keeps every such ink, unless it's gray and another gray ink isn't good enough, and passes on every other result unchanged. That the command hands on the right target, always takes that step when asked, and joins the inks' reports together is only tested.
-- **The worst spread** is the widest of any level, among the areas that it's given. That those are the gray inks' fitted areas, and which level and inks are named, are only tested.
-- **The saved table** has one line for each level of each ink, with the plate value from its new curve, or from the curve in use if it was refused or good enough. What the `expected_error` column holds is only tested.
-- **Files.** A run saves one file at most, which is `--out`, and only after finding that it isn't the same file as any input. That doesn't cover another program moving files during the run.
-- **Screening** accounts for every reading: the number averaged and the number left out add up, each average has at least two, and a level that's on only one sheet gets no average. Which ones it leaves out is only tested.
-- **The isotonic fit's** pooled points never fall, and their weights add up to those of the points that it was given.
+- **Solids.** An ink gets no new curve if a sheet has no solid, or if two sheets' solids differ by more than `--max-solid-spread`. A sheet's solid is the median of its solid patches. Every two sheets also need a pair of actual patches within that spread.
+- **Rows.** Each row of readings is filed once, under the ink, sheet and level that it names, with its rounded density. No sheet is made up or split.
+- **Gray inks** all get new curves, or all keep their old ones.
+- **Keeping a curve.** An ink is only kept as good enough if `--good-enough` was given, and no level's error now is larger than that. The error comes from the fitted curve, and not straight from the readings.
+- **The saved table** has one line for each level of each ink. The plate value is from its new curve, or from the curve in use if it was refused or good enough.
+- **Files.** A run saves one file at most, which is `--out`, and only after finding that it isn't the same file as any input. That doesn't cover an input that's piped in, or another program moving files during the run.
 
-The proofs rely on the claims of Stet's standard and CSV libraries. They don't say that an ink gets a new curve, that the curve is a good one, or that the program can't panic.
+Of one stage at a time. That the command gives each stage the right input, and uses its answer, is only tested:
+- **Steady solids pass.** With three sheets or more, the check on solids refuses only what's listed above, and a sheet whose own solids disagree, as NOTES.md words it. Solid patches that are all within the spread always pass.
+- **No reading is lost.** Each patch is converted to dot area once, and keeps its sheet and level. Screening counts each as either averaged or left out. An average needs two readings, and a level that's on only one sheet gets none. Which readings are left out is only tested.
+- **Flat strips.** An ink is refused as flat exactly when two usable levels are at least half of the plate scale apart (rounded down), and the higher is less than 5 points darker. Working out those levels and their areas is only tested.
+- **The isotonic fit's** pooled points never fall, and their weights add up to those of the points that it was given.
+- **Balancing** refuses the gray inks only if one would be refused alone, and leaves every other ink's result unchanged.
+- **The worst spread** is the widest of any level.
+- **Every ink that's good enough is kept,** unless it's refused, or it's gray and another gray ink isn't good enough. Every other ink's result is left unchanged.
+- **An ink's report** begins `keeps its curve` exactly when it was kept as good enough.
+
+Comparisons in points allow a billionth of a point for rounding.
+
+**No area or error is proved to be right.** The fitted areas, the target at each level, the `expected_error` column, and the levels and inks that a report names are only tested. Nor do the proofs say that an ink gets a new curve, that the curve is a good one, or that the program can't panic. They rely on the claims of Stet's standard and CSV libraries.
 
 ## What's checked at run time
 - A curve in use is checked against the rules for curves as it's read. That check is proved to accept exactly the curves that keep them.
