@@ -5,7 +5,8 @@ import ./curves { Curve }
 import ./densities { Density, DensityUnits }
 import ./press { linear }
 import ./runs {
-  gray_section, lines_of, measured, one_tint, printed, random_run, repeated, run_with, with_inks,
+  gray_section, lines_of, measured, one_tint, plates_of, printed, random_run, repeated, run_with,
+  with_inks,
 }
 import ./splines { Spline }
 import ./targets { Target }
@@ -626,6 +627,147 @@ test "if no ink may move, or each may go anywhere, balancing changes nothing" wi
     alone = read_file("o.csv")
     expect gray_section(run_with("--max-step {step} --gray c,m")).size == 3
     expect read_file("o.csv") == alone
+  })
+}
+
+// In this test and the next, yellow prints nothing up to plate 6.
+test "the gray inks don't go to blank paper to meet one that drops its dots" with scenarios {
+  cyan = """
+    0.22 0.235 0.251 0.266 0.282 0.298 0.315 0.331 0.348 0.365 0.383 0.4 0.418 0.437 0.455 0.474
+    0.493 0.512 0.532 0.552 0.572 0.593 0.614 0.635 0.656 0.677 0.699 0.721 0.743 0.765 0.787 0.81
+    0.832 0.854 0.876 0.898 0.919 0.94 0.96 0.98 0.998 1.016 1.032 1.047 1.061 1.072 1.082 1.09
+    1.095 1.099 1.1
+    """
+
+  yellow = """
+    0.22 0.22 0.22 0.22 0.236 0.253 0.269 0.286 0.303 0.321 0.339 0.357 0.375 0.394 0.413 0.432
+    0.452 0.472 0.492 0.513 0.534 0.555 0.577 0.598 0.621 0.643 0.666 0.689 0.712 0.735 0.759 0.783
+    0.806 0.83 0.854 0.877 0.9 0.923 0.945 0.966 0.987 1.006 1.024 1.041 1.056 1.069 1.08 1.089
+    1.095 1.099 1.1
+    """
+
+  stdout = """
+    cyan: new curve from 3 sheets
+      tint  level  prints  gain  target     plate  error
+       10%     10    18.9   8.9    21.0   10 -> 8   -5.7
+       20%     20    36.0  16.0    39.0  20 -> 18   -6.3
+       30%     30    51.0  21.0    54.0  30 -> 28   -5.9
+       40%     40    64.0  24.0    66.0  40 -> 38   -4.4
+       50%     50    75.0  25.0    76.0  50 -> 49   -2.0
+       60%     60    84.0  24.0    84.0  60 -> 59   -0.8
+       70%     70    91.0  21.0    90.0  70 -> 68   -0.2
+       80%     80    96.0  16.0    94.0  80 -> 78    1.2
+       90%     90    99.0   9.0    98.0  90 -> 88    0.6
+      error now: 1.5 points on average, 3.2 at worst (level 24)
+      expected remaining error: 2.8 points on average, 6.3 at worst (level 20)
+      the step held back 26 entries, so print and measure again with the new curve
+
+    yellow: new curve from 3 sheets
+      tint  level  prints  gain  target     plate  error
+       10%     10     8.4  -1.6    21.0  10 -> 12   -8.7
+       20%     20    27.6   7.6    39.0  20 -> 22   -7.8
+       30%     30    44.5  14.5    54.0  30 -> 32   -6.3
+       40%     40    59.3  19.3    66.0  40 -> 42   -4.1
+       50%     50    71.7  21.7    76.0  50 -> 52   -2.1
+       60%     60    81.9  21.9    84.0  60 -> 62   -0.3
+       70%     70    89.8  19.8    90.0  70 -> 70   -0.2
+       80%     80    95.5  15.5    94.0  80 -> 79    1.0
+       90%     90    98.9   8.9    98.0  90 -> 89    0.6
+      error now: 5.2 points on average, 13.5 at worst (level 7)
+      expected remaining error: 3.4 points on average, 9.3 at worst (level 5)
+      the step held back 79 entries, so print and measure again with the new curve
+
+    gray (cyan, yellow): in balance with the new curves
+      spread now: 11.9 points at worst (level 7), cyan over yellow
+      expected spread: 4.4 points at worst (level 5), cyan over yellow
+      balancing changed 84 entries
+
+    """
+
+  with_inks([repeated("cyan", 100, cyan), repeated("yellow", 100, yellow)], () => {
+    expect run_with("--gray cyan,yellow --max-step 2") == CommandResult { stdout }
+    expect plates_of("cyan")[..6] == [0, 1, 1, 2, 2, 3]
+    expect plates_of("yellow")[..6] == [0, 3, 4, 5, 6, 7]
+  })
+}
+
+test "highlights that are already blank move toward plate values that print" with scenarios {
+  cyan_curve = Curve([
+    0, 0, 0, 1, 3, 4, 6, 7, 8, 10, 11, 12, 13, 14, 15, 17, 18, 19, 20, 21, 22, 23, 24, 25, 26, 27,
+    28, 29, 30, 31, 32, 33, 34, 35, 36, 37, 38, 39, 40, 41, 42, 43, 44, 44, 45, 46, 47, 48, 49, 50,
+    51, 52, 53, 54, 55, 56, 56, 57, 58, 59, 60, 61, 62, 63, 63, 64, 65, 66, 67, 67, 68, 69, 70, 70,
+    71, 72, 73, 73, 74, 75, 76, 77, 78, 79, 80, 81, 82, 83, 84, 85, 86, 87, 88, 89, 90, 91, 93, 94,
+    95, 97, 100,
+  ])
+
+  yellow_curve = Curve([
+    0, 0, 0, 3, 6, 8, 10, 11, 13, 15, 16, 17, 18, 20, 21, 22, 23, 24, 25, 26, 27, 28, 29, 30, 30,
+    31, 32, 33, 34, 35, 36, 37, 38, 39, 40, 41, 42, 43, 43, 44, 45, 46, 47, 48, 49, 50, 50, 51, 52,
+    53, 54, 55, 56, 57, 57, 58, 59, 60, 61, 62, 62, 63, 64, 65, 66, 66, 67, 68, 69, 69, 70, 71, 72,
+    72, 73, 74, 74, 75, 76, 76, 77, 78, 79, 80, 81, 82, 83, 84, 85, 86, 87, 88, 89, 90, 91, 92, 93,
+    94, 95, 97, 100,
+  ])
+
+  cyan = """
+    0.22 0.22 0.243 0.266 0.282 0.306 0.323 0.34 0.365 0.383 0.4 0.418 0.437 0.455 0.474 0.493 0.512
+    0.532 0.552 0.572 0.593 0.614 0.624 0.645 0.667 0.688 0.71 0.732 0.743 0.765 0.787 0.81 0.821
+    0.843 0.865 0.876 0.898 0.909 0.93 0.94 0.96 0.98 0.998 1.016 1.032 1.047 1.061 1.072 1.086
+    1.093 1.1
+    """
+
+  yellow = """
+    0.22 0.22 0.22 0.253 0.278 0.303 0.321 0.348 0.366 0.385 0.403 0.423 0.432 0.452 0.472 0.492
+    0.513 0.534 0.555 0.566 0.587 0.61 0.632 0.643 0.666 0.689 0.712 0.724 0.747 0.771 0.783 0.806
+    0.83 0.842 0.865 0.877 0.9 0.912 0.923 0.945 0.956 0.977 0.997 1.015 1.033 1.048 1.062 1.075
+    1.084 1.092 1.1
+    """
+
+  inks = [
+    measured("cyan", cyan_curve, [cyan, cyan, cyan]),
+    measured("yellow", yellow_curve, [yellow, yellow, yellow]),
+  ]
+
+  stdout = """
+    cyan: new curve from 3 sheets
+      tint  level  prints  gain  target     plate  error
+       10%     10    20.7  10.7    21.0  11 -> 11   -0.3
+       20%     20    39.1  19.1    39.0  22 -> 22    0.1
+       30%     30    53.8  23.8    54.0  32 -> 32   -0.2
+       40%     40    66.4  26.4    66.0  42 -> 42    0.4
+       50%     50    76.0  26.0    76.0  51 -> 51    0.0
+       60%     60    84.0  24.0    84.0  60 -> 60    0.0
+       70%     70    89.8  19.8    90.0  68 -> 68   -0.2
+       80%     80    94.2  14.2    94.0  76 -> 76    0.2
+       90%     90    98.0   8.0    98.0  86 -> 86    0.0
+      error now: 0.4 points on average, 4.6 at worst (level 3)
+      expected remaining error: 0.3 points on average, 2.8 at worst (level 4)
+
+    yellow: new curve from 3 sheets
+      tint  level  prints  gain  target     plate  error
+       10%     10    20.0  10.0    21.0  16 -> 16   -1.0
+       20%     20    39.6  19.6    39.0  27 -> 27    0.6
+       30%     30    53.6  23.6    54.0  36 -> 36   -0.4
+       40%     40    65.7  25.7    66.0  45 -> 45   -0.3
+       50%     50    76.1  26.1    76.0  54 -> 54    0.1
+       60%     60    83.7  23.7    84.0  62 -> 62   -0.3
+       70%     70    89.8  19.8    90.0  70 -> 70   -0.2
+       80%     80    94.0  14.0    94.0  77 -> 77    0.0
+       90%     90    98.1   8.1    98.0  87 -> 87    0.1
+      error now: 0.7 points on average, 8.8 at worst (level 4)
+      expected remaining error: 0.5 points on average, 6.6 at worst (level 3)
+      the step held back 5 entries, so print and measure again with the new curve
+
+    gray (cyan, yellow): in balance with the new curves
+      spread now: 5.9 points at worst (level 4), cyan over yellow
+      expected spread: 4.0 points at worst (level 3), cyan over yellow
+      balancing changed 7 entries
+
+    """
+
+  with_inks(inks, () => {
+    expect run_with("--gray cyan,yellow --max-step 2") == CommandResult { stdout }
+    expect plates_of("cyan")[..6] == [0, 1, 1, 2, 3, 5]
+    expect plates_of("yellow")[..6] == [0, 2, 2, 5, 8, 10]
   })
 }
 

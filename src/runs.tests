@@ -7,15 +7,15 @@ import ./densities { Density, DensityUnits, Patch, Sheet }
 import ./main
 import ./press { Press, linear }
 
-// Each of `strips` has one sheet's densities, at every tenth of the scale. A dash is a tenth
+// Each of `strips` has one sheet's densities, at even steps from paper to solid. A dash is a step
 // that wasn't measured.
 pub fn measured(name: Str, in_use: Curve, strips: [Str]) -> Ink {
   sheets = List.filled_by(strips.size, at => {
     readings = strips[at].words().list()
-    tenths = List.filled_by(11, tenth => tenth).filter(tenth => readings[tenth] != "-")
-    patches = tenths.map(tenth => Patch {
-      level: tenth * in_use.solid_level() / 10,
-      density: DensityUnits.read(readings[tenth]) else panic("a reading is a number"),
+    steps = List.filled_by(readings.size, step => step).filter(step => readings[step] != "-")
+    patches = steps.map(step => Patch {
+      level: step * in_use.solid_level() / (readings.size - 1),
+      density: DensityUnits.read(readings[step]) else panic("a reading is a number"),
     })
 
     Sheet { name: "{at + 1}", patches }
@@ -51,6 +51,11 @@ pub fn run_with(options: Str) -> CommandResult {
 pub fn lines_of(name: Str) -> List<Text> {
   saved = read_file("o.csv") else panic("no table was written")
   saved.lines().filter(line => line.starts_with("{name},")).map(line => copy line)
+}
+
+// One ink's entries in the new table.
+pub fn plates_of(name: Str) -> List<Int> {
+  lines_of(name).map(line => line.split(',').list()[2].to_int() else panic("it isn't whole"))
 }
 
 // The report's lines from the gray section on.
