@@ -111,6 +111,11 @@ fn aimed_at(own: InkResult, aims: [F64]) -> InkResult {
 
 // Where the step keeps one ink from the target, the others go to meet it.
 fn shared_aims(inks: [GrayInk]) -> List<F64> {
+  // No tint is aimed at blank paper when the target asks for ink.
+  claim every level, forecast in inks[0].correction.forecasts {
+    if forecast.target > 0.0 { result[level] > 0.0 }
+  }
+
   forecasts = inks[0].correction.forecasts
   List.filled_by(forecasts.size, level => {
     reaches = inks.map(ink => ink.reach(level))

@@ -3,7 +3,7 @@ import server/scenarios { CommandResult, read_file, write_file }
 import ./corrections { Ink, Limits }
 import ./curves { Curve }
 import ./densities { Density, DensityUnits }
-import ./press { linear }
+import ./press { Press, linear }
 import ./runs {
   gray_section, lines_of, measured, one_tint, plates_of, printed, random_run, repeated, run_with,
   with_inks,
@@ -769,6 +769,38 @@ test "highlights that are already blank move toward plate values that print" wit
     expect plates_of("cyan")[..6] == [0, 1, 1, 2, 3, 5]
     expect plates_of("yellow")[..6] == [0, 2, 2, 5, 8, 10]
   })
+}
+
+type DroppedPlates = Int where 0 <= it <= 12
+type SmallStep = Int where 1 <= it <= 5
+type GainTenths = Int where 18 <= it <= 26
+
+test "however many dots a gray ink drops, repeated runs get every tint to print, in balance" (
+  dropped: DroppedPlates,
+  max_step: SmallStep,
+  gain: GainTenths,
+) {
+  names: List<Text> = ["c", "y"]
+  cyan = Press { spread: F64(gain) / 10.0, solids: [1.1, 1.1, 1.1] }
+  presses = [cyan, Press { ..cyan, dropout: F64(dropped) / 100.0 }]
+  limits = Limits { max_step, max_solid_spread: 0.1, tolerance: 5.0 }
+  var in_use = [linear(100), linear(100)]
+
+  // That's enough runs for the step to cross the dropped dots, and two more.
+  for _ in 0..dropped.ceil_div(max_step) + 2 {
+    alone = List.filled_by(2, at => {
+      ink = Ink { name: names[at], in_use: in_use[at], sheets: presses[at].print(in_use[at], 100) }
+      InkResult { ink, outcome: corrections.correct(ink, Target.newsprint(), limits) }
+    })
+
+    for at, own in together(alone, names) { in_use[at] = correction_of(own).curve }
+    expect cyan.true_area(in_use[0], 1) > 0.0
+  }
+
+  for level in 1..100 {
+    yellow_area = presses[1].true_area(in_use[1], level)
+    expect yellow_area > 0.0 and (yellow_area - cyan.true_area(in_use[0], level)).abs() < 5.0
+  }
 }
 
 type Amount = Int where 0 <= it <= 10
