@@ -25,6 +25,7 @@ The ticket for `--good-enough` doesn't mention `--gray`.
 13. An ink that `--gray` doesn't name gets the same entries and report as without it.
 14. An ink that's reported as keeping its curve has exactly its old entries in the table.
 15. No ink is reported as good enough if any of its levels is further from the target than `--good-enough` allows.
+16. Balancing never aims a tint at blank paper when the target asks for ink.
 
 ## Other rules
 - A sheet's solid density is the median of its solid patches, rounded down to four places. An odd sheet is never dropped as a smudge before the solids are compared.
@@ -46,7 +47,7 @@ The ticket for `--good-enough` doesn't mention `--gray`.
   - the rising fit misses a level's average by more than the tolerance, as with a strip that was read backward
   - none of those applies, but its tints barely change: two usable levels have plate values, in the curve in use, at least half of the scale apart (rounded down), and the higher averages less than 5 points above the lower. `--tolerance` doesn't change that 5. Of such pairs, the report names the one with the lowest first level, and then the highest second.
   - it has no reason of its own, but it's a gray ink and another one has. The report names the first of those in the order of `--gray`.
-- At each level, a gray ink's reach runs from its fitted area at its entry in use minus the step, to that at its entry plus the step, keeping both on the scale. The shared aim is the median of the target, the darkest of the reaches' light ends, and the lightest of their dark ends.
+- At each level, a gray ink's reach runs from its fitted area at its entry in use minus the step, to that at its entry plus the step, keeping both on the scale. The shared aim is the median of the target, the darkest of the reaches' light ends, and the lightest of their dark ends. But it's never lighter than 2%, or than the target if that's lighter.
 - Each gray ink is corrected toward the shared aims as it would be toward a target. If that would break rule 12, they're all corrected alone.
 - A gray ink's targets and errors refer to the real target, and its `the step held back` line is the one that it would have alone.
 - A level's spread is the darkest gray ink's fitted area minus the lightest's, and the worst spread is the widest of any level. Of equals, the report names the lowest level, and the ink that's first in `--gray`. A spread that would print as 0.0 reads `none`, though it can still be over `--max-gray-spread`.

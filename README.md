@@ -65,7 +65,7 @@ The figure comes from the fitted curve, which may miss a level's readings by up 
 **The `--gray` inks keep their curves only if they're all good enough.** Otherwise they all get the curves that they would without `--good-enough`. Two that are kept can be twice `--good-enough` apart, so a value over half of `--max-gray-spread` can leave them out of balance.
 
 ## Gray balance
-A color cast shows more than a slightly dark picture. So where the step keeps one of the `--gray` inks from the target, the others go to meet it, unless that would leave a wider worst spread than correcting each alone. A level's spread is the darkest gray ink's area minus the lightest's. Targets and errors still refer to the real target, so an ink's expected error can be larger than its error now. The report ends with:
+A color cast shows more than a slightly dark picture. So where the step keeps one of the `--gray` inks from the target, the others go to meet it, unless that would leave a wider worst spread than correcting each alone. They never aim lighter than 2%, or than the target if that's lighter, so an ink that drops its dots can take several runs to catch up. A level's spread is the darkest gray ink's area minus the lightest's. Targets and errors still refer to the real target, so an ink's expected error can be larger than its error now. The report ends with:
 
     gray (cyan, magenta, yellow): in balance with the new curves
       spread now: 15.0 points at worst (level 31), cyan over yellow

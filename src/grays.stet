@@ -20,6 +20,10 @@ data GrayInk { in_use: Curve, correction: Correction }
 // The lightest and darkest areas that the step lets an ink print at one level.
 data Reach { light: F64, dark: F64 }
 
+// In percent. An ink that drops its dots may reach nothing but blank paper. If it were aimed there,
+// it would never move toward the plate values that print.
+const lightest_aim = 2.0
+
 // Returns the result to write for each ink, unless it's then found to be good enough.
 pub fn together(alone: [InkResult], names: [Text]) -> List<InkResult> {
   claim is_all_or_none(result, names)
@@ -121,7 +125,8 @@ fn shared_aims(inks: [GrayInk]) -> List<F64> {
     reaches = inks.map(ink => ink.reach(level))
     darkest_light_end = highest(reaches.map(reach => reach.light))
     lightest_dark_end = lowest(reaches.map(reach => reach.dark))
-    median(forecasts[level].target, darkest_light_end, lightest_dark_end)
+    target = forecasts[level].target
+    max(median(target, darkest_light_end, lightest_dark_end), min(target, lightest_aim))
   })
 }
 

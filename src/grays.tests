@@ -771,6 +771,24 @@ test "highlights that are already blank move toward plate values that print" wit
   })
 }
 
+test "where an ink can only reach blank paper, the aim is 2%, or the target if that's lighter" {
+  limits = Limits { max_step: 2, max_solid_spread: 0.1, tolerance: 5.0 }
+  inks = [0.0, 0.05].map(dropout => {
+    ink = Ink {
+      name: "k",
+      in_use: linear(255),
+      sheets: Press { spread: 2.0, dropout }.print(linear(255), 255),
+    }
+
+    own = InkResult { ink, outcome: corrections.correct(ink, Target.newsprint(), limits) }
+    GrayInk { in_use: ink.in_use, correction: correction_of(own) }
+  })
+
+  wanted = Target.newsprint().areas(255)
+  expect wanted[2] < 2.0 < wanted[3]
+  expect shared_aims(inks)[..5] == [0.0, wanted[1], wanted[2], 2.0, 2.0]
+}
+
 type DroppedPlates = Int where 0 <= it <= 12
 type SmallStep = Int where 1 <= it <= 5
 type GainTenths = Int where 18 <= it <= 26
@@ -845,7 +863,9 @@ fn ModelInk.area(self, plate: Int) -> F64 { @fit.at(F64(plate.clamp(0, @in_use.s
 fn model_aim(inks: [ModelInk], level: Int, target: F64, step: Int) -> F64 {
   light_ends = inks.map(ink => ink.area(ink.in_use[level] - step)).sorted_by(area => area)
   dark_ends = inks.map(ink => ink.area(ink.in_use[level] + step)).sorted_by(area => area)
-  [target, light_ends[inks.size - 1], dark_ends[0]].sorted_by(area => area)[1]
+  aim = [target, light_ends[inks.size - 1], dark_ends[0]].sorted_by(area => area)[1]
+  floor = if target < 2.0 { target } else { 2.0 }
+  if aim < floor { floor } else { aim }
 }
 
 fn ModelInk.toward(self, aims: [F64], step: Int) -> ModelInk {
