@@ -354,6 +354,146 @@ test "gray inks that keep their curves can be out of balance" with scenarios {
   })
 }
 
+// Each is within 4.5 points of the target, but cyan prints 6.7 points darker than yellow.
+fn color_cast() -> List<Ink> {
+  in_use = Curve([
+    0, 1, 2, 3, 4, 5, 6, 7, 8, 9, 10, 11, 12, 13, 14, 15, 16, 17, 18, 19, 20, 21, 22, 23, 24, 24,
+    25, 26, 27, 28, 29, 30, 31, 32, 33, 34, 35, 35, 36, 37, 38, 39, 40, 41, 42, 43, 43, 44, 45, 46,
+    47, 48, 49, 50, 50, 51, 52, 53, 54, 55, 56, 57, 57, 58, 59, 60, 61, 62, 62, 63, 64, 65, 66, 66,
+    67, 68, 68, 69, 70, 71, 71, 72, 73, 74, 75, 77, 78, 79, 80, 81, 82, 83, 85, 86, 87, 88, 90, 91,
+    93, 95, 100,
+  ])
+
+  [
+    measured("cyan", in_use, [
+      "0.218 0.316 0.419 0.517 0.62 0.73 0.824 0.914 0.981 1.054 1.098",
+      "0.221 0.318 0.417 0.516 0.615 0.72 0.829 0.915 0.982 1.056 1.095",
+      "0.218 0.315 0.423 0.516 0.622 0.728 0.825 0.913 0.98 1.057 1.098",
+    ]),
+    measured("magenta", in_use, [
+      "0.22 0.307 0.406 0.492 0.588 0.692 0.786 0.879 0.952 1.043 1.1",
+      "0.221 0.306 0.4 0.493 0.585 0.685 0.785 0.875 0.944 1.041 1.093",
+      "0.22 0.307 0.401 0.491 0.585 0.687 0.787 0.875 0.948 1.034 1.092",
+    ]),
+    measured("yellow", in_use, [
+      "0.218 0.303 0.387 0.469 0.56 0.656 0.755 0.843 0.914 1.022 1.094",
+      "0.217 0.299 0.387 0.471 0.561 0.655 0.751 0.842 0.915 1.017 1.095",
+      "0.224 0.299 0.391 0.469 0.56 0.65 0.75 0.84 0.913 1.019 1.089",
+    ]),
+  ]
+}
+
+test "gray inks that are each good enough get new curves if they're out of balance" with scenarios {
+  stdout = """
+    cyan: new curve from 3 sheets
+      tint  level  prints  gain  target     plate  error
+       10%     10    23.1  13.1    21.0   10 -> 9    0.0
+       20%     20    42.6  22.6    39.0  20 -> 18    0.0
+       30%     30    57.1  27.1    54.0  29 -> 27    0.1
+       40%     40    69.4  29.4    66.0  38 -> 35   -0.4
+       50%     50    79.4  29.4    76.0  47 -> 44    0.4
+       60%     60    86.8  26.8    84.0  56 -> 52   -0.3
+       70%     70    92.0  22.0    90.0  64 -> 61    0.2
+       80%     80    95.3  15.3    94.0  71 -> 68    0.1
+       90%     90    98.5   8.5    98.0  82 -> 80    0.1
+      error now: 2.2 points on average, 4.1 at worst (level 36)
+      expected remaining error: 0.3 points on average, 1.2 at worst (level 5)
+
+    magenta: new curve from 3 sheets
+      tint  level  prints  gain  target     plate  error
+       10%     10    20.8  10.8    21.0  10 -> 10   -0.2
+       20%     20    39.5  19.5    39.0  20 -> 20    0.5
+       30%     30    53.7  23.7    54.0  29 -> 29   -0.3
+       40%     40    65.7  25.7    66.0  38 -> 38   -0.3
+       50%     50    76.1  26.1    76.0  47 -> 47    0.1
+       60%     60    84.0  24.0    84.0  56 -> 56    0.0
+       70%     70    89.9  19.9    90.0  64 -> 64   -0.1
+       80%     80    93.8  13.8    94.0  71 -> 72    0.2
+       90%     90    97.9   7.9    98.0  82 -> 83    0.1
+      error now: 0.2 points on average, 0.8 at worst (level 25)
+      expected remaining error: 0.2 points on average, 0.8 at worst (level 25)
+
+    yellow: new curve from 3 sheets
+      tint  level  prints  gain  target     plate  error
+       10%     10    19.6   9.6    21.0  10 -> 11    0.4
+       20%     20    37.2  17.2    39.0  20 -> 21   -0.2
+       30%     30    50.5  20.5    54.0  29 -> 31   -0.6
+       40%     40    62.8  22.8    66.0  38 -> 41    0.4
+       50%     50    73.0  23.0    76.0  47 -> 50    0.0
+       60%     60    81.6  21.6    84.0  56 -> 59    0.1
+       70%     70    87.9  17.9    90.0  64 -> 67   -0.2
+       80%     80    92.1  12.1    94.0  71 -> 75    0.3
+       90%     90    97.2   7.2    98.0  82 -> 85   -0.1
+      error now: 2.0 points on average, 3.7 at worst (level 37)
+      expected remaining error: 0.3 points on average, 1.0 at worst (level 6)
+
+    gray (cyan, magenta, yellow): in balance with the new curves
+      spread now: 6.7 points at worst (level 33), cyan over yellow
+      expected spread: 2.0 points at worst (level 5), cyan over yellow
+
+    """
+
+  with_inks(color_cast(), () => {
+    expect run_with("--gray cyan,magenta,yellow --good-enough 4.5") == CommandResult { stdout }
+    saved = read_file("o.csv")
+    expect run_with("--gray cyan,magenta,yellow").stdout == stdout and read_file("o.csv") == saved
+  })
+}
+
+test "the report on gray inks that keep their curves doesn't speak of new ones" with scenarios {
+  stdout = """
+    cyan: keeps its curve, good enough on 3 sheets
+      tint  level  prints  gain  target     plate  error
+       10%     10    23.1  13.1    21.0  10 -> 10    2.1
+       20%     20    42.6  22.6    39.0  20 -> 20    3.6
+       30%     30    57.1  27.1    54.0  29 -> 29    3.1
+       40%     40    69.4  29.4    66.0  38 -> 38    3.4
+       50%     50    79.4  29.4    76.0  47 -> 47    3.4
+       60%     60    86.8  26.8    84.0  56 -> 56    2.8
+       70%     70    92.0  22.0    90.0  64 -> 64    2.0
+       80%     80    95.3  15.3    94.0  71 -> 71    1.3
+       90%     90    98.5   8.5    98.0  82 -> 82    0.5
+      error now: 2.2 points on average, 4.1 at worst (level 36)
+
+    magenta: keeps its curve, good enough on 3 sheets
+      tint  level  prints  gain  target     plate  error
+       10%     10    20.8  10.8    21.0  10 -> 10   -0.2
+       20%     20    39.5  19.5    39.0  20 -> 20    0.5
+       30%     30    53.7  23.7    54.0  29 -> 29   -0.3
+       40%     40    65.7  25.7    66.0  38 -> 38   -0.3
+       50%     50    76.1  26.1    76.0  47 -> 47    0.1
+       60%     60    84.0  24.0    84.0  56 -> 56    0.0
+       70%     70    89.9  19.9    90.0  64 -> 64   -0.1
+       80%     80    93.8  13.8    94.0  71 -> 71   -0.2
+       90%     90    97.9   7.9    98.0  82 -> 82   -0.1
+      error now: 0.2 points on average, 0.8 at worst (level 25)
+
+    yellow: keeps its curve, good enough on 3 sheets
+      tint  level  prints  gain  target     plate  error
+       10%     10    19.6   9.6    21.0  10 -> 10   -1.4
+       20%     20    37.2  17.2    39.0  20 -> 20   -1.8
+       30%     30    50.5  20.5    54.0  29 -> 29   -3.5
+       40%     40    62.8  22.8    66.0  38 -> 38   -3.2
+       50%     50    73.0  23.0    76.0  47 -> 47   -3.0
+       60%     60    81.6  21.6    84.0  56 -> 56   -2.4
+       70%     70    87.9  17.9    90.0  64 -> 64   -2.1
+       80%     80    92.1  12.1    94.0  71 -> 71   -1.9
+       90%     90    97.2   7.2    98.0  82 -> 82   -0.8
+      error now: 2.0 points on average, 3.7 at worst (level 37)
+
+    gray (cyan, magenta, yellow): in balance with the curves in use
+      spread now: 6.7 points at worst (level 33), cyan over yellow
+
+    """
+
+  inks = color_cast()
+  with_inks(inks, () => {
+    expect run_with("--gray cyan,magenta,yellow --good-enough 4.5 --max-gray-spread 7")
+      == CommandResult { stdout }
+    expect inks.all(has_old_entries)
+  })
+}
+
 // A slow model of each level's error with the curve in use, or none if the ink is refused alone.
 // It takes the fit from the program.
 fn model_errors(ink: Ink) -> List<F64>? {
