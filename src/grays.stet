@@ -149,7 +149,7 @@ pub fn balance_of(
   max_spread: F64,
 ) -> Balance? {
   if names.is_empty() or names.any(name => is_refused(results, name)) { return none }
-  now = worst_spread(results, names, forecast => forecast.before)
+  now = spread_now(results, names)
   expected = expected_spread(results, names)
   is_within_limit = not exceeds(expected.points, max_spread)
   changed = if names.all(name => named(results, name).outcome.verdict is :kept(_)) {
@@ -170,6 +170,10 @@ fn changed_entries(alone: [GrayInk], written: [GrayInk]) -> Size {
   }
 
   changed
+}
+
+pub fn spread_now(results: [InkResult], names: [Text]) -> Spread {
+  worst_spread(results, names, forecast => forecast.before)
 }
 
 fn expected_spread(results: [InkResult], names: [Text]) -> Spread {

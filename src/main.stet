@@ -129,6 +129,10 @@ spec fn are_rightly_kept(results: [InkResult], alone: [InkResult], options: Opti
   }
 }
 
+spec fn keeps_gray(results: [InkResult], names: [Text]) -> Bool {
+  any own in results { names.has(own.ink.name) and own.outcome.verdict is :kept(_) }
+}
+
 fn Options.limits_for(self, ink: Ink) -> Limits {
   // The limits are no tighter than was asked for, either.
   claim result.max_step == (@max_step else (5 * (ink.in_use.entries.size - 1) + 99) / 100)
@@ -171,6 +175,12 @@ fn corrected_alone(inks: [Ink], target: Target, options: Options) -> List<InkRes
 fn results_to_write(alone: [InkResult], gray_names: [Text], options: Options) -> List<InkResult> {
   proved require every own in alone { own.outcome.verdict is not :kept(_) }
   claim are_rightly_kept(result, alone, options)
+
+  // Gray inks that keep their curves are in balance.
+  claim if keeps_gray(result, gray_names) {
+    now = grays.spread_now(grays.together(alone, gray_names), gray_names)
+    not (now.points - 1e-9 > (options.max_gray_spread else 5.0))
+  }
 
   proposed = grays.together(alone, gray_names)
   limit = options.good_enough else return proposed
