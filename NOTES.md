@@ -1,10 +1,7 @@
 # Notes
 
 ## Open questions
-The ticket for `--good-enough` doesn't mention `--gray`.
-- **Should a gray ink that's good enough keep its curve when another isn't?** The ticket says that such an ink keeps it, but that would break rule 11. For now the rule wins, and they all get new curves.
-- **Should gray inks keep their curves if each is good enough, but they're out of balance?** For now they do, as the ticket says, and the run exits with 4. Each later run will do the same, until `--good-enough` is lowered. It can't happen if that's at most half of `--max-gray-spread`.
-- **Should the gray section be reworded when they keep their curves?** For now it still says `with the new curves`, meaning those in the new table.
+There are none.
 
 ## Rules that must always hold
 1. Every table has one whole-number entry for each input level.
@@ -26,6 +23,7 @@ The ticket for `--good-enough` doesn't mention `--gray`.
 14. An ink that's reported as keeping its curve has exactly its old entries in the table.
 15. No ink is reported as good enough if any of its levels is further from the target than `--good-enough` allows.
 16. Balancing never aims a tint at blank paper when the target asks for ink.
+17. Gray inks that are kept as good enough are in balance.
 
 ## Other rules
 - A sheet's solid density is the median of its solid patches, rounded down to four places. An odd sheet is never dropped as a smudge before the solids are compared.
@@ -54,8 +52,8 @@ The ticket for `--good-enough` doesn't mention `--gray`.
 - The report has no gray section if the gray inks were refused, and no `balancing changed` line if no entry changed.
 - `--gray` takes two or more different inks, which have curves in use on the same scale. Spaces around a name are ignored, and every comma ends one, so an ink with a comma in its name can't be gray. Any other list stops the run, as does `--max-gray-spread` without `--gray`.
 - An ink is good enough if, with its curve in use, no level's fitted area is more than `--good-enough` points from the target, either way. Every refusal comes first, including that of a gray ink because of another.
-- The gray inks keep their curves only if they're all good enough (rule 11). Otherwise their entries, their reports and the gray section are as they'd be without `--good-enough`.
-- Gray inks that keep their curves aren't balanced, so their expected spread is their spread now, even if new curves would narrow it. It's still held to `--max-gray-spread`. In rule 12, and in the `balancing changed` and `the step held back` lines, an ink that's corrected alone gets a new curve, however good its old one is.
+- The gray inks keep their curves only if they're all good enough (rule 11), and their spread now is within `--max-gray-spread` (rule 17). Otherwise their entries, their reports and the gray section are as they'd be without `--good-enough`.
+- Gray inks that keep their curves aren't balanced, even if new curves would narrow their spread. In rule 12, and in the `balancing changed` and `the step held back` lines, an ink that's corrected alone gets a new curve, however good its old one is.
 - These stop the run, and no table is written: a curve in use that breaks rules 1 to 3, a reading for an ink or a level that has no curve, a density outside -1 to 5, and a target that falls or moves its ends.
 - Densities and a target's tints are rounded to four decimal places. Distances, areas and spreads within a billionth of a point of each other count as equal.
 - Names of inks and sheets are case-sensitive, and column names aren't. Rows may come in any order, and other columns are ignored, though no two may have the same name. A blank line is skipped, but a row of empty cells stops the run.

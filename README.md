@@ -38,7 +38,7 @@ All are CSV, with a header row.
 | `--tolerance POINTS` | 5 | How far from its level's median a reading may be before it's a smudge. |
 | `--good-enough POINTS` | | Keep an ink's curve if no level prints further than this from the target, from 0 to 100. |
 | `--gray INKS` | | Two or more inks on one scale to keep in balance, such as `cyan,magenta,yellow`. |
-| `--max-gray-spread POINTS` | 5 | How far apart the gray inks may be expected to print, from 0 to 100. It needs `--gray`. |
+| `--max-gray-spread POINTS` | 5 | How far apart the gray inks may be expected to print, or print now if they're to keep their curves, from 0 to 100. It needs `--gray`. |
 
 The exit code is 0 if every ink got a new curve or was good enough, 1 if the table was written but some ink was refused, 2 for bad input or options, 3 if the table or the report couldn't be written, and 4 if no ink was refused but the gray inks are out of balance.
 
@@ -62,7 +62,10 @@ An ink that would be refused is still refused, however close it prints.
 
 The figure comes from the fitted curve, which may miss a level's readings by up to `--tolerance`. So where a tint prints darker than the next one, an ink can be kept although every sheet reads that tint beyond the limit.
 
-**The `--gray` inks keep their curves only if they're all good enough.** Otherwise they all get the curves that they would without `--good-enough`. Two that are kept can be twice `--good-enough` apart, so a value over half of `--max-gray-spread` can leave them out of balance.
+**The `--gray` inks keep their curves only if they're all good enough, and their spread now is within `--max-gray-spread`.** Otherwise they all get the curves that they would without `--good-enough`. If they're kept, the report ends with:
+
+    gray (cyan, magenta, yellow): in balance with the curves in use
+      spread now: 1.8 points at worst (level 39), magenta over cyan
 
 ## Gray balance
 A color cast shows more than a slightly dark picture. So where the step keeps one of the `--gray` inks from the target, the others go to meet it, unless that would leave a wider worst spread than correcting each alone. They never aim lighter than 2%, or than the target if that's lighter, so an ink that drops its dots can take several runs to catch up. A level's spread is the darkest gray ink's area minus the lightest's. Targets and errors still refer to the real target, so an ink's expected error can be larger than its error now. The report ends with:

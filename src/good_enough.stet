@@ -4,10 +4,20 @@ import ./grays
 import ./rounding { exceeds }
 
 // `proposed` has the results that would be written without --good-enough, so every refusal stands.
-// `limit` is in points.
-pub fn keep_curves(proposed: [InkResult], gray_names: [Text], limit: F64) -> List<InkResult> {
+// `limit` and `max_spread` are in points.
+pub fn keep_curves(
+  proposed: [InkResult],
+  gray_names: [Text],
+  limit: F64,
+  max_spread: F64,
+) -> List<InkResult> {
   claim result.size == proposed.size and every at, own in proposed {
-    if may_keep(own, proposed, gray_names, limit) {
+    keeps = may_keep(own, proposed, gray_names, limit)
+      and if gray_names.has(own.ink.name) {
+        not (grays.spread_now(proposed, gray_names).points - 1e-9 > max_spread)
+      }
+
+    if keeps {
       result[at].ink == own.ink and result[at].outcome.verdict is :kept(_)
     } else {
       identical(result[at], own)
@@ -17,7 +27,11 @@ pub fn keep_curves(proposed: [InkResult], gray_names: [Text], limit: F64) -> Lis
   claim if grays.is_all_or_none(proposed, gray_names) { grays.is_all_or_none(result, gray_names) }
 
   // The gray inks all get new curves or all keep their old ones, so one can't keep its curve alone.
-  grays_keep = proposed.all(own => not gray_names.has(own.ink.name) or is_good_enough(own, limit))
+  // They can each be good enough, and still be far enough apart to show a color cast.
+  grays_keep = not gray_names.is_empty()
+    and proposed.all(own => not gray_names.has(own.ink.name) or is_good_enough(own, limit))
+    and grays.spread_now(proposed, gray_names).is_within(max_spread)
+
   proposed.map(own => {
     keeps = if gray_names.has(own.ink.name) { grays_keep } else { is_good_enough(own, limit) }
     if keeps { kept(own) } else { own }

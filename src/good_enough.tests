@@ -2,6 +2,7 @@
 import server/scenarios { CommandResult, read_file, write_file }
 import ./corrections { Ink, Limits }
 import ./curves { Curve }
+import ./densities { Density }
 import ./press { Press, linear }
 import ./runs {
   gray_section, lines_of, measured, one_tint, printed, random_run, repeated, run_with, with_inks,
@@ -296,9 +297,8 @@ test "gray inks that are all good enough keep their curves, whatever another ink
 
     expect inks.map(has_old_entries) == [true, true, false]
     expect gray_section(result) == [
-      "gray (m, c): in balance with the new curves",
+      "gray (m, c): in balance with the curves in use",
       "  spread now: 1.8 points at worst (level 39), m over c",
-      "  expected spread: 1.8 points at worst (level 39), m over c",
     ]
   })
 }
@@ -339,18 +339,24 @@ test "a gray ink that's good enough is still refused with another" with scenario
   })
 }
 
-test "gray inks that keep their curves can be out of balance" with scenarios {
-  // These print 3 points lighter and 3 points darker than the target.
-  with_inks([one_tint("c", 0.6647), one_tint("m", 0.7391)], () => {
-    result = run_with("--good-enough 3.1 --gray c,m")
-    expect result.exit_code == 4 and verdicts(result).all(line => line.contains("keeps its curve"))
-    expect gray_section(result) == [
-      "gray (c, m): OUT OF BALANCE with the new curves",
-      "  spread now: 6.0 points at worst (level 1), m over c",
-      "  expected spread: 6.0 points at worst (level 1), m over c",
-    ]
+test "the spread now is held to the same limit as the expected one, unrounded" with scenarios {
+  // These print 4.995 and 5.002 points darker than 0.7 does.
+  (density, limit, keeps) = each(
+    (Density(0.7666), "", true),
+    (Density(0.7667), "", false),
+    (Density(0.7666), "--max-gray-spread 4.99", false),
+    (Density(0.7667), "--max-gray-spread 5.01", true),
+    (Density(0.7), "--max-gray-spread 0", true),
+  )
 
-    expect run_with("--good-enough 3.1 --gray c,m --max-gray-spread 6.2").exit_code == 0
+  with_inks([one_tint("c", 0.7), one_tint("m", density)], () => {
+    result = run_with("--good-enough 6 --gray c,m {limit}")
+    if keeps {
+      expect result.exit_code == 0
+      expect verdicts(result).all(line => line.contains("keeps its curve"))
+    } else {
+      expect result.exit_code == 4 and result == run_with("--gray c,m {limit}")
+    }
   })
 }
 
@@ -505,9 +511,23 @@ fn model_errors(ink: Ink) -> List<F64>? {
 
 fn model_worst(ink: Ink) -> F64? { (try model_errors(ink)).map(error => error.abs()).max() }
 
-fn model_keeps(ink: Ink, gray: [Ink], limit: F64) -> Bool {
+// The inks have one target, so their errors are as far apart as their areas.
+fn model_spread(inks: [Ink]) -> F64 {
+  errors = inks.filter_map(model_errors)
+  var widest = 0.0
+  for dark in errors {
+    for light in errors {
+      for level, error in dark { widest = max(widest, error - light[level]) }
+    }
+  }
+
+  widest
+}
+
+fn model_keeps(ink: Ink, gray: [Ink], limit: F64, max_spread: F64) -> Bool {
   together: List<Ink> = if gray.has(ink) { copy gray } else { [ink] }
   together.all(one => model_worst(one) is some(worst) and worst <= limit + 1e-9)
+    and model_spread(together) <= max_spread + 1e-9
 }
 
 fn sections_of(result: CommandResult) -> List<Text> {
@@ -516,16 +536,20 @@ fn sections_of(result: CommandResult) -> List<Text> {
 
 type Step = Int where 0 <= it <= 10
 
-// The limit is one ink's worst error, or just under it.
+// The limit is one ink's worst error, or just under it. So is the gray inks' limit, of their
+// spread.
 test "the inks that a slow model keeps have their old entries, and nothing else changes" (
   seed: u64,
   step: Step,
   has_gray: Bool,
   is_under: Bool,
+  is_cast: Bool,
 ) with scenarios {
   (inks, names) = random_run(seed)
   gray = inks.filter(ink => has_gray and names.has(ink.name))
-  options = "--max-step {step}" + if has_gray { " --gray {names.join(",")}" } else { "" }
+  max_spread = if is_cast { max(model_spread(gray) - 1e-8, 0.0) } else { model_spread(gray) }
+  gray_options = "--gray {names.join(",")} --max-gray-spread {max_spread}"
+  options = "--max-step {step} " + if has_gray { gray_options } else { "" }
   edge = model_worst(inks[0]) else 100.0
   limit = if is_under { edge - 1e-8 } else { edge }
 
@@ -536,7 +560,7 @@ test "the inks that a slow model keeps have their old entries, and nothing else 
     for at, ink in inks {
       section = sections_of(result)[at]
       usual = sections_of(without)[at]
-      if not model_keeps(ink, gray, limit) {
+      if not model_keeps(ink, gray, limit, max_spread) {
         expect section == usual and lines_of(ink.name) == lines_without[at]
         continue
       }
@@ -551,9 +575,9 @@ test "the inks that a slow model keeps have their old entries, and nothing else 
     }
 
     expect (result.exit_code == 1) == (without.exit_code == 1)
-    if gray.any(ink => model_keeps(ink, gray, limit)) {
-      now = gray_section(without)[1]
-      expect gray_section(result)[1..] == [now, now.replace("spread now", "expected spread")]
+    if gray.any(ink => model_keeps(ink, gray, limit, max_spread)) {
+      heading = "gray ({names.join(", ")}): in balance with the curves in use"
+      expect gray_section(result) == [heading, gray_section(without)[1]] and result.exit_code != 4
     } else {
       expect result.exit_code == without.exit_code
       expect gray_section(result) == gray_section(without)

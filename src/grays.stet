@@ -8,10 +8,10 @@ import ./spreads { Spread, highest, lowest }
 
 pub data Balance {
   names: List<Text>,
-  now: Spread,       // The worst spread with the curves in use.
-  expected: Spread,  // The worst with the curves that are written.
+  now: Spread,               // The worst spread with the curves in use.
+  expected: Spread? = none,  // The worst with the new curves, unless the inks keep their old ones.
   is_within_limit: Bool,
-  changed: Size,  // How many entries differ from those that the inks would get alone.
+  changed: Size = 0,  // How many entries differ from those that the inks would get alone.
 }
 
 // A gray ink that gets a new curve.
@@ -150,15 +150,13 @@ pub fn balance_of(
 ) -> Balance? {
   if names.is_empty() or names.any(name => is_refused(results, name)) { return none }
   now = spread_now(results, names)
-  expected = expected_spread(results, names)
-  is_within_limit = not exceeds(expected.points, max_spread)
-  changed = if names.all(name => named(results, name).outcome.verdict is :kept(_)) {
-    0
-  } else {
-    changed_entries(gray_inks(alone, names), gray_inks(results, names))
+  if names.all(name => named(results, name).outcome.verdict is :kept(_)) {
+    return Balance { names, now, is_within_limit: now.is_within(max_spread) }
   }
 
-  Balance { names, now, expected, is_within_limit, changed }
+  expected = expected_spread(results, names)
+  changed = changed_entries(gray_inks(alone, names), gray_inks(results, names))
+  Balance { names, now, expected, is_within_limit: expected.is_within(max_spread), changed }
 }
 
 fn changed_entries(alone: [GrayInk], written: [GrayInk]) -> Size {

@@ -142,6 +142,8 @@ fn Options.limits_for(self, ink: Ink) -> Limits {
   Limits { max_step, max_solid_spread: @max_solid_spread, tolerance: @tolerance }
 }
 
+fn Options.gray_limit(self) -> Points { @max_gray_spread else default_gray_spread }
+
 // The list is empty without --gray.
 fn Options.gray_names(self, inks: [Ink]) -> List<Text> {
   list = @gray else return []
@@ -184,7 +186,7 @@ fn results_to_write(alone: [InkResult], gray_names: [Text], options: Options) ->
 
   proposed = grays.together(alone, gray_names)
   limit = options.good_enough else return proposed
-  good_enough.keep_curves(proposed, gray_names, limit)
+  good_enough.keep_curves(proposed, gray_names, limit, options.gray_limit())
 }
 
 // Returns the exit code.
@@ -202,8 +204,7 @@ fn run(options: Options) -> u8 {
   alone = corrected_alone(inks, target, options)
   results = results_to_write(alone, gray_names, options)
   prove are_within_limits(results, inks, options)
-  max_spread = options.max_gray_spread else default_gray_spread
-  balance = grays.balance_of(alone, results, gray_names, max_spread)
+  balance = grays.balance_of(alone, results, gray_names, options.gray_limit())
 
   io.save(options.out.path(), outputs.table_csv(results)) catch e {
     fail Failure.write_failed(e.unquoted())

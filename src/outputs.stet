@@ -159,13 +159,14 @@ fn left_out_line(sample: Sample) -> Text {
 
 fn gray_report(balance: Balance) -> Text {
   state = if balance.is_within_limit { "in balance" } else { "OUT OF BALANCE" }
+  which = if balance.expected is none { "curves in use" } else { "new curves" }
   var lines = "spread now: {spread_summary(balance.now)}\n"
-  lines.add("expected spread: {spread_summary(balance.expected)}\n")
+  if balance.expected is some(spread) { lines.add("expected spread: {spread_summary(spread)}\n") }
   if balance.changed > 0 {
     lines.add("balancing changed {balance.changed.with_noun("entry", "entries")}\n")
   }
 
-  "gray ({printable(balance.names.join(", "))}): {state} with the new curves\n" + indented(lines)
+  "gray ({printable(balance.names.join(", "))}): {state} with the {which}\n" + indented(lines)
 }
 
 fn spread_summary(spread: Spread) -> Text {

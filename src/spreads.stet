@@ -1,8 +1,10 @@
 // Measures how far apart the gray inks print.
-import ./rounding { are_equal }
+import ./rounding { are_equal, exceeds }
 
 // The darkest ink's area minus the lightest's, at one level.
 pub data Spread { points: F64, level: Int, darkest: Text, lightest: Text }
+
+pub fn Spread.is_within(self, limit: F64) -> Bool { not exceeds(@points, limit) }
 
 // Each of `levels` has an area for each of `names`. Ties go to the lowest level, and to the ink
 // that's named first.
