@@ -1,6 +1,7 @@
 // Decides each ink's new curve.
 import ./curves { Curve }
 import ./densities { Density, Sheet }
+import ./references { References }
 import ./refusals { Refusal }
 import ./responses
 import ./rounding { are_equal }
@@ -94,9 +95,14 @@ pub fn correct(ink: Ink, target: Target, limits: Limits) -> Outcome {
 }
 
 fn steady_samples(ink: Ink, limits: Limits) -> List<Sample> {
+  responses.samples(ink.sheets, steady_references(ink, limits), ink.in_use.solid_level())
+}
+
+// The paper and the solids that the ink's sheets are measured against.
+fn steady_references(ink: Ink, limits: Limits) -> References {
   solid_level = ink.in_use.solid_level()
   sheet_solids = solids.steady_solids(ink.sheets, solid_level, limits.max_solid_spread)
-  responses.samples(ink.sheets, sheet_solids, solid_level, limits.tolerance)
+  references.choose(ink.sheets, sheet_solids, solid_level, limits.tolerance)
 }
 
 fn correction_from(

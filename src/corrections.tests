@@ -1,6 +1,5 @@
 import ./densities { DensityUnits, Patch }
 import ./press { Press, identical_sheets, linear }
-import ./references
 import ./splines { Knot }
 import ./targets { Aim }
 

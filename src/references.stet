@@ -1,9 +1,34 @@
 // Chooses the densities that stand for 0% and 100%. A smudge in one of those would shift every tint
 // that's measured against it, so it has to be found before the tints are screened.
 import ./densities { Density, DensityUnits, MiddlePair, Sheet }
+import ./refusals { Refusal }
 import ./rounding { exceeds }
 import ./smudges { Sample, Tolerance, Tone }
 import ./votes
+
+// The paper is the same for all the sheets, so one dirty patch can't shift a whole sheet. Each
+// sheet has a solid of its own.
+pub data References { paper: Density, solids: List<MiddlePair> }
+
+// A solid that's nearer than this to the paper would give dot areas that are mostly noise.
+const min_contrast: Density = 0.1
+
+// `solids` has the median of each sheet's solid patches.
+pub fn choose(
+  sheets: [Sheet],
+  solids: [Density],
+  solid_level: Int,
+  tolerance: Tolerance,
+) -> References {
+  require solids.size == sheets.size
+
+  paper = clean_paper(sheets, solids, tolerance) else fail Refusal.no_paper
+  if solids.find_where(solid => solid - paper < min_contrast) is some(at) {
+    fail Refusal.faint_solid(sheets[at].name)
+  }
+
+  References { paper, solids: clean_solids(sheets, solids, solid_level, paper, tolerance) }
+}
 
 // A paper patch, and the solid of its sheet.
 data PaperPatch { sheet: Text, density: Density, solid: Density }
@@ -41,7 +66,7 @@ fn median_paper(patches: [PaperPatch]) -> Density {
 // Returns the solid to measure each sheet's tints against. That's its own, from `solids`, unless
 // it's smudged. A solid that's unlike the other sheets' may also be heavier or lighter inking, but
 // inking shifts the tints along with it and a smudge doesn't, so the sheet's tints decide.
-pub fn clean_solids(
+fn clean_solids(
   sheets: [Sheet],
   solids: [Density],
   solid_level: Int,

@@ -1,38 +1,20 @@
 // Works out an ink's response on the press: the dot area that each plate value prints.
 import ./curves { Curve }
-import ./densities { Density, Patch, Sheet }
+import ./densities { Patch, Sheet }
 import ./isotonic { Point }
-import ./references
+import ./references { References }
 import ./refusals { Refusal }
 import ./rounding { exceeds }
 import ./smudges { Average, Sample, Tolerance, Tone }
 import ./splines { Knot, Spline }
 
-// A solid that's nearer than this to the paper would give dot areas that are mostly noise.
-const min_contrast: Density = 0.1
-
-// Converts each patch to dot area against its own sheet's solid, which `solids` lists, unless
-// that's smudged. The paper is the same for all the sheets, so one dirty patch can't shift a whole
-// sheet.
-pub fn samples(
-  sheets: [Sheet],
-  solids: [Density],
-  solid_level: Int,
-  tolerance: Tolerance,
-) -> List<Sample> {
-  require solids.size == sheets.size
+// Converts each patch to dot area, against the paper and its sheet's solid in `against`.
+pub fn samples(sheets: [Sheet], against: References, solid_level: Int) -> List<Sample> {
+  require against.solids.size == sheets.size
 
   // Each patch becomes one sample, with the same sheet and level.
-  claim if succeeds {
-    labels_of(result) == sheets.flat_map(sheet => labels_on(sheet, sheet.patches))
-  }
+  claim labels_of(result) == sheets.flat_map(sheet => labels_on(sheet, sheet.patches))
 
-  paper = references.clean_paper(sheets, solids, tolerance) else fail Refusal.no_paper
-  if solids.find_where(solid => solid - paper < min_contrast) is some(at) {
-    fail Refusal.faint_solid(sheets[at].name)
-  }
-
-  clean_solids = references.clean_solids(sheets, solids, solid_level, paper, tolerance)
   var found = List<Sample>()
   for at, sheet in sheets {
     spec earlier = labels_of(found)
@@ -40,9 +22,9 @@ pub fn samples(
       invariant labels_of(found) == earlier + labels_on(sheet, sheet.patches[..next])
 
       tone = if patch.level == solid_level {
-        Tone.of_solid(patch.density, paper, clean_solids[at])
+        Tone.of_solid(patch.density, against.paper, against.solids[at])
       } else {
-        Tone.of(patch.density, paper, clean_solids[at].halfway())
+        Tone.of(patch.density, against.paper, against.solids[at].halfway())
       }
 
       found.push(Sample { sheet: sheet.name, level: patch.level, tone })

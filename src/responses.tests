@@ -1,3 +1,5 @@
+import ./densities { Density }
+
 fn sheet_of(name: Str, readings: [(Int, Density)]) -> Sheet {
   Sheet { name, patches: readings.map(((level, density)) => Patch { level, density }) }
 }
@@ -8,25 +10,24 @@ fn averages_of(areas: [(Int, F64)]) -> List<Average> {
 
 fn linear() -> Curve { Curve(List.filled_by(101, level => level)) }
 
+fn samples_of(sheets: [Sheet], solids: [Density]) -> List<Sample> {
+  samples(sheets, references.choose(sheets, solids, 100, 5.0), 100)
+}
+
 test "each sheet is measured against its own solid, and a dirty paper patch shifts nothing" {
   sheets: List<Sheet> = [
     sheet_of("a", [(0, 0.25), (40, 0.65)]),
     sheet_of("b", [(0, 0.45), (40, 0.65)]),
     sheet_of("c", [(0, 0.25), (40, 0.65)]),
   ]
-  tints = samples(sheets, [1.25, 1.25, 1.15], 100, 5.0).filter(sample => sample.level == 40)
+  tints = samples_of(sheets, [1.25, 1.25, 1.15]).filter(sample => sample.level == 40)
   expect tints.map(sample => sample.tone.area.to_fixed(2)) == ["66.88", "66.88", "68.86"]
 }
 
 test "dot area needs paper, and a solid that's darker than it" {
-  expect samples([sheet_of("a", [(40, 0.6)])], [1.0], 100, 5.0) fails :no_paper
-  expect samples(
-    [sheet_of("a", [(0, 0.25)])],
-    [each(0.1, 0.25, 0.3499)],
-    100,
-    5.0,
-  ) fails :faint_solid("a")
-  expect samples([sheet_of("a", [(0, 0.25)])], [0.35], 100, 5.0).size == 1
+  expect samples_of([sheet_of("a", [(40, 0.6)])], [1.0]) fails :no_paper
+  expect samples_of([sheet_of("a", [(0, 0.25)])], [each(0.1, 0.25, 0.3499)]) fails :faint_solid("a")
+  expect samples_of([sheet_of("a", [(0, 0.25)])], [0.35]).size == 1
   expect fit(averages_of([(40, 66.0), (80, 94.0)]), linear(), 5.0) fails :no_paper
 }
 
@@ -74,7 +75,7 @@ test "a level counts once for each of its clean readings" {
 
 // The area of the first sheet's last patch.
 fn first_area(sheets: [Sheet], solids: [Density]) -> Text {
-  samples(sheets, solids, 100, 5.0)[sheets[0].patches.size - 1].tone.area.to_fixed(2)
+  samples_of(sheets, solids)[sheets[0].patches.size - 1].tone.area.to_fixed(2)
 }
 
 test "the paper leaves out each of several smudges" {
