@@ -1,0 +1,65 @@
+// These test which solid each sheet is measured against, by what comes out of a whole run.
+import server/scenarios { CommandResult }
+import ./corrections { Ink }
+import ./densities { Patch }
+import ./press { linear }
+import ./runs { lines_of, measured, run_with, with_inks }
+
+const usual_strip = "0.22 0.3 0.38 0.47 0.57 0.68 0.79 0.9 1 1.07 1.1"
+
+// Two usual sheets with two solids each, and a third that reads `strip`, with any `second` solid.
+fn with_third_sheet(name: Str, strip: Str, second: Density?) -> Ink {
+  var ink = measured(name, linear(100), [usual_strip, usual_strip, strip])
+  for edit sheet in ink.sheets[..2] { sheet.patches.push(Patch { level: 100, density: 1.1 }) }
+  if second is some(density) { ink.sheets[2].patches.push(Patch { level: 100, density }) }
+  ink
+}
+
+test "on a sheet that's inked differently, only the smudged one of two solids is named"
+    with scenarios {
+  light = "0.22 0.3 0.38 0.47 0.56 0.66 0.76 0.86 0.95 1.02 1.04"
+  heavy = "0.22 0.3 0.38 0.48 0.58 0.7 0.82 0.94 1.05 1.13 1.17"
+  stdout = """
+    black: new curve from 3 sheets
+      tint  level  prints  gain  target     plate  error
+       10%     10    19.5   9.5    21.0  10 -> 11    0.3
+       20%     20    35.8  15.8    39.0  20 -> 22   -0.1
+       30%     30    50.8  20.8    54.0  30 -> 32   -0.5
+       40%     40    63.8  23.8    66.0  40 -> 42    0.2
+       50%     50    75.2  25.2    76.0  50 -> 51    0.2
+       60%     60    84.1  24.1    84.0  60 -> 60    0.1
+       70%     70    91.0  21.0    90.0  70 -> 68   -0.2
+       80%     80    96.0  16.0    94.0  80 -> 76    0.3
+       90%     90    99.0   9.0    98.0  90 -> 86    0.1
+      error now: 1.5 points on average, 3.4 at worst (level 24)
+      expected remaining error: 0.3 points on average, 0.9 at worst (level 7)
+      left out: sheet 3, level 100, which read 105.5%
+
+    cyan: new curve from 3 sheets
+      tint  level  prints  gain  target     plate  error
+       10%     10    19.2   9.2    21.0  10 -> 11    0.0
+       20%     20    35.2  15.2    39.0  20 -> 22   -0.6
+       30%     30    50.5  20.5    54.0  30 -> 32   -0.7
+       40%     40    63.6  23.6    66.0  40 -> 42    0.1
+       50%     50    75.3  25.3    76.0  50 -> 51    0.3
+       60%     60    84.2  24.2    84.0  60 -> 60    0.2
+       70%     70    91.1  21.1    90.0  70 -> 68   -0.1
+       80%     80    96.0  16.0    94.0  80 -> 76    0.3
+       90%     90    98.9   8.9    98.0  90 -> 86    0.0
+      error now: 1.6 points on average, 3.9 at worst (level 23)
+      expected remaining error: 0.3 points on average, 0.8 at worst (level 6)
+      left out: sheet 3, level 100, which read 93.9%
+
+    """
+
+  var saved = List<Text>()
+  with_inks([with_third_sheet("black", light, 1.2), with_third_sheet("cyan", heavy, 1.0)], () => {
+    expect run_with("") == CommandResult { stdout }
+    saved = lines_of("black") + lines_of("cyan")
+  })
+
+  with_inks([with_third_sheet("black", light, none), with_third_sheet("cyan", heavy, none)], () => {
+    expect run_with("").exit_code == 0
+    expect lines_of("black") + lines_of("cyan") == saved
+  })
+}
