@@ -1,9 +1,11 @@
 // These test which solid each sheet is measured against, by what comes out of a whole run.
+import random
 import server/scenarios { CommandResult }
-import ./corrections { Ink }
+import ./corrections { Ink, Limits, Outcome }
 import ./densities { Patch }
-import ./press { linear }
+import ./press { Press, linear }
 import ./runs { lines_of, measured, run_with, with_inks }
+import ./targets { Target }
 
 const usual_strip = "0.22 0.3 0.38 0.47 0.57 0.68 0.79 0.9 1 1.07 1.1"
 
@@ -62,4 +64,63 @@ test "on a sheet that's inked differently, only the smudged one of two solids is
     expect run_with("").exit_code == 0
     expect lines_of("black") + lines_of("cyan") == saved
   })
+}
+
+type SheetCount = Int where 3 <= it <= 5
+type GainTenths = Int where 15 <= it <= 28
+
+table Spacing | steps: Int {
+  quarters    | 4
+  fifths      | 5
+  tenths      | 10
+}
+
+// Sheets on a scale of 0 to 20, each inked to a solid from 1.05 to 1.15.
+data DrawnRun { count: SheetCount, gain: GainTenths, spacing: Spacing, seed: u64 }
+
+fn DrawnRun.press(self) -> Press {
+  var rng = random.new(@seed)
+  solids = List.filled_by(@count, _ => F64(105 + rng.below(11)) / 100.0)
+  Press { spread: F64(@gain) / 10.0, seed: @seed, solids }
+}
+
+fn DrawnRun.sheets(self) -> List<Sheet> { @press().print(linear(20), @spacing.steps) }
+
+fn outcome_of(sheets: [Sheet], max_solid_spread: Density = 0.1) -> Outcome {
+  limits = Limits { max_step: 20, max_solid_spread, tolerance: 5.0 }
+  corrections.correct(Ink { name: "k", in_use: linear(20), sheets }, Target.newsprint(), limits)
+}
+
+// The sheet and the level of each reading that was left out.
+fn named_in(outcome: Outcome) -> List<(Text, Int)> {
+  outcome.left_out.map(sample => (sample.sheet, sample.level))
+}
+
+// In hundredths of density. Each is beyond the tolerance, which is under 0.05 on these sheets.
+const smudge_sizes = [-30, -16, -12, -9, -7, 7, 9, 12, 16, 30]
+
+fn smudged(patch: Patch, hundredths: Int) -> Patch {
+  Patch { ..patch, density: patch.density + DensityUnits.units(100 * hundredths) }
+}
+
+// The limit on solids is wide, since rule 5 would come first.
+test "however the sheets were inked, a smudge on one of two solids is as if it weren't measured" (
+  run: DrawnRun,
+  others_have_two: Bool,
+) {
+  for at in 0..run.count {
+    var clean = run.sheets()
+    for other, edit sheet in clean {
+      if others_have_two and other != at { sheet.patches.push(sheet.patches[run.spacing.steps]) }
+    }
+
+    without = outcome_of(clean, max_solid_spread: 1)
+    expect without.verdict is :corrected(_) and without.left_out.is_empty()
+    for size in smudge_sizes {
+      var sheets = copy clean
+      sheets[at].patches.push(smudged(clean[at].patches[run.spacing.steps], size))
+      outcome = outcome_of(sheets, max_solid_spread: 1)
+      expect named_in(outcome) == [(sheets[at].name, 20)] and outcome.verdict == without.verdict
+    }
+  }
 }
