@@ -78,11 +78,13 @@ fn clean_solids(
   scale = Scale { paper, tolerance }
   middle = MiddlePair.of(solids) else return []
   usual = scale.median_near(solids, middle)
-  var chosen = solids.map(solid => MiddlePair { lighter: solid, darker: solid })
-  var undecided = List<(Int, MiddlePair)>()
-  for at, sheet in sheets {
-    other = scale.stand_in(sheet.densities_at(solid_level), usual) else continue
-    if other.halfway() != solids[at] { undecided.push((at, other)) }
+  patches = sheets.map(sheet => sheet.densities_at(solid_level))
+  narrowest = patches.map(own => width_of(own)).min() else panic("there are sheets")
+  var chosen = solids.map(exactly)
+  var undecided = List<(Int, List<MiddlePair>)>()
+  for at, own in patches {
+    others = scale.stand_ins(own, usual, narrowest).filter(other => other.halfway() != solids[at])
+    if not others.is_empty() { undecided.push((at, others)) }
   }
 
   // One smudged solid can get its sheet's tints set aside, and leave their median halfway between
@@ -90,14 +92,22 @@ fn clean_solids(
   for _ in 0..2 {
     if undecided.is_empty() { break }
     tints = scale.usual_tints(sheets, chosen.map(solid => solid.halfway()), solid_level)
-    for (at, other) in replace(edit undecided, []) {
-      gained = scale.improvement(sheets[at], tints, other.halfway(), solids[at])
-      if exceeds(gained, 0.0) { chosen[at] = other }
-      if not exceeds(gained.abs(), 0.0) { undecided.push((at, other)) }
+    for (at, others) in replace(edit undecided, []) {
+      gains = others.map(other => scale.improvement(sheets[at], tints, other.halfway(), solids[at]))
+      best = gains.find_max_by(gained => gained) else panic("it has a stand-in")
+      if exceeds(gains[best], 0.0) { chosen[at] = others[best] }
+      if not exceeds(gains[best].abs(), 0.0) { undecided.push((at, others)) }
     }
   }
 
   chosen
+}
+
+fn exactly(solid: Density) -> MiddlePair { MiddlePair { lighter: solid, darker: solid } }
+
+fn width_of(patches: [Density]) -> DensityUnits {
+  (some(lightest), some(darkest)) = (patches.min(), patches.max()) else return 0
+  darkest - lightest
 }
 
 // What it takes to tell whether two readings agree, given a solid.
@@ -113,10 +123,25 @@ fn Scale.median_near(self, readings: [Density], solid: MiddlePair) -> MiddlePair
   MiddlePair.of(readings.filter(reading => @is_near(reading, solid))) else solid
 }
 
-// If some of a sheet's solid patches are odd, returns what its solid would be without them.
-fn Scale.stand_in(self, patches: [Density], usual: MiddlePair) -> MiddlePair? {
-  solid = @median_near(patches, usual)
-  if patches.all(patch => @is_near(patch, solid)) { none } else { solid }
+// What a sheet's solid might really be, if some of its solid patches are smudged. `narrowest` is
+// the smallest distance from lightest patch to darkest on any sheet.
+fn Scale.stand_ins(
+  self,
+  patches: [Density],
+  usual: MiddlePair,
+  narrowest: DensityUnits,
+) -> List<MiddlePair> {
+  (some(lightest), some(darkest)) = (patches.min(), patches.max()) else return []
+  ends = [lightest, darkest].filter(end => end - @paper >= min_contrast).map(exactly)
+  disagree = ends.any(end => not patches.all(patch => @is_near(patch, end)))
+
+  // The clean patch needn't be the one that's like the other sheets'. But patches that differ about
+  // as much on every sheet are uneven inking across the press, and noise mustn't choose among them.
+  if disagree and darkest - lightest > narrowest + narrowest {
+    return ([usual] + ends).map(solid => @median_near(patches, solid))
+  }
+
+  if patches.any(patch => @is_near(patch, usual)) { [] } else { [usual] }
 }
 
 // The clean median of each tint level, with each sheet measured against its own solid.

@@ -124,3 +124,12 @@ test "however the sheets were inked, a smudge on one of two solids is as if it w
     }
   }
 }
+
+test "a solid patch that's no darker than the paper is named, and never measured against" {
+  var sheets = Press { spread: 2.0 }.print(linear(20))
+  clean = outcome_of(sheets)
+  sheets[0].patches.push(sheets[0].patches[20])
+  sheets[0].patches.push(Patch { level: 20, density: each(Density(-1), 0.22, 0.2201) })
+  outcome = outcome_of(sheets)
+  expect named_in(outcome) == [("1", 20)] and outcome.verdict == clean.verdict
+}
