@@ -4,7 +4,7 @@ import server/scenarios { CommandResult }
 import ./corrections { Ink, Limits, Outcome }
 import ./densities { Patch }
 import ./press { Press, linear }
-import ./runs { lines_of, measured, run_with, with_inks }
+import ./runs { lines_of, measured, plates_of, run_with, with_inks }
 import ./targets { Target }
 
 const usual_strip = "0.22 0.3 0.38 0.47 0.57 0.68 0.79 0.9 1 1.07 1.1"
@@ -63,6 +63,38 @@ test "on a sheet that's inked differently, only the smudged one of two solids is
   with_inks([with_third_sheet("black", light, none), with_third_sheet("cyan", heavy, none)], () => {
     expect run_with("").exit_code == 0
     expect lines_of("black") + lines_of("cyan") == saved
+  })
+}
+
+test "a thin sheet is refused though one of its solids is smudged, and a scuffed one passes"
+    with scenarios {
+  thin = "0.22 0.29 0.37 0.44 0.53 0.62 0.71 0.79 0.86 0.9 0.92"
+  stdout = """
+    black: NO NEW CURVE, because its solid density varies too much, from 0.92 to 1.1
+
+    cyan: new curve from 3 sheets
+      tint  level  prints  gain  target     plate  error
+       10%     10    19.4   9.4    21.0  10 -> 11    0.1
+       20%     20    35.5  15.5    39.0  20 -> 22   -0.4
+       30%     30    50.4  20.4    54.0  30 -> 33    0.6
+       40%     40    63.7  23.7    66.0  40 -> 42    0.2
+       50%     50    75.2  25.2    76.0  50 -> 51    0.2
+       60%     60    84.2  24.2    84.0  60 -> 60    0.2
+       70%     70    91.1  21.1    90.0  70 -> 68   -0.1
+       80%     80    96.1  16.1    94.0  80 -> 76    0.4
+       90%     90    98.9   8.9    98.0  90 -> 86    0.0
+      error now: 1.6 points on average, 3.7 at worst (level 26)
+      expected remaining error: 0.3 points on average, 1.0 at worst (level 6)
+      left out: sheet 3, level 100, which read 92.2%
+
+    """
+
+  second: Density? = each(some(Density(1.1)), none)
+  inks = [with_third_sheet("black", thin, second), with_third_sheet("cyan", usual_strip, 0.92)]
+  with_inks(inks, () => {
+    expect run_with("") == CommandResult { exit_code: 1, stdout }
+    expect plates_of("black") == linear(100).entries
+    expect run_with("--good-enough 100").stdout.lines()[0] == stdout.lines()[0]
   })
 }
 
