@@ -73,6 +73,9 @@ pub fn correct(ink: Ink, target: Target, limits: Limits) -> Outcome {
   }
 
   claim result.verdict is not :kept(_)
+  claim if result.verdict is not :refused(_) {
+    steady_references(ink, limits).are_within(limits.max_solid_spread)
+  }
 
   // The levels that survive screening have to show a tone scale.
   claim if result.verdict is :corrected(_) {
@@ -99,7 +102,7 @@ fn steady_samples(ink: Ink, limits: Limits) -> List<Sample> {
 }
 
 // The paper and the solids that the ink's sheets are measured against.
-fn steady_references(ink: Ink, limits: Limits) -> References {
+pub fn steady_references(ink: Ink, limits: Limits) -> References {
   solid_level = ink.in_use.solid_level()
   sheet_solids = solids.steady_solids(ink.sheets, solid_level, limits.max_solid_spread)
   references.choose(ink.sheets, sheet_solids, solid_level, limits.tolerance)

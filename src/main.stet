@@ -58,6 +58,21 @@ claim before io.save(_, saved, _) {
   }
 }
 
+// Unless an ink in it is refused, the solids that its sheets are measured against are within
+// --max-solid-spread.
+claim before io.save(_, saved, _) {
+  any cli.read<Options>(_, _, _, _, _) returned options {
+    any outputs.table_csv(results) returned text {
+      saved == text.bytes and every own in results {
+        if own.outcome.verdict is not :refused(_) {
+          corrections.steady_references(own.ink, options.limits_for(own.ink))
+            .are_within(options.max_solid_spread)
+        }
+      }
+    }
+  }
+}
+
 // The report is of the same results as the table.
 claim before io.write_stdout(printed) {
   any outputs.report(results, _) returned report {

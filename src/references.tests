@@ -5,6 +5,7 @@ import ./corrections { Ink, Limits, Outcome }
 import ./densities { Patch }
 import ./press { Press, linear }
 import ./runs { lines_of, measured, plates_of, run_with, with_inks }
+import ./solids
 import ./targets { Target }
 
 const usual_strip = "0.22 0.3 0.38 0.47 0.57 0.68 0.79 0.9 1 1.07 1.1"
@@ -164,4 +165,47 @@ test "a solid patch that's no darker than the paper is named, and never measured
   sheets[0].patches.push(Patch { level: 20, density: each(Density(-1), 0.22, 0.2201) })
   outcome = outcome_of(sheets)
   expect named_in(outcome) == [("1", 20)] and outcome.verdict == clean.verdict
+}
+
+type Excess = Int where 1 <= it <= 15
+
+test "a sheet that's inked too lightly or heavily is refused, whatever its second solid reads" (
+  run: DrawnRun,
+  excess: Excess,
+  is_heavy: Bool,
+) {
+  var press = run.press()
+  beyond = 0.1 + F64(excess) / 100.0
+  press.solids[0] = if is_heavy { press.solids[1] + beyond } else { press.solids[1] - beyond }
+  clean = press.print(linear(20), run.spacing.steps)
+  without = outcome_of(clean)
+  expect without.verdict is :refused(:solid_varies(_, _))
+  for size in smudge_sizes {
+    var sheets = copy clean
+    sheets[0].patches.push(smudged(clean[0].patches[run.spacing.steps], size))
+
+    // If the medians are already too far apart, the refusal speaks of those.
+    _ = solids.steady_solids(sheets, 20, 0.1) catch refusal {
+      expect outcome_of(sheets).verdict == :refused(refusal)
+      continue
+    }
+
+    expect outcome_of(sheets) == without
+  }
+}
+
+type HalfGap = Int where 0 <= it <= 15
+
+test "solids that differ in the same way on every sheet pass, though the tints are noisy" (
+  run: DrawnRun,
+  half_gap: HalfGap,
+) {
+  var sheets = Press { ..run.press(), noise: 0.008 }.print(linear(20), run.spacing.steps)
+  for at, sheet in run.sheets() {
+    solid = sheet.patches[run.spacing.steps]
+    sheets[at].patches[run.spacing.steps] = smudged(solid, -half_gap)
+    sheets[at].patches.push(smudged(solid, half_gap))
+  }
+
+  expect outcome_of(sheets).verdict is :corrected(_)
 }
