@@ -11,7 +11,7 @@ There are none.
 5. An ink whose solid density varies too much between sheets gets no new curve.
 6. A smudge on one sheet doesn't bend the curve, even if it's measured again. A smudge is a level's worst reading, when that's beyond the tolerance from the level's median. Where the level's other readings agree, so that none would be left out without it:
    - On paper or a tint, the report names it, the others are kept, and the curve is exactly the one that comes from not measuring that patch.
-   - On a solid, rule 5 comes first. Otherwise the report names it, and its sheet is measured against its other solid patches, even if they're unlike the other sheets', or else the median of the sheets' solids that agree. But if the sheet's clean tints fit its own solid at least as well, it's inking and not a smudge.
+   - On a solid, rules 5 and 18 come first. Otherwise the report names it, and its sheet is measured against its other solid patches, even if they're unlike the other sheets', or else the median of the sheets' solids that agree. But if the sheet's clean tints fit its own solid at least as well, it's inking and not a smudge.
    - A blemish within the tolerance can't be told from noise, so it's averaged in and isn't named. On a solid, it shifts its sheet's tints, and can tip one of them over the tolerance.
 7. A run never overwrites its inputs, and never leaves half a table in the output file.
 8. Readings that are equally far out are treated alike, and one exactly at the tolerance is kept. That goes for paper and solid patches too, though it's still each sheet's tints that say whether its odd solid is inking (rule 6).
@@ -24,9 +24,10 @@ There are none.
 15. No ink is reported as good enough if any of its levels is further from the target than `--good-enough` allows.
 16. Balancing never aims a tint at blank paper when the target asks for ink.
 17. Gray inks that are kept as good enough are in balance.
+18. No ink gets a new curve, or is called good enough, if the solids that its sheets are measured against differ by more than `--max-solid-spread`.
 
 ## Other rules
-- A sheet's solid density is the median of its solid patches, rounded down to four places. An odd sheet is never dropped as a smudge before the solids are compared.
+- A sheet's solid density is the median of its solid patches, rounded down to four places. An odd sheet is never dropped as a smudge before the solids are compared. If the medians pass, the solids that the sheets are measured against are compared in the same way (rule 18), and a refusal then gives the lightest and darkest of those.
 - A sheet's own solids disagree if its two middle ones are further apart than another sheet's, by more than twice the allowed spread. That refuses the ink, since their median could hide a sheet that's too light or too dark.
 - Each sheet's tints are measured against its own solid, unless that's smudged, and against one paper density for all of the ink's sheets.
 - If a sheet's solid patches are further apart than the tolerance, its tints choose among their median, the patches that agree with its lightest, those that agree with its darkest, and those that agree with the other sheets' solids (or else that usual solid itself). A patch that's less than 0.1 darker than the paper isn't a choice.

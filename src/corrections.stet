@@ -103,9 +103,15 @@ fn steady_samples(ink: Ink, limits: Limits) -> List<Sample> {
 
 // The paper and the solids that the ink's sheets are measured against.
 pub fn steady_references(ink: Ink, limits: Limits) -> References {
+  claim if succeeds { result.are_within(limits.max_solid_spread) }
+
   solid_level = ink.in_use.solid_level()
   sheet_solids = solids.steady_solids(ink.sheets, solid_level, limits.max_solid_spread)
-  references.choose(ink.sheets, sheet_solids, solid_level, limits.tolerance)
+  chosen = references.choose(ink.sheets, sheet_solids, solid_level, limits.tolerance)
+
+  // A smudge can pull a thin or heavy sheet's median within the limit, until its tints show it up.
+  solids.check_spread(chosen.solids.map(solid => solid.halfway()), limits.max_solid_spread)
+  chosen
 }
 
 fn correction_from(

@@ -113,10 +113,15 @@ pub fn steady_solids(sheets: [Sheet], solid_level: Int, max_spread: DensityUnits
     solids.push(sheet.density_at(solid_level) else fail Refusal.no_solid(sheet.name))
   }
 
-  (some(lightest), some(darkest)) = (solids.min(), solids.max()) else panic("there are sheets")
-  if darkest - lightest > max_spread { fail Refusal.solid_varies(lightest, darkest) }
+  check_spread(solids, max_spread)
   check_for_split_solid(sheets, solid_level, max_spread)
   solids
+}
+
+// `solids` has one for each sheet.
+pub fn check_spread(solids: [Density], max_spread: DensityUnits) {
+  (some(lightest), some(darkest)) = (solids.min(), solids.max()) else panic("there are sheets")
+  if darkest - lightest > max_spread { fail Refusal.solid_varies(lightest, darkest) }
 }
 
 // Halfway between a thin solid and a smudged one, a sheet's median can match another sheet's,
