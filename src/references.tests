@@ -99,6 +99,57 @@ test "a thin sheet is refused though one of its solids is smudged, and a scuffed
   })
 }
 
+test "a smudged tint doesn't get its sheet's clean solid blamed, and a scuffed solid is named"
+    with scenarios {
+  usual = "0.22 0.35 0.51 0.7 0.92 1.1"
+  black = measured("black", linear(100), [usual, usual, "0.22 0.35 0.49 0.67 0.96 1"])
+  cyan = measured("cyan", linear(100), [usual, usual, "0.22 0.35 0.51 0.7 0.92 1"])
+  stdout = """
+    black: new curve from 3 sheets
+      tint  level  prints  gain  target     plate  error
+       10%     10    15.7   5.7    21.0  10 -> 14    0.6
+       20%     20    30.2  10.2    39.0  20 -> 25   -2.0
+       30%     30    43.6  13.6    54.0  30 -> 35   -4.1
+       40%     40    55.9  15.9    66.0  40 -> 45   -4.3
+       50%     50    67.2  17.2    76.0  50 -> 55   -3.6
+       60%     60    77.1  17.1    84.0  60 -> 65   -2.5
+       70%     70    85.6  15.6    90.0  70 -> 75   -0.8
+       80%     80    92.2  12.2    94.0  80 -> 84    0.2
+       90%     90    96.9   6.9    98.0  90 -> 93    0.0
+      error now: 5.8 points on average, 10.4 at worst (level 32)
+      expected remaining error: 1.8 points on average, 4.4 at worst (level 37)
+      the step held back 56 entries, so print and measure again with the new curve
+      left out: sheet 3, level 80, which read 98.1%
+
+    cyan: new curve from 3 sheets
+      tint  level  prints  gain  target     plate  error
+       10%     10    15.3   5.3    21.0  10 -> 14    0.2
+       20%     20    29.8   9.8    39.0  20 -> 25   -2.3
+       30%     30    43.5  13.5    54.0  30 -> 35   -4.0
+       40%     40    56.1  16.1    66.0  40 -> 45   -4.2
+       50%     50    67.3  17.3    76.0  50 -> 55   -3.6
+       60%     60    77.0  17.0    84.0  60 -> 65   -2.6
+       70%     70    85.5  15.5    90.0  70 -> 75   -0.8
+       80%     80    92.2  12.2    94.0  80 -> 84    0.2
+       90%     90    96.9   6.9    98.0  90 -> 93    0.0
+      error now: 5.8 points on average, 10.5 at worst (level 30)
+      expected remaining error: 1.8 points on average, 4.2 at worst (level 37)
+      the step held back 57 entries, so print and measure again with the new curve
+      left out: sheet 3, level 100, which read 96.1%
+
+    """
+
+  var saved = List<Text>()
+  with_inks([black, cyan], () => {
+    expect run_with("") == CommandResult { stdout }
+    saved = lines_of("black")
+  })
+
+  with_inks([measured("black", linear(100), [usual, usual, "0.22 0.35 0.49 0.67 - 1"])], () => {
+    expect run_with("").exit_code == 0 and lines_of("black") == saved
+  })
+}
+
 type SheetCount = Int where 3 <= it <= 5
 type GainTenths = Int where 15 <= it <= 28
 
