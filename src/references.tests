@@ -4,6 +4,7 @@ import server/scenarios { CommandResult }
 import ./corrections { Ink, Limits, Outcome }
 import ./densities { Patch }
 import ./press { Press, linear }
+import ./responses
 import ./runs { lines_of, measured, plates_of, run_with, with_inks }
 import ./solids
 import ./targets { Target }
@@ -180,7 +181,7 @@ fn named_in(outcome: Outcome) -> List<(Text, Int)> {
   outcome.left_out.map(sample => (sample.sheet, sample.level))
 }
 
-// In hundredths of density. Each is beyond the tolerance, which is under 0.05 on these sheets.
+// In hundredths of density. The tolerance is under 0.05 on these sheets.
 const smudge_sizes = [-30, -16, -12, -9, -7, 7, 9, 12, 16, 30]
 
 fn smudged(patch: Patch, hundredths: Int) -> Patch {
@@ -259,4 +260,39 @@ test "solids that differ in the same way on every sheet pass, though the tints a
   }
 
   expect outcome_of(sheets).verdict is :corrected(_)
+}
+
+// Whether one patch, and no other, is beyond the tolerance when each sheet has its own solid.
+fn is_only_smudge(sheets: [Sheet], at: Int, level: Int) -> Bool {
+  own = solids.steady_solids(sheets, 20, 1)
+  against = References { ..choose(sheets, own, 20, 5.0), solids: own.map(exactly) }
+  left_out = smudges.screen(responses.samples(sheets, against, 20), 5.0).left_out
+  left_out.map(sample => (sample.sheet, sample.level)) == [(sheets[at].name, level)]
+}
+
+// With some noise, the clean tints speak less clearly for their solid.
+test "however the sheets were inked, a smudged tint is as if it weren't measured" (
+  run: DrawnRun,
+  sheet: u8,
+) {
+  at = Int(sheet) % run.count
+  var press = Press { ..run.press(), noise: 0.008 }
+  press.solids[at] = each(1.0, 1.05, 1.1, 1.15, 1.2)
+  clean = press.print(linear(20), run.spacing.steps)
+  for step in 1..run.spacing.steps {
+    var sheets = copy clean
+    patch = sheets[at].patches.remove(step)
+    without = outcome_of(sheets, max_solid_spread: 1)
+
+    // Rule 6 is about a single smudge, and noise can already have got a patch named.
+    if not without.left_out.is_empty() { continue }
+    sheets[at].patches.insert(step, patch)
+    for size in smudge_sizes {
+      sheets[at].patches[step] = smudged(patch, size)
+      if not is_only_smudge(sheets, at, patch.level) { continue }
+      outcome = outcome_of(sheets, max_solid_spread: 1)
+      expect named_in(outcome) == [(sheets[at].name, patch.level)]
+      expect outcome.verdict == without.verdict
+    }
+  }
 }
