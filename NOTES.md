@@ -32,6 +32,7 @@ There are none.
 - Each sheet's tints are measured against its own solid, unless that's smudged, and against one paper density for all of the ink's sheets.
 - If a sheet's solid patches are further apart than the tolerance, its tints choose among their median, the patches that agree with its lightest, those that agree with its darkest, and those that agree with the other sheets' solids (or else that usual solid itself). A patch that's less than 0.1 darker than the paper isn't a choice.
 - Solid patches are uneven inking, and the tints don't choose among them, unless they're more than twice as far apart as some other sheet's.
+- A tint has no say in which solid fits its sheet if it's beyond the tolerance against both. Nor has it if it's the only level that's beyond it against the sheet's own solid, and two or more other levels have a say.
 - If a sheet's tints fit its own odd solid and the usual one equally well, they're compared once more, after the other sheets' smudged solids have been replaced.
 - A reading is a smudge if it's beyond the tolerance in dot area, or in density as a percentage of the way from paper to solid. The larger of the two is how far out it is. Paper, tints and solids have the same tolerance.
 - Clean readings only have to be near their median, and not near each other.

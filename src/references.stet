@@ -167,6 +167,10 @@ fn Scale.usual_tints(self, sheets: [Sheet], solids: [Density], solid_level: Int)
   Map.of_pairs(by_level.map((level, group) => (level, smudges.clean_middle(group, @tolerance))))
 }
 
+// How many points nearer one reading is to its level's usual area, against another solid. `is_odd`
+// is whether it's beyond the tolerance against the sheet's own.
+type Say { level: Int, gained: F64, is_odd: Bool }
+
 // How much nearer a sheet's dot areas are to `tints` in all against `other` than against `own`. A
 // tint that's odd either way is a smudge itself, and has no say. A level's readings share its say.
 fn Scale.improvement(
@@ -176,19 +180,33 @@ fn Scale.improvement(
   other: Density,
   own: Density,
 ) -> F64 {
-  var readings = Map<Int, Int>()
-  for patch in sheet.patches { readings.increment(patch.level) }
-
-  var gained = 0.0
+  var says = List<Say>()
   for patch in sheet.patches {
     usual = tints.get(patch.level) else continue
     before = Tone.of(patch.density, @paper, own)
     after = Tone.of(patch.density, @paper, other)
     if not exceeds(min(before.distance(usual), after.distance(usual)), @tolerance) {
-      times = readings.get(patch.level) else panic("every level was counted")
-      gained += ((before.area - usual.area).abs() - (after.area - usual.area).abs()) / F64(times)
+      gained = (before.area - usual.area).abs() - (after.area - usual.area).abs()
+      is_odd = exceeds(before.distance(usual), @tolerance)
+      says.push(Say { level: patch.level, gained, is_odd })
     }
   }
 
-  gained
+  // A lone odd tint is as likely to be the smudge as the solid is, so if it's outnumbered, the
+  // others decide.
+  clean = says.filter(say => not say.is_odd)
+  odd = says.filter(say => say.is_odd)
+  is_outnumbered = readings_by_level(odd).size == 1 and readings_by_level(clean).size > 1
+  total_gain(if is_outnumbered { clean } else { says })
+}
+
+fn total_gain(says: [Say]) -> F64 {
+  readings = readings_by_level(says)
+  says.map(say => say.gained / F64(readings.get(say.level) else panic("it was counted"))).sum()
+}
+
+fn readings_by_level(says: [Say]) -> Map<Int, Int> {
+  var readings = Map<Int, Int>()
+  for say in says { readings.increment(say.level) }
+  readings
 }

@@ -296,3 +296,17 @@ test "however the sheets were inked, a smudged tint is as if it weren't measured
     }
   }
 }
+
+test "a smudged tint that's measured again is still just one odd tint" {
+  usual = "0.22 0.35 0.51 0.7 0.92 1.1"
+  var sheets = measured("k", linear(20), [usual, usual, "0.22 0.35 0.49 0.67 0.96 1"]).sheets
+  sheets[2].patches.grow_by(2, Patch { level: 16, density: 0.96 })
+  expect named_in(outcome_of(sheets)) == [("3", 16), ("3", 16), ("3", 16)]
+}
+
+test "one other tint isn't enough to take away an odd tint's say" {
+  // The highlight happens to fit the scuffed solid a little better.
+  usual = "0.22 0.35 - 0.7 - 1.1"
+  sheets = measured("k", linear(20), [usual, usual, "0.22 0.345 - 0.72 - 1"]).sheets
+  expect named_in(outcome_of(sheets)) == [("3", 20)]
+}
