@@ -11,7 +11,7 @@ There are none.
 5. An ink whose solid density varies too much between sheets gets no new curve.
 6. A smudge on one sheet doesn't bend the curve, even if it's measured again. A smudge is a level's worst reading, when that's beyond the tolerance from the level's median. Where the level's other readings agree, so that none would be left out without it:
    - On paper or a tint, the report names it, the others are kept, and the curve is exactly the one that comes from not measuring that patch.
-   - On a solid, rules 5 and 18 come first. Otherwise the report names it, and its sheet is measured against its other solid patches, even if they're unlike the other sheets', or else the median of the sheets' solids that agree. But if the sheet's clean tints fit its own solid at least as well, it's inking and not a smudge.
+   - On a solid, rules 5 and 18 come first. Otherwise the report names it, and its sheet is measured against its other solid patches, even if they're unlike the other sheets', or else the median of the sheets' solids that agree. But if the sheet's clean tints fit its own solid at least as well, it's inking and not a smudge. Readings can't always tell the two apart, and README.md gives the limits.
    - A blemish within the tolerance can't be told from noise, so it's averaged in and isn't named. On a solid, it shifts its sheet's tints, and can tip one of them over the tolerance.
 7. A run never overwrites its inputs, and never leaves half a table in the output file.
 8. Readings that are equally far out are treated alike, and one exactly at the tolerance is kept. That goes for paper and solid patches too, though it's still each sheet's tints that say whether its odd solid is inking (rule 6).

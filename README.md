@@ -49,9 +49,19 @@ The expected error comes from the fitted curve, so it doesn't include noise in t
 
     no usable patch between levels 0 and 5, so the error there may be larger
 
+**On a press that drops dots, a later run can blank the lightest tints unless one of them is measured.** The fit can't see that the plate values below its first tint print nothing, so it moves those levels back down, and reports an improvement.
+
 An ink whose tints rise by less than 5 points across half of the plate scale gets no new curve.
 
 If two of three sheets are smudged at one level, the fainter smudge can be averaged in. With paper at 0.22 and solid at 1.10, a clean 0.713 beside smudges of 0.783 and 0.9 puts the level 2.7 points too dark, and only the 0.9 is named.
+
+## Smudged solids
+Inking shifts a sheet's tints along with its solid, and a smudge doesn't. So where a solid patch is odd, the sheet is measured against whichever solid makes its tints most like the other sheets': its own median, its lighter or darker patches, or the other sheets' solid. One odd tint among two or more clean ones has no say in that, since it may be the smudge. If the solids that are chosen differ by more than `--max-solid-spread`, the ink is refused.
+
+**Readings can't always tell a smudge from inking,** and this rule has limits:
+- It needs most sheets to be clean, and a few clean tints on the odd one. With a patch every 20% or 25% and noisy readings, or with two smudges on a sheet, it can name the wrong patch, pass a thin sheet or refuse a scuffed one. A patch every 10% is much safer.
+- It only chooses among densities that were read. A thin sheet passes if its only solid is smudged to match the others, or if its two solids are within `--tolerance` of each other and their median passes.
+- A sheet's solid patches count as uneven inking, and not as a smudge, unless they're more than twice as far apart as another sheet's.
 
 ## Keeping a curve
 Once a press has settled, each new curve only chases the noise in the readings. With `--good-enough`, an ink keeps its curve if the worst figure of its `error now` line is within that many points, before rounding. Its report has no expected remaining error, and begins:
@@ -83,7 +93,7 @@ These hold for any readings, target and options, once they've been parsed.
 Of the whole run:
 - **Curves.** A new curve has one whole-number entry for each level of the curve in use, never decreases, and keeps blank paper and solid ink unchanged.
 - **The step.** No entry moves further than `--max-step`, or without it, 5% of that ink's scale, rounded up.
-- **Solids.** An ink gets no new curve if a sheet has no solid, or if two sheets' solids differ by more than `--max-solid-spread`. A sheet's solid is the median of its solid patches. Every two sheets also need a pair of actual patches within that spread.
+- **Solids.** An ink gets no new curve if a sheet has no solid, or if two sheets' solids differ by more than `--max-solid-spread`. A sheet's solid is the median of its solid patches. Every two sheets also need a pair of actual patches within that spread. And an ink neither gets a new curve nor is called good enough if the solids that are chosen to measure its sheets against differ by more. Which solids are chosen, and that the tints are then measured against them, is only tested.
 - **Rows.** Each row of readings is filed once, under the ink, sheet and level that it names, with its rounded density. No sheet is made up or split.
 - **Gray inks** all get new curves, or all keep their old ones.
 - **Keeping a curve.** An ink is only kept as good enough if `--good-enough` was given, and no level's error now is larger than that. The error comes from the fitted curve, and not straight from the readings.
@@ -91,13 +101,15 @@ Of the whole run:
 - **Files.** A run saves one file at most, which is `--out`, and only after finding that it isn't the same file as any input. That doesn't cover an input that's piped in, or another program moving files during the run.
 
 Of one stage at a time. That the command gives each stage the right input, and uses its answer, is only tested:
-- **Steady solids pass.** With three sheets or more, the check on solids refuses only what's listed above, and a sheet whose own solids disagree, as NOTES.md words it. Solid patches that are all within the spread always pass.
+- **Steady solids pass.** With three sheets or more, the check on the sheets' median solids refuses only what's listed above, and a sheet whose own solids disagree, as NOTES.md words it. Solid patches that are all within the spread always pass that check. That steady sheets also pass the check on the chosen solids is only tested.
 - **No reading is lost.** Each patch is converted to dot area once, and keeps its sheet and level. Screening counts each as either averaged or left out. An average needs two readings, and a level that's on only one sheet gets none. Which readings are left out is only tested.
 - **Flat strips.** An ink is refused as flat exactly when two usable levels are at least half of the plate scale apart (rounded down), and the higher is less than 5 points darker. Working out those levels and their areas is only tested.
 - **The isotonic fit's** pooled points never fall, and their weights add up to those of the points that it was given.
 - **Balancing** refuses the gray inks only if one would be refused alone, and leaves every other ink's result unchanged.
+- **A shared aim** is never blank paper where the target asks for ink. The 2% is only tested, and the step or rounding can still leave a tint on a plate value that prints nothing.
 - **The worst spread** is the widest of any level.
-- **Every ink that's good enough is kept,** unless it's refused, or it's gray and another gray ink isn't good enough. Every other ink's result is left unchanged.
+- **Gray inks that are kept** as good enough have a spread now within `--max-gray-spread`, or 5 points without it. Gathering their areas for that spread is only tested.
+- **Every ink that's good enough is kept,** unless it's refused, or it's gray and either another gray ink isn't good enough or their spread now is over the limit. Every other ink's result is left unchanged.
 - **An ink's report** begins `keeps its curve` exactly when it was kept as good enough.
 
 Comparisons in points allow a billionth of a point for rounding.
@@ -114,9 +126,11 @@ Comparisons in points allow a billionth of a point for rounding.
 - Parsing the files and the options, the default spread and tolerance, the report and the exit codes. Generated cases check the rules for curves again on the written file, with several inks on different scales and their rows mixed. Others check that no row is lost or changed as the file is parsed.
 - That readings which are equally far out are treated alike, and that one exactly at the tolerance is kept. That's tried on shadows and solids, with generated inks and tolerances, and on paper that splits the sheets evenly.
 - The shared aims, and the gray inks' entries, errors and expected spread, against a model on generated presses. The model uses the program's fit and its inverse.
+- That repeated runs with `--gray` get every tint to print, in balance, on generated presses that drop dots and are measured at every level.
 - A kept ink's errors and report, and that the option changes nothing for the other inks, against a model on generated presses, with and without `--gray`. The model uses the program's fit.
 - The warning about a gap, against a model, on generated scales and curves in use.
 - That a smudge doesn't bend the curve, as rule 6 in NOTES.md words it. That's tried on generated noisy sets of three to five sheets, and by sweeping each patch of three identical sheets. In that sweep, a blemish that's too faint to be reported moves the fit by less than a third of the tolerance.
+- That a smudged tint, or a smudge on one of two solids, is as if it weren't measured, on generated sheets that are inked differently. That a sheet that's too light or heavy is refused though one of its two solids is smudged, and that solids which differ in the same way on every sheet pass. The tests that smudge a solid here have no noise.
 - That measuring a patch again gives its sheet no more say in screening or in a level's average.
 - Dot area, what `--tolerance` decides, and the other reasons for refusing an ink.
 - That the pooled points are the closest rising ones, against the textbook formula. On generated presses of any rising shape, the fitted curve is no further out at a measured tint than the worst noise.
