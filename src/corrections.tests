@@ -1,20 +1,8 @@
 import ./densities { DensityUnits, Patch }
+import ./inks { SheetCount, correction_for, named_in, outcome_of }
 import ./press { Press, identical_sheets, linear }
 import ./splines { Knot }
 import ./targets { Aim }
-
-fn limits_with(max_step: Size) -> Limits {
-  Limits { max_step, max_solid_spread: 0.1, tolerance: 5.0 }
-}
-
-fn outcome_of(in_use: Curve, sheets: List<Sheet>, max_step: Size = 255) -> Outcome {
-  correct(Ink { name: "black", in_use, sheets }, Target.newsprint(), limits_with(max_step))
-}
-
-fn correction_of(in_use: Curve, sheets: List<Sheet>, max_step: Size = 255) -> Correction {
-  :corrected(correction) = outcome_of(in_use, sheets, max_step).verdict else panic("it was refused")
-  correction
-}
 
 // How far from the target the press would really print, at its worst level.
 fn true_error(press: Press, curve: Curve) -> F64 {
@@ -28,7 +16,7 @@ fn true_error(press: Press, curve: Curve) -> F64 {
 
 test "a clean run is brought to the target, and the forecasts are true" {
   press = Press { spread: each(1.0, 1.5, 2.0, 2.5, 3.0) }
-  correction = correction_of(linear(255), press.print(linear(255)))
+  correction = correction_for(linear(255), press.print(linear(255)))
   expect true_error(press, correction.curve) < 0.7  // One plate value is up to 1.2 points.
   expect correction.held_back == 0
   for level, forecast in correction.forecasts {
@@ -39,8 +27,8 @@ test "a clean run is brought to the target, and the forecasts are true" {
 
 test "the forecasts are true on a second run, and a settled curve isn't held back" {
   press = Press { spread: 3.0 }
-  in_use = correction_of(linear(255), press.print(linear(255))).curve
-  correction = correction_of(in_use, press.print(in_use, steps: 255), max_step: 3)
+  in_use = correction_for(linear(255), press.print(linear(255))).curve
+  correction = correction_for(in_use, press.print(in_use, steps: 255), max_step: 3)
   expect correction.held_back == 0
   for level, forecast in correction.forecasts {
     expect (forecast.before - press.true_area(in_use, level)).abs() < 0.1
@@ -53,7 +41,7 @@ test "noisy strips give a curve that's close to the target, and has no jumps" {
   var errors = List<F64>()
   for seed in 1..=10 {
     press = Press { spread: 2.8, noise: 0.01, seed: u64(seed) }
-    curve = correction_of(linear(255), press.print(linear(255), steps)).curve
+    curve = correction_for(linear(255), press.print(linear(255), steps)).curve
     errors.push(true_error(press, curve))
 
     // The true inverse climbs by less than 1 a level as far as 80%, and is steep after that.
@@ -68,9 +56,9 @@ test "noisy strips give a curve that's close to the target, and has no jumps" {
 test "repeated runs with a small step settle on the target" {
   press = Press { spread: 3.0 }
   var curve = linear(255)
-  expect correction_of(curve, press.print(curve), max_step: 8).held_back > 0
+  expect correction_for(curve, press.print(curve), max_step: 8).held_back > 0
   for _ in 0..8 {
-    next = correction_of(curve, press.print(curve), max_step: 8).curve
+    next = correction_for(curve, press.print(curve), max_step: 8).curve
     expect true_error(press, next) <= max(true_error(press, curve), 0.7)
     curve = next
   }
@@ -80,15 +68,10 @@ test "repeated runs with a small step settle on the target" {
 
 test "a smudge on any one paper or tint patch moves no entry by more than 1" {
   var sheets = Press { spread: 2.8 }.print(linear(255), steps: 10)
-  clean = correction_of(linear(255), sheets).curve
+  clean = correction_for(linear(255), sheets).curve
   sheets[each(0, 4)].patches[each(0..10)].density += each(DensityUnits.units(1500), 0.6)
-  smudged = correction_of(linear(255), sheets).curve
+  smudged = correction_for(linear(255), sheets).curve
   for level, entry in smudged.entries { expect (entry - clean.entries[level]).abs() <= 1 }
-}
-
-// The sheet and the level of each reading that was left out.
-fn named_in(outcome: Outcome) -> List<(Text, Int)> {
-  outcome.left_out.map(sample => (sample.sheet, sample.level))
 }
 
 test "a smudge on one of three paper patches doesn't cost a clean one" {
@@ -99,10 +82,9 @@ test "a smudge on one of three paper patches doesn't cost a clean one" {
   smudged = outcome_of(linear(255), sheets)
   expect named_in(smudged) == [("2", 0)]
   _ = sheets[1].patches.remove(0)
-  expect smudged.verdict == :corrected(correction_of(linear(255), sheets))
+  expect smudged.verdict == :corrected(correction_for(linear(255), sheets))
 }
 
-type SheetCount = Int where 3 <= it <= 5
 type Step = Int where 0 <= it <= 9
 
 // With this much noise, two clean highlights can be further apart than the tolerance.
@@ -146,7 +128,7 @@ test "a smudge that's measured again doesn't outvote the clean sheets" {
   step = each(0, 4)
   times = each(2, 3)
   var sheets = identical_sheets()
-  clean = correction_of(linear(255), sheets)
+  clean = correction_for(linear(255), sheets)
   sheets[1].patches[step].density += 0.07
   smudge = sheets[1].patches[step]
   sheets[1].patches.grow_by(times - 1, smudge)
@@ -157,7 +139,7 @@ test "a smudge that's measured again doesn't outvote the clean sheets" {
 
 test "a smudge doesn't confirm itself at a level that no other sheet has" {
   var sheets = identical_sheets()
-  clean = correction_of(linear(255), sheets)
+  clean = correction_for(linear(255), sheets)
   sheets[1].patches.grow_by(2, Patch { level: 38, density: 0.39 })
   smudged = outcome_of(linear(255), sheets)
   expect named_in(smudged) == [("2", 38), ("2", 38)]
@@ -211,9 +193,9 @@ test "a smudged tint has no say in whether a solid is smudged" {
   var sheets = Press { spread: 2.8, noise: 0.016, seed: 131156 }.print(linear(100), steps: 10)
   sheets.truncate(4)
   patch = sheets[0].patches.remove(1)
-  without = correction_of(linear(100), sheets)
+  without = correction_for(linear(100), sheets)
   sheets[0].patches.insert(1, Patch { ..patch, density: patch.density - 0.238 })
-  expect correction_of(linear(100), sheets) == without
+  expect correction_for(linear(100), sheets) == without
 }
 
 test "a smudge counts against its level's majority" {
@@ -227,7 +209,7 @@ test "a smudge counts against its level's majority" {
 
 test "a smudge or a scuff on a sheet's only solid is named, and moves nothing" {
   var sheets = identical_sheets()
-  clean = correction_of(linear(255), sheets)
+  clean = correction_for(linear(255), sheets)
   sheets[1].patches[10].density = each(Density(1.19), 1.145, 1.2, 1.055, 1.0)
   smudged = outcome_of(linear(255), sheets)
   expect named_in(smudged) == [("2", 255)]
@@ -237,7 +219,7 @@ test "a smudge or a scuff on a sheet's only solid is named, and moves nothing" {
 test "a sheet's other solid patches stand in for a smudged one" {
   var sheets = identical_sheets()
   sheets[1].patches[10].density = 1.11
-  clean = correction_of(linear(255), sheets)
+  clean = correction_for(linear(255), sheets)
   if each(false, true) { sheets[1].patches.push(Patch { level: 255, density: 1.11 }) }
   sheets[1].patches.push(Patch { level: 255, density: each(Density(1.17), 1.29, 0.95) })
   smudged = outcome_of(linear(255), sheets)
@@ -272,7 +254,7 @@ test "on noisy sheets, a smudged solid is replaced by the others, and no tint is
   others = sheets.filter(other => other.name != sheets[at].name)
   sheets[at].patches[10].density =
     densities.median(others.map(other => other.patches[10].density)) else panic("there are others")
-  clean = correction_of(linear(100), sheets)
+  clean = correction_for(linear(100), sheets)
 
   // That's beyond the tolerance, and within the solids' limit.
   shift = DensityUnits.units(600 + Int(extra))
@@ -296,12 +278,12 @@ fn expect_alike(clean: Correction, other: Correction, points: F64) {
 // The shadows are so flat that 1.14 moves level 246 by 7 plate values, but that's little ink.
 test "a solid that's off by less than the tolerance is noise, which hardly shows in print" {
   var sheets = identical_sheets()
-  clean = correction_of(linear(255), sheets)
+  clean = correction_for(linear(255), sheets)
   sheets[1].patches[10].density = 1.14
   expect named_in(outcome_of(linear(255), sheets)).is_empty()
 
   // Each patch averages up to 0.44 points lighter, and the spline bends a little more near solid.
-  expect_alike(clean, correction_of(linear(255), sheets), 0.6)
+  expect_alike(clean, correction_for(linear(255), sheets), 0.6)
 
   // It does shift its sheet's tints, so at the very edge it tips one of them over the tolerance.
   sheets[1].patches[10].density = 1.057
@@ -311,7 +293,7 @@ test "a solid that's off by less than the tolerance is noise, which hardly shows
 // On these sheets the tolerance is 0.044 in density, and less in the highlights.
 test "whatever one patch of three sheets reads, it's refused, named and ignored, or only noise" {
   step = each(0..=10)
-  clean = correction_of(linear(255), identical_sheets())
+  clean = correction_for(linear(255), identical_sheets())
   beyond = [-1200, -300, -101, -100, -70, 70, 100, 101, 300, 3900]
   for thousandths in List.filled_by(101, at => at - 50) + beyond {
     var sheets = identical_sheets()
@@ -353,7 +335,7 @@ test "a refusal still lists the readings that were left out" {
 
 test "on a press that drops its smallest dots, the lightest tints still print" {
   press = Press { spread: 2.8, dropout: 0.05 }
-  curve = correction_of(linear(100), press.print(linear(100), steps: 100)).curve
+  curve = correction_for(linear(100), press.print(linear(100), steps: 100)).curve
   for level in 1..100 { expect press.true_area(curve, level) > 0.0 }
   expect true_error(press, curve) < 1.5  // One plate value is up to 2.9 points.
 }
@@ -440,7 +422,7 @@ test "on any ink, shadows or solids that are equally far out are kept or named t
     ((level, _)) => has_highlight or level != 10
   )
 
-  limits = Limits { max_step: 5, max_solid_spread: 5, tolerance: F64(tolerance) / 10.0 }
+  points = F64(tolerance) / 10.0
   inner_offsets: List<List<Int>> = [[0], [0, 0], [0, 1], [0, 0, 0], [0, 0, 1, 1]]
   for odd_level in [50, 100] {
     for inner in inner_offsets {
@@ -457,9 +439,8 @@ test "on any ink, shadows or solids that are equally far out are kept or named t
           }),
         })
 
-        ink = Ink { name: "black", in_use: linear(100), sheets }
-        named = named_in(correct(ink, Target.newsprint(), limits))
-          .filter(((_, level)) => level == odd_level)
+        outcome = outcome_of(linear(100), sheets, 5, max_solid_spread: 5, tolerance: points)
+        named = named_in(outcome).filter(((_, level)) => level == odd_level)
 
         whole_level = sheets.map(sheet => (sheet.name, odd_level))
         if 2 * excess + split <= 0 {

@@ -1,3 +1,5 @@
+import ./press { linear }
+
 test "a curve has to rise from blank paper to solid ink" {
   expect Curve([0, 1]).solid_level() == 1
   expect Curve([0, 0, 3, 3]).entries == [0, 0, 3, 3]
@@ -10,13 +12,11 @@ test "a curve has to rise from blank paper to solid ink" {
 }
 
 test "entries move toward what's wanted, by at most the step" {
-  linear = Curve([0, 1, 2, 3, 4, 5])
-  expect linear.moved_toward([0, 0, 0, 1, 5, 5], 2).entries == [0, 0, 0, 1, 5, 5]
-  expect linear.moved_toward([0, 0, 0, 1, 5, 5], 1).entries == [0, 0, 1, 2, 5, 5]
-  expect linear.moved_toward([0, 0, 0, 1, 5, 5], 0).entries == linear.entries
+  expect linear(5).moved_toward([0, 0, 0, 1, 5, 5], 2).entries == [0, 0, 0, 1, 5, 5]
+  expect linear(5).moved_toward([0, 0, 0, 1, 5, 5], 1).entries == [0, 0, 1, 2, 5, 5]
+  expect linear(5).moved_toward([0, 0, 0, 1, 5, 5], 0).entries == linear(5).entries
 }
 
 test "a wish that falls or leaves the scale still gives a curve" {
-  linear = Curve([0, 1, 2, 3, 4, 5])
-  expect linear.moved_toward([3, -7, 3, 1, 99, 0], 9).entries == [0, 0, 3, 3, 5, 5]
+  expect linear(5).moved_toward([3, -7, 3, 1, 99, 0], 9).entries == [0, 0, 3, 3, 5, 5]
 }

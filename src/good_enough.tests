@@ -1,12 +1,11 @@
 // These tests run the real main with --good-enough, on a simulated machine.
 import server/scenarios { CommandResult, read_file, write_file }
-import ./corrections { Ink, Limits }
+import ./corrections { Ink }
 import ./curves { Curve }
 import ./densities { Density }
+import ./inks { MaxStep, measured, one_tint, outcome_of, printed, random_run, repeated }
 import ./press { Press, linear }
-import ./runs {
-  gray_section, lines_of, measured, one_tint, printed, random_run, repeated, run_with, with_inks,
-}
+import ./runs { gray_section, lines_of, run_with, with_inks }
 import ./targets { Target }
 
 // A curve that has settled on a press with about 30 points of gain.
@@ -503,8 +502,7 @@ test "the report on gray inks that keep their curves doesn't speak of new ones" 
 // A slow model of each level's error with the curve in use, or none if the ink is refused alone.
 // It takes the fit from the program.
 fn model_errors(ink: Ink) -> List<F64>? {
-  limits = Limits { max_step: 0, max_solid_spread: 0.1, tolerance: 5.0 }
-  :corrected(alone) = corrections.correct(ink, Target.newsprint(), limits).verdict else return none
+  :corrected(alone) = outcome_of(ink.in_use, ink.sheets, max_step: 0).verdict else return none
   wanted = Target.newsprint().areas(ink.in_use.solid_level())
   List.filled_by(wanted.size, at => alone.response.at(F64(ink.in_use.entries[at])) - wanted[at])
 }
@@ -534,13 +532,11 @@ fn sections_of(result: CommandResult) -> List<Text> {
   result.stdout.split_text("\n\n").map(section => copy section.trim())
 }
 
-type Step = Int where 0 <= it <= 10
-
 // The limit is one ink's worst error, or just under it. So is the gray inks' limit, of their
 // spread.
 test "the inks that a slow model keeps have their old entries, and nothing else changes" (
   seed: u64,
-  step: Step,
+  step: MaxStep,
   has_gray: Bool,
   is_under: Bool,
   is_cast: Bool,

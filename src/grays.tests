@@ -1,13 +1,11 @@
 // These tests run the real main with --gray, on a simulated machine.
 import server/scenarios { CommandResult, read_file, write_file }
-import ./corrections { Ink, Limits }
+import ./corrections { Ink }
 import ./curves { Curve }
 import ./densities { Density, DensityUnits }
+import ./inks { MaxStep, measured, one_tint, outcome_of, printed, random_run, repeated }
 import ./press { Press, linear }
-import ./runs {
-  gray_section, lines_of, measured, one_tint, plates_of, printed, random_run, repeated, run_with,
-  with_inks,
-}
+import ./runs { gray_section, lines_of, plates_of, run_with, with_inks }
 import ./splines { Spline }
 import ./targets { Target }
 
@@ -772,7 +770,6 @@ test "highlights that are already blank move toward plate values that print" wit
 }
 
 test "where an ink can only reach blank paper, the aim is 2%, or the target if that's lighter" {
-  limits = Limits { max_step: 2, max_solid_spread: 0.1, tolerance: 5.0 }
   inks = [0.0, 0.05].map(dropout => {
     ink = Ink {
       name: "k",
@@ -780,7 +777,7 @@ test "where an ink can only reach blank paper, the aim is 2%, or the target if t
       sheets: Press { spread: 2.0, dropout }.print(linear(255), 255),
     }
 
-    own = InkResult { ink, outcome: corrections.correct(ink, Target.newsprint(), limits) }
+    own = InkResult { ink, outcome: outcome_of(ink.in_use, ink.sheets, max_step: 2) }
     GrayInk { in_use: ink.in_use, correction: correction_of(own) }
   })
 
@@ -801,14 +798,13 @@ test "however many dots a gray ink drops, repeated runs get every tint to print,
   names: List<Text> = ["c", "y"]
   cyan = Press { spread: F64(gain) / 10.0, solids: [1.1, 1.1, 1.1] }
   presses = [cyan, Press { ..cyan, dropout: F64(dropped) / 100.0 }]
-  limits = Limits { max_step, max_solid_spread: 0.1, tolerance: 5.0 }
   var in_use = [linear(100), linear(100)]
 
   // That's enough runs for the step to cross the dropped dots, and two more.
   for _ in 0..dropped.ceil_div(max_step) + 2 {
     alone = List.filled_by(2, at => {
       ink = Ink { name: names[at], in_use: in_use[at], sheets: presses[at].print(in_use[at], 100) }
-      InkResult { ink, outcome: corrections.correct(ink, Target.newsprint(), limits) }
+      InkResult { ink, outcome: outcome_of(ink.in_use, ink.sheets, max_step) }
     })
 
     for at, own in together(alone, names) { in_use[at] = correction_of(own).curve }
@@ -821,11 +817,9 @@ test "however many dots a gray ink drops, repeated runs get every tint to print,
   }
 }
 
-type Amount = Int where 0 <= it <= 10
-
 test "gray inks are refused together, and the others are as they'd be without --gray" (
   seed: u64,
-  step: Amount,
+  step: MaxStep,
 ) with scenarios {
   (inks, names) = random_run(seed)
   with_inks(inks, () => {
@@ -899,12 +893,11 @@ fn model_spread(inks: [ModelInk]) -> F64 {
 
 // Returns none if the ink is refused.
 fn model_ink(ink: Ink, max_step: Size) -> ModelInk? {
-  limits = Limits { max_step, max_solid_spread: 0.1, tolerance: 5.0 }
-  :corrected(alone) = corrections.correct(ink, Target.newsprint(), limits).verdict else return none
+  :corrected(alone) = outcome_of(ink.in_use, ink.sheets, max_step).verdict else return none
   ModelInk { in_use: ink.in_use.entries, fit: alone.response, entries: alone.curve.entries }
 }
 
-test "the table and the gray section agree with a slow model" (seed: u64, step: Amount)
+test "the table and the gray section agree with a slow model" (seed: u64, step: MaxStep)
     with scenarios {
   (inks, names) = random_run(seed)
   alone = names.filter_map(name => model_ink(try inks.first_where(ink => ink.name == name), step))

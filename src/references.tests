@@ -1,13 +1,13 @@
 // These test which solid each sheet is measured against, by what comes out of a whole run.
 import random
 import server/scenarios { CommandResult }
-import ./corrections { Ink, Limits, Outcome }
+import ./corrections { Ink }
 import ./densities { Patch }
+import ./inks { SheetCount, measured, named_in, outcome_of }
 import ./press { Press, linear }
 import ./responses
-import ./runs { lines_of, measured, plates_of, run_with, with_inks }
+import ./runs { lines_of, plates_of, run_with, with_inks }
 import ./solids
-import ./targets { Target }
 
 const usual_strip = "0.22 0.3 0.38 0.47 0.57 0.68 0.79 0.9 1 1.07 1.1"
 
@@ -151,7 +151,6 @@ test "a smudged tint doesn't get its sheet's clean solid blamed, and a scuffed s
   })
 }
 
-type SheetCount = Int where 3 <= it <= 5
 type GainTenths = Int where 15 <= it <= 28
 
 table Spacing | steps: Int {
@@ -171,16 +170,6 @@ fn DrawnRun.press(self) -> Press {
 
 fn DrawnRun.sheets(self) -> List<Sheet> { @press().print(linear(20), @spacing.steps) }
 
-fn outcome_of(sheets: [Sheet], max_solid_spread: Density = 0.1) -> Outcome {
-  limits = Limits { max_step: 20, max_solid_spread, tolerance: 5.0 }
-  corrections.correct(Ink { name: "k", in_use: linear(20), sheets }, Target.newsprint(), limits)
-}
-
-// The sheet and the level of each reading that was left out.
-fn named_in(outcome: Outcome) -> List<(Text, Int)> {
-  outcome.left_out.map(sample => (sample.sheet, sample.level))
-}
-
 // In hundredths of density. The tolerance is under 0.05 on these sheets.
 const smudge_sizes = [-30, -16, -12, -9, -7, 7, 9, 12, 16, 30]
 
@@ -199,12 +188,12 @@ test "however the sheets were inked, a smudge on one of two solids is as if it w
       if others_have_two and other != at { sheet.patches.push(sheet.patches[run.spacing.steps]) }
     }
 
-    without = outcome_of(clean, max_solid_spread: 1)
+    without = outcome_of(linear(20), clean, max_solid_spread: 1)
     expect without.verdict is :corrected(_) and without.left_out.is_empty()
     for size in smudge_sizes {
       var sheets = copy clean
       sheets[at].patches.push(smudged(clean[at].patches[run.spacing.steps], size))
-      outcome = outcome_of(sheets, max_solid_spread: 1)
+      outcome = outcome_of(linear(20), sheets, max_solid_spread: 1)
       expect named_in(outcome) == [(sheets[at].name, 20)] and outcome.verdict == without.verdict
     }
   }
@@ -212,10 +201,10 @@ test "however the sheets were inked, a smudge on one of two solids is as if it w
 
 test "a solid patch that's no darker than the paper is named, and never measured against" {
   var sheets = Press { spread: 2.0 }.print(linear(20))
-  clean = outcome_of(sheets)
+  clean = outcome_of(linear(20), sheets)
   sheets[0].patches.push(sheets[0].patches[20])
   sheets[0].patches.push(Patch { level: 20, density: each(Density(-1), 0.22, 0.2201) })
-  outcome = outcome_of(sheets)
+  outcome = outcome_of(linear(20), sheets)
   expect named_in(outcome) == [("1", 20)] and outcome.verdict == clean.verdict
 }
 
@@ -230,7 +219,7 @@ test "a sheet that's inked too lightly or heavily is refused, whatever its secon
   beyond = 0.1 + F64(excess) / 100.0
   press.solids[0] = if is_heavy { press.solids[1] + beyond } else { press.solids[1] - beyond }
   clean = press.print(linear(20), run.spacing.steps)
-  without = outcome_of(clean)
+  without = outcome_of(linear(20), clean)
   expect without.verdict is :refused(:solid_varies(_, _))
   for size in smudge_sizes {
     var sheets = copy clean
@@ -238,11 +227,11 @@ test "a sheet that's inked too lightly or heavily is refused, whatever its secon
 
     // If the medians are already too far apart, the refusal speaks of those.
     _ = solids.steady_solids(sheets, 20, 0.1) catch refusal {
-      expect outcome_of(sheets).verdict == :refused(refusal)
+      expect outcome_of(linear(20), sheets).verdict == :refused(refusal)
       continue
     }
 
-    expect outcome_of(sheets) == without
+    expect outcome_of(linear(20), sheets) == without
   }
 }
 
@@ -259,7 +248,7 @@ test "solids that differ in the same way on every sheet pass, though the tints a
     sheets[at].patches.push(smudged(solid, half_gap))
   }
 
-  expect outcome_of(sheets).verdict is :corrected(_)
+  expect outcome_of(linear(20), sheets).verdict is :corrected(_)
 }
 
 // Whether one patch, and no other, is beyond the tolerance when each sheet has its own solid.
@@ -282,7 +271,7 @@ test "however the sheets were inked, a smudged tint is as if it weren't measured
   for step in 1..run.spacing.steps {
     var sheets = copy clean
     patch = sheets[at].patches.remove(step)
-    without = outcome_of(sheets, max_solid_spread: 1)
+    without = outcome_of(linear(20), sheets, max_solid_spread: 1)
 
     // Rule 6 is about a single smudge, and noise can already have got a patch named.
     if not without.left_out.is_empty() { continue }
@@ -290,7 +279,7 @@ test "however the sheets were inked, a smudged tint is as if it weren't measured
     for size in smudge_sizes {
       sheets[at].patches[step] = smudged(patch, size)
       if not is_only_smudge(sheets, at, patch.level) { continue }
-      outcome = outcome_of(sheets, max_solid_spread: 1)
+      outcome = outcome_of(linear(20), sheets, max_solid_spread: 1)
       expect named_in(outcome) == [(sheets[at].name, patch.level)]
       expect outcome.verdict == without.verdict
     }
@@ -301,12 +290,12 @@ test "a smudged tint that's measured again is still just one odd tint" {
   usual = "0.22 0.35 0.51 0.7 0.92 1.1"
   var sheets = measured("k", linear(20), [usual, usual, "0.22 0.35 0.49 0.67 0.96 1"]).sheets
   sheets[2].patches.grow_by(2, Patch { level: 16, density: 0.96 })
-  expect named_in(outcome_of(sheets)) == [("3", 16), ("3", 16), ("3", 16)]
+  expect named_in(outcome_of(linear(20), sheets)) == [("3", 16), ("3", 16), ("3", 16)]
 }
 
 test "one other tint isn't enough to take away an odd tint's say" {
   // The highlight happens to fit the scuffed solid a little better.
   usual = "0.22 0.35 - 0.7 - 1.1"
   sheets = measured("k", linear(20), [usual, usual, "0.22 0.345 - 0.72 - 1"]).sheets
-  expect named_in(outcome_of(sheets)) == [("3", 20)]
+  expect named_in(outcome_of(linear(20), sheets)) == [("3", 20)]
 }

@@ -1,4 +1,5 @@
 import ./densities { Density }
+import ./press { linear }
 
 fn sheet_of(name: Str, readings: [(Int, Density)]) -> Sheet {
   Sheet { name, patches: readings.map(((level, density)) => Patch { level, density }) }
@@ -7,8 +8,6 @@ fn sheet_of(name: Str, readings: [(Int, Density)]) -> Sheet {
 fn averages_of(areas: [(Int, F64)]) -> List<Average> {
   areas.map(((level, area)) => Average { level, area, count: 3 })
 }
-
-fn linear() -> Curve { Curve(List.filled_by(101, level => level)) }
 
 fn samples_of(sheets: [Sheet], solids: [Density]) -> List<Sample> {
   samples(sheets, references.choose(sheets, solids, 100, 5.0), 100)
@@ -28,7 +27,7 @@ test "dot area needs paper, and a solid that's darker than it" {
   expect samples_of([sheet_of("a", [(40, 0.6)])], [1.0]) fails :no_paper
   expect samples_of([sheet_of("a", [(0, 0.25)])], [each(0.1, 0.25, 0.3499)]) fails :faint_solid("a")
   expect samples_of([sheet_of("a", [(0, 0.25)])], [0.35]).size == 1
-  expect fit(averages_of([(40, 66.0), (80, 94.0)]), linear(), 5.0) fails :no_paper
+  expect fit(averages_of([(40, 66.0), (80, 94.0)]), linear(100), 5.0) fails :no_paper
 }
 
 test "a patch stands for the plate value that the curve in use gave it" {
@@ -38,39 +37,39 @@ test "a patch stands for the plate value that the curve in use gave it" {
 }
 
 test "areas are measured from the mean of the clean paper patches" {
-  expect fit(averages_of([(0, 4.0), (50, 52.0)]), linear(), 5.0).at(50.0) == 50.0
+  expect fit(averages_of([(0, 4.0), (50, 52.0)]), linear(100), 5.0).at(50.0) == 50.0
 }
 
 test "a small reversal is pooled, and areas past the ends are held to them" {
   areas = averages_of([(0, 0.0), (2, -1.0), (48, 75.0), (52, 73.0), (98, 101.0)])
-  response = fit(areas, linear(), 5.0)
+  response = fit(areas, linear(100), 5.0)
   expect [2.0, 50.0, 98.0].map(plate => response.at(plate)) == [0.0, 74.0, 100.0]
 }
 
 test "tints that were read backward are refused" {
   areas = averages_of([(0, 0.0), (25, 90.0), (50, 70.0), (75, 40.0)])
-  expect fit(areas, linear(), 5.0) fails :not_rising(25, _)
+  expect fit(areas, linear(100), 5.0) fails :not_rising(25, _)
 }
 
 test "more than half of the scale without a patch is refused" {
-  expect fit(averages_of([(0, 0.0), (100, 100.0)]), linear(), 5.0) fails :gap(0, 100)
-  expect fit(averages_of([(0, 0.0), (49, 70.0)]), linear(), 5.0) fails :gap(49, 100)
-  expect fit(averages_of([(0, 0.0), (50, 70.0)]), linear(), 5.0).at(50.0) == 70.0
+  expect fit(averages_of([(0, 0.0), (100, 100.0)]), linear(100), 5.0) fails :gap(0, 100)
+  expect fit(averages_of([(0, 0.0), (49, 70.0)]), linear(100), 5.0) fails :gap(49, 100)
+  expect fit(averages_of([(0, 0.0), (50, 70.0)]), linear(100), 5.0).at(50.0) == 70.0
 }
 
 test "paper patches that agree on something other than the paper are refused" {
-  expect fit(averages_of([(0, each(6.0, -6.0)), (50, 70.0)]), linear(), 5.0) fails :no_paper
+  expect fit(averages_of([(0, each(6.0, -6.0)), (50, 70.0)]), linear(100), 5.0) fails :no_paper
 }
 
 test "half of an odd scale is rounded up" {
-  curve = Curve([0, 1, 2, 3, 4, 5])
+  curve = linear(5)
   expect fit(averages_of([(0, 0.0), (3, 80.0)]), curve, 5.0).at(3.0) == 80.0
   expect fit(averages_of([(0, 0.0), (4, 90.0)]), curve, 5.0) fails :gap(0, 4)
 }
 
 test "a level counts once for each of its clean readings" {
   measured = averages_of([(0, 0.0), (48, 73.0)]) + [Average { level: 52, area: 71.0, count: 9 }]
-  expect fit(measured, linear(), 5.0).at(51.0) == 71.5
+  expect fit(measured, linear(100), 5.0).at(51.0) == 71.5
 }
 
 // The area of the first sheet's last patch.
@@ -100,7 +99,7 @@ test "a hair of noise in plugged shadows doesn't move the point where they plug"
   plugs_at = each(60, 70)
   open = List.filled_by(plugs_at / 10, at => (10 * at, F64(1000 * at) / F64(plugs_at)))
   plugged = [(plugs_at, 100.0), (80, 99.9), (90, 99.9), (95, 99.9), (98, 99.9)]
-  expect fit(averages_of(open + plugged), linear(), 5.0).at(F64(plugs_at)) >= 99.9
+  expect fit(averages_of(open + plugged), linear(100), 5.0).at(F64(plugs_at)) >= 99.9
 }
 
 type Width = Int where 1 <= it <= 8
@@ -124,7 +123,7 @@ test "on any press that never falls, the fit is no further out at a patch than t
     noise = max(noise, F64(tint.noise.abs()) / 10.0)
   }
 
-  response = fit(averages_of(readings), Curve(List.filled_by(level + 2, at => at)), 5.0)
+  response = fit(averages_of(readings), linear(level + 1), 5.0)
   for (plate, area) in truth {
     expect (response.at(F64(plate)) - area).abs() <= noise + 1e-9
   }

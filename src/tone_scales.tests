@@ -1,8 +1,8 @@
 import random
-import ./corrections { Ink, InkResult, Limits }
+import ./corrections { Ink, InkResult }
 import ./densities { Density, DensityUnits, Patch, Sheet }
+import ./inks { outcome_of }
 import ./outputs
-import ./targets { Target }
 
 // Strips from a press that never falls. `areas` has what each plate value prints, and `usable` the
 // levels that are on all three sheets. The other levels are on one, so screening leaves them out.
@@ -40,8 +40,8 @@ fn DrawnStrips.report(self, tolerance: F64) -> Text {
     [Sheet { name: "1", patches: all }] + ["2", "3"].map(name => Sheet { name, patches: common })
 
   ink = Ink { name: "k", in_use: Curve(@plates), sheets }
-  limits = Limits { max_step: 1, max_solid_spread: 0.1, tolerance }
-  outputs.report([InkResult { ink, outcome: corrections.correct(ink, Target.newsprint(), limits) }])
+  outcome = outcome_of(ink.in_use, sheets, max_step: 1, tolerance: tolerance)
+  outputs.report([InkResult { ink, outcome }])
 }
 
 // A slow model, which tries every pair of levels.

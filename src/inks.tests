@@ -1,0 +1,91 @@
+// Helpers for tests that make up inks, and correct one without running the command.
+import random
+import ./corrections { Correction, Ink, Limits, Outcome }
+import ./curves { Curve }
+import ./densities { Density, DensityUnits, Patch, Sheet }
+import ./press { Press, linear }
+import ./smudges { Tolerance }
+import ./targets { Target }
+
+pub type SheetCount = Int where 3 <= it <= 5
+pub type MaxStep = Int where 0 <= it <= 10
+
+// Each of `strips` has one sheet's densities, at even steps from paper to solid. A dash is a step
+// that wasn't measured.
+pub fn measured(name: Str, in_use: Curve, strips: [Str]) -> Ink {
+  sheets = List.filled_by(strips.size, at => {
+    readings = strips[at].words().list()
+    steps = List.filled_by(readings.size, step => step).filter(step => readings[step] != "-")
+    patches = steps.map(step => Patch {
+      level: step * in_use.solid_level() / (readings.size - 1),
+      density: DensityUnits.read(readings[step]) else panic("a reading is a number"),
+    })
+
+    Sheet { name: "{at + 1}", patches }
+  })
+
+  Ink { name, in_use, sheets }
+}
+
+// An ink on a straight curve, whose sheets all read `strip`.
+pub fn repeated(name: Str, solid: Int, strip: Str, sheets: Size = 3) -> Ink {
+  measured(name, linear(solid), List.filled(sheets, strip))
+}
+
+// An ink on a scale of 0 to 2, whose one tint reads `density`. Its paper is 0.2, and its solid 1.2.
+pub fn one_tint(name: Str, density: Density) -> Ink {
+  readings: List<Density> = [0.2, density, 1.2]
+  patches = List.filled_by(3, level => Patch { level, density: readings[level] })
+  Ink { name, in_use: linear(2), sheets: List.filled_by(3, at => Sheet { name: "{at}", patches }) }
+}
+
+// An ink from a clean run of the simulated press.
+pub fn printed(name: Str, spread: F64, solid: Int = 20) -> Ink {
+  Ink { name, in_use: linear(solid), sheets: Press { spread }.print(linear(solid), steps: 10) }
+}
+
+// These are drawn from `rng`, since most generated inks would be alike. One in eight is unsteady.
+fn random_ink(name: Str, solid: Int, edit rng: random.Rng) -> Ink {
+  bend = rng.below(7) - 3
+  in_use = Curve(List.filled_by(solid + 1, at => at + bend * at * (solid - at) / (12 * solid)))
+  dropout = if rng.below(4) == 0 { 0.12 } else { 0.0 }
+  seed = u64(rng.below(1000))
+  var sheets =
+    Press { spread: 1.5 + 1.5 * rng.float(), dropout, noise: 0.005, seed }.print(in_use, steps: 10)
+  if rng.below(3) == 0 { sheets[1].patches[4].density += 0.3 }
+  if rng.below(8) == 0 { sheets[2].patches[10].density += 0.3 }
+  Ink { name, in_use, sheets }
+}
+
+// Returns four inks, and the names of two or more of them in any order.
+pub fn random_run(seed: u64) -> (List<Ink>, List<Text>) {
+  var rng = random.new(seed), names: List<Text> = ["c", "m", "y", "C"]
+  solid = [10, 20, 41, 100][rng.below(4)]
+  inks = names.map(name => random_ink(name, solid, edit rng))
+  rng.shuffle(edit names)
+  names.truncate(2 + rng.below(3))
+  (inks, names)
+}
+
+// Corrects an ink toward the newsprint target. The defaults are the command's, except for the step,
+// which holds nothing back on a scale of up to 255.
+pub fn outcome_of(
+  in_use: Curve,
+  sheets: [Sheet],
+  max_step: Size = 255,
+  max_solid_spread: Density = 0.1,
+  tolerance: Tolerance = 5.0,
+) -> Outcome {
+  limits = Limits { max_step, max_solid_spread, tolerance }
+  corrections.correct(Ink { name: "k", in_use, sheets }, Target.newsprint(), limits)
+}
+
+pub fn correction_for(in_use: Curve, sheets: [Sheet], max_step: Size = 255) -> Correction {
+  :corrected(correction) = outcome_of(in_use, sheets, max_step).verdict else panic("it was refused")
+  correction
+}
+
+// The sheet and the level of each reading that was left out.
+pub fn named_in(outcome: Outcome) -> List<(Text, Int)> {
+  outcome.left_out.map(sample => (sample.sheet, sample.level))
+}
