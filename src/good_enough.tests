@@ -5,7 +5,9 @@ import ./curves { Curve }
 import ./densities { Density }
 import ./inks { MaxStep, measured, one_tint, outcome_of, printed, random_run, repeated }
 import ./press { Press, linear }
-import ./runs { gray_section, lines_of, run_with, with_inks }
+import ./runs {
+  errors_of, gray_section, has_old_entries, lines_of, plates_of, run_with, sections_of, with_inks,
+}
 import ./targets { Target }
 
 // A curve that has settled on a press with about 30 points of gain.
@@ -17,15 +19,6 @@ fn settled() -> Curve {
     66, 66, 67, 68, 69, 69, 70, 71, 72, 73, 74, 75, 77, 78, 79, 80, 81, 83, 84, 85, 86, 88, 89, 91,
     92, 95, 100,
   ])
-}
-
-// One column of the new table, for one ink.
-fn column_of(name: Str, column: Int) -> List<Text> {
-  lines_of(name).map(line => copy line.split(',').list()[column])
-}
-
-fn has_old_entries(ink: Ink) -> Bool {
-  column_of(ink.name, 2) == ink.in_use.entries.map(plate => "{plate}")
 }
 
 test "an ink that's good enough keeps its curve, and one that isn't is corrected" with scenarios {
@@ -204,7 +197,7 @@ test "an ink that's refused is still refused, however close it prints" with scen
 
   with_inks(inks, () => {
     expect run_with("--good-enough {each(2, 100)}") == CommandResult { exit_code: 1, stdout }
-    expect column_of("magenta", 3).all(error => error == "")
+    expect errors_of("magenta").is_blank()
   })
 }
 
@@ -232,7 +225,7 @@ test "an ink that's at the limit, or within a billionth of it, keeps its curve" 
 
   with_inks([two_points_out()], () => {
     expect run_with("--good-enough {each("2", "1.9999999995")}") == CommandResult { stdout }
-    expect column_of("black", 3).join(" ") == "0.0 0.6 0.4 0.5 0.5 0.5 0.5 1.0 1.0 2.0 0.0"
+    expect errors_of("black") == "0.0 0.6 0.4 0.5 0.5 0.5 0.5 1.0 1.0 2.0 0.0"
   })
 }
 
@@ -528,10 +521,6 @@ fn model_keeps(ink: Ink, gray: [Ink], limit: F64, max_spread: F64) -> Bool {
     and model_spread(together) <= max_spread + 1e-9
 }
 
-fn sections_of(result: CommandResult) -> List<Text> {
-  result.stdout.split_text("\n\n").map(section => copy section.trim())
-}
-
 // The limit is one ink's worst error, or just under it. So is the gray inks' limit, of their
 // spread.
 test "the inks that a slow model keeps have their old entries, and nothing else changes" (
@@ -563,7 +552,8 @@ test "the inks that a slow model keeps have their old entries, and nothing else 
 
       errors = model_errors(ink) else panic("it wasn't refused")
       expect has_old_entries(ink)
-      expect column_of(ink.name, 3) == errors.map(error => (error.round_to(1) + 0.0).to_fixed(1))
+      expect errors_of(ink.name)
+        == errors.map(error => (error.round_to(1) + 0.0).to_fixed(1)).join(" ")
       expect section.lines()[0] == "{ink.name}: keeps its curve, good enough on 5 sheets"
       expect section.lines()[11..] == usual.lines()[11..].filter(line => {
         not line.contains("expected remaining error") and not line.contains("the step held back")
@@ -586,7 +576,7 @@ fn next_curve(press: Press, in_use: Curve, options: Str) -> Curve {
   var entries = List<Int>()
   with_inks([Ink { name: "k", in_use, sheets: press.print(in_use) }], () => {
     expect run_with(options).exit_code == 0
-    entries = column_of("k", 2).map(plate => plate.to_int() else panic("it isn't whole"))
+    entries = plates_of("k")
   })
 
   Curve(entries)

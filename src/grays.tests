@@ -5,7 +5,7 @@ import ./curves { Curve }
 import ./densities { Density, DensityUnits }
 import ./inks { MaxStep, measured, one_tint, outcome_of, printed, random_run, repeated }
 import ./press { Press, linear }
-import ./runs { gray_section, lines_of, plates_of, run_with, with_inks }
+import ./runs { gray_section, lines_of, plates_of, run_with, sections_of, with_inks }
 import ./splines { Spline }
 import ./targets { Target }
 
@@ -823,12 +823,12 @@ test "gray inks are refused together, and the others are as they'd be without --
 ) with scenarios {
   (inks, names) = random_run(seed)
   with_inks(inks, () => {
-    alone = run_with("--max-step {step}").stdout.split_text("\n\n").map(part => copy part.trim())
+    alone = sections_of(run_with("--max-step {step}"))
     lines_alone = inks.map(ink => lines_of(ink.name))
     cause = names.first_where(name => alone.any(part => part.starts_with("{name}: NO NEW CURVE")))
 
     result = run_with("--max-step {step} --gray {names.join(",")}")
-    parts = result.stdout.split_text("\n\n").map(part => copy part.trim())
+    parts = sections_of(result)
     expect gray_section(result).is_empty() == (cause is not none)
     expect (result.exit_code == 1) == alone.any(part => part.contains("NO NEW CURVE"))
     for at, ink in inks {

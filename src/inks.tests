@@ -32,6 +32,22 @@ pub fn repeated(name: Str, solid: Int, strip: Str, sheets: Size = 3) -> Ink {
   measured(name, linear(solid), List.filled(sheets, strip))
 }
 
+// An ink on a straight curve of 0 to 10, with a sheet for each of `readings`, which takes the place
+// of `usual` in its `strip`.
+pub fn varied(name: Str, strip: Str, usual: Str, readings: [Str]) -> Ink {
+  strips = readings.map(reading => strip.replace(usual, reading))
+  measured(name, linear(10), strips.map(own => own[..]))
+}
+
+// It prints up to 3.5 points darker than the target.
+pub const dark_strip = "0.22 0.32 0.42 0.52 0.62 0.72 0.82 0.91 0.99 1.06 1.1"
+
+// With paper at 0.2 and solid at 1.2, plate values 1 to 5 print 39%, 54%, 66%, 76% and 84%. Those
+// are the targets for levels 2 to 6, so its tables can be worked out by hand.
+pub fn one_level_dark(name: Str, solids: [Str] = ["1.2", "1.2", "1.2"]) -> Ink {
+  varied(name, "0.2 0.388 0.489 0.591 0.7 0.813 0.921 1.013 1.128 1.16 1.2", "1.2", solids)
+}
+
 // An ink on a scale of 0 to 2, whose one tint reads `density`. Its paper is 0.2, and its solid 1.2.
 pub fn one_tint(name: Str, density: Density) -> Ink {
   readings: List<Density> = [0.2, density, 1.2]

@@ -47,6 +47,12 @@ test "readings are grouped by ink and sheet, and rounded to four places" {
   expect inks[1].sheets.is_empty()
 }
 
+test "a density may have an exponent, or fewer than four places" {
+  rows = "sheet,ink,level,density\na,black,0,{each("-30e-2", "-0.3")}\na,black,2,500e-2\n"
+  expect with_readings(parse_curves(two_inks), rows)[0].sheets[0].patches
+    == [Patch { level: 0, density: -0.3 }, Patch { level: 2, density: 5 }]
+}
+
 test "a reading that can't be right is refused with its line" {
   expect readings_problem("a,black,0,0.2\na,blak,0,0.2") == "blak has no curve in use, on line 3"
   expect readings_problem("a,black,{each(-1, 3)},0.2")

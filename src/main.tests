@@ -2,90 +2,53 @@
 import random
 import server/scenarios { CommandResult, check_all_or_nothing, read_file, run_command, write_file }
 import ./curves { Curve }
-import ./densities { Density, Sheet }
+import ./densities { Density, DensityUnits, Patch, Sheet }
+import ./inks { MaxStep, dark_strip, measured, one_level_dark, repeated, varied }
 import ./press { Press, identical_sheets, linear }
-
-const command = "strips.csv -c curves.csv -o new.csv"
-
-// A scale of 0 to 10 keeps the tables short enough to work out by hand.
-fn linear_rows(ink: Str) -> Text { straight_rows(ink, 10) }
-
-// With paper at 0.2 and solid at 1.2, plate values 1 to 5 print 39%, 54%, 66%, 76% and 84%. Those
-// are the targets for levels 2 to 6.
-fn strip_rows(ink: Str, solids: [Str] = ["1.2", "1.2", "1.2"]) -> Text {
-  tints = ["0.2", "0.388", "0.489", "0.591", "0.700", "0.813", "0.921", "1.013", "1.128", "1.16"]
-  var rows = ""
-  for sheet, solid in solids {
-    for level, density in tints { rows.add("{sheet + 1},{ink},{level},{density}\n") }
-    rows.add("{sheet + 1},{ink},10,{solid}\n")
-  }
-
-  rows
-}
-
-fn with_files(curve_rows: Str, reading_rows: Str, scene: fn()) {
-  curves = "ink,level,plate\n{curve_rows}"
-  strips = "sheet,ink,level,density\n{reading_rows}"
-  scenarios.run(
-    main,
-    autostart: false,
-    files: [("curves.csv", curves), ("strips.csv", strips)],
-    scene,
-  )
-}
-
-fn with_black(scene: fn()) { with_files(linear_rows("black"), strip_rows("black"), scene) }
-
-// One column of the new table, for one ink.
-fn column_of(ink: Str, column: Int) -> Text {
-  table_text = read_file("new.csv") else panic("no table was written")
-  rows = table_text.lines().filter(row => row.starts_with("{ink},"))
-  rows.map(row => copy row.split(',').list()[column]).join(" ")
-}
-
-fn refusal(exit_code: Int, message: Str) -> CommandResult {
-  CommandResult { exit_code, stderr: "dotgain: {message}\n" }
+import ./runs {
+  command, errors_of, has_old_entries, levels_of, plates_of, run_with, stopped, with_inks,
+  write_inks,
 }
 
 test "a press that prints one level too dark is moved back by one" with scenarios {
-  with_black(() => {
-    expect run_command(command).exit_code == 0
-    expect (read_file("new.csv") else "").starts_with(
+  with_inks([one_level_dark("black")], () => {
+    expect run_with("").exit_code == 0
+    expect (read_file("o.csv") else "").starts_with(
       "ink,level,plate,expected_error\nblack,0,0,0.0\n"
     )
-    expect column_of("black", 1) == "0 1 2 3 4 5 6 7 8 9 10"
-    expect column_of("black", 2) == "0 1 1 2 3 4 5 6 7 8 10"
-    expect column_of("black", 3) == "0.0 18.0 0.0 0.0 0.0 0.0 0.0 0.0 0.0 0.0 0.0"
+    expect levels_of("black") == [0, 1, 2, 3, 4, 5, 6, 7, 8, 9, 10]
+    expect plates_of("black") == [0, 1, 1, 2, 3, 4, 5, 6, 7, 8, 10]
+    expect errors_of("black") == "0.0 18.0 0.0 0.0 0.0 0.0 0.0 0.0 0.0 0.0 0.0"
   })
 }
 
 test "with a step of 0 nothing moves, and the whole error remains" with scenarios {
-  with_black(() => {
-    expect run_command("{command} --max-step 0").exit_code == 0
-    expect column_of("black", 2) == "0 1 2 3 4 5 6 7 8 9 10"
-    expect column_of("black", 3) == "0.0 18.0 15.0 12.0 10.0 8.0 6.0 4.0 4.0 0.9 0.0"
+  with_inks([one_level_dark("black")], () => {
+    expect run_with("--max-step 0").exit_code == 0
+    expect plates_of("black") == [0, 1, 2, 3, 4, 5, 6, 7, 8, 9, 10]
+    expect errors_of("black") == "0.0 18.0 15.0 12.0 10.0 8.0 6.0 4.0 4.0 0.9 0.0"
   })
 }
 
 test "an unsteady ink keeps its curve, and the others are still corrected" with scenarios {
-  strips = strip_rows("cyan", ["1.2", "1.31", "1.2"]) + strip_rows("black")
-  with_files(linear_rows("cyan") + linear_rows("black"), strips, () => {
-    result = run_command(command)
+  with_inks([one_level_dark("cyan", ["1.2", "1.31", "1.2"]), one_level_dark("black")], () => {
+    result = run_with("")
     expect result.exit_code == 1
     expect result.stdout.starts_with(
       "cyan: NO NEW CURVE, because its solid density varies too much, from 1.2 to 1.31\n"
     )
-    expect column_of("cyan", 2) == "0 1 2 3 4 5 6 7 8 9 10"
-    expect column_of("cyan", 3).is_blank()
-    expect column_of("black", 2) == "0 1 1 2 3 4 5 6 7 8 10"
-    expect run_command("{command} --max-solid-spread 0.11").exit_code == 0
+    expect plates_of("cyan") == [0, 1, 2, 3, 4, 5, 6, 7, 8, 9, 10]
+    expect errors_of("cyan").is_blank()
+    expect plates_of("black") == [0, 1, 1, 2, 3, 4, 5, 6, 7, 8, 10]
+    expect run_with("--max-solid-spread 0.11").exit_code == 0
   })
 }
 
 test "a smudge beside a thin solid doesn't make the ink pass as steady" with scenarios {
-  strips = strip_rows("black", ["1.2", "1.0", "1.2"]) + "2,black,10,1.4\n"
-  with_files(linear_rows("black"), strips, () => {
-    result = run_command(command)
+  var black = one_level_dark("black", ["1.2", "1.0", "1.2"])
+  black.sheets[1].patches.push(Patch { level: 10, density: 1.4 })
+  with_inks([black], () => {
+    result = run_with("")
     expect result.exit_code == 1 and plates_of("black") == linear(10).entries
     expect result.stdout
       == "black: NO NEW CURVE, because the solid patches on sheet 2 disagree, at 1 and 1.4\n"
@@ -93,53 +56,54 @@ test "a smudge beside a thin solid doesn't make the ink pass as steady" with sce
 }
 
 test "a table can be read back as the curves in use" with scenarios {
-  with_files(linear_rows("black") + linear_rows("cyan"), strip_rows("black"), () => {
-    expect run_command(command).exit_code == 1
-    expect run_command("strips.csv -c new.csv -o next.csv").exit_code == 1
+  with_inks([one_level_dark("black"), Ink { name: "cyan", in_use: linear(10) }], () => {
+    expect run_with("").exit_code == 1
+    expect run_command("r.csv -c o.csv -o next.csv").exit_code == 1
     expect read_file("next.csv") is not none
   })
 }
 
 test "an input is never overwritten" with scenarios {
-  input: Str = each("curves.csv", "strips.csv")
-  with_black(() => {
+  input: Str = each("c.csv", "r.csv")
+  with_inks([one_level_dark("black")], () => {
     before = read_file(input)
-    expect run_command("strips.csv -c curves.csv -o ./{input}")
-      == refusal(2, "{input}: --out would overwrite this input")
+    expect run_command("r.csv -c c.csv -o ./{input}")
+      == stopped(2, "{input}: --out would overwrite this input")
     expect read_file(input) == before
   })
 }
 
 test "bad input or a bad option writes no table" with scenarios {
-  with_black(() => {
-    expect run_command("x -c curves.csv -o new.csv") == refusal(2, "x: no such file or folder")
+  with_inks([one_level_dark("black")], () => {
+    expect run_command("x -c c.csv -o o.csv") == stopped(2, "x: no such file or folder")
     for option in ["--max-step -1", "--max-solid-spread -0.1", "--tolerance 0", "--tolerance 50"] {
-      expect run_command("{command} {option}").exit_code == 2
+      expect run_with(option).exit_code == 2
     }
 
-    write_file("strips.csv", "sheet,ink,level,density\n1,black,40,0.5\n")
-    expect run_command(command)
-      == refusal(2, "strips.csv: a level of black has to be from 0 to 10, on line 2")
-    expect read_file("new.csv") is none
+    write_file("r.csv", "sheet,ink,level,density\n1,black,40,0.5\n")
+    expect run_with("") == stopped(2, "r.csv: a level of black has to be from 0 to 10, on line 2")
+    expect read_file("o.csv") is none
   })
 }
 
 test "a table that can't be saved isn't reported as made" with scenarios {
-  with_black(() => {
-    expect run_command("strips.csv -c curves.csv -o missing/new.csv")
-      == refusal(3, "missing/new.csv: no such file or folder")
+  with_inks([one_level_dark("black")], () => {
+    expect run_command("r.csv -c c.csv -o missing/o.csv")
+      == stopped(3, "missing/o.csv: no such file or folder")
   })
 }
 
 test "whatever fails, the table is the old one or the new one" with scenarios {
-  with_black(() => {
-    write_file("new.csv", "an earlier table")
+  with_inks([one_level_dark("black")], () => {
+    write_file("o.csv", "an earlier table")
     check_all_or_nothing(command)
   })
 }
 
 test "the report gives the gain, the error that remains and each smudge" with scenarios {
-  with_files(linear_rows("black"), strip_rows("black") + "2,black,4,0.95\n", () => {
+  var black = one_level_dark("black")
+  black.sheets[1].patches.push(Patch { level: 4, density: 0.95 })
+  with_inks([black], () => {
     expected = """
       black: new curve from 3 sheets
         tint  level  prints  gain  target   plate  error
@@ -157,18 +121,15 @@ test "the report gives the gain, the error that remains and each smudge" with sc
         left out: sheet 2, level 4, which read 91.4%
 
       """
-    expect run_command(command) == CommandResult { stdout: expected }
+    expect run_with("") == CommandResult { stdout: expected }
   })
 }
 
 test "the report starts from the curve in use, at the level nearest each tint" with scenarios {
   // These strips print plate values 1 and 2 as 39% and 76%, so the cubic has 92.8% at 3.
-  strips = ["1", "2", "3"].map(sheet => {
-    "{sheet},k,0,0.2\n{sheet},k,2,0.388\n{sheet},k,3,0.7\n{sheet},k,4,1.2\n"
-  })
-
-  with_files("k,0,0\nk,1,0\nk,2,1\nk,3,2\nk,4,4\n", strips.join(""), () => {
-    rows = run_command(command).stdout.lines()[2..7].map(row => row.words().list().join(" "))
+  strip = "0.2 - 0.388 0.7 1.2"
+  with_inks([measured("k", Curve([0, 0, 1, 2, 4]), [strip, strip, strip])], () => {
+    rows = run_with("").stdout.lines()[2..7].map(row => row.words().list().join(" "))
     expect rows == [
       "0% 0 0.0 0.0 0.0 0 -> 0 0.0",
       "25% 1 0.0 -25.0 46.9 0 -> 1 -7.8",
@@ -179,56 +140,45 @@ test "the report starts from the curve in use, at the level nearest each tint" w
   })
 }
 
-// The reason that the report gives for refusing black, once `from` in its strips reads `to`.
-fn reason_with(from: Str, to: Str) -> Text {
-  write_file("strips.csv", "sheet,ink,level,density\n" + strip_rows("black").replace(from, to))
-  result = run_command("{command} --max-solid-spread 5")
-  expect result.exit_code == 1 and plates_of("black") == linear(10).entries
-  copy result.stdout.lines()[0].trim_prefix("black: NO NEW CURVE, because ")
+// The reason that the report gives for refusing `ink`.
+fn reason_for(ink: Ink) -> Text {
+  write_inks([ink])
+  result = run_with("--max-solid-spread 5")
+  expect result.exit_code == 1 and has_old_entries(ink)
+  copy result.stdout.lines()[0].trim_prefix("{ink.name}: NO NEW CURVE, because ")
 }
 
 test "each refusal says what to look at, and keeps the curve in use" with scenarios {
-  with_black(() => {
-    expect reason_with("3,black", "2,black") == "it was measured on 2 sheets, and 3 are needed"
-    expect reason_with("2,black,10,1.2\n", "") == "sheet 2 has no solid patch"
-    expect reason_with("2,black,10,1.2", "2,black,10,0.29")
+  var two_sheets = one_level_dark("black"), no_paper = one_level_dark("black")
+  two_sheets.sheets[2].name = "2"
+  for edit sheet in no_paper.sheets { sheet.patches[0].level = 1 }
+
+  with_inks([one_level_dark("black")], () => {
+    expect reason_for(two_sheets) == "it was measured on 2 sheets, and 3 are needed"
+    expect reason_for(one_level_dark("black", ["1.2", "-", "1.2"])) == "sheet 2 has no solid patch"
+    expect reason_for(one_level_dark("black", ["1.2", "0.29", "1.2"]))
       == "the solid on sheet 2 is too faint to tell from paper"
-    expect reason_with("black,0,", "black,1,") == "it has too few paper patches that agree"
-    write_file("curves.csv", "ink,level,plate\n" + straight_rows("black", 20))
-    write_file(
-      "strips.csv",
-      "sheet,ink,level,density\n" + strip_rows("black").replace(",10,", ",20,"),
-    )
-    expect run_command(command).stdout
+    expect reason_for(no_paper) == "it has too few paper patches that agree"
+
+    var no_shadows = Ink { ..one_level_dark("black"), in_use: linear(20) }
+    for edit sheet in no_shadows.sheets { sheet.patches[10].level = 20 }
+    write_inks([no_shadows])
+    expect run_with("").stdout
       == "black: NO NEW CURVE, because it has no usable patch between plate values 9 and 20\n"
   })
 }
 
 test "a name can't put control characters in the report" with scenarios {
-  with_files(linear_rows("k\u{1b}[2J"), strip_rows("k\u{1b}[2J"), () => {
-    result = run_command(command)
+  with_inks([one_level_dark("k\u{1b}[2J")], () => {
+    result = run_with("")
     expect result.exit_code == 0 and not result.stdout.contains("\u{1b}")
   })
 }
 
 test "the report says when the step held entries back" with scenarios {
-  with_black(() => {
-    expect run_command("{command} --max-step 0").stdout.contains("the step held back 8 entries")
+  with_inks([one_level_dark("black")], () => {
+    expect run_with("--max-step 0").stdout.contains("the step held back 8 entries")
   })
-}
-
-fn straight_rows(ink: Str, solid: Int) -> Text {
-  List.filled_by(solid + 1, level => "{ink},{level},{level}\n").join("")
-}
-
-fn rows_of(ink: Str, sheets: [Sheet]) -> List<Text> {
-  sheets.flat_map(sheet => {
-    sheet.patches.map(patch => "{sheet.name},{ink},{patch.level},{patch.density.text()}\n")
-  })
-}
-
-fn plates_of(ink: Str) -> List<Int> {
-  column_of(ink, 2).words().map(word => word.to_int() else panic("it isn't whole"))
 }
 
 // How far the new table has moved a straight curve, at most.
@@ -241,45 +191,51 @@ fn largest_move(ink: Str) -> Int {
 test "the default step is 5% of each ink's own scale, rounded up" with scenarios {
   // The press gains so much that every ink wants to move further than that.
   steps = [(20, 1), (21, 2), (100, 5), (101, 6), (255, 13), (1023, 52)]
-  var curve_rows = "", reading_rows = ""
-  for (solid, _) in steps {
-    curve_rows.add(straight_rows("k{solid}", solid))
-    reading_rows.add(rows_of("k{solid}", Press { spread: 4.0 }.print(linear(solid))).join(""))
-  }
+  inks = steps.map(((solid, _)) => {
+    Ink {
+      name: "k{solid}",
+      in_use: linear(solid),
+      sheets: Press { spread: 4.0 }.print(linear(solid)),
+    }
+  })
 
-  with_files(curve_rows, reading_rows, () => {
-    expect run_command(command).exit_code == 0
+  with_inks(inks, () => {
+    expect run_with("").exit_code == 0
     for (solid, step) in steps { expect largest_move("k{solid}") == step }
-    expect run_command("{command} --max-step 3").exit_code == 0
+    expect run_with("--max-step 3").exit_code == 0
     for (solid, _) in steps { expect largest_move("k{solid}") == 3 }
   })
 }
 
 test "by default, solids may be 0.1 apart and no more" with scenarios {
   solid: Str = each("1.3", "1.3001")
-  with_files(linear_rows("black"), strip_rows("black", ["1.2", solid, "1.2"]), () => {
-    expect run_command(command).exit_code == if solid == "1.3" { 0 } else { 1 }
+  with_inks([one_level_dark("black", ["1.2", solid, "1.2"])], () => {
+    expect run_with("").exit_code == if solid == "1.3" { 0 } else { 1 }
   })
+}
+
+fn identical_ink() -> Ink {
+  Ink { name: "k", in_use: linear(255), sheets: identical_sheets() }
 }
 
 // Runs the identical sheets with one of sheet 2's patches changed. Returns the lines on what was
 // left out, and whether the curve is the same as without the change.
 fn run_with_patch(step: Int, density: Density, option: Str) -> (List<Text>, Bool) {
-  var sheets = identical_sheets()
-  write_file("strips.csv", "sheet,ink,level,density\n" + rows_of("k", sheets).join(""))
-  expect run_command(command).exit_code == 0
+  var ink = identical_ink()
+  write_inks([ink])
+  expect run_with("").exit_code == 0
   clean = plates_of("k")
 
-  sheets[1].patches[step].density = density
-  write_file("strips.csv", "sheet,ink,level,density\n" + rows_of("k", sheets).join(""))
-  result = run_command("{command} {option}")
+  ink.sheets[1].patches[step].density = density
+  write_inks([ink])
+  result = run_with(option)
   expect result.exit_code == 0
   left_out = result.stdout.lines().filter_map(line => line.strip_prefix("  left out: "))
   (left_out.map(line => copy line), plates_of("k") == clean)
 }
 
 test "the tolerance decides which readings count, and is 5 points by default" with scenarios {
-  with_files(straight_rows("k", 255), "", () => {
+  with_inks([identical_ink()], () => {
     // These are 4.9 and 5.1 points darker than the other sheets' 0.713.
     expect run_with_patch(5, 0.756, "") == ([], false)
     expect run_with_patch(5, 0.756, "--tolerance 4.8")
@@ -290,7 +246,7 @@ test "the tolerance decides which readings count, and is 5 points by default" wi
 }
 
 test "the tolerance applies to paper and solid too" with scenarios {
-  with_files(straight_rows("k", 255), "", () => {
+  with_inks([identical_ink()], () => {
     expect run_with_patch(0, 0.25, "") == (["sheet 2, level 0, which read 7.7%"], true)
     expect run_with_patch(0, 0.25, "--tolerance 8") == ([], false)
     expect run_with_patch(10, 1.19, "") == (["sheet 2, level 255, which read 102.8%"], true)
@@ -304,43 +260,44 @@ test "the tolerance applies to paper and solid too" with scenarios {
 test "the tolerance also limits how far the patches may be from a rising curve" with scenarios {
   // On every sheet, level 4 reads 76% and level 5 reads 62%. They're pooled at 69% between
   // the two, and the curve climbs from there, so it misses level 5 by 12.5 points.
-  strips = strip_rows("black").replace(",0.813", ",0.555")
-  with_files(linear_rows("black"), strips, () => {
-    result = run_command(command)
+  var black = one_level_dark("black")
+  for edit sheet in black.sheets { sheet.patches[5].density = 0.555 }
+  with_inks([black], () => {
+    result = run_with("")
     expect result.exit_code == 1
     expect result.stdout.starts_with(
       "black: NO NEW CURVE, because its patches don't rise: level 4 is"
     )
-    expect run_command("{command} --tolerance 12").exit_code == 1
-    expect run_command("{command} --tolerance 13").exit_code == 0
+    expect run_with("--tolerance 12").exit_code == 1
+    expect run_with("--tolerance 13").exit_code == 0
   })
 }
 
 test "a target file replaces the newsprint target" with scenarios {
-  with_black(() => {
-    write_file("aim.csv", "tint,area\n50,50\n")
-    expect run_command("{command} --target aim.csv --max-step 10").exit_code == 0
+  with_inks([one_level_dark("black")], () => {
+    write_file("t.csv", "tint,area\n50,50\n")
+    expect run_with("--target t.csv --max-step 10").exit_code == 0
 
     // 60% and 80% are each just past halfway between two plate values.
-    expect column_of("black", 2) == "0 0 1 1 1 2 3 3 5 6 10"
-    expect run_command("strips.csv -c curves.csv -t aim.csv -o aim.csv")
-      == refusal(2, "aim.csv: --out would overwrite this input")
+    expect plates_of("black") == [0, 0, 1, 1, 1, 2, 3, 3, 5, 6, 10]
+    expect run_command("r.csv -c c.csv -t t.csv -o t.csv")
+      == stopped(2, "t.csv: --out would overwrite this input")
   })
 }
 
 test "a target that falls, or isn't a number, is refused" with scenarios {
   row: Str = each("60,69", "NaN,80", "60,NaN", "inf,80")
-  with_black(() => {
-    write_file("aim.csv", "tint,area\n50,70\n{row}\n")
-    expect run_command("{command} --target aim.csv")
-      == refusal(2, "aim.csv: a target has to rise from 0,0 to 100,100, with no tint twice")
+  with_inks([one_level_dark("black")], () => {
+    write_file("t.csv", "tint,area\n50,70\n{row}\n")
+    expect run_with("--target t.csv")
+      == stopped(2, "t.csv: a target has to rise from 0,0 to 100,100, with no tint twice")
   })
 }
 
 test "a target that's all but vertical is refused" with scenarios {
-  with_black(() => {
-    write_file("aim.csv", "tint,area\n1e-320,50\n")
-    expect run_command("{command} --target aim.csv").exit_code == 2
+  with_inks([one_level_dark("black")], () => {
+    write_file("t.csv", "tint,area\n1e-320,50\n")
+    expect run_with("--target t.csv").exit_code == 2
   })
 }
 
@@ -351,25 +308,24 @@ type Hundredths = Int where -100 <= it <= 500
 test "the written table keeps the rules, whatever the curve in use and the readings" (
   inner: [Level; 9],
   odd: List<(Level, Hundredths, Bool)>,
-  max_step: Level,
+  max_step: MaxStep,
 ) with scenarios {
   in_use = [0] + inner.sorted().map(plate => Int(plate)) + [10]
-  curve_rows = List.filled_by(11, level => "k,{level},{in_use[level]}\n").join("")
-  var reading_rows = ""
-  for sheet in 1..=3 {
-    for level, plate in in_use {
+  sheets = [1, 2, 3].map(sheet => Sheet {
+    name: "{sheet}",
+    patches: List.filled_by(11, level => {
       replaced =
         odd.first_items(3).first_where(((at, _, on_all)) => at == level and (on_all or sheet == 1))
-      hundredths = if replaced is some((_, reading, _)) { reading } else { 20 + 10 * plate }
-      reading_rows.add("{sheet},k,{level},{hundredths}e-2\n")
-    }
-  }
+      hundredths = if replaced is some((_, reading, _)) { reading } else { 20 + 10 * in_use[level] }
+      Patch { level, density: DensityUnits.units(100 * hundredths) }
+    }),
+  })
 
-  with_files(curve_rows, reading_rows, () => {
-    result = run_command("{command} --max-step {max_step}")
+  with_inks([Ink { name: "k", in_use: Curve(in_use), sheets }], () => {
+    result = run_with("--max-step {max_step}")
     expect result.exit_code == if result.stdout.contains("NO NEW CURVE") { 1 } else { 0 }
     plates = plates_of("k")
-    expect column_of("k", 1) == "0 1 2 3 4 5 6 7 8 9 10"
+    expect levels_of("k") == [0, 1, 2, 3, 4, 5, 6, 7, 8, 9, 10]
     expect plates.is_sorted() and plates[0] == 0 and plates[10] == 10
     for level, plate in plates { expect (plate - in_use[level]).abs() <= max_step }
     if result.exit_code == 1 { expect plates == in_use }
@@ -406,41 +362,38 @@ fn DrawnInk.sheets(self, seed: u64) -> List<Sheet> {
   sheets
 }
 
-fn write_inputs(curve_rows: [Text], reading_rows: [Text]) {
-  write_file("curves.csv", "ink,level,plate\n" + curve_rows.join(""))
-  write_file("strips.csv", "sheet,ink,level,density\n" + reading_rows.join(""))
+// Puts the rows below a file's header in any order.
+fn shuffle_rows(file: Str, edit rng: random.Rng) {
+  text = read_file(file) else panic("it was written")
+  var rows = text.lines()
+  rng.shuffle(edit rows[1..])
+  write_file(file, rows.join("\n") + "\n")
 }
 
 test "inks on different scales, with their rows mixed, each get the curve that they would alone" (
   drawn: [DrawnInk; 3],
-  max_step: Level?,
+  max_step: MaxStep?,
   seed: u64,
 ) with scenarios {
   if drawn.all(ink => ink.run is :unmeasured) { return }  // A file with no readings is bad input.
   names = ["k", "K", "k2"]
-  run = if max_step is some(step) { "{command} --max-step {step}" } else { copy command }
-  curve_rows = List.filled_by(3, at => {
-    entries = drawn[at].in_use().entries
-    List.filled_by(entries.size, level => "{names[at]},{level},{entries[level]}\n")
+  options: Text = if max_step is some(step) { "--max-step {step}" } else { "" }
+  inks = List.filled_by(3, at => {
+    Ink { name: names[at], in_use: drawn[at].in_use(), sheets: drawn[at].sheets(seed +% u64(at)) }
   })
 
-  reading_rows = List.filled_by(3, at => rows_of(names[at], drawn[at].sheets(seed +% u64(at))))
-  with_files("", "", () => {
+  with_inks(inks, () => {
     var rng = random.new(seed)
-    var all_curves = curve_rows.join([])
-    var all_readings = reading_rows.join([])
-    rng.shuffle(edit all_curves)
-    rng.shuffle(edit all_readings)
-    write_inputs(all_curves, all_readings)
+    for file in ["c.csv", "r.csv"] { shuffle_rows(file, edit rng) }
     is_any_refused = drawn.any(ink => ink.run is :unsteady | :unmeasured)
-    expect run_command(run).exit_code == if is_any_refused { 1 } else { 0 }
-    expect (read_file("new.csv") else "").lines().size == all_curves.size + 1
-    mixed = names.map(name => (plates_of(name), column_of(name, 1), column_of(name, 3)))
+    expect run_with(options).exit_code == if is_any_refused { 1 } else { 0 }
+    expect (read_file("o.csv") else "").lines().size == inks.sum(ink => ink.in_use.entries.size) + 1
+    mixed = names.map(name => (plates_of(name), levels_of(name), errors_of(name)))
 
     for at, ink in drawn {
       (plates, levels, errors) = mixed[at]
       in_use = ink.in_use().entries
-      expect levels == List.filled_by(in_use.size, level => "{level}").join(" ")
+      expect levels == linear(ink.scale.solid).entries
       expect plates.is_sorted() and plates[0] == 0 and plates[ink.scale.solid] == ink.scale.solid
       for level, plate in plates {
         expect (plate - in_use[level]).abs() <= (max_step else ink.scale.default_step)
@@ -451,9 +404,9 @@ test "inks on different scales, with their rows mixed, each get the curve that t
         continue
       }
 
-      write_inputs(curve_rows[at], reading_rows[at])
-      expect run_command(run).exit_code == 0
-      expect (plates_of(names[at]), column_of(names[at], 3)) == (plates, errors)
+      write_inks([inks[at]])
+      expect run_with(options).exit_code == 0
+      expect (plates_of(names[at]), errors_of(names[at])) == (plates, errors)
     }
   })
 }
@@ -461,35 +414,12 @@ test "inks on different scales, with their rows mixed, each get the curve that t
 test "an ink's name can hold a comma, a quote or a line break, and still be read back"
     with scenarios {
   cell = "\"red, \"\"warm\"\"\n485\""
-  with_files(linear_rows(cell), strip_rows(cell), () => {
-    expect run_command(command).exit_code == 0
-    inks = inputs.parse_curves(read_file("new.csv") else "")
+  with_inks([one_level_dark(cell)], () => {
+    expect run_with("").exit_code == 0
+    inks = inputs.parse_curves(read_file("o.csv") else "")
     expect inks.map(ink => ink.name) == ["red, \"warm\"\n485"]
     expect inks[0].in_use.entries == [0, 1, 1, 2, 3, 4, 5, 6, 7, 8, 10]
   })
-}
-
-// These have the density at each level from 0, as `sheet_rows` takes them.
-const dark_strip = "0.22 0.32 0.42 0.52 0.62 0.72 0.82 0.91 0.99 1.06 1.1"
-const pale_strip = "0.25 0.32 0.4 0.48 0.55 0.62 0.68 0.74 0.79 0.83 0.85"
-
-// A dash in `strip` is a level that wasn't measured.
-fn sheet_rows(sheet: Str, ink: Str, strip: Str) -> Text {
-  var rows = ""
-  for level, density in strip.words().list() {
-    if density != "-" { rows.add("{sheet},{ink},{level},{density}\n") }
-  }
-
-  rows
-}
-
-// A sheet for each of `readings`, which takes the place of `usual` in its strip.
-fn varied_rows(ink: Str, strip: Str, usual: Str, readings: [Str]) -> Text {
-  sheets = List.filled_by(readings.size, at => {
-    sheet_rows("{at + 1}", ink, strip.replace(usual, readings[at]))
-  })
-
-  sheets.join("")
 }
 
 test "readings that tie for worst go together, and their level is left out" with scenarios {
@@ -499,8 +429,7 @@ test "readings that tie for worst go together, and their level is left out" with
     ("0.7 0.77 0.84", [77.0, 82.7, 87.6]),
   )
 
-  strips = varied_rows("black", dark_strip, "0.72", readings.words().list())
-  with_files(linear_rows("black"), strips, () => {
+  with_inks([varied("black", dark_strip, "0.72", readings.words().list())], () => {
     expected = """
       black: new curve from 3 sheets
         tint  level  prints  gain  target   plate  error
@@ -520,13 +449,13 @@ test "readings that tie for worst go together, and their level is left out" with
         left out: sheet 3, level 5, which read {areas[2].to_fixed(1)}%
 
       """
-    expect run_command(command) == CommandResult { stdout: expected }
+    expect run_with("") == CommandResult { stdout: expected }
   })
 }
 
 test "a reading that's exactly at the tolerance is kept" with scenarios {
-  strips = varied_rows("yellow", pale_strip, "0.62", ["0.62", "0.62", "0.65"])
-  with_files(linear_rows("yellow"), strips, () => {
+  pale_strip = "0.25 0.32 0.4 0.48 0.55 0.62 0.68 0.74 0.79 0.83 0.85"
+  with_inks([varied("yellow", pale_strip, "0.62", ["0.62", "0.62", "0.65"])], () => {
     expected = """
       yellow: new curve from 3 sheets
         tint  level  prints  gain  target   plate  error
@@ -543,21 +472,18 @@ test "a reading that's exactly at the tolerance is kept" with scenarios {
         expected remaining error: 0.6 points on average, 1.8 at worst (level 5)
 
       """
-    expect run_command(command) == CommandResult { stdout: expected }
+    expect run_with("") == CommandResult { stdout: expected }
   })
-}
-
-fn three_sheets(ink: Str, strip: Str) -> Text {
-  ["1", "2", "3"].map(sheet => sheet_rows(sheet, ink, strip)).join("")
 }
 
 fn flat_strip(tint: Str) -> Text { "0.22 " + "{tint} ".repeat(9) + "1.1" }
 
 test "an ink with no tone scale keeps its curve, and the others are corrected" with scenarios {
-  flat_inks = [("cyan", "0.22"), ("magenta", "1.1"), ("yellow", "0.6")]
-  curve_rows = flat_inks.map(((ink, _)) => linear_rows(ink)).join("") + linear_rows("black")
-  strips = flat_inks.map(((ink, tint)) => three_sheets(ink, flat_strip(tint))).join("")
-  with_files(curve_rows, strips + three_sheets("black", dark_strip), () => {
+  flat_inks = [("cyan", "0.22"), ("magenta", "1.1"), ("yellow", "0.6")].map(
+    ((name, tint)) => repeated(name, 10, flat_strip(tint))
+  )
+
+  with_inks(flat_inks + [repeated("black", 10, dark_strip)], () => {
     expected = """
       cyan: NO NEW CURVE, because its tints barely change from level 0 to level 9
 
@@ -580,21 +506,22 @@ test "an ink with no tone scale keeps its curve, and the others are corrected" w
         expected remaining error: 2.0 points on average, 3.5 at worst (level 2)
 
       """
-    expect run_command(command) == CommandResult { exit_code: 1, stdout: expected }
-    for (ink, _) in flat_inks {
-      expect plates_of(ink) == linear(10).entries and column_of(ink, 3).is_blank()
+    expect run_with("") == CommandResult { exit_code: 1, stdout: expected }
+    for ink in flat_inks {
+      expect has_old_entries(ink) and errors_of(ink.name).is_blank()
     }
   })
 }
 
-test "half of the scale has to rise by 5 points, whatever the tolerance" with scenarios {
-  // These midtones are 4.8 and 5.3 points short of solid.
-  strips = three_sheets("cyan", "0.22 - - - - 0.98 - - - - 1.1")
-    + three_sheets("black", "0.22 - - - - 0.97 - - - - 1.1")
+// Their only tints are 4.8 and 5.3 points short of solid.
+fn nearly_solid_midtones() -> List<Ink> {
+  [repeated("cyan", 10, "0.22 0.98 1.1"), repeated("black", 10, "0.22 0.97 1.1")]
+}
 
-  with_files(linear_rows("cyan") + linear_rows("black"), strips, () => {
+test "half of the scale has to rise by 5 points, whatever the tolerance" with scenarios {
+  with_inks(nearly_solid_midtones(), () => {
     for option in ["", "--tolerance 1", "--tolerance 20"] {
-      result = run_command("{command} {option}")
+      result = run_with(option)
       expect result.exit_code == 1
       expect result.stdout.lines()[..3] == [
         "cyan: NO NEW CURVE, because its tints barely change from level 5 to level 10",
@@ -606,16 +533,16 @@ test "half of the scale has to rise by 5 points, whatever the tolerance" with sc
 }
 
 test "a strip that was read backward is still refused for not rising" with scenarios {
-  strips = three_sheets("black", "0.22 1.06 0.99 0.91 0.82 0.72 0.62 0.52 0.42 0.32 1.1")
-  with_files(linear_rows("black"), strips, () => {
-    expect run_command(command).stdout.contains("because its patches don't rise")
+  backward = "0.22 1.06 0.99 0.91 0.82 0.72 0.62 0.52 0.42 0.32 1.1"
+  with_inks([repeated("black", 10, backward)], () => {
+    expect run_with("").stdout.contains("because its patches don't rise")
   })
 }
 
 test "solid counts as 100% even when its patches are left out" with scenarios {
   strip = "0.22 0.5 0.7 0.8 0.85 1 1 1 1 1 1.1"
-  with_files(linear_rows("k"), varied_rows("k", strip, "1.1", ["1.05", "1.1", "1.15"]), () => {
-    expect run_command(command).stdout.lines() == [
+  with_inks([varied("k", strip, "1.1", ["1.05", "1.1", "1.15"])], () => {
+    expect run_with("").stdout.lines() == [
       "k: NO NEW CURVE, because its tints barely change from level 5 to level 10",
       "  left out: sheet 1, level 10, which read 98.1%",
       "  left out: sheet 2, level 10, which read 100.0%",
@@ -626,18 +553,19 @@ test "solid counts as 100% even when its patches are left out" with scenarios {
 
 test "a rise from paper is measured from the mean of its patches" with scenarios {
   // The midtone is 5.2 points above their median, and 4.4 above their mean.
-  strips = varied_rows("k", "0.22 - - - - 0.24 - - - - 1.1", "0.22", ["0.22", "0.22", "0.23"])
-  with_files(linear_rows("k"), strips, () => {
-    expect run_command(command).stdout
+  with_inks([varied("k", "0.22 0.24 1.1", "0.22", ["0.22", "0.22", "0.23"])], () => {
+    expect run_with("").stdout
       == "k: NO NEW CURVE, because its tints barely change from level 0 to level 5\n"
   })
 }
 
 test "patches a quarter of the scale apart get a warning, and a fifth apart don't" with scenarios {
-  strips = three_sheets("black", "0.22 - - - - 0.47 - - - - 0.72 - - - - 0.95 - - - - 1.1")
-    + three_sheets("cyan", "0.22 - - - 0.42 - - - 0.62 - - - 0.82 - - - 0.99 - - - 1.1")
+  inks = [
+    repeated("black", 20, "0.22 0.47 0.72 0.95 1.1"),
+    repeated("cyan", 20, "0.22 0.42 0.62 0.82 0.99 1.1"),
+  ]
 
-  with_files(straight_rows("black", 20) + straight_rows("cyan", 20), strips, () => {
+  with_inks(inks, () => {
     expected = """
       black: new curve from 3 sheets
         tint  level  prints  gain  target     plate  error
@@ -669,15 +597,12 @@ test "patches a quarter of the scale apart get a warning, and a fifth apart don'
         expected remaining error: 1.5 points on average, 3.5 at worst (level 4)
 
       """
-    expect run_command(command) == CommandResult { stdout: expected }
+    expect run_with("") == CommandResult { stdout: expected }
   })
 }
 
 test "the warning comes before the line on the step, and a refused ink has none" with scenarios {
-  strips = three_sheets("cyan", "0.22 - - - - 0.98 - - - - 1.1")
-    + three_sheets("black", "0.22 - - - - 0.97 - - - - 1.1")
-
-  with_files(linear_rows("cyan") + linear_rows("black"), strips, () => {
+  with_inks(nearly_solid_midtones(), () => {
     expected = """
       cyan: NO NEW CURVE, because its tints barely change from level 5 to level 10
 
@@ -698,24 +623,24 @@ test "the warning comes before the line on the step, and a refused ink has none"
         the step held back 5 entries, so print and measure again with the new curve
 
       """
-    expect run_command(command) == CommandResult { exit_code: 1, stdout: expected }
+    expect run_with("") == CommandResult { exit_code: 1, stdout: expected }
   })
 }
 
 test "a row that repeats another still counts" with scenarios {
-  strips = three_sheets("black", dark_strip) + "2,black,10,1.25\n".repeat(2)
-  with_files(linear_rows("black"), strips, () => {
+  var black = repeated("black", 10, dark_strip)
+  black.sheets[1].patches.grow_by(2, Patch { level: 10, density: 1.25 })
+  with_inks([black], () => {
     stdout = "black: NO NEW CURVE, because its solid density varies too much, from 1.1 to 1.25\n"
-    expect run_command(command) == CommandResult { exit_code: 1, stdout }
+    expect run_with("") == CommandResult { exit_code: 1, stdout }
   })
 }
 
 test "sheets whose names differ only in case are different sheets" with scenarios {
-  strips = ["a", "b", "c"].map(sheet => sheet_rows(sheet, "black", dark_strip)).join("")
-    + sheet_rows("A", "black", dark_strip.replace("1.1", "1.25"))
-
-  with_files(linear_rows("black"), strips, () => {
+  var black = varied("black", dark_strip, "1.1", ["1.1", "1.1", "1.1", "1.25"])
+  for at, name in ["a", "b", "c", "A"] { black.sheets[at].name = name }
+  with_inks([black], () => {
     stdout = "black: NO NEW CURVE, because its solid density varies too much, from 1.1 to 1.25\n"
-    expect run_command(command) == CommandResult { exit_code: 1, stdout }
+    expect run_with("") == CommandResult { exit_code: 1, stdout }
   })
 }
