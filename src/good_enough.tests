@@ -1,4 +1,5 @@
-// These tests run the real main with --good-enough, on a simulated machine.
+// Tests of keeping a curve (rules 14, 15 and 17, and rule 11 for inks that are good enough). They
+// run the real main with --good-enough, on a simulated machine.
 import server/scenarios { CommandResult, read_file, write_file }
 import ./corrections { Ink }
 import ./curves { Curve }
@@ -503,7 +504,7 @@ fn model_errors(ink: Ink) -> List<F64>? {
 fn model_worst(ink: Ink) -> F64? { (try model_errors(ink)).map(error => error.abs()).max() }
 
 // The inks have one target, so their errors are as far apart as their areas.
-fn model_spread(inks: [Ink]) -> F64 {
+fn model_spread_now(inks: [Ink]) -> F64 {
   errors = inks.filter_map(model_errors)
   var widest = 0.0
   for dark in errors {
@@ -518,7 +519,7 @@ fn model_spread(inks: [Ink]) -> F64 {
 fn model_keeps(ink: Ink, gray: [Ink], limit: F64, max_spread: F64) -> Bool {
   together: List<Ink> = if gray.has(ink) { copy gray } else { [ink] }
   together.all(one => model_worst(one) is some(worst) and worst <= limit + 1e-9)
-    and model_spread(together) <= max_spread + 1e-9
+    and model_spread_now(together) <= max_spread + 1e-9
 }
 
 // The limit is one ink's worst error, or just under it. So is the gray inks' limit, of their
@@ -532,7 +533,12 @@ test "the inks that a slow model keeps have their old entries, and nothing else 
 ) with scenarios {
   (inks, names) = random_run(seed)
   gray = inks.filter(ink => has_gray and names.has(ink.name))
-  max_spread = if is_cast { max(model_spread(gray) - 1e-8, 0.0) } else { model_spread(gray) }
+  max_spread = if is_cast {
+    max(model_spread_now(gray) - 1e-8, 0.0)
+  } else {
+    model_spread_now(gray)
+  }
+
   gray_options = "--gray {names.join(",")} --max-gray-spread {max_spread}"
   options = "--max-step {step} " + if has_gray { gray_options } else { "" }
   edge = model_worst(inks[0]) else 100.0

@@ -1,13 +1,22 @@
-// These tests run the real main with --gray, on a simulated machine.
+// Tests of gray balance (rules 11 to 13 and 16). Those that say `with scenarios` run the real main
+// on a simulated machine, and the others call this module's functions.
 import server/scenarios { CommandResult, read_file, write_file }
 import ./corrections { Ink }
-import ./curves { Curve }
 import ./densities { Density, DensityUnits }
 import ./inks { MaxStep, measured, one_tint, outcome_of, printed, random_run, repeated }
 import ./press { Press, linear }
 import ./runs { gray_section, lines_of, plates_of, run_with, sections_of, with_inks }
 import ./splines { Spline }
 import ./targets { Target }
+
+// An ink on a scale of 0 to 10, which prints about 7 points too dark in the midtones.
+fn too_dark(name: Str) -> Ink {
+  measured(name, linear(10), [
+    "0.221 0.319 0.425 0.537 0.654 0.774 0.884 0.981 1.057 1.095 1.101",
+    "0.223 0.324 0.422 0.54 0.659 0.778 0.888 0.991 1.066 1.097 1.105",
+    "0.222 0.317 0.428 0.536 0.649 0.77 0.884 0.98 1.048 1.083 1.096",
+  ])
+}
 
 // What the table has for an ink that was refused.
 fn old_lines(ink: Ink) -> List<Text> {
@@ -23,19 +32,7 @@ fn expect_stopped(options: Str, message: Str) {
 }
 
 test "a bad list of gray inks stops the run" with scenarios {
-  inks = [
-    measured("cyan", linear(10), [
-      "0.221 0.319 0.425 0.537 0.654 0.774 0.884 0.981 1.057 1.095 1.101",
-      "0.223 0.324 0.422 0.54 0.659 0.778 0.888 0.991 1.066 1.097 1.105",
-      "0.222 0.317 0.428 0.536 0.649 0.77 0.884 0.98 1.048 1.083 1.096",
-    ]),
-    measured("magenta", linear(10), [
-      "0.221 0.319 0.425 0.537 0.654 0.774 0.884 0.981 1.057 1.095 1.101",
-      "0.223 0.324 0.422 0.54 0.659 0.778 0.888 0.991 1.066 1.097 1.105",
-      "0.222 0.317 0.428 0.536 0.649 0.77 0.884 0.98 1.048 1.083 1.096",
-    ]),
-  ]
-
+  inks = [too_dark("cyan"), too_dark("magenta")]
   with_inks(inks, () => {
     expect_stopped("--gray cyan,Magenta", "--gray: Magenta has no curve in use")
     expect_stopped("--gray cyan", "--gray: it needs two inks or more")
@@ -50,11 +47,7 @@ test "a bad list of gray inks stops the run" with scenarios {
 
 test "gray inks on different scales stop the run" with scenarios {
   inks = [
-    measured("cyan", linear(10), [
-      "0.221 0.319 0.425 0.537 0.654 0.774 0.884 0.981 1.057 1.095 1.101",
-      "0.223 0.324 0.422 0.54 0.659 0.778 0.888 0.991 1.066 1.097 1.105",
-      "0.222 0.317 0.428 0.536 0.649 0.77 0.884 0.98 1.048 1.083 1.096",
-    ]),
+    too_dark("cyan"),
     measured("magenta", linear(20), [
       "0.223 0.306 0.403 0.512 0.625 0.734 0.848 0.948 1.037 1.077 1.086",
       "0.218 0.313 0.408 0.511 0.622 0.733 0.846 0.948 1.03 1.083 1.096",
@@ -135,19 +128,7 @@ test "a gray ink that wasn't measured holds the others back, and its name is mad
 }
 
 test "inks that print alike have no spread, and meet a limit of 0" with scenarios {
-  inks = [
-    measured("cyan", linear(10), [
-      "0.221 0.319 0.425 0.537 0.654 0.774 0.884 0.981 1.057 1.095 1.101",
-      "0.223 0.324 0.422 0.54 0.659 0.778 0.888 0.991 1.066 1.097 1.105",
-      "0.222 0.317 0.428 0.536 0.649 0.77 0.884 0.98 1.048 1.083 1.096",
-    ]),
-    measured("magenta", linear(10), [
-      "0.221 0.319 0.425 0.537 0.654 0.774 0.884 0.981 1.057 1.095 1.101",
-      "0.223 0.324 0.422 0.54 0.659 0.778 0.888 0.991 1.066 1.097 1.105",
-      "0.222 0.317 0.428 0.536 0.649 0.77 0.884 0.98 1.048 1.083 1.096",
-    ]),
-  ]
-
+  inks = [too_dark("cyan"), too_dark("magenta")]
   stdout = """
     cyan: new curve from 3 sheets
       tint  level  prints  gain  target   plate  error
@@ -190,6 +171,8 @@ test "inks that print alike have no spread, and meet a limit of 0" with scenario
 
 test "a refused ink that isn't gray decides the exit code, and the gray section stays"
     with scenarios {
+  var unsteady = too_dark("black")
+  unsteady.sheets[1].patches[10].density = 1.25
   inks = [
     measured("cyan", linear(20), [
       "0.22 0.302 0.393 0.499 0.596 0.71 0.827 0.931 1.033 1.088 1.106",
@@ -206,11 +189,7 @@ test "a refused ink that isn't gray decides the exit code, and the gray section 
       "0.221 0.279 0.35 0.425 0.509 0.597 0.696 0.806 0.915 1.026 1.104",
       "0.219 0.28 0.355 0.425 0.513 0.595 0.704 0.808 0.924 1.042 1.104",
     ]),
-    measured("black", linear(10), [
-      "0.221 0.319 0.425 0.537 0.654 0.774 0.884 0.981 1.057 1.095 1.101",
-      "0.223 0.324 0.422 0.54 0.659 0.778 0.888 0.991 1.066 1.097 1.25",
-      "0.222 0.317 0.428 0.536 0.649 0.77 0.884 0.98 1.048 1.083 1.096",
-    ]),
+    unsteady,
   ]
 
   stdout = """
