@@ -1,5 +1,5 @@
 import ./densities { DensityUnits, Patch }
-import ./inks { SheetCount, correction_for, named_in, outcome_of }
+import ./inks { SheetCount, correction_for, expect_alike, named_in, outcome_of }
 import ./press { Press, identical_sheets, linear }
 import ./splines { Knot }
 import ./targets { Aim }
@@ -181,23 +181,6 @@ test "however often a sheet's patches are measured, it has no more say than anot
   }
 }
 
-test "a tint that's measured again has no more say in whether a solid is smudged" {
-  var sheets = Press { spread: 1.5, noise: 0.005, seed: 0 }.print(linear(100), steps: 4)
-  sheets[3].patches[4].density += 0.04
-  expect named_in(outcome_of(linear(100), sheets)) == [("4", 100)]
-  sheets[3].patches.push(sheets[3].patches[1])
-  expect named_in(outcome_of(linear(100), sheets)) == [("4", 100)]
-}
-
-test "a smudged tint has no say in whether a solid is smudged" {
-  var sheets = Press { spread: 2.8, noise: 0.016, seed: 131156 }.print(linear(100), steps: 10)
-  sheets.truncate(4)
-  patch = sheets[0].patches.remove(1)
-  without = correction_for(linear(100), sheets)
-  sheets[0].patches.insert(1, Patch { ..patch, density: patch.density - 0.238 })
-  expect correction_for(linear(100), sheets) == without
-}
-
 test "a smudge counts against its level's majority" {
   var sheets = identical_sheets()
   sheets.push(Sheet { ..sheets[0], name: "4" })
@@ -205,89 +188,6 @@ test "a smudge counts against its level's majority" {
   expect named_in(outcome_of(linear(255), sheets)) == [("1", 0)]
   sheets[1].patches[0].density = 0.07
   expect outcome_of(linear(255), sheets).verdict == :refused(:no_paper)
-}
-
-test "a smudge or a scuff on a sheet's only solid is named, and moves nothing" {
-  var sheets = identical_sheets()
-  clean = correction_for(linear(255), sheets)
-  sheets[1].patches[10].density = each(Density(1.19), 1.145, 1.2, 1.055, 1.0)
-  smudged = outcome_of(linear(255), sheets)
-  expect named_in(smudged) == [("2", 255)]
-  expect smudged.verdict == :corrected(clean)
-}
-
-test "a sheet's other solid patches stand in for a smudged one" {
-  var sheets = identical_sheets()
-  sheets[1].patches[10].density = 1.11
-  clean = correction_for(linear(255), sheets)
-  if each(false, true) { sheets[1].patches.push(Patch { level: 255, density: 1.11 }) }
-  sheets[1].patches.push(Patch { level: 255, density: each(Density(1.17), 1.29, 0.95) })
-  smudged = outcome_of(linear(255), sheets)
-  expect named_in(smudged) == [("2", 255)]
-  expect smudged.verdict == :corrected(clean)
-}
-
-test "a sheet that really was inked more heavily or lightly keeps its own solid" {
-  solids: List<F64> =
-    each([1.1, 1.19, 1.1], [1.1, 1.01, 1.1], [1.051, 1.1, 1.149], [1.051, 1.051, 1.149, 1.149])
-  press = Press { spread: 2.8, solids }
-  outcome = outcome_of(linear(255), press.print(linear(255), steps: 10))
-  :corrected(correction) = outcome.verdict else panic("it was refused")
-  expect outcome.left_out.all(sample => sample.level < 255)
-  for level, forecast in correction.forecasts {
-    expect (forecast.before - press.true_area(linear(255), level)).abs() < 0.25
-  }
-}
-
-test "on noisy sheets, a smudged solid is replaced by the others, and no tint is blamed" (
-  seed: u64,
-  count: SheetCount,
-  sheet: u8,
-  extra: u8,
-  is_dark: Bool,
-) {
-  var sheets = Press { spread: 2.8, noise: 0.005, seed, solids: List.filled(count, 1.1) }.print(
-    linear(100),
-    10,
-  )
-  at = Int(sheet) % count
-  others = sheets.filter(other => other.name != sheets[at].name)
-  sheets[at].patches[10].density =
-    densities.median(others.map(other => other.patches[10].density)) else panic("there are others")
-  clean = correction_for(linear(100), sheets)
-
-  // That's beyond the tolerance, and within the solids' limit.
-  shift = DensityUnits.units(600 + Int(extra))
-  sheets[at].patches[10].density += if is_dark { shift } else { -shift }
-  smudged = outcome_of(linear(100), sheets)
-  expect named_in(smudged) == [("{at + 1}", 100)]
-  expect smudged.verdict == :corrected(clean)
-}
-
-// Checks that two corrections of a straight curve have fits that are within `points` of each other.
-// So are their prints, but for rounding: on the identical sheets, a plate value is up to 0.85
-// points.
-fn expect_alike(clean: Correction, other: Correction, points: F64) {
-  for level, forecast in clean.forecasts {
-    expect (other.forecasts[level].before - forecast.before).abs() < points
-    printed = clean.forecasts[other.curve.entries[level]].before
-    expect (printed - forecast.after).abs() < points + 0.85
-  }
-}
-
-// The shadows are so flat that 1.14 moves level 246 by 7 plate values, but that's little ink.
-test "a solid that's off by less than the tolerance is noise, which hardly shows in print" {
-  var sheets = identical_sheets()
-  clean = correction_for(linear(255), sheets)
-  sheets[1].patches[10].density = 1.14
-  expect named_in(outcome_of(linear(255), sheets)).is_empty()
-
-  // Each patch averages up to 0.44 points lighter, and the spline bends a little more near solid.
-  expect_alike(clean, correction_for(linear(255), sheets), 0.6)
-
-  // It does shift its sheet's tints, so at the very edge it tips one of them over the tolerance.
-  sheets[1].patches[10].density = 1.057
-  expect named_in(outcome_of(linear(255), sheets)) == [("2", 230)]
 }
 
 // On these sheets the tolerance is 0.044 in density, and less in the highlights.
@@ -370,37 +270,6 @@ test "smoothing reaches 5% of the scale to each side" {
   target = Target.through(aims) else panic("they rise")
   press = Spline([Knot { x: 0.0, y: 0.0 }, Knot { x: 100.0, y: 100.0 }])
   expect invert(press, linear(100), target, 100).curve.entries[43..46] == [43, 44, 48]
-}
-
-// A sheet for each solid, all with the same paper and tints.
-fn sheets_with_solids(readings: [Density]) -> List<Sheet> {
-  List.filled_by(readings.size, at => {
-    var sheet = Sheet { ..identical_sheets()[0], name: "{at + 1}" }
-    sheet.patches[10].density = readings[at]
-    sheet
-  })
-}
-
-test "solids that are equally far from a median with five places are treated alike" {
-  outcome = outcome_of(linear(255), sheets_with_solids([1.056, 1.1, 1.1001, 1.1441]))
-
-  // The outer two are just beyond the tolerance, which leaves the level with no majority.
-  expect named_in(outcome) == [("1", 255), ("2", 255), ("3", 255), ("4", 255)]
-}
-
-test "a sheet whose tints fit either solid equally well keeps its own" {
-  var sheets = sheets_with_solids([DensityUnits.units(100 * each(115..=120)), 1.1, 1.1])
-
-  // With tints on only two sheets, each level's median is halfway between them.
-  sheets[2].patches.remove_range(1, 10)
-  expect named_in(outcome_of(linear(255), sheets)).is_empty()
-}
-
-test "solids that tie for worst go together, even with only a shadow to judge them by" {
-  apart = DensityUnits.units(10 * each(48..=50))
-  var sheets = sheets_with_solids([1.1 - apart, 1.1, 1.1 + apart])
-  for edit sheet in sheets { sheet.patches.retain(patch => patch.level is 0 | 230 | 255) }
-  expect named_in(outcome_of(linear(255), sheets)) == [("1", 255), ("2", 255), ("3", 255)]
 }
 
 // These are in ten-thousandths of density, so that the test's own arithmetic is exact.

@@ -105,3 +105,14 @@ pub fn correction_for(in_use: Curve, sheets: [Sheet], max_step: Size = 255) -> C
 pub fn named_in(outcome: Outcome) -> List<(Text, Int)> {
   outcome.left_out.map(sample => (sample.sheet, sample.level))
 }
+
+// Checks that two corrections of a straight curve have fits that are within `points` of each other.
+// So are their prints, but for rounding: on the identical sheets, a plate value is up to 0.85
+// points.
+pub fn expect_alike(clean: Correction, other: Correction, points: F64) {
+  for level, forecast in clean.forecasts {
+    expect (other.forecasts[level].before - forecast.before).abs() < points
+    printed = clean.forecasts[other.curve.entries[level]].before
+    expect (printed - forecast.after).abs() < points + 0.85
+  }
+}

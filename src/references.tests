@@ -1,13 +1,181 @@
-// These test which solid each sheet is measured against, by what comes out of a whole run.
+// Tests of the paper and the solid that each sheet is measured against. All the tests of smudged
+// solids are here (rule 6), including those in which a smudge hides an unsteady ink (rule 5).
 import random
 import server/scenarios { CommandResult }
 import ./corrections { Ink }
 import ./densities { Patch }
-import ./inks { SheetCount, measured, named_in, outcome_of }
-import ./press { Press, linear }
+import ./inks { SheetCount, correction_for, expect_alike, measured, named_in, outcome_of }
+import ./press { Press, identical_sheets, linear }
 import ./responses
 import ./runs { lines_of, plates_of, run_with, with_inks }
 import ./solids
+
+fn sheet_of(name: Str, readings: [(Int, Density)]) -> Sheet {
+  Sheet { name, patches: readings.map(((level, density)) => Patch { level, density }) }
+}
+
+fn samples_of(sheets: [Sheet], solids: [Density]) -> List<Sample> {
+  responses.samples(sheets, choose(sheets, solids, 100, 5.0), 100)
+}
+
+// The area of the first sheet's last patch.
+fn first_area(sheets: [Sheet], solids: [Density]) -> Text {
+  samples_of(sheets, solids)[sheets[0].patches.size - 1].tone.area.to_fixed(2)
+}
+
+test "each sheet is measured against its own solid, and a dirty paper patch shifts nothing" {
+  sheets: List<Sheet> = [
+    sheet_of("a", [(0, 0.25), (40, 0.65)]),
+    sheet_of("b", [(0, 0.45), (40, 0.65)]),
+    sheet_of("c", [(0, 0.25), (40, 0.65)]),
+  ]
+  tints = samples_of(sheets, [1.25, 1.25, 1.15]).filter(sample => sample.level == 40)
+  expect tints.map(sample => sample.tone.area.to_fixed(2)) == ["66.88", "66.88", "68.86"]
+}
+
+test "dot area needs paper, and a solid that's darker than it" {
+  expect samples_of([sheet_of("a", [(40, 0.6)])], [1.0]) fails :no_paper
+  expect samples_of([sheet_of("a", [(0, 0.25)])], [each(0.1, 0.25, 0.3499)]) fails :faint_solid("a")
+  expect samples_of([sheet_of("a", [(0, 0.25)])], [0.35]).size == 1
+}
+
+test "the paper leaves out each of several smudges" {
+  papers: List<Density> = [0.24, 0.25, 0.26, 0.4, 0.5]
+  sheets = papers.map(paper => sheet_of("a", [(0, paper), (40, 0.65)]))
+  expect first_area(sheets, List.filled(5, Density(1.25))) == "66.88"
+}
+
+test "with no tints to speak for it, an odd solid isn't called a smudge" {
+  solids: List<Density> = [1.19, 1.1, 1.1]
+  sheets = solids.map(solid => sheet_of("a", [(0, 0.22), (100, solid)]))
+  expect first_area(sheets, solids) == "100.00"
+}
+
+test "one tint is enough to show that a solid is smudged" {
+  solids: List<Density> = [1.19, 1.1, 1.1]
+  sheets = solids.map(solid => sheet_of("a", [(0, 0.22), (50, 0.713), (100, solid)]))
+  expect first_area(sheets, solids) == "102.84"  // (1 - 10^-0.97) / (1 - 10^-0.88)
+}
+
+test "a smudge or a scuff on a sheet's only solid is named, and moves nothing" {
+  var sheets = identical_sheets()
+  clean = correction_for(linear(255), sheets)
+  sheets[1].patches[10].density = each(Density(1.19), 1.145, 1.2, 1.055, 1.0)
+  smudged = outcome_of(linear(255), sheets)
+  expect named_in(smudged) == [("2", 255)]
+  expect smudged.verdict == :corrected(clean)
+}
+
+test "a sheet's other solid patches stand in for a smudged one" {
+  var sheets = identical_sheets()
+  sheets[1].patches[10].density = 1.11
+  clean = correction_for(linear(255), sheets)
+  if each(false, true) { sheets[1].patches.push(Patch { level: 255, density: 1.11 }) }
+  sheets[1].patches.push(Patch { level: 255, density: each(Density(1.17), 1.29, 0.95) })
+  smudged = outcome_of(linear(255), sheets)
+  expect named_in(smudged) == [("2", 255)]
+  expect smudged.verdict == :corrected(clean)
+}
+
+test "a sheet that really was inked more heavily or lightly keeps its own solid" {
+  solids: List<F64> =
+    each([1.1, 1.19, 1.1], [1.1, 1.01, 1.1], [1.051, 1.1, 1.149], [1.051, 1.051, 1.149, 1.149])
+  press = Press { spread: 2.8, solids }
+  outcome = outcome_of(linear(255), press.print(linear(255), steps: 10))
+  :corrected(correction) = outcome.verdict else panic("it was refused")
+  expect outcome.left_out.all(sample => sample.level < 255)
+  for level, forecast in correction.forecasts {
+    expect (forecast.before - press.true_area(linear(255), level)).abs() < 0.25
+  }
+}
+
+test "on noisy sheets, a smudged solid is replaced by the others, and no tint is blamed" (
+  seed: u64,
+  count: SheetCount,
+  sheet: u8,
+  extra: u8,
+  is_dark: Bool,
+) {
+  var sheets = Press { spread: 2.8, noise: 0.005, seed, solids: List.filled(count, 1.1) }.print(
+    linear(100),
+    10,
+  )
+  at = Int(sheet) % count
+  others = sheets.filter(other => other.name != sheets[at].name)
+  sheets[at].patches[10].density =
+    densities.median(others.map(other => other.patches[10].density)) else panic("there are others")
+  clean = correction_for(linear(100), sheets)
+
+  // That's beyond the tolerance, and within the solids' limit.
+  shift = DensityUnits.units(600 + Int(extra))
+  sheets[at].patches[10].density += if is_dark { shift } else { -shift }
+  smudged = outcome_of(linear(100), sheets)
+  expect named_in(smudged) == [("{at + 1}", 100)]
+  expect smudged.verdict == :corrected(clean)
+}
+
+// The shadows are so flat that 1.14 moves level 246 by 7 plate values, but that's little ink.
+test "a solid that's off by less than the tolerance is noise, which hardly shows in print" {
+  var sheets = identical_sheets()
+  clean = correction_for(linear(255), sheets)
+  sheets[1].patches[10].density = 1.14
+  expect named_in(outcome_of(linear(255), sheets)).is_empty()
+
+  // Each patch averages up to 0.44 points lighter, and the spline bends a little more near solid.
+  expect_alike(clean, correction_for(linear(255), sheets), 0.6)
+
+  // It does shift its sheet's tints, so at the very edge it tips one of them over the tolerance.
+  sheets[1].patches[10].density = 1.057
+  expect named_in(outcome_of(linear(255), sheets)) == [("2", 230)]
+}
+
+test "a tint that's measured again has no more say in whether a solid is smudged" {
+  var sheets = Press { spread: 1.5, noise: 0.005, seed: 0 }.print(linear(100), steps: 4)
+  sheets[3].patches[4].density += 0.04
+  expect named_in(outcome_of(linear(100), sheets)) == [("4", 100)]
+  sheets[3].patches.push(sheets[3].patches[1])
+  expect named_in(outcome_of(linear(100), sheets)) == [("4", 100)]
+}
+
+test "a smudged tint has no say in whether a solid is smudged" {
+  var sheets = Press { spread: 2.8, noise: 0.016, seed: 131156 }.print(linear(100), steps: 10)
+  sheets.truncate(4)
+  patch = sheets[0].patches.remove(1)
+  without = correction_for(linear(100), sheets)
+  sheets[0].patches.insert(1, Patch { ..patch, density: patch.density - 0.238 })
+  expect correction_for(linear(100), sheets) == without
+}
+
+// A sheet for each solid, all with the same paper and tints.
+fn sheets_with_solids(readings: [Density]) -> List<Sheet> {
+  List.filled_by(readings.size, at => {
+    var sheet = Sheet { ..identical_sheets()[0], name: "{at + 1}" }
+    sheet.patches[10].density = readings[at]
+    sheet
+  })
+}
+
+test "solids that are equally far from a median with five places are treated alike" {
+  outcome = outcome_of(linear(255), sheets_with_solids([1.056, 1.1, 1.1001, 1.1441]))
+
+  // The outer two are just beyond the tolerance, which leaves the level with no majority.
+  expect named_in(outcome) == [("1", 255), ("2", 255), ("3", 255), ("4", 255)]
+}
+
+test "a sheet whose tints fit either solid equally well keeps its own" {
+  var sheets = sheets_with_solids([DensityUnits.units(100 * each(115..=120)), 1.1, 1.1])
+
+  // With tints on only two sheets, each level's median is halfway between them.
+  sheets[2].patches.remove_range(1, 10)
+  expect named_in(outcome_of(linear(255), sheets)).is_empty()
+}
+
+test "solids that tie for worst go together, even with only a shadow to judge them by" {
+  apart = DensityUnits.units(10 * each(48..=50))
+  var sheets = sheets_with_solids([1.1 - apart, 1.1, 1.1 + apart])
+  for edit sheet in sheets { sheet.patches.retain(patch => patch.level is 0 | 230 | 255) }
+  expect named_in(outcome_of(linear(255), sheets)) == [("1", 255), ("2", 255), ("3", 255)]
+}
 
 const usual_strip = "0.22 0.3 0.38 0.47 0.57 0.68 0.79 0.9 1 1.07 1.1"
 

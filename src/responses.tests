@@ -1,33 +1,8 @@
-import ./densities { Density }
+// Tests of the fit, and of the strips that it refuses.
 import ./press { linear }
-
-fn sheet_of(name: Str, readings: [(Int, Density)]) -> Sheet {
-  Sheet { name, patches: readings.map(((level, density)) => Patch { level, density }) }
-}
 
 fn averages_of(areas: [(Int, F64)]) -> List<Average> {
   areas.map(((level, area)) => Average { level, area, count: 3 })
-}
-
-fn samples_of(sheets: [Sheet], solids: [Density]) -> List<Sample> {
-  samples(sheets, references.choose(sheets, solids, 100, 5.0), 100)
-}
-
-test "each sheet is measured against its own solid, and a dirty paper patch shifts nothing" {
-  sheets: List<Sheet> = [
-    sheet_of("a", [(0, 0.25), (40, 0.65)]),
-    sheet_of("b", [(0, 0.45), (40, 0.65)]),
-    sheet_of("c", [(0, 0.25), (40, 0.65)]),
-  ]
-  tints = samples_of(sheets, [1.25, 1.25, 1.15]).filter(sample => sample.level == 40)
-  expect tints.map(sample => sample.tone.area.to_fixed(2)) == ["66.88", "66.88", "68.86"]
-}
-
-test "dot area needs paper, and a solid that's darker than it" {
-  expect samples_of([sheet_of("a", [(40, 0.6)])], [1.0]) fails :no_paper
-  expect samples_of([sheet_of("a", [(0, 0.25)])], [each(0.1, 0.25, 0.3499)]) fails :faint_solid("a")
-  expect samples_of([sheet_of("a", [(0, 0.25)])], [0.35]).size == 1
-  expect fit(averages_of([(40, 66.0), (80, 94.0)]), linear(100), 5.0) fails :no_paper
 }
 
 test "a patch stands for the plate value that the curve in use gave it" {
@@ -57,6 +32,10 @@ test "more than half of the scale without a patch is refused" {
   expect fit(averages_of([(0, 0.0), (50, 70.0)]), linear(100), 5.0).at(50.0) == 70.0
 }
 
+test "a fit needs paper" {
+  expect fit(averages_of([(40, 66.0), (80, 94.0)]), linear(100), 5.0) fails :no_paper
+}
+
 test "paper patches that agree on something other than the paper are refused" {
   expect fit(averages_of([(0, each(6.0, -6.0)), (50, 70.0)]), linear(100), 5.0) fails :no_paper
 }
@@ -70,29 +49,6 @@ test "half of an odd scale is rounded up" {
 test "a level counts once for each of its clean readings" {
   measured = averages_of([(0, 0.0), (48, 73.0)]) + [Average { level: 52, area: 71.0, count: 9 }]
   expect fit(measured, linear(100), 5.0).at(51.0) == 71.5
-}
-
-// The area of the first sheet's last patch.
-fn first_area(sheets: [Sheet], solids: [Density]) -> Text {
-  samples_of(sheets, solids)[sheets[0].patches.size - 1].tone.area.to_fixed(2)
-}
-
-test "the paper leaves out each of several smudges" {
-  papers: List<Density> = [0.24, 0.25, 0.26, 0.4, 0.5]
-  sheets = papers.map(paper => sheet_of("a", [(0, paper), (40, 0.65)]))
-  expect first_area(sheets, List.filled(5, Density(1.25))) == "66.88"
-}
-
-test "with no tints to speak for it, an odd solid isn't called a smudge" {
-  solids: List<Density> = [1.19, 1.1, 1.1]
-  sheets = solids.map(solid => sheet_of("a", [(0, 0.22), (100, solid)]))
-  expect first_area(sheets, solids) == "100.00"
-}
-
-test "one tint is enough to show that a solid is smudged" {
-  solids: List<Density> = [1.19, 1.1, 1.1]
-  sheets = solids.map(solid => sheet_of("a", [(0, 0.22), (50, 0.713), (100, solid)]))
-  expect first_area(sheets, solids) == "102.84"  // (1 - 10^-0.97) / (1 - 10^-0.88)
 }
 
 test "a hair of noise in plugged shadows doesn't move the point where they plug" {
