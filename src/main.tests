@@ -2,9 +2,9 @@
 import random
 import server/scenarios { CommandResult, check_all_or_nothing, read_file, run_command, write_file }
 import ./curves { Curve }
-import ./densities { Density, DensityUnits, Patch, Sheet }
+import ./densities { Patch, Sheet }
 import ./inks { MaxStep, dark_strip, measured, one_level_dark, repeated, varied }
-import ./press { Press, identical_sheets, linear }
+import ./press { Press, linear }
 import ./runs {
   command, errors_of, has_old_entries, levels_of, plates_of, run_with, stopped, with_inks,
   write_inks,
@@ -214,49 +214,6 @@ test "by default, solids may be 0.1 apart and no more" with scenarios {
   })
 }
 
-fn identical_ink() -> Ink {
-  Ink { name: "k", in_use: linear(255), sheets: identical_sheets() }
-}
-
-// Runs the identical sheets with one of sheet 2's patches changed. Returns the lines on what was
-// left out, and whether the curve is the same as without the change.
-fn run_with_patch(step: Int, density: Density, option: Str) -> (List<Text>, Bool) {
-  var ink = identical_ink()
-  write_inks([ink])
-  expect run_with("").exit_code == 0
-  clean = plates_of("k")
-
-  ink.sheets[1].patches[step].density = density
-  write_inks([ink])
-  result = run_with(option)
-  expect result.exit_code == 0
-  left_out = result.stdout.lines().filter_map(line => line.strip_prefix("  left out: "))
-  (left_out.map(line => copy line), plates_of("k") == clean)
-}
-
-test "the tolerance decides which readings count, and is 5 points by default" with scenarios {
-  with_inks([identical_ink()], () => {
-    // These are 4.9 and 5.1 points darker than the other sheets' 0.713.
-    expect run_with_patch(5, 0.756, "") == ([], false)
-    expect run_with_patch(5, 0.756, "--tolerance 4.8")
-      == (["sheet 2, level 128, which read 81.7%"], true)
-    expect run_with_patch(5, 0.758, "") == (["sheet 2, level 128, which read 81.8%"], true)
-    expect run_with_patch(5, 0.758, "--tolerance 5.2") == ([], false)
-  })
-}
-
-test "the tolerance applies to paper and solid too" with scenarios {
-  with_inks([identical_ink()], () => {
-    expect run_with_patch(0, 0.25, "") == (["sheet 2, level 0, which read 7.7%"], true)
-    expect run_with_patch(0, 0.25, "--tolerance 8") == ([], false)
-    expect run_with_patch(10, 1.19, "") == (["sheet 2, level 255, which read 102.8%"], true)
-    expect run_with_patch(10, 1.19, "--tolerance 11") == ([], false)
-    expect run_with_patch(10, 1.14, "") == ([], false)
-    expect run_with_patch(10, 1.14, "--tolerance 4")
-      == (["sheet 2, level 255, which read 101.3%"], true)
-  })
-}
-
 test "the tolerance also limits how far the patches may be from a rising curve" with scenarios {
   // On every sheet, level 4 reads 76% and level 5 reads 62%. They're pooled at 69% between
   // the two, and the curve climbs from there, so it misses level 5 by 12.5 points.
@@ -419,60 +376,6 @@ test "an ink's name can hold a comma, a quote or a line break, and still be read
     inks = inputs.parse_curves(read_file("o.csv") else "")
     expect inks.map(ink => ink.name) == ["red, \"warm\"\n485"]
     expect inks[0].in_use.entries == [0, 1, 1, 2, 3, 4, 5, 6, 7, 8, 10]
-  })
-}
-
-test "readings that tie for worst go together, and their level is left out" with scenarios {
-  (readings, areas) = each(
-    ("0.713 0.783 0.853", [78.2, 83.7, 88.4]),
-    ("0.69 0.76 0.83", [76.2, 82.0, 86.9]),
-    ("0.7 0.77 0.84", [77.0, 82.7, 87.6]),
-  )
-
-  with_inks([varied("black", dark_strip, "0.72", readings.words().list())], () => {
-    expected = """
-      black: new curve from 3 sheets
-        tint  level  prints  gain  target   plate  error
-         10%      1    23.7  13.7    21.0  1 -> 1    2.7
-         20%      2    42.5  22.5    39.0  2 -> 2    3.5
-         30%      3    57.5  27.5    54.0  3 -> 3    3.5
-         40%      4    69.3  29.3    66.0  4 -> 4    3.3
-         50%      5    78.7  28.7    76.0  5 -> 5    2.7
-         60%      6    86.3  26.3    84.0  6 -> 6    2.3
-         70%      7    91.7  21.7    90.0  7 -> 7    1.7
-         80%      8    95.6  15.6    94.0  8 -> 8    1.6
-         90%      9    98.5   8.5    98.0  9 -> 9    0.5
-        error now: 2.0 points on average, 3.5 at worst (level 2)
-        expected remaining error: 2.0 points on average, 3.5 at worst (level 2)
-        left out: sheet 1, level 5, which read {areas[0].to_fixed(1)}%
-        left out: sheet 2, level 5, which read {areas[1].to_fixed(1)}%
-        left out: sheet 3, level 5, which read {areas[2].to_fixed(1)}%
-
-      """
-    expect run_with("") == CommandResult { stdout: expected }
-  })
-}
-
-test "a reading that's exactly at the tolerance is kept" with scenarios {
-  pale_strip = "0.25 0.32 0.4 0.48 0.55 0.62 0.68 0.74 0.79 0.83 0.85"
-  with_inks([varied("yellow", pale_strip, "0.62", ["0.62", "0.62", "0.65"])], () => {
-    expected = """
-      yellow: new curve from 3 sheets
-        tint  level  prints  gain  target   plate  error
-         10%      1    19.9   9.9    21.0  1 -> 1   -1.1
-         20%      2    39.0  19.0    39.0  2 -> 2    0.0
-         30%      3    54.9  24.9    54.0  3 -> 3    0.9
-         40%      4    66.6  26.6    66.0  4 -> 4    0.6
-         50%      5    77.8  27.8    76.0  5 -> 5    1.8
-         60%      6    83.9  23.9    84.0  6 -> 6   -0.1
-         70%      7    90.3  20.3    90.0  7 -> 7    0.3
-         80%      8    95.0  15.0    94.0  8 -> 8    1.0
-         90%      9    98.4   8.4    98.0  9 -> 9    0.4
-        error now: 0.6 points on average, 1.8 at worst (level 5)
-        expected remaining error: 0.6 points on average, 1.8 at worst (level 5)
-
-      """
-    expect run_with("") == CommandResult { stdout: expected }
   })
 }
 

@@ -1,3 +1,13 @@
+// Tests of screening: that a smudge on paper or a tint doesn't bend the curve (rule 6), what the
+// tolerance decides, and that ties are fair (rule 8). For smudged solids, see references.tests.
+import server/scenarios { CommandResult }
+import ./corrections { Ink }
+import ./densities { DensityUnits, Patch, Sheet }
+import ./inks { SheetCount, correction_for, dark_strip, expect_alike, named_in, outcome_of, varied }
+import ./press { Press, identical_sheets, linear }
+import ./references
+import ./runs { plates_of, run_with, with_inks, write_inks }
+
 fn samples_at(level: Int, areas: [F64]) -> List<Sample> {
   List.filled_by(areas.size, at => Sample {
     sheet: "{at + 1}",
@@ -82,4 +92,332 @@ test "eight smudges on one side cost no clean reading" {
   clean = List.filled(4, 60.0) + [64.0] + List.filled(4, 68.0)
   screened = screen(samples_at(40, clean + List.filled_by(8, at => 80.0 + F64(at))), 5.0)
   expect screened.averages == [Average { level: 40, area: 64.0, count: 9 }]
+}
+
+test "a smudge on any one paper or tint patch moves no entry by more than 1" {
+  var sheets = Press { spread: 2.8 }.print(linear(255), steps: 10)
+  clean = correction_for(linear(255), sheets).curve
+  sheets[each(0, 4)].patches[each(0..10)].density += each(DensityUnits.units(1500), 0.6)
+  smudged = correction_for(linear(255), sheets).curve
+  for level, entry in smudged.entries { expect (entry - clean.entries[level]).abs() <= 1 }
+}
+
+test "a smudge on one of three paper patches doesn't cost a clean one" {
+  var sheets = identical_sheets()
+  sheets[0].patches[0].density = 0.21
+  sheets[2].patches[0].density = 0.23
+  sheets[1].patches[0].density = 0.4
+  smudged = outcome_of(linear(255), sheets)
+  expect named_in(smudged) == [("2", 0)]
+  _ = sheets[1].patches.remove(0)
+  expect smudged.verdict == :corrected(correction_for(linear(255), sheets))
+}
+
+type PaperOrTint = Int where 0 <= it <= 9
+type Repeats = Int where 0 <= it <= 9
+
+// With this much noise, two clean highlights can be further apart than the tolerance.
+test "on noisy sheets, a smudged or scuffed paper or tint patch is as if it weren't measured" (
+  seed: u64,
+  count: SheetCount,
+  sheet: u8,
+  step: PaperOrTint,
+  extra: u8,
+  is_dark: Bool,
+) {
+  var sheets = Press { spread: 2.8, noise: 0.016, seed }.print(linear(100), steps: 10)
+  sheets.truncate(count)
+  at = Int(sheet) % count
+  var patch = sheets[at].patches.remove(step)
+  without = outcome_of(linear(100), sheets)
+
+  // Noise and inking put clean readings up to 0.072 apart, so this is further than that from all.
+  shift = DensityUnits.units(1500 + 40 * Int(extra))
+  patch.density = if is_dark { patch.density + shift } else { patch.density - shift }
+  sheets[at].patches.insert(step, patch)
+  smudged = outcome_of(linear(100), sheets)
+
+  // Where noise has already cost the level a reading, the smudge can cost it its majority. It's
+  // still named, and how bad it is makes no difference.
+  clean = count - 1 - without.left_out.count(sample => sample.level == patch.level)
+  if 2 * clean <= count {
+    expect named_in(smudged).has(("{at + 1}", patch.level))
+    sheets[at].patches[step].density = if is_dark { 5 } else { -1 }
+    worse = outcome_of(linear(100), sheets)
+    expect worse.verdict == smudged.verdict and named_in(worse) == named_in(smudged)
+    return
+  }
+
+  expect smudged.verdict is :corrected(_)
+  expect smudged.verdict == without.verdict
+  expect named_in(smudged).sorted() == (named_in(without) + [("{at + 1}", patch.level)]).sorted()
+}
+
+test "a smudge that's measured again doesn't outvote the clean sheets" {
+  step = each(0, 4)
+  times = each(2, 3)
+  var sheets = identical_sheets()
+  clean = correction_for(linear(255), sheets)
+  sheets[1].patches[step].density += 0.07
+  smudge = sheets[1].patches[step]
+  sheets[1].patches.grow_by(times - 1, smudge)
+  smudged = outcome_of(linear(255), sheets)
+  expect named_in(smudged) == List.filled(times, (sheets[1].name, smudge.level))
+  expect smudged.verdict == :corrected(clean)
+}
+
+test "a smudge doesn't confirm itself at a level that no other sheet has" {
+  var sheets = identical_sheets()
+  clean = correction_for(linear(255), sheets)
+  sheets[1].patches.grow_by(2, Patch { level: 38, density: 0.39 })
+  smudged = outcome_of(linear(255), sheets)
+  expect named_in(smudged) == [("2", 38), ("2", 38)]
+  expect smudged.verdict == :corrected(clean)
+}
+
+// In hundredths of density.
+type Blemish = Int where -15 <= it <= 15
+
+test "however often a sheet's patches are measured, it has no more say than another sheet" (
+  seed: u64,
+  count: SheetCount,
+  repeated: List<(u8, u8, Blemish, Repeats)>,
+) {
+  var once = Press { spread: 1.5, noise: 0.005, seed }.print(linear(100), steps: 4)
+  once.truncate(count)
+  for (sheet, step, blemish, _) in repeated.first_items(1) {
+    once[Int(sheet) % count].patches[Int(step) % 5].density += DensityUnits.units(100 * blemish)
+  }
+
+  var again = copy once
+  for (sheet, step, _, times) in repeated {
+    at = Int(sheet) % count
+    again[at].patches.grow_by(times, once[at].patches[Int(step) % 5])
+  }
+
+  expected = outcome_of(linear(100), once)
+  outcome = outcome_of(linear(100), again)
+  expect Set.of(named_in(outcome)) == Set.of(named_in(expected))
+  (:corrected(first), :corrected(second)) = (expected.verdict, outcome.verdict) else {
+    expect outcome.verdict == expected.verdict
+    return
+  }
+
+  // The mean of equal floats can differ from them in its last digit.
+  expect second.curve == first.curve
+  for level, forecast in first.forecasts {
+    expect (second.forecasts[level].before - forecast.before).abs() < 1e-9
+  }
+}
+
+test "a smudge counts against its level's majority" {
+  var sheets = identical_sheets()
+  sheets.push(Sheet { ..sheets[0], name: "4" })
+  sheets[0].patches[0].density = 0.24
+  expect named_in(outcome_of(linear(255), sheets)) == [("1", 0)]
+  sheets[1].patches[0].density = 0.07
+  expect outcome_of(linear(255), sheets).verdict == :refused(:no_paper)
+}
+
+// On these sheets the tolerance is 0.044 in density, and less in the highlights.
+test "whatever one patch of three sheets reads, it's refused, named and ignored, or only noise" {
+  step = each(0..=10)
+  clean = correction_for(linear(255), identical_sheets())
+  beyond = [-1200, -300, -101, -100, -70, 70, 100, 101, 300, 3900]
+  for thousandths in List.filled_by(101, at => at - 50) + beyond {
+    var sheets = identical_sheets()
+    sheets[1].patches[step].density += DensityUnits.units(10 * thousandths)
+    outcome = outcome_of(linear(255), sheets)
+    if step == 10 and thousandths.abs() > 100 {
+      expect outcome.verdict is :refused(:solid_varies(_, _))
+      continue
+    }
+
+    :corrected(correction) = outcome.verdict else panic("it was refused")
+    patch = (sheets[1].name, sheets[1].patches[step].level)
+    if named_in(outcome).has(patch) {
+      expect outcome.left_out.size == 1 and correction.curve == clean.curve
+    } else {
+      expect thousandths.abs() <= 44
+      expect named_in(outcome).all(named => step == 10 and named == ("2", 230))
+      expect_alike(clean, correction, 5.0 / 3.0)  // A third of the tolerance.
+    }
+  }
+}
+
+test "a refusal still lists the readings that were left out" {
+  var sheets = Press { spread: 2.8 }.print(linear(100), steps: 2)
+  for at in 0..5 {
+    sheets[at].patches[1].density = 0.3 + DensityUnits.units(1000 * at)
+  }
+
+  outcome = outcome_of(linear(100), sheets)
+  expect outcome.verdict == :refused(:gap(0, 100))
+  expect outcome.left_out.size == 5
+}
+
+fn identical_ink() -> Ink {
+  Ink { name: "k", in_use: linear(255), sheets: identical_sheets() }
+}
+
+// Runs the identical sheets with one of sheet 2's patches changed. Returns the lines on what was
+// left out, and whether the curve is the same as without the change.
+fn run_with_patch(step: Int, density: Density, option: Str) -> (List<Text>, Bool) {
+  var ink = identical_ink()
+  write_inks([ink])
+  expect run_with("").exit_code == 0
+  clean = plates_of("k")
+
+  ink.sheets[1].patches[step].density = density
+  write_inks([ink])
+  result = run_with(option)
+  expect result.exit_code == 0
+  left_out = result.stdout.lines().filter_map(line => line.strip_prefix("  left out: "))
+  (left_out.map(line => copy line), plates_of("k") == clean)
+}
+
+test "the tolerance decides which readings count, and is 5 points by default" with scenarios {
+  with_inks([identical_ink()], () => {
+    // These are 4.9 and 5.1 points darker than the other sheets' 0.713.
+    expect run_with_patch(5, 0.756, "") == ([], false)
+    expect run_with_patch(5, 0.756, "--tolerance 4.8")
+      == (["sheet 2, level 128, which read 81.7%"], true)
+    expect run_with_patch(5, 0.758, "") == (["sheet 2, level 128, which read 81.8%"], true)
+    expect run_with_patch(5, 0.758, "--tolerance 5.2") == ([], false)
+  })
+}
+
+test "the tolerance applies to paper and solid too" with scenarios {
+  with_inks([identical_ink()], () => {
+    expect run_with_patch(0, 0.25, "") == (["sheet 2, level 0, which read 7.7%"], true)
+    expect run_with_patch(0, 0.25, "--tolerance 8") == ([], false)
+    expect run_with_patch(10, 1.19, "") == (["sheet 2, level 255, which read 102.8%"], true)
+    expect run_with_patch(10, 1.19, "--tolerance 11") == ([], false)
+    expect run_with_patch(10, 1.14, "") == ([], false)
+    expect run_with_patch(10, 1.14, "--tolerance 4")
+      == (["sheet 2, level 255, which read 101.3%"], true)
+  })
+}
+
+test "readings that tie for worst go together, and their level is left out" with scenarios {
+  (readings, areas) = each(
+    ("0.713 0.783 0.853", [78.2, 83.7, 88.4]),
+    ("0.69 0.76 0.83", [76.2, 82.0, 86.9]),
+    ("0.7 0.77 0.84", [77.0, 82.7, 87.6]),
+  )
+
+  with_inks([varied("black", dark_strip, "0.72", readings.words().list())], () => {
+    expected = """
+      black: new curve from 3 sheets
+        tint  level  prints  gain  target   plate  error
+         10%      1    23.7  13.7    21.0  1 -> 1    2.7
+         20%      2    42.5  22.5    39.0  2 -> 2    3.5
+         30%      3    57.5  27.5    54.0  3 -> 3    3.5
+         40%      4    69.3  29.3    66.0  4 -> 4    3.3
+         50%      5    78.7  28.7    76.0  5 -> 5    2.7
+         60%      6    86.3  26.3    84.0  6 -> 6    2.3
+         70%      7    91.7  21.7    90.0  7 -> 7    1.7
+         80%      8    95.6  15.6    94.0  8 -> 8    1.6
+         90%      9    98.5   8.5    98.0  9 -> 9    0.5
+        error now: 2.0 points on average, 3.5 at worst (level 2)
+        expected remaining error: 2.0 points on average, 3.5 at worst (level 2)
+        left out: sheet 1, level 5, which read {areas[0].to_fixed(1)}%
+        left out: sheet 2, level 5, which read {areas[1].to_fixed(1)}%
+        left out: sheet 3, level 5, which read {areas[2].to_fixed(1)}%
+
+      """
+    expect run_with("") == CommandResult { stdout: expected }
+  })
+}
+
+test "a reading that's exactly at the tolerance is kept" with scenarios {
+  pale_strip = "0.25 0.32 0.4 0.48 0.55 0.62 0.68 0.74 0.79 0.83 0.85"
+  with_inks([varied("yellow", pale_strip, "0.62", ["0.62", "0.62", "0.65"])], () => {
+    expected = """
+      yellow: new curve from 3 sheets
+        tint  level  prints  gain  target   plate  error
+         10%      1    19.9   9.9    21.0  1 -> 1   -1.1
+         20%      2    39.0  19.0    39.0  2 -> 2    0.0
+         30%      3    54.9  24.9    54.0  3 -> 3    0.9
+         40%      4    66.6  26.6    66.0  4 -> 4    0.6
+         50%      5    77.8  27.8    76.0  5 -> 5    1.8
+         60%      6    83.9  23.9    84.0  6 -> 6   -0.1
+         70%      7    90.3  20.3    90.0  7 -> 7    0.3
+         80%      8    95.0  15.0    94.0  8 -> 8    1.0
+         90%      9    98.4   8.4    98.0  9 -> 9    0.4
+        error now: 0.6 points on average, 1.8 at worst (level 5)
+        expected remaining error: 0.6 points on average, 1.8 at worst (level 5)
+
+      """
+    expect run_with("") == CommandResult { stdout: expected }
+  })
+}
+
+// These are in ten-thousandths of density, so that the test's own arithmetic is exact.
+type PaperUnits = Int where 0 <= it <= 3000
+type Excess = Int where -2 <= it <= 400
+
+type ContrastTenths = Int where 4 <= it <= 15
+type ToleranceTenths = Int where 10 <= it <= 80
+
+// In the darker half of the scale, density decides how far out a reading is, and not dot area.
+test "on any ink, shadows or solids that are equally far out are kept or named together" (
+  paper: PaperUnits,
+  contrast: ContrastTenths,
+  tolerance: ToleranceTenths,
+  drawn_excess: Excess,
+  has_highlight: Bool,
+) {
+  strip = [(0, 0), (10, 100 * contrast), (50, 750 * contrast), (100, 1000 * contrast)].filter(
+    ((level, _)) => has_highlight or level != 10
+  )
+
+  points = F64(tolerance) / 10.0
+  inner_offsets: List<List<Int>> = [[0], [0, 0], [0, 1], [0, 0, 0], [0, 0, 1, 1]]
+  for odd_level in [50, 100] {
+    for inner in inner_offsets {
+      for excess in [-1, 0, 1, drawn_excess] {
+        // The outer two are `excess` beyond the tolerance, or half a unit more if the rest differ.
+        split = inner[inner.size - 1]
+        apart = tolerance * contrast + excess
+        offsets = [-apart] + inner + [split + apart]
+        sheets = List.filled_by(offsets.size, at => Sheet {
+          name: "{at}",
+          patches: strip.map(((level, units)) => {
+            offset = if level == odd_level { offsets[at] } else { 0 }
+            Patch { level, density: DensityUnits.units(paper + units + offset) }
+          }),
+        })
+
+        outcome = outcome_of(linear(100), sheets, 5, max_solid_spread: 5, tolerance: points)
+        named = named_in(outcome).filter(((_, level)) => level == odd_level)
+
+        whole_level = sheets.map(sheet => (sheet.name, odd_level))
+        if 2 * excess + split <= 0 {
+          expect named.is_empty()
+        } else if inner.size > 2 {
+          expect named == [whole_level[0], whole_level[sheets.size - 1]]
+        } else {
+          expect named == whole_level
+        }
+      }
+    }
+  }
+}
+
+// On paper, dot area decides, so the readings that tie are those on each side of an even split.
+test "when the sheets split evenly on the paper, tints are measured from halfway between" (
+  first: PaperUnits,
+  second: PaperUnits,
+  contrast: ContrastTenths,
+) {
+  papers = [first, 2 * second, first, 2 * second]
+  sheets = List.filled_by(4, at => Sheet {
+    name: "{at}",
+    patches: [Patch { level: 0, density: DensityUnits.units(papers[at]) }],
+  })
+
+  solid: Density = DensityUnits.units(6000 + 1000 * contrast)
+  expect references.clean_paper(sheets, List.filled(4, solid), 5.0)
+    == DensityUnits.units((first + 2 * second) / 2)
 }
