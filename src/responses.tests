@@ -1,5 +1,8 @@
 // Tests of the fit, and of the strips that it refuses.
+import server/scenarios
+import ./inks { one_level_dark, repeated }
 import ./press { linear }
+import ./runs { run_with, with_inks }
 
 fn averages_of(areas: [(Int, F64)]) -> List<Average> {
   areas.map(((level, area)) => Average { level, area, count: 3 })
@@ -83,4 +86,27 @@ test "on any press that never falls, the fit is no further out at a patch than t
   for (plate, area) in truth {
     expect (response.at(F64(plate)) - area).abs() <= noise + 1e-9
   }
+}
+
+test "the tolerance also limits how far the patches may be from a rising curve" with scenarios {
+  // On every sheet, level 4 reads 76% and level 5 reads 62%. They're pooled at 69% between
+  // the two, and the curve climbs from there, so it misses level 5 by 12.5 points.
+  var black = one_level_dark("black")
+  for edit sheet in black.sheets { sheet.patches[5].density = 0.555 }
+  with_inks([black], () => {
+    result = run_with("")
+    expect result.exit_code == 1
+    expect result.stdout.starts_with(
+      "black: NO NEW CURVE, because its patches don't rise: level 4 is"
+    )
+    expect run_with("--tolerance 12").exit_code == 1
+    expect run_with("--tolerance 13").exit_code == 0
+  })
+}
+
+test "a strip that was read backward is still refused for not rising" with scenarios {
+  backward = "0.22 1.06 0.99 0.91 0.82 0.72 0.62 0.52 0.42 0.32 1.1"
+  with_inks([repeated("black", 10, backward)], () => {
+    expect run_with("").stdout.contains("because its patches don't rise")
+  })
 }

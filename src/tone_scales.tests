@@ -1,8 +1,11 @@
+// Tests of flat strips (rule 9), and of the warning about a gap between patches.
 import random
+import server/scenarios { CommandResult }
 import ./corrections { Ink, InkResult }
 import ./densities { Density, DensityUnits, Patch, Sheet }
-import ./inks { outcome_of }
+import ./inks { dark_strip, outcome_of, repeated, varied }
 import ./outputs
+import ./runs { errors_of, has_old_entries, run_with, with_inks }
 
 // Strips from a press that never falls. `areas` has what each plate value prints, and `usable` the
 // levels that are on all three sheets. The other levels are on one, so screening leaves them out.
@@ -109,4 +112,148 @@ test "on any scale and curve in use, the warning names the widest gap in levels"
       expect warnings.is_empty()
     }
   }
+}
+
+fn flat_strip(tint: Str) -> Text { "0.22 " + "{tint} ".repeat(9) + "1.1" }
+
+test "an ink with no tone scale keeps its curve, and the others are corrected" with scenarios {
+  flat_inks = [("cyan", "0.22"), ("magenta", "1.1"), ("yellow", "0.6")].map(
+    ((name, tint)) => repeated(name, 10, flat_strip(tint))
+  )
+
+  with_inks(flat_inks + [repeated("black", 10, dark_strip)], () => {
+    expected = """
+      cyan: NO NEW CURVE, because its tints barely change from level 0 to level 9
+
+      magenta: NO NEW CURVE, because its tints barely change from level 1 to level 10
+
+      yellow: NO NEW CURVE, because its tints barely change from level 1 to level 9
+
+      black: new curve from 3 sheets
+        tint  level  prints  gain  target   plate  error
+         10%      1    23.7  13.7    21.0  1 -> 1    2.7
+         20%      2    42.5  22.5    39.0  2 -> 2    3.5
+         30%      3    57.5  27.5    54.0  3 -> 3    3.5
+         40%      4    69.3  29.3    66.0  4 -> 4    3.3
+         50%      5    78.8  28.8    76.0  5 -> 5    2.8
+         60%      6    86.3  26.3    84.0  6 -> 6    2.3
+         70%      7    91.7  21.7    90.0  7 -> 7    1.7
+         80%      8    95.6  15.6    94.0  8 -> 8    1.6
+         90%      9    98.5   8.5    98.0  9 -> 9    0.5
+        error now: 2.0 points on average, 3.5 at worst (level 2)
+        expected remaining error: 2.0 points on average, 3.5 at worst (level 2)
+
+      """
+    expect run_with("") == CommandResult { exit_code: 1, stdout: expected }
+    for ink in flat_inks {
+      expect has_old_entries(ink) and errors_of(ink.name).is_blank()
+    }
+  })
+}
+
+// Their only tints are 4.8 and 5.3 points short of solid.
+fn nearly_solid_midtones() -> List<Ink> {
+  [repeated("cyan", 10, "0.22 0.98 1.1"), repeated("black", 10, "0.22 0.97 1.1")]
+}
+
+test "half of the scale has to rise by 5 points, whatever the tolerance" with scenarios {
+  with_inks(nearly_solid_midtones(), () => {
+    for option in ["", "--tolerance 1", "--tolerance 20"] {
+      result = run_with(option)
+      expect result.exit_code == 1
+      expect result.stdout.lines()[..3] == [
+        "cyan: NO NEW CURVE, because its tints barely change from level 5 to level 10",
+        "",
+        "black: new curve from 3 sheets",
+      ]
+    }
+  })
+}
+
+test "solid counts as 100% even when its patches are left out" with scenarios {
+  strip = "0.22 0.5 0.7 0.8 0.85 1 1 1 1 1 1.1"
+  with_inks([varied("k", strip, "1.1", ["1.05", "1.1", "1.15"])], () => {
+    expect run_with("").stdout.lines() == [
+      "k: NO NEW CURVE, because its tints barely change from level 5 to level 10",
+      "  left out: sheet 1, level 10, which read 98.1%",
+      "  left out: sheet 2, level 10, which read 100.0%",
+      "  left out: sheet 3, level 10, which read 101.7%",
+    ]
+  })
+}
+
+test "a rise from paper is measured from the mean of its patches" with scenarios {
+  // The midtone is 5.2 points above their median, and 4.4 above their mean.
+  with_inks([varied("k", "0.22 0.24 1.1", "0.22", ["0.22", "0.22", "0.23"])], () => {
+    expect run_with("").stdout
+      == "k: NO NEW CURVE, because its tints barely change from level 0 to level 5\n"
+  })
+}
+
+test "patches a quarter of the scale apart get a warning, and a fifth apart don't" with scenarios {
+  inks = [
+    repeated("black", 20, "0.22 0.47 0.72 0.95 1.1"),
+    repeated("cyan", 20, "0.22 0.42 0.62 0.82 0.99 1.1"),
+  ]
+
+  with_inks(inks, () => {
+    expected = """
+      black: new curve from 3 sheets
+        tint  level  prints  gain  target     plate  error
+         10%      2    23.1  13.1    21.0    2 -> 2    2.1
+         20%      4    42.5  22.5    39.0    4 -> 4    3.5
+         30%      6    57.4  27.4    54.0    6 -> 6    3.4
+         40%      8    69.4  29.4    66.0    8 -> 7   -2.3
+         50%     10    78.8  28.8    76.0   10 -> 9   -1.5
+         60%     12    86.0  26.0    84.0  12 -> 11   -1.5
+         70%     14    91.7  21.7    90.0  14 -> 13   -0.9
+         80%     16    95.5  15.5    94.0  16 -> 15   -0.3
+         90%     18    98.4   8.4    98.0  18 -> 18    0.4
+        error now: 2.0 points on average, 3.5 at worst (level 5)
+        expected remaining error: 1.5 points on average, 3.5 at worst (level 5)
+        no usable patch between levels 0 and 5, so the error there may be larger
+
+      cyan: new curve from 3 sheets
+        tint  level  prints  gain  target     plate  error
+         10%      2    23.4  13.4    21.0    2 -> 2    2.4
+         20%      4    42.5  22.5    39.0    4 -> 4    3.5
+         30%      6    57.4  27.4    54.0    6 -> 6    3.4
+         40%      8    69.3  29.3    66.0    8 -> 7   -2.2
+         50%     10    78.9  28.9    76.0   10 -> 9   -1.7
+         60%     12    86.3  26.3    84.0  12 -> 11   -1.1
+         70%     14    91.7  21.7    90.0  14 -> 13   -0.9
+         80%     16    95.6  15.6    94.0  16 -> 15   -0.1
+         90%     18    98.3   8.3    98.0  18 -> 18    0.3
+        error now: 2.1 points on average, 3.5 at worst (level 4)
+        expected remaining error: 1.5 points on average, 3.5 at worst (level 4)
+
+      """
+    expect run_with("") == CommandResult { stdout: expected }
+  })
+}
+
+test "the warning comes before the line on the step, and a refused ink has none" with scenarios {
+  with_inks(nearly_solid_midtones(), () => {
+    expected = """
+      cyan: NO NEW CURVE, because its tints barely change from level 5 to level 10
+
+      black: new curve from 3 sheets
+        tint  level  prints  gain  target   plate  error
+         10%      1    27.4  17.4    21.0  1 -> 1    6.4
+         20%      2    52.4  32.4    39.0  2 -> 1  -11.6
+         30%      3    73.3  43.3    54.0  3 -> 2   -1.6
+         40%      4    88.0  48.0    66.0  4 -> 3    7.3
+         50%      5    94.7  44.7    76.0  5 -> 4   12.0
+         60%      6    96.5  36.5    84.0  6 -> 5   10.7
+         70%      7    98.0  28.0    90.0  7 -> 6    6.5
+         80%      8    99.1  19.1    94.0  8 -> 7    4.0
+         90%      9    99.8   9.8    98.0  9 -> 8    1.1
+        error now: 9.8 points on average, 22.0 at worst (level 4)
+        expected remaining error: 5.6 points on average, 12.0 at worst (level 5)
+        no usable patch between levels 0 and 5, so the error there may be larger
+        the step held back 5 entries, so print and measure again with the new curve
+
+      """
+    expect run_with("") == CommandResult { exit_code: 1, stdout: expected }
+  })
 }
