@@ -1,4 +1,5 @@
-import ./inks { correction_for, outcome_of }
+// Tests that a new curve is smooth and reaches the target, and that its forecasts are true.
+import ./inks { correction_for }
 import ./press { Press, linear }
 import ./splines { Knot }
 import ./targets { Aim }
@@ -63,12 +64,6 @@ test "repeated runs with a small step settle on the target" {
   }
 
   expect true_error(press, curve) < 0.7
-}
-
-test "an ink with an unsteady solid is refused" {
-  var sheets = Press { spread: 2.8 }.print(linear(255))
-  sheets[2].patches[20].density = 1.3
-  expect outcome_of(linear(255), sheets).verdict == :refused(:solid_varies(1.08, 1.3))
 }
 
 test "on a press that drops its smallest dots, the lightest tints still print" {

@@ -1,4 +1,8 @@
+// Tests of reading the input files, and that every row counts once (rule 10).
 import random
+import server/scenarios { CommandResult, write_file }
+import ./inks { dark_strip, one_level_dark, repeated, varied }
+import ./runs { run_with, stopped, with_inks }
 
 const two_inks = "ink,level,plate\nblack,0,0\ncyan,1,1\nblack,2,2\ncyan,0,0\nblack,1,0\n"
 
@@ -99,4 +103,38 @@ test "every row is filed once, under just the names and the level that it has" (
   }
 
   expect filed.sorted() == rows.sorted()
+}
+
+test "a row that repeats another still counts" with scenarios {
+  var black = repeated("black", 10, dark_strip)
+  black.sheets[1].patches.grow_by(2, Patch { level: 10, density: 1.25 })
+  with_inks([black], () => {
+    stdout = "black: NO NEW CURVE, because its solid density varies too much, from 1.1 to 1.25\n"
+    expect run_with("") == CommandResult { exit_code: 1, stdout }
+  })
+}
+
+test "sheets whose names differ only in case are different sheets" with scenarios {
+  var black = varied("black", dark_strip, "1.1", ["1.1", "1.1", "1.1", "1.25"])
+  for at, name in ["a", "b", "c", "A"] { black.sheets[at].name = name }
+  with_inks([black], () => {
+    stdout = "black: NO NEW CURVE, because its solid density varies too much, from 1.1 to 1.25\n"
+    expect run_with("") == CommandResult { exit_code: 1, stdout }
+  })
+}
+
+test "a target that falls, or isn't a number, is refused" with scenarios {
+  row: Str = each("60,69", "NaN,80", "60,NaN", "inf,80")
+  with_inks([one_level_dark("black")], () => {
+    write_file("t.csv", "tint,area\n50,70\n{row}\n")
+    expect run_with("--target t.csv")
+      == stopped(2, "t.csv: a target has to rise from 0,0 to 100,100, with no tint twice")
+  })
+}
+
+test "a target that's all but vertical is refused" with scenarios {
+  with_inks([one_level_dark("black")], () => {
+    write_file("t.csv", "tint,area\n1e-320,50\n")
+    expect run_with("--target t.csv").exit_code == 2
+  })
 }

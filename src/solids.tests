@@ -1,4 +1,10 @@
+// Tests that an ink is refused if its solid varies between sheets (rule 5). Where it takes a
+// sheet's tints to show that a solid is smudged, see references.tests.
+import server/scenarios
 import ./densities { Patch }
+import ./inks { one_level_dark, outcome_of }
+import ./press { Press, linear }
+import ./runs { errors_of, plates_of, run_with, with_inks }
 
 // Makes a sheet for each list of solid readings.
 fn sheets_of(readings: [List<Density>]) -> List<Sheet> {
@@ -42,4 +48,42 @@ test "steadiness can't be judged without three sheets that each have a solid" {
   expect steady_solids([], 100, 0.1) fails :too_few_sheets(0, 3)
   expect steady_solids(sheets_of([[0.9], [0.9]]), 100, 0.1) fails :too_few_sheets(2, 3)
   expect steady_solids(sheets_of([[0.9], [], [0.9]]), 100, 0.1) fails :no_solid("2")
+}
+
+test "an ink with an unsteady solid is refused" {
+  var sheets = Press { spread: 2.8 }.print(linear(255))
+  sheets[2].patches[20].density = 1.3
+  expect outcome_of(linear(255), sheets).verdict == :refused(:solid_varies(1.08, 1.3))
+}
+
+test "an unsteady ink keeps its curve, and the others are still corrected" with scenarios {
+  with_inks([one_level_dark("cyan", ["1.2", "1.31", "1.2"]), one_level_dark("black")], () => {
+    result = run_with("")
+    expect result.exit_code == 1
+    expect result.stdout.starts_with(
+      "cyan: NO NEW CURVE, because its solid density varies too much, from 1.2 to 1.31\n"
+    )
+    expect plates_of("cyan") == [0, 1, 2, 3, 4, 5, 6, 7, 8, 9, 10]
+    expect errors_of("cyan").is_blank()
+    expect plates_of("black") == [0, 1, 1, 2, 3, 4, 5, 6, 7, 8, 10]
+    expect run_with("--max-solid-spread 0.11").exit_code == 0
+  })
+}
+
+test "by default, solids may be 0.1 apart and no more" with scenarios {
+  solid: Str = each("1.3", "1.3001")
+  with_inks([one_level_dark("black", ["1.2", solid, "1.2"])], () => {
+    expect run_with("").exit_code == if solid == "1.3" { 0 } else { 1 }
+  })
+}
+
+test "a smudge beside a thin solid doesn't make the ink pass as steady" with scenarios {
+  var black = one_level_dark("black", ["1.2", "1.0", "1.2"])
+  black.sheets[1].patches.push(Patch { level: 10, density: 1.4 })
+  with_inks([black], () => {
+    result = run_with("")
+    expect result.exit_code == 1 and plates_of("black") == linear(10).entries
+    expect result.stdout
+      == "black: NO NEW CURVE, because the solid patches on sheet 2 disagree, at 1 and 1.4\n"
+  })
 }
