@@ -307,6 +307,88 @@ test "if one gray ink isn't good enough, they all get the curves that they would
   })
 }
 
+test "a gray ink that's good enough gets a new curve with one that isn't, and black keeps its own"
+    with scenarios {
+  in_use = Curve([
+    0, 1, 2, 3, 4, 5, 6, 7, 8, 9, 10, 11, 12, 13, 14, 15, 16, 17, 18, 19, 20, 21, 22, 23, 24, 25,
+    26, 27, 28, 29, 30, 31, 32, 33, 34, 34, 35, 36, 37, 38, 39, 40, 41, 42, 43, 43, 44, 45, 46, 47,
+    48, 49, 50, 51, 52, 52, 53, 54, 55, 56, 57, 58, 58, 59, 60, 61, 62, 63, 64, 64, 65, 66, 67, 67,
+    68, 69, 69, 70, 71, 72, 72, 73, 74, 75, 76, 78, 79, 80, 81, 82, 83, 84, 85, 87, 88, 89, 90, 92,
+    94, 96, 100,
+  ])
+
+  inks = [
+    measured("cyan", in_use, [
+      "0.222 0.307 0.391 0.499 0.589 0.691 0.789 0.877 0.95 1.035 1.091",
+      "0.217 0.302 0.395 0.495 0.592 0.688 0.792 0.887 0.952 1.048 1.106",
+      "0.221 0.306 0.394 0.496 0.592 0.693 0.792 0.885 0.949 1.047 1.107",
+    ]),
+    measured("yellow", in_use, [
+      "0.225 0.297 0.381 0.473 0.548 0.647 0.741 0.823 0.909 1.012 1.097",
+      "0.223 0.295 0.381 0.472 0.56 0.65 0.743 0.831 0.907 1.016 1.099",
+      "0.22 0.3 0.378 0.471 0.555 0.649 0.741 0.834 0.914 1.022 1.106",
+    ]),
+    measured("black", in_use, [
+      "0.215 0.309 0.398 0.493 0.596 0.687 0.791 0.879 0.954 1.052 1.116",
+      "0.217 0.305 0.397 0.501 0.591 0.689 0.791 0.884 0.958 1.053 1.108",
+      "0.214 0.304 0.395 0.502 0.591 0.691 0.787 0.883 0.953 1.055 1.111",
+    ]),
+  ]
+
+  stdout = """
+    cyan: new curve from 3 sheets
+      tint  level  prints  gain  target     plate  error
+       10%     10    20.5  10.5    21.0  10 -> 10   -0.5
+       20%     20    37.9  17.9    39.0  20 -> 21    0.6
+       30%     30    54.2  24.2    54.0  30 -> 30    0.2
+       40%     40    66.1  26.1    66.0  39 -> 39    0.1
+       50%     50    76.2  26.2    76.0  48 -> 48    0.2
+       60%     60    84.2  24.2    84.0  57 -> 57    0.2
+       70%     70    90.1  20.1    90.0  65 -> 65    0.1
+       80%     80    93.7  13.7    94.0  72 -> 73    0.2
+       90%     90    97.8   7.8    98.0  83 -> 84    0.0
+      error now: 0.3 points on average, 1.1 at worst (level 19)
+      expected remaining error: 0.3 points on average, 0.9 at worst (level 22)
+
+    yellow: new curve from 3 sheets
+      tint  level  prints  gain  target     plate  error
+       10%     10    18.2   8.2    21.0  10 -> 12    0.7
+       20%     20    35.0  15.0    39.0  20 -> 22   -0.8
+       30%     30    50.3  20.3    54.0  30 -> 33    0.3
+       40%     40    61.6  21.6    66.0  39 -> 43    0.4
+       50%     50    72.0  22.0    76.0  48 -> 52   -0.1
+       60%     60    80.4  20.4    84.0  57 -> 61   -0.3
+       70%     70    86.8  16.8    90.0  65 -> 69   -0.3
+       80%     80    91.6  11.6    94.0  72 -> 77    0.3
+       90%     90    96.7   6.7    98.0  83 -> 87   -0.2
+      error now: 3.0 points on average, 4.9 at worst (level 45)
+      expected remaining error: 0.3 points on average, 0.8 at worst (level 9)
+
+    black: keeps its curve, good enough on 3 sheets
+      tint  level  prints  gain  target     plate  error
+       10%     10    21.6  11.6    21.0  10 -> 10    0.6
+       20%     20    39.1  19.1    39.0  20 -> 20    0.1
+       30%     30    54.9  24.9    54.0  30 -> 30    0.9
+       40%     40    66.5  26.5    66.0  39 -> 39    0.5
+       50%     50    76.1  26.1    76.0  48 -> 48    0.1
+       60%     60    84.0  24.0    84.0  57 -> 57    0.0
+       70%     70    89.9  19.9    90.0  65 -> 65   -0.1
+       80%     80    93.7  13.7    94.0  72 -> 72   -0.3
+       90%     90    97.9   7.9    98.0  83 -> 83   -0.1
+      error now: 0.3 points on average, 1.2 at worst (level 34)
+
+    gray (cyan, yellow): in balance with the new curves
+      spread now: 4.6 points at worst (level 40), cyan over yellow
+      expected spread: 1.7 points at worst (level 22), yellow over cyan
+
+    """
+
+  with_inks(inks, () => {
+    expect run_with("--gray cyan,yellow --good-enough 2.5") == CommandResult { stdout }
+    expect inks.map(has_old_entries) == [false, false, true]
+  })
+}
+
 test "an ink that isn't gray keeps its curve while the gray inks get new ones" with scenarios {
   inks = two_close_and_one_dark()
   with_inks(inks, () => {

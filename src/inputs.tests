@@ -105,6 +105,72 @@ test "every row is filed once, under just the names and the level that it has" (
   expect filed.sorted() == rows.sorted()
 }
 
+test "a spreadsheet's readings are corrected, with an earlier table as the curves" with scenarios {
+  readings = """
+    \u{feff}Density, Level ,Note,INK,Sheet
+    1.105, 20,,black,1
+    1.104, 20,,black,2
+    1.098, 20,,black,3
+    1.075, 18,,black,1
+    1.072, 18,"wet, so read late",black,2
+    1.064, 18,,black,3
+    1.01, 16,,black,1
+    1.002, 16,,black,2
+    1.005, 16,,black,3
+
+    0.92, 14,,black,1
+    0.913, 14,,black,2
+    0.913, 14,,black,3
+    0.806, 12,,black,1
+    0.805, 12,,black,2
+    0.808, 12,,black,3
+    0.685, 10,,black,1
+    0.686, 10,,black,2
+    0.689, 10,,black,3
+    0.572, 8,,black,1
+    0.575, 8,,black,2
+    0.57, 8,,black,3
+    0.466, 6,,black,1
+    0.472, 6,,black,2
+    0.471, 6,,black,3
+    0.363, 4,,black,1
+    0.363, 4,,black,2
+    0.36, 4,,black,3
+    0.308, 2,,black,1
+    0.32, 2,,black,2
+    0.313, 2,,black,3
+    0.22, 0,,black,1
+    0.225, 0,,black,2
+    0.22, 0,,black,3
+
+    """
+
+  plates = [0, 1, 2, 3, 3, 4, 5, 6, 7, 8, 9, 10, 11, 12, 13, 14, 15, 16, 17, 18, 20]
+  table_rows = List.filled_by(plates.size, level => "black,{level},{plates[level]},\n")
+  stdout = """
+    black: new curve from 3 sheets
+      tint  level  prints  gain  target     plate  error
+       10%      2    22.0  12.0    21.0    2 -> 2    1.0
+       20%      4    31.8  11.8    39.0    3 -> 4    2.4
+       30%      6    50.1  20.1    54.0    5 -> 6    3.3
+       40%      8    63.8  23.8    66.0    7 -> 7   -2.2
+       50%     10    75.7  25.7    76.0    9 -> 9   -0.3
+       60%     12    85.2  25.2    84.0  11 -> 11    1.2
+       70%     14    91.8  21.8    90.0  13 -> 12   -1.2
+       80%     16    96.2  16.2    94.0  15 -> 14    0.3
+       90%     18    98.8   8.8    98.0  17 -> 16   -0.2
+      error now: 1.8 points on average, 7.2 at worst (level 4)
+      expected remaining error: 1.1 points on average, 3.3 at worst (level 6)
+
+    """
+
+  with_inks([], () => {
+    write_file("c.csv", "ink,level,plate,expected_error\n" + table_rows.join(""))
+    write_file("r.csv", readings.replace("\n", "\r\n"))
+    expect run_with("") == CommandResult { stdout }
+  })
+}
+
 test "a row that repeats another still counts" with scenarios {
   var black = repeated("black", 10, dark_strip)
   black.sheets[1].patches.grow_by(2, Patch { level: 10, density: 1.25 })

@@ -1,10 +1,10 @@
 // Tests of the command as a whole, on a simulated machine: its options and exit codes, the written
 // table (rules 1 to 4) and its files (rule 7). Each other rule is tested beside its own module.
 import random
-import server/scenarios { check_all_or_nothing, read_file, run_command, write_file }
+import server/scenarios { CommandResult, check_all_or_nothing, read_file, run_command, write_file }
 import ./curves { Curve }
 import ./densities { Patch, Sheet }
-import ./inks { MaxStep, one_level_dark }
+import ./inks { MaxStep, dark_strip, measured, one_level_dark, repeated }
 import ./press { Press, linear }
 import ./runs { command, errors_of, levels_of, plates_of, run_with, stopped, with_inks, write_inks }
 
@@ -51,6 +51,33 @@ test "bad input or a bad option writes no table" with scenarios {
   })
 }
 
+// Checks that a run stops with `message`, writes no table, and leaves its inputs as they were.
+fn expect_no_change(arguments: Str, message: Str) {
+  files = ["c.csv", "r.csv", "t.csv"]
+  contents = files.map(file => read_file(file))
+  expect run_command(arguments) == stopped(2, message)
+  expect files.map(file => read_file(file)) == contents and read_file("o.csv") is none
+}
+
+test "a run that stops writes no table, and leaves its inputs as they were" with scenarios {
+  with_inks([repeated("black", 10, dark_strip)], () => {
+    expect_no_change(
+      "r.csv --curves c.csv --out ./c.csv",
+      "c.csv: --out would overwrite this input",
+    )
+
+    write_file("t.csv", "tint,area\n40,66\n60,64\n")
+    expect_no_change(
+      "{command} --target t.csv",
+      "t.csv: a target has to rise from 0,0 to 100,100, with no tint twice",
+    )
+
+    straight = read_file("c.csv") else panic("it was written")
+    write_file("c.csv", straight.replace("black,6,6", "black,6,4"))
+    expect_no_change(command, "c.csv: the curve for black is wrong: it decreases at level 6")
+  })
+}
+
 test "a table that can't be saved isn't reported as made" with scenarios {
   with_inks([one_level_dark("black")], () => {
     expect run_command("r.csv -c c.csv -o missing/o.csv")
@@ -88,6 +115,43 @@ test "the default step is 5% of each ink's own scale, rounded up" with scenarios
     for (solid, step) in steps { expect largest_move("k{solid}") == step }
     expect run_with("--max-step 3").exit_code == 0
     for (solid, _) in steps { expect largest_move("k{solid}") == 3 }
+  })
+}
+
+test "wider limits let in solids and a tint that the defaults wouldn't" with scenarios {
+  var black = measured("black", linear(255), [
+    "0.222 0.324 0.428 0.541 0.65 0.76 0.862 0.952 1.014 1.036 1.039",
+    "0.223 0.322 0.431 0.549 0.724 0.795 0.901 0.998 1.066 1.093 1.098",
+    "0.217 0.33 0.448 0.56 0.688 0.821 0.941 1.05 1.123 1.161 1.165",
+    "0.213 0.321 0.436 0.561 0.678 0.795 0.916 0.807 1.079 1.11 1.117",
+  ])
+
+  // These patches are at the level that's nearest to each tenth of the scale.
+  for edit sheet in black.sheets {
+    for step, edit patch in sheet.patches { patch.level = (255 * step + 5) / 10 }
+  }
+
+  stdout = """
+    black: new curve from 4 sheets
+      tint  level  prints  gain  target       plate  error
+       10%     26    24.8  14.6    21.4    26 -> 22   -0.1
+       20%     51    45.2  25.2    39.0    51 -> 43    0.2
+       30%     77    61.7  31.5    54.3    77 -> 65    0.2
+       40%    102    75.6  35.6    66.0   102 -> 89    2.9
+       50%    128    84.3  34.1    76.2  128 -> 115    4.2
+       60%    153    91.3  31.3    84.0  153 -> 140    3.9
+       70%    179    96.1  25.9    90.1  179 -> 166    3.9
+       80%    204    98.8  18.8    94.0  204 -> 191    3.6
+       90%    230    99.8   9.6    98.1  230 -> 217    1.4
+      error now: 5.5 points on average, 9.6 at worst (level 101)
+      expected remaining error: 2.1 points on average, 4.3 at worst (level 119)
+      the step held back 171 entries, so print and measure again with the new curve
+      left out: sheet 4, level 179, which read 84.9%
+
+    """
+
+  with_inks([black], () => {
+    expect run_with("--max-solid-spread 0.15 --tolerance 8") == CommandResult { stdout }
   })
 }
 

@@ -2,7 +2,7 @@
 import server/scenarios { CommandResult, read_file, run_command }
 import ./corrections { Ink }
 import ./densities { Patch }
-import ./inks { measured, one_level_dark }
+import ./inks { dark_strip, measured, one_level_dark, repeated, varied }
 import ./inputs
 import ./press { linear }
 import ./runs { has_old_entries, run_with, with_inks, write_inks }
@@ -78,6 +78,45 @@ test "each refusal says what to look at, and keeps the curve in use" with scenar
     write_inks([no_shadows])
     expect run_with("").stdout
       == "black: NO NEW CURVE, because it has no usable patch between plate values 9 and 20\n"
+  })
+}
+
+test "each refused ink has its own reason, and its old entries in the table" with scenarios {
+  var split = varied("split", dark_strip, "1.1", ["1.1", "0.95", "1.1"])
+  split.sheets[1].patches.push(Patch { level: 10, density: 1.25 })
+  inks = [
+    repeated("two", 10, dark_strip, sheets: 2),
+    varied("open", dark_strip, "1.1", ["1.1", "-", "1.1"]),
+    split,
+    repeated("faint", 10, "0.22 0.27 0.31"),
+    repeated("bare", 10, dark_strip.replace("0.22", "-")),
+    repeated("sparse", 10, "0.22 0.32 0.42 0.52 0.62 - - - - - 1.1"),
+    repeated("backward", 10, "0.22 1.06 0.99 0.91 0.82 0.72 0.62 0.52 0.42 0.32 1.1"),
+    Ink { name: "unread", in_use: linear(10) },
+  ]
+
+  stdout = """
+    two: NO NEW CURVE, because it was measured on 2 sheets, and 3 are needed
+
+    open: NO NEW CURVE, because sheet 2 has no solid patch
+
+    split: NO NEW CURVE, because the solid patches on sheet 2 disagree, at 0.95 and 1.25
+
+    faint: NO NEW CURVE, because the solid on sheet 1 is too faint to tell from paper
+
+    bare: NO NEW CURVE, because it has too few paper patches that agree
+
+    sparse: NO NEW CURVE, because it has no usable patch between plate values 4 and 10
+
+    backward: NO NEW CURVE, because its patches don't rise: level 1 is 74.8 points off the fitted curve
+
+    unread: NO NEW CURVE, because it was measured on 0 sheets, and 3 are needed
+
+    """
+
+  with_inks(inks, () => {
+    expect run_with("") == CommandResult { exit_code: 1, stdout }
+    expect inks.all(has_old_entries)
   })
 }
 

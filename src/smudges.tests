@@ -3,7 +3,9 @@
 import server/scenarios { CommandResult }
 import ./corrections { Ink }
 import ./densities { DensityUnits, Patch, Sheet }
-import ./inks { SheetCount, correction_for, dark_strip, expect_alike, named_in, outcome_of, varied }
+import ./inks {
+  SheetCount, correction_for, dark_strip, expect_alike, named_in, outcome_of, repeated, varied,
+}
 import ./press { Press, identical_sheets, linear }
 import ./references
 import ./runs { plates_of, run_with, with_inks, write_inks }
@@ -173,6 +175,56 @@ test "a smudge doesn't confirm itself at a level that no other sheet has" {
   smudged = outcome_of(linear(255), sheets)
   expect named_in(smudged) == [("2", 38), ("2", 38)]
   expect smudged.verdict == :corrected(clean)
+}
+
+test "uneven inking isn't named, but each smudge is, however often it was measured" with scenarios {
+  var cyan = repeated("cyan", 100, "0.22 0.31 0.41 0.51 0.62 0.73 0.84 0.94 1.02 1.08 1.07")
+  for edit sheet in cyan.sheets { sheet.patches.push(Patch { level: 100, density: 1.13 }) }
+
+  var magenta = repeated("magenta", 100, dark_strip)
+  magenta.sheets[0].patches.push(Patch { level: 25, density: 0.47 })
+  magenta.sheets[1].patches[0].density = 0.3
+  magenta.sheets[2].patches[4].density = 0.72
+  magenta.sheets[2].patches.grow_by(2, Patch { level: 40, density: 0.72 })
+
+  stdout = """
+    cyan: new curve from 3 sheets
+      tint  level  prints  gain  target     plate  error
+       10%     10    21.6  11.6    21.0  10 -> 10    0.6
+       20%     20    40.8  20.8    39.0  20 -> 19    0.1
+       30%     30    56.1  26.1    54.0  30 -> 28   -0.7
+       40%     40    69.3  29.3    66.0  40 -> 37   -0.3
+       50%     50    79.6  29.6    76.0  50 -> 46   -0.2
+       60%     60    87.6  27.6    84.0  60 -> 55   -0.1
+       70%     70    93.2  23.2    90.0  70 -> 65    0.7
+       80%     80    96.9  16.9    94.0  80 -> 75    1.3
+       90%     90    99.3   9.3    98.0  90 -> 85    0.3
+      error now: 2.2 points on average, 3.6 at worst (level 54)
+      expected remaining error: 0.4 points on average, 1.3 at worst (level 79)
+      the step held back 28 entries, so print and measure again with the new curve
+
+    magenta: new curve from 3 sheets
+      tint  level  prints  gain  target     plate  error
+       10%     10    23.7  13.7    21.0   10 -> 9    0.6
+       20%     20    42.5  22.5    39.0  20 -> 18    0.1
+       30%     30    57.5  27.5    54.0  30 -> 27   -0.7
+       40%     40    69.3  29.3    66.0  40 -> 37    0.1
+       50%     50    78.8  28.8    76.0  50 -> 47    0.2
+       60%     60    86.3  26.3    84.0  60 -> 57    0.2
+       70%     70    91.7  21.7    90.0  70 -> 66   -0.3
+       80%     80    95.6  15.6    94.0  80 -> 76    0.2
+       90%     90    98.5   8.5    98.0  90 -> 88    0.1
+      error now: 2.2 points on average, 3.5 at worst (level 23)
+      expected remaining error: 0.3 points on average, 1.1 at worst (level 4)
+      left out: sheet 2, level 0, which read 19.4%
+      left out: sheet 1, level 25, which read 50.4%
+      left out: sheet 3, level 40, which read 78.8%
+      left out: sheet 3, level 40, which read 78.8%
+      left out: sheet 3, level 40, which read 78.8%
+
+    """
+
+  with_inks([cyan, magenta], () => { expect run_with("") == CommandResult { stdout } })
 }
 
 // In hundredths of density.
