@@ -110,7 +110,7 @@ pub fn steady_references(ink: Ink, limits: Limits) -> References {
   chosen = references.choose(ink.sheets, sheet_solids, solid_level, limits.tolerance)
 
   // A smudge can pull a thin or heavy sheet's median within the limit, until its tints show it up.
-  solids.check_spread(chosen.solids.map(solid => solid.halfway()), limits.max_solid_spread)
+  solids.check_spread(chosen.solids, limits.max_solid_spread)
   chosen
 }
 

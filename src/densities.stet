@@ -88,6 +88,15 @@ pub fn median(densities: [Density]) -> Density? {
   (try MiddlePair.of(densities)).halfway()
 }
 
+// What stands for 100% on a sheet. `is_rounded_down` says that it's really half of the last place
+// darker than `density`, as the median of two readings can be.
+pub data Solid { density: Density, is_rounded_down: Bool = false }
+
+pub fn Solid.median_of(readings: [Density]) -> Solid? {
+  pair = try MiddlePair.of(readings)
+  Solid { density: pair.halfway(), is_rounded_down: pair.gap().units % 2 == 1 }
+}
+
 // The apparent dot area of a tint, in percent, by the Murray-Davies equation. Noise can put it a
 // little outside 0 to 100, and it's left there so that averages aren't biased.
 pub fn dot_area(tint: Density, paper: Density, solid: Density) -> F64 {

@@ -28,3 +28,9 @@ test "a sheet's density at a level ignores its other levels" {
   expect sheet.density_at(40) == 0.5
   expect sheet.density_at(0) is none
 }
+
+test "a solid knows whether its median was rounded down" {
+  expect Solid.median_of([]) is none
+  expect Solid.median_of([1.1, 1.1002]) == Solid { density: 1.1001 }
+  expect Solid.median_of([1.1, 1.1003]) == Solid { density: 1.1001, is_rounded_down: true }
+}

@@ -15,7 +15,7 @@ fn sheet_of(name: Str, readings: [(Int, Density)]) -> Sheet {
 }
 
 fn samples_of(sheets: [Sheet], solids: [Density]) -> List<Sample> {
-  responses.samples(sheets, choose(sheets, solids, 100, 5.0), 100)
+  responses.samples(sheets, choose(sheets, solids.map(density => Solid { density }), 100, 5.0), 100)
 }
 
 // The area of the first sheet's last patch.
@@ -422,7 +422,7 @@ test "solids that differ in the same way on every sheet pass, though the tints a
 // Whether one patch, and no other, is beyond the tolerance when each sheet has its own solid.
 fn is_only_smudge(sheets: [Sheet], at: Int, level: Int) -> Bool {
   own = solids.steady_solids(sheets, 20, 1)
-  against = References { ..choose(sheets, own, 20, 5.0), solids: own.map(exactly) }
+  against = References { ..choose(sheets, own, 20, 5.0), solids: own }
   left_out = smudges.screen(responses.samples(sheets, against, 20), 5.0).left_out
   left_out.map(sample => (sample.sheet, sample.level)) == [(sheets[at].name, level)]
 }

@@ -24,7 +24,7 @@ pub fn samples(sheets: [Sheet], against: References, solid_level: Int) -> List<S
       tone = if patch.level == solid_level {
         Tone.of_solid(patch.density, against.paper, against.solids[at])
       } else {
-        Tone.of(patch.density, against.paper, against.solids[at].halfway())
+        Tone.of(patch.density, against.paper, against.solids[at])
       }
 
       found.push(Sample { sheet: sheet.name, level: patch.level, tone })

@@ -1,5 +1,5 @@
 // Screens out smudges, by comparing the readings of each level with one another.
-import ./densities { Density, MiddlePair }
+import ./densities { Density, Solid }
 import ./rounding { exceeds }
 import ./votes
 
@@ -8,23 +8,23 @@ import ./votes
 // one in the highlights hardly changes the depth.
 pub data Tone { area: F64, depth: F64 }
 
-pub fn Tone.of(density: Density, paper: Density, solid: Density) -> Tone {
-  require paper < solid
+pub fn Tone.of(density: Density, paper: Density, solid: Solid) -> Tone {
+  require paper < solid.density
 
   Tone {
-    area: densities.dot_area(density, paper, solid),
-    depth: 100.0 * F64((density - paper).units) / F64((solid - paper).units),
+    area: densities.dot_area(density, paper, solid.density),
+    depth: 100.0 * F64((density - paper).units) / F64((solid.density - paper).units),
   }
 }
 
 // A solid patch's depth is taken from the exact median. Rounding that down would favor a light
 // patch over a dark one that's just as far out.
-pub fn Tone.of_solid(density: Density, paper: Density, solid: MiddlePair) -> Tone {
-  require paper < solid.halfway()
+pub fn Tone.of_solid(density: Density, paper: Density, solid: Solid) -> Tone {
+  require paper < solid.density
 
-  contrast = F64((solid.lighter - paper).units + (solid.darker - paper).units) / 2.0
+  contrast = F64((solid.density - paper).units) + if solid.is_rounded_down { 0.5 } else { 0.0 }
   Tone {
-    area: densities.dot_area(density, paper, solid.halfway()),
+    area: densities.dot_area(density, paper, solid.density),
     depth: 100.0 * F64((density - paper).units) / contrast,
   }
 }

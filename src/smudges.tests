@@ -469,7 +469,7 @@ test "when the sheets split evenly on the paper, tints are measured from halfway
     patches: [Patch { level: 0, density: DensityUnits.units(papers[at]) }],
   })
 
-  solid: Density = DensityUnits.units(6000 + 1000 * contrast)
+  solid = Solid { density: DensityUnits.units(6000 + 1000 * contrast) }
   expect references.clean_paper(sheets, List.filled(4, solid), 5.0)
     == DensityUnits.units((first + 2 * second) / 2)
 }

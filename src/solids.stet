@@ -1,6 +1,6 @@
 // Decides whether the press held an ink steady. If it didn't, a curve would correct for the inking
 // of the moment, and not for dot gain.
-import ./densities { Density, DensityUnits, Sheet }
+import ./densities { DensityUnits, Sheet, Solid }
 import ./refusals { Refusal }
 
 // With fewer, there's no majority to tell a smudge from a clean patch.
@@ -96,7 +96,7 @@ pub proof fn steadiness_follows_the_patches(
 
 // Returns each sheet's solid density. An odd sheet is never dropped as a smudge here, since that
 // would hide the variation that this looks for.
-pub fn steady_solids(sheets: [Sheet], solid_level: Int, max_spread: DensityUnits) -> List<Density> {
+pub fn steady_solids(sheets: [Sheet], solid_level: Int, max_spread: DensityUnits) -> List<Solid> {
   claim succeeds
     == (sheets.size >= 3
       and is_steady(sheets, solid_level, max_spread)
@@ -104,13 +104,14 @@ pub fn steady_solids(sheets: [Sheet], solid_level: Int, max_spread: DensityUnits
   claim if succeeds { have_close_solids(sheets, solid_level, max_spread) }
   claim if succeeds { result.size == sheets.size }
   claim if succeeds {
-    every at, sheet in sheets { sheet.has_median(solid_level, result[at]) }
+    every at, sheet in sheets { sheet.has_median(solid_level, result[at].density) }
   }
 
   if sheets.size < min_sheets { fail Refusal.too_few_sheets(sheets.size, min_sheets) }
-  var solids = List<Density>()
+  var solids = List<Solid>()
   for sheet in sheets {
-    solids.push(sheet.density_at(solid_level) else fail Refusal.no_solid(sheet.name))
+    density = sheet.density_at(solid_level) else fail Refusal.no_solid(sheet.name)
+    solids.push(Solid { density })
   }
 
   check_spread(solids, max_spread)
@@ -119,8 +120,9 @@ pub fn steady_solids(sheets: [Sheet], solid_level: Int, max_spread: DensityUnits
 }
 
 // `solids` has one for each sheet.
-pub fn check_spread(solids: [Density], max_spread: DensityUnits) {
-  (some(lightest), some(darkest)) = (solids.min(), solids.max()) else panic("there are sheets")
+pub fn check_spread(solids: [Solid], max_spread: DensityUnits) {
+  all = solids.map(solid => solid.density)
+  (some(lightest), some(darkest)) = (all.min(), all.max()) else panic("there are sheets")
   if darkest - lightest > max_spread { fail Refusal.solid_varies(lightest, darkest) }
 }
 
