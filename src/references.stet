@@ -2,7 +2,7 @@
 // that's measured against it, so it has to be found before the tints are screened.
 import ./densities { Density, DensityUnits, Sheet, Solid }
 import ./refusals { Refusal }
-import ./rounding { exceeds }
+import ./rounding { are_equal, exceeds }
 import ./smudges { Sample, Tolerance, Tone }
 import ./votes
 
@@ -34,7 +34,8 @@ pub fn choose(
     fail Refusal.faint_solid(sheets[at].name)
   }
 
-  References { paper, solids: clean_solids(sheets, solids, solid_level, paper, tolerance) }
+  judge = Judge { sheets, solid_level, paper, tolerance }
+  References { paper, solids: judge.clean_solids(solids) }
 }
 
 // A paper patch, and the solid of its sheet.
@@ -70,89 +71,121 @@ fn median_paper(patches: [PaperPatch]) -> Density {
   DensityUnits.units(units.floor().to_int() else panic("it's between two densities"))
 }
 
-// Returns the solid to measure each sheet's tints against. That's its own, from `solids`, unless
-// it's smudged. A solid that's unlike the other sheets' may also be heavier or lighter inking, but
-// inking shifts the tints along with it and a smudge doesn't, so the sheet's tints decide.
-fn clean_solids(
-  sheets: [Sheet],
-  solids: [Solid],
-  solid_level: Int,
-  paper: Density,
-  tolerance: Tolerance,
-) -> List<Solid> {
-  require solids.size == sheets.size and solids.all(solid => solid.density > paper)
+// Tells smudged solids from inking, on one ink's sheets. A solid that's unlike the other sheets'
+// may be either, but inking shifts the tints along with it and a smudge doesn't, so the tints
+// decide.
+type Judge { sheets: [Sheet], solid_level: Int, paper: Density, tolerance: Tolerance }
 
-  scale = Scale { paper, tolerance }
-  medians = solids.map(solid => solid.density)
-  middle = Solid.median_of(medians) else return []
-  usual = scale.median_near(medians, middle)
-  patches = sheets.map(sheet => sheet.densities_at(solid_level))
-  narrowest = patches.map(own => width_of(own)).min() else panic("there are sheets")
-  var chosen = copy solids
-  var undecided = List<(Int, List<Solid>)>()
-  for at, own in patches {
-    others = scale.stand_ins(own, usual, narrowest).filter(other => other.density != medians[at])
-    if not others.is_empty() { undecided.push((at, others)) }
-  }
+// The sheet at `at` may have a smudged solid, and these could take its place.
+type Doubt { at: Int, stand_ins: List<Solid> }
+
+// Each sheet's solid, and the doubts that the tints couldn't settle.
+type Ruling { solids: List<Solid>, ties: List<Doubt> = [] }
+
+// Returns the solid to measure each sheet's tints against. That's its own, unless it's smudged.
+fn Judge.clean_solids(self, own: [Solid]) -> List<Solid> {
+  require own.size == @sheets.size and own.all(solid => solid.density > @paper)
+
+  first = @settle(@doubts(own), own)
 
   // One smudged solid can get its sheet's tints set aside, and leave their median halfway between
   // a second one's and a clean sheet's. So a sheet that ties is judged again without the first.
-  for _ in 0..2 {
-    if undecided.is_empty() { break }
-    tints = scale.usual_tints(sheets, chosen, solid_level)
-    for (at, others) in replace(edit undecided, []) {
-      gains = others.map(other => scale.improvement(sheets[at], tints, other, solids[at]))
-      best = gains.find_max_by(gained => gained) else panic("it has a stand-in")
-      if exceeds(gains[best], 0.0) { chosen[at] = others[best] }
-      if not exceeds(gains[best].abs(), 0.0) { undecided.push((at, others)) }
-    }
+  @settle(first.ties, first.solids).solids
+}
+
+fn Judge.doubts(self, own: [Solid]) -> List<Doubt> {
+  usual = @usual_solid(own)
+  patches = @sheets.map(sheet => sheet.densities_at(@solid_level))
+  smallest_range = patches.map(range_of).min() else panic("there are sheets")
+
+  var doubts = List<Doubt>()
+  for at, solid in own {
+    stand_ins =
+      @stand_ins(patches[at], usual, smallest_range).filter(other => other.density != solid.density)
+
+    if not stand_ins.is_empty() { doubts.push(Doubt { at, stand_ins }) }
   }
 
-  chosen
+  doubts
 }
 
-fn width_of(patches: [Density]) -> DensityUnits {
-  (some(lightest), some(darkest)) = (patches.min(), patches.max()) else return 0
-  darkest - lightest
+// Gives each sheet that's in doubt the stand-in that fits its tints best, if that fits them better
+// than the one it has in `solids`.
+fn Judge.settle(self, doubts: [Doubt], solids: [Solid]) -> Ruling {
+  var ruling = Ruling { solids }
+  if doubts.is_empty() { return ruling }
+
+  tints = @usual_tints(solids)
+  for doubt in doubts {
+    at = doubt.at
+    gains = doubt.stand_ins.map(other => @improvement(@sheets[at], tints, other, solids[at]))
+    best = gains.find_max_by(gained => gained) else panic("it has a stand-in")
+    if exceeds(gains[best], 0.0) { ruling.solids[at] = doubt.stand_ins[best] }
+    if are_equal(gains[best], 0.0) { ruling.ties.push(doubt) }
+  }
+
+  ruling
 }
 
-// What it takes to tell whether two readings agree, given a solid.
-type Scale { paper: Density, tolerance: Tolerance }
+// The median of the sheets' solids that agree.
+fn Judge.usual_solid(self, own: [Solid]) -> Solid {
+  medians = own.map(solid => solid.density)
+  @median_near(medians, Solid.median_of(medians) else panic("there are sheets"))
+}
 
-fn Scale.is_near(self, reading: Density, solid: Solid) -> Bool {
+fn Judge.is_near(self, reading: Density, solid: Solid) -> Bool {
   distance = Tone.of_solid(reading, @paper, solid).distance(Tone { area: 100.0, depth: 100.0 })
   not exceeds(distance, @tolerance)
 }
 
 // The median of the readings that are near `solid`, or `solid` itself if none are.
-fn Scale.median_near(self, readings: [Density], solid: Solid) -> Solid {
+fn Judge.median_near(self, readings: [Density], solid: Solid) -> Solid {
   Solid.median_of(readings.filter(reading => @is_near(reading, solid))) else solid
 }
 
-// What a sheet's solid might really be, if some of its solid patches are smudged. `narrowest` is
-// the smallest distance from lightest patch to darkest on any sheet.
-fn Scale.stand_ins(self, patches: [Density], usual: Solid, narrowest: DensityUnits) -> List<Solid> {
+// What a sheet's solid might really be, if some of its solid patches are smudged. `smallest_range`
+// is the least `range_of` of any sheet's.
+fn Judge.stand_ins(
+  self,
+  patches: [Density],
+  usual: Solid,
+  smallest_range: DensityUnits,
+) -> List<Solid> {
   (some(lightest), some(darkest)) = (patches.min(), patches.max()) else return []
   ends = [lightest, darkest]
     .filter(end => end - @paper >= min_contrast)
     .map(density => Solid { density })
-  disagree = ends.any(end => not patches.all(patch => @is_near(patch, end)))
 
-  // The clean patch needn't be the one that's like the other sheets'. But patches that differ about
-  // as much on every sheet are uneven inking across the press, and noise mustn't choose among them.
-  if disagree and darkest - lightest > narrowest + narrowest {
+  // The clean patch needn't be the one that's like the other sheets'.
+  disagree = ends.any(end => not patches.all(patch => @is_near(patch, end)))
+  if disagree and not is_uneven_inking(darkest - lightest, smallest_range) {
     return ([usual] + ends).map(solid => @median_near(patches, solid))
   }
 
   if patches.any(patch => @is_near(patch, usual)) { [] } else { [usual] }
 }
 
-// The clean median of each tint level, with each sheet measured against its own solid.
-fn Scale.usual_tints(self, sheets: [Sheet], solids: [Solid], solid_level: Int) -> Map<Int, Tone> {
+// From the lightest patch to the darkest.
+fn range_of(patches: [Density]) -> DensityUnits {
+  (some(lightest), some(darkest)) = (patches.min(), patches.max()) else return 0
+  darkest - lightest
+}
+
+// Uneven inking across the press sets the solid patches about as far apart on every sheet, and a
+// smudge only on its own. The tints mustn't choose among uneven patches: noise would send one sheet
+// to its light patch and another to its dark one, and get a steady ink refused. Noise also keeps
+// the ranges from being equal, so a range only points to a smudge if it's over twice the smallest,
+// where more of it is the sheet's own than is common to them all.
+fn is_uneven_inking(range: DensityUnits, smallest_range: DensityUnits) -> Bool {
+  range <= smallest_range + smallest_range
+}
+
+// The clean median of each tint level, with each sheet measured against its one of `solids`.
+fn Judge.usual_tints(self, solids: [Solid]) -> Map<Int, Tone> {
   var by_level = Map<Int, List<Sample>>()
-  for at, sheet in sheets {
+  for at, sheet in @sheets {
     for patch in sheet.patches {
-      if 0 < patch.level < solid_level {
+      if 0 < patch.level < @solid_level {
         tone = Tone.of(patch.density, @paper, solids[at])
         sample = Sample { sheet: sheet.name, level: patch.level, tone }
         by_level.get_or_insert(patch.level, []).push(sample)
@@ -169,7 +202,7 @@ type Say { level: Int, gained: F64, is_odd: Bool }
 
 // How much nearer a sheet's dot areas are to `tints` in all against `other` than against `own`. A
 // tint that's odd either way is a smudge itself, and has no say. A level's readings share its say.
-fn Scale.improvement(self, sheet: Sheet, tints: Map<Int, Tone>, other: Solid, own: Solid) -> F64 {
+fn Judge.improvement(self, sheet: Sheet, tints: Map<Int, Tone>, other: Solid, own: Solid) -> F64 {
   var says = List<Say>()
   for patch in sheet.patches {
     usual = tints.get(patch.level) else continue

@@ -127,15 +127,15 @@ pub fn check_spread(solids: [Solid], max_spread: DensityUnits) {
 }
 
 // Halfway between a thin solid and a smudged one, a sheet's median can match another sheet's,
-// though both patches are more than `max_spread` from it. Patches that differ in the same way on
-// every sheet are uneven inking across the press, and not variation between sheets.
+// though both patches are more than `max_spread` from it, and so over twice that from each other.
+// A gap that every sheet has is uneven inking across the press, and doesn't count toward that.
 fn check_for_split_solid(sheets: [Sheet], solid_level: Int, max_spread: DensityUnits) {
   claim succeeds == has_no_split_solid(sheets, solid_level, max_spread)
 
   pairs = sheets.map(sheet => sheet.middle_pair(solid_level) else panic("each sheet has a solid"))
-  narrowest = pairs.map(pair => pair.gap()).min() else panic("there are sheets")
+  smallest_gap = pairs.map(pair => pair.gap()).min() else panic("there are sheets")
   for at, pair in pairs {
-    if pair.gap() - narrowest > max_spread + max_spread {
+    if pair.gap() - smallest_gap > max_spread + max_spread {
       fail Refusal.split_solid(sheets[at].name, pair.lighter, pair.darker)
     }
   }
