@@ -74,7 +74,7 @@ pub fn correct(ink: Ink, target: Target, limits: Limits) -> Outcome {
 
   claim result.verdict is not :kept(_)
   claim if result.verdict is not :refused(_) {
-    steady_references(ink, limits).are_within(limits.max_solid_spread)
+    solids.are_within(ink.references(limits).solids, limits.max_solid_spread)
   }
 
   // The levels that survive screening have to show a tone scale.
@@ -97,21 +97,18 @@ pub fn correct(ink: Ink, target: Target, limits: Limits) -> Outcome {
   Outcome { verdict: :corrected(correction), left_out: screened.left_out }
 }
 
-fn steady_samples(ink: Ink, limits: Limits) -> List<Sample> {
-  responses.samples(ink.sheets, steady_references(ink, limits), ink.in_use.solid_level())
+// The paper and the solids that the ink's sheets are measured against.
+pub fn Ink.references(self, limits: Limits) -> References {
+  solids.steady_references(
+    @sheets,
+    @in_use.solid_level(),
+    limits.max_solid_spread,
+    limits.tolerance,
+  )
 }
 
-// The paper and the solids that the ink's sheets are measured against.
-pub fn steady_references(ink: Ink, limits: Limits) -> References {
-  claim if succeeds { result.are_within(limits.max_solid_spread) }
-
-  solid_level = ink.in_use.solid_level()
-  sheet_solids = solids.steady_solids(ink.sheets, solid_level, limits.max_solid_spread)
-  chosen = references.choose(ink.sheets, sheet_solids, solid_level, limits.tolerance)
-
-  // A smudge can pull a thin or heavy sheet's median within the limit, until its tints show it up.
-  solids.check_spread(chosen.solids, limits.max_solid_spread)
-  chosen
+fn steady_samples(ink: Ink, limits: Limits) -> List<Sample> {
+  responses.samples(ink.sheets, ink.references(limits), ink.in_use.solid_level())
 }
 
 fn correction_from(

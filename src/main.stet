@@ -65,8 +65,8 @@ claim before io.save(_, saved, _) {
     any outputs.table_csv(results) returned text {
       saved == text.bytes and every own in results {
         if own.outcome.verdict is not :refused(_) {
-          corrections.steady_references(own.ink, options.limits_for(own.ink))
-            .are_within(options.max_solid_spread)
+          chosen = own.ink.references(options.limits_for(own.ink))
+          solids.are_within(chosen.solids, options.max_solid_spread)
         }
       }
     }

@@ -10,13 +10,6 @@ import ./votes
 // sheet has a solid of its own.
 pub data References { paper: Density, solids: List<Solid> }
 
-// No sheet is measured against a solid that's more than `max_spread` darker than another's.
-pub spec fn References.are_within(self, max_spread: DensityUnits) -> Bool {
-  every first in @solids {
-    every second in @solids { first.density - second.density <= max_spread }
-  }
-}
-
 // A solid that's nearer than this to the paper would give dot areas that are mostly noise.
 const min_contrast: Density = 0.1
 

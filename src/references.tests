@@ -394,7 +394,7 @@ test "a sheet that's inked too lightly or heavily is refused, whatever its secon
     sheets[0].patches.push(smudged(clean[0].patches[run.spacing.steps], size))
 
     // If the medians are already too far apart, the refusal speaks of those.
-    _ = solids.steady_solids(sheets, 20, 0.1) catch refusal {
+    _ = solids.steady_medians(sheets, 20, 0.1) catch refusal {
       expect outcome_of(linear(20), sheets).verdict == :refused(refusal)
       continue
     }
@@ -421,7 +421,7 @@ test "solids that differ in the same way on every sheet pass, though the tints a
 
 // Whether one patch, and no other, is beyond the tolerance when each sheet has its own solid.
 fn is_only_smudge(sheets: [Sheet], at: Int, level: Int) -> Bool {
-  own = solids.steady_solids(sheets, 20, 1)
+  own = solids.steady_medians(sheets, 20, 1)
   against = References { ..choose(sheets, own, 20, 5.0), solids: own }
   left_out = smudges.screen(responses.samples(sheets, against, 20), 5.0).left_out
   left_out.map(sample => (sample.sheet, sample.level)) == [(sheets[at].name, level)]

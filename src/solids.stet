@@ -1,10 +1,85 @@
-// Decides whether the press held an ink steady. If it didn't, a curve would correct for the inking
-// of the moment, and not for dot gain.
+// Decides whether the press held an ink steady (rule 5). If it didn't, a curve would correct for
+// the inking of the moment, and not for dot gain.
 import ./densities { DensityUnits, Sheet, Solid }
+import ./references { References }
 import ./refusals { Refusal }
+import ./smudges { Tolerance }
 
 // With fewer, there's no majority to tell a smudge from a clean patch.
 const min_sheets = 3
+
+// Returns the paper and the solids to measure the sheets against, unless the ink is unsteady.
+//
+// The sheets are compared twice, since each way misses something. Their own medians come first,
+// because replacing an odd solid as a smudge could hide the variation that this looks for. But a
+// smudge can also pull a thin or heavy sheet's median within the limit, and that only shows once
+// the sheet's tints have chosen its clean patch.
+pub fn steady_references(
+  sheets: [Sheet],
+  solid_level: Int,
+  max_spread: DensityUnits,
+  tolerance: Tolerance,
+) -> References {
+  claim if succeeds { are_within(result.solids, max_spread) }
+
+  medians = steady_medians(sheets, solid_level, max_spread)
+  chosen = references.choose(sheets, medians, solid_level, tolerance)
+  check_spread(chosen.solids, max_spread)
+  chosen
+}
+
+// Returns the median of each sheet's solid patches, unless those show that the ink is unsteady.
+pub fn steady_medians(sheets: [Sheet], solid_level: Int, max_spread: DensityUnits) -> List<Solid> {
+  claim succeeds
+    == (sheets.size >= 3
+      and is_steady(sheets, solid_level, max_spread)
+      and has_no_split_solid(sheets, solid_level, max_spread))
+  claim if succeeds { have_close_solids(sheets, solid_level, max_spread) }
+  claim if succeeds { result.size == sheets.size }
+  claim if succeeds {
+    every at, sheet in sheets { sheet.has_median(solid_level, result[at].density) }
+  }
+
+  if sheets.size < min_sheets { fail Refusal.too_few_sheets(sheets.size, min_sheets) }
+  var solids = List<Solid>()
+  for sheet in sheets {
+    density = sheet.density_at(solid_level) else fail Refusal.no_solid(sheet.name)
+    solids.push(Solid { density })
+  }
+
+  check_spread(solids, max_spread)
+  check_for_split_solid(sheets, solid_level, max_spread)
+  solids
+}
+
+// `solids` has one for each sheet.
+fn check_spread(solids: [Solid], max_spread: DensityUnits) {
+  all = solids.map(solid => solid.density)
+  (some(lightest), some(darkest)) = (all.min(), all.max()) else panic("there are sheets")
+  if darkest - lightest > max_spread { fail Refusal.solid_varies(lightest, darkest) }
+}
+
+// Halfway between a thin solid and a smudged one, a sheet's median can match another sheet's,
+// though both patches are more than `max_spread` from it, and so over twice that from each other.
+// A gap that every sheet has is uneven inking across the press, and doesn't count toward that.
+fn check_for_split_solid(sheets: [Sheet], solid_level: Int, max_spread: DensityUnits) {
+  claim succeeds == has_no_split_solid(sheets, solid_level, max_spread)
+
+  pairs = sheets.map(sheet => sheet.middle_pair(solid_level) else panic("each sheet has a solid"))
+  smallest_gap = pairs.map(pair => pair.gap()).min() else panic("there are sheets")
+  for at, pair in pairs {
+    if pair.gap() - smallest_gap > max_spread + max_spread {
+      fail Refusal.split_solid(sheets[at].name, pair.lighter, pair.darker)
+    }
+  }
+}
+
+// None of `solids` is more than `max_spread` darker than another.
+pub spec fn are_within(solids: [Solid], max_spread: DensityUnits) -> Bool {
+  every first in solids {
+    every second in solids { first.density - second.density <= max_spread }
+  }
+}
 
 // Every sheet has a solid, and none is more than `max_spread` darker than another's.
 pub spec fn is_steady(sheets: [Sheet], solid_level: Int, max_spread: DensityUnits) -> Bool {
@@ -91,52 +166,5 @@ pub proof fn steadiness_follows_the_patches(
   claim if do_all_agree(sheets, solid_level, max_spread) {
     is_steady(sheets, solid_level, max_spread)
       and has_no_split_solid(sheets, solid_level, max_spread)
-  }
-}
-
-// Returns each sheet's solid density. An odd sheet is never dropped as a smudge here, since that
-// would hide the variation that this looks for.
-pub fn steady_solids(sheets: [Sheet], solid_level: Int, max_spread: DensityUnits) -> List<Solid> {
-  claim succeeds
-    == (sheets.size >= 3
-      and is_steady(sheets, solid_level, max_spread)
-      and has_no_split_solid(sheets, solid_level, max_spread))
-  claim if succeeds { have_close_solids(sheets, solid_level, max_spread) }
-  claim if succeeds { result.size == sheets.size }
-  claim if succeeds {
-    every at, sheet in sheets { sheet.has_median(solid_level, result[at].density) }
-  }
-
-  if sheets.size < min_sheets { fail Refusal.too_few_sheets(sheets.size, min_sheets) }
-  var solids = List<Solid>()
-  for sheet in sheets {
-    density = sheet.density_at(solid_level) else fail Refusal.no_solid(sheet.name)
-    solids.push(Solid { density })
-  }
-
-  check_spread(solids, max_spread)
-  check_for_split_solid(sheets, solid_level, max_spread)
-  solids
-}
-
-// `solids` has one for each sheet.
-pub fn check_spread(solids: [Solid], max_spread: DensityUnits) {
-  all = solids.map(solid => solid.density)
-  (some(lightest), some(darkest)) = (all.min(), all.max()) else panic("there are sheets")
-  if darkest - lightest > max_spread { fail Refusal.solid_varies(lightest, darkest) }
-}
-
-// Halfway between a thin solid and a smudged one, a sheet's median can match another sheet's,
-// though both patches are more than `max_spread` from it, and so over twice that from each other.
-// A gap that every sheet has is uneven inking across the press, and doesn't count toward that.
-fn check_for_split_solid(sheets: [Sheet], solid_level: Int, max_spread: DensityUnits) {
-  claim succeeds == has_no_split_solid(sheets, solid_level, max_spread)
-
-  pairs = sheets.map(sheet => sheet.middle_pair(solid_level) else panic("each sheet has a solid"))
-  smallest_gap = pairs.map(pair => pair.gap()).min() else panic("there are sheets")
-  for at, pair in pairs {
-    if pair.gap() - smallest_gap > max_spread + max_spread {
-      fail Refusal.split_solid(sheets[at].name, pair.lighter, pair.darker)
-    }
   }
 }

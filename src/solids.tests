@@ -13,7 +13,7 @@ fn medians_of(readings: [List<Density>], max_spread: DensityUnits) -> List<Densi
     patches: readings[at].map(density => Patch { level: 100, density }),
   })
 
-  steady_solids(sheets, 100, max_spread).map(solid => solid.density)
+  steady_medians(sheets, 100, max_spread).map(solid => solid.density)
 }
 
 test "a spread that's exactly at the limit is allowed, and any more is refused" {
