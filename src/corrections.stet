@@ -29,7 +29,7 @@ pub data Correction {
   max_step: Size,
   forecasts: List<Forecast>,  // There's one for each level.
   held_back: Size,            // How many entries the step kept from the target.
-  wide_gap: Gap? = none,      // Where the patches are too far apart to trust the forecasts.
+  wide_gap: Gap?,             // Where the patches are too far apart to trust the forecasts.
 }
 
 // What's expected of a curve in use that's good enough to keep.
@@ -117,34 +117,38 @@ fn correction_from(
   target: Target,
   limits: Limits,
 ) -> Correction {
-  response = responses.fit(averages, in_use, limits.tolerance)  // Its refusals come first.
-  levels = tone_scales.usable_levels(responses.zeroed_on_paper(averages, limits.tolerance), in_use)
+  zeroed = responses.zeroed_on_paper(averages, limits.tolerance)
+  response = responses.fit(zeroed, in_use, limits.tolerance)  // Its refusals come before flatness.
+  levels = tone_scales.usable_levels(zeroed, in_use)
   tone_scales.check_for_flat_half(levels, in_use.solid_level())
-  correction = invert(response, in_use, target, limits.max_step)
-  Correction { ..correction, wide_gap: tone_scales.wide_gap(levels, in_use.solid_level()) }
+  wide_gap = tone_scales.wide_gap(levels, in_use.solid_level())
+  invert(response, in_use, target, limits.max_step, wide_gap)
 }
 
 // Finds the plate values at which `response` prints the target, and moves `in_use` toward them.
-fn invert(response: Spline, in_use: Curve, target: Target, max_step: Size) -> Correction {
+fn invert(
+  response: Spline,
+  in_use: Curve,
+  target: Target,
+  max_step: Size,
+  wide_gap: Gap? = none,
+) -> Correction {
   claim curves.is_within_step(in_use, result.curve, max_step)
 
-  solid = in_use.solid_level()
-  areas = target.areas(solid)
+  areas = target.areas(in_use.solid_level())
   wanted = plates_for(response, areas)
-  curve = in_use.moved_toward(wanted, max_step)
-
-  forecasts = List.filled_by(solid + 1, level => Forecast {
-    target: areas[level],
-    before: response.at(F64(in_use.entries[level])),
-    after: response.at(F64(curve.entries[level])),
+  forecasts = List.filled_by(areas.size, level => {
+    now = response.at(F64(in_use.entries[level]))
+    Forecast { target: areas[level], before: now, after: now }
   })
 
   var held_back = 0
-  for level in 1..solid {
+  for level in 1..in_use.solid_level() {
     if (wanted[level] - in_use.entries[level]).abs() > max_step { held_back += 1 }
   }
 
-  Correction { curve, response, max_step, forecasts, held_back }
+  unmoved = Correction { curve: in_use, response, max_step, forecasts, held_back, wide_gap }
+  unmoved.with_curve(in_use.moved_toward(wanted, max_step))
 }
 
 // Corrects `in_use` toward `aims` instead, which has an area for each level. The forecasts' targets
@@ -159,7 +163,11 @@ pub fn Correction.aimed_at(self, aims: [F64], in_use: Curve) -> Correction {
     if are_equal(aims[level], target) { target } else { @response.snapped_to_knot(aims[level]) }
   })
 
-  curve = in_use.moved_toward(plates_for(@response, areas), @max_step)
+  @with_curve(in_use.moved_toward(plates_for(@response, areas), @max_step))
+}
+
+// Puts `curve` in place of this correction's, and forecasts what it will print.
+fn Correction.with_curve(take self, take curve: Curve) -> Correction {
   forecasts = List.filled_by(@forecasts.size, level => {
     Forecast { ..@forecasts[level], after: @response.at(F64(curve.entries[level])) }
   })

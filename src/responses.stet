@@ -44,8 +44,8 @@ spec fn labels_on(sheet: Sheet, patches: [Patch]) -> [(Text, Int)] {
 
 // Fits dot area to plate value. The strips were printed through `in_use`, so a patch's plate value
 // is that curve's entry for its level. Refuses a fit that misses a level by more than `tolerance`.
-pub fn fit(measured: [Average], in_use: Curve, tolerance: Tolerance) -> Spline {
-  averages = zeroed_on_paper(measured, tolerance)
+// `averages` come from `zeroed_on_paper`.
+pub fn fit(averages: [Average], in_use: Curve, tolerance: Tolerance) -> Spline {
   solid = in_use.solid_level()
   plates = averages.map(average => in_use.entries[average.level])
   check_coverage(plates, solid)

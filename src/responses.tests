@@ -8,57 +8,61 @@ fn averages_of(areas: [(Int, F64)]) -> List<Average> {
   areas.map(((level, area)) => Average { level, area, count: 3 })
 }
 
+fn fit_of(measured: [Average], in_use: Curve) -> Spline {
+  fit(zeroed_on_paper(measured, 5.0), in_use, 5.0)
+}
+
 test "a patch stands for the plate value that the curve in use gave it" {
-  response = fit(averages_of([(0, 0.0), (2, 50.0), (3, 80.0)]), Curve([0, 0, 1, 2, 4]), 5.0)
+  response = fit_of(averages_of([(0, 0.0), (2, 50.0), (3, 80.0)]), Curve([0, 0, 1, 2, 4]))
   expect response.at(1.0) == 50.0
   expect response.at(2.0) == 80.0
 }
 
 test "areas are measured from the mean of the clean paper patches" {
-  expect fit(averages_of([(0, 4.0), (50, 52.0)]), linear(100), 5.0).at(50.0) == 50.0
+  expect fit_of(averages_of([(0, 4.0), (50, 52.0)]), linear(100)).at(50.0) == 50.0
 }
 
 test "a small reversal is pooled, and areas past the ends are held to them" {
   areas = averages_of([(0, 0.0), (2, -1.0), (48, 75.0), (52, 73.0), (98, 101.0)])
-  response = fit(areas, linear(100), 5.0)
+  response = fit_of(areas, linear(100))
   expect [2.0, 50.0, 98.0].map(plate => response.at(plate)) == [0.0, 74.0, 100.0]
 }
 
 test "tints that were read backward are refused" {
   areas = averages_of([(0, 0.0), (25, 90.0), (50, 70.0), (75, 40.0)])
-  expect fit(areas, linear(100), 5.0) fails :not_rising(25, _)
+  expect fit_of(areas, linear(100)) fails :not_rising(25, _)
 }
 
 test "more than half of the scale without a patch is refused" {
-  expect fit(averages_of([(0, 0.0), (100, 100.0)]), linear(100), 5.0) fails :gap(0, 100)
-  expect fit(averages_of([(0, 0.0), (49, 70.0)]), linear(100), 5.0) fails :gap(49, 100)
-  expect fit(averages_of([(0, 0.0), (50, 70.0)]), linear(100), 5.0).at(50.0) == 70.0
+  expect fit_of(averages_of([(0, 0.0), (100, 100.0)]), linear(100)) fails :gap(0, 100)
+  expect fit_of(averages_of([(0, 0.0), (49, 70.0)]), linear(100)) fails :gap(49, 100)
+  expect fit_of(averages_of([(0, 0.0), (50, 70.0)]), linear(100)).at(50.0) == 70.0
 }
 
 test "a fit needs paper" {
-  expect fit(averages_of([(40, 66.0), (80, 94.0)]), linear(100), 5.0) fails :no_paper
+  expect fit_of(averages_of([(40, 66.0), (80, 94.0)]), linear(100)) fails :no_paper
 }
 
 test "paper patches that agree on something other than the paper are refused" {
-  expect fit(averages_of([(0, each(6.0, -6.0)), (50, 70.0)]), linear(100), 5.0) fails :no_paper
+  expect fit_of(averages_of([(0, each(6.0, -6.0)), (50, 70.0)]), linear(100)) fails :no_paper
 }
 
 test "half of an odd scale is rounded up" {
   curve = linear(5)
-  expect fit(averages_of([(0, 0.0), (3, 80.0)]), curve, 5.0).at(3.0) == 80.0
-  expect fit(averages_of([(0, 0.0), (4, 90.0)]), curve, 5.0) fails :gap(0, 4)
+  expect fit_of(averages_of([(0, 0.0), (3, 80.0)]), curve).at(3.0) == 80.0
+  expect fit_of(averages_of([(0, 0.0), (4, 90.0)]), curve) fails :gap(0, 4)
 }
 
 test "a level counts once for each of its clean readings" {
   measured = averages_of([(0, 0.0), (48, 73.0)]) + [Average { level: 52, area: 71.0, count: 9 }]
-  expect fit(measured, linear(100), 5.0).at(51.0) == 71.5
+  expect fit_of(measured, linear(100)).at(51.0) == 71.5
 }
 
 test "a hair of noise in plugged shadows doesn't move the point where they plug" {
   plugs_at = each(60, 70)
   open = List.filled_by(plugs_at / 10, at => (10 * at, F64(1000 * at) / F64(plugs_at)))
   plugged = [(plugs_at, 100.0), (80, 99.9), (90, 99.9), (95, 99.9), (98, 99.9)]
-  expect fit(averages_of(open + plugged), linear(100), 5.0).at(F64(plugs_at)) >= 99.9
+  expect fit_of(averages_of(open + plugged), linear(100)).at(F64(plugs_at)) >= 99.9
 }
 
 type Width = Int where 1 <= it <= 8
@@ -82,7 +86,7 @@ test "on any press that never falls, the fit is no further out at a patch than t
     noise = max(noise, F64(tint.noise.abs()) / 10.0)
   }
 
-  response = fit(averages_of(readings), linear(level + 1), 5.0)
+  response = fit_of(averages_of(readings), linear(level + 1))
   for (plate, area) in truth {
     expect (response.at(F64(plate)) - area).abs() <= noise + 1e-9
   }
