@@ -23,6 +23,7 @@ pub data Forecast { target: F64, before: F64, after: F64 }
 pub fn Forecast.error_before(self) -> F64 { @before - @target }
 pub fn Forecast.error_after(self) -> F64 { @after - @target }
 
+// The curve to write for an ink, and what's expected of it.
 pub data Correction {
   curve: Curve,
   response: Spline,  // The fitted area at each plate value.
@@ -32,10 +33,9 @@ pub data Correction {
   wide_gap: Gap?,             // Where the patches are too far apart to trust the forecasts.
 }
 
-// What's expected of a curve in use that's good enough to keep.
-pub data Kept { forecasts: List<Forecast>, wide_gap: Gap? }
+// A kept ink is good enough as it is, so its correction has the curve in use.
+pub type Verdict = corrected(Correction) | kept(Correction) | refused(Refusal)
 
-pub type Verdict = corrected(Correction) | kept(Kept) | refused(Refusal)
 pub data Outcome { verdict: Verdict, left_out: List<Sample> = [] }
 pub data InkResult { ink: Ink, outcome: Outcome }
 
@@ -43,12 +43,15 @@ pub data InkResult { ink: Ink, outcome: Outcome }
 const smoothing_divisor = 20
 
 // A refused ink has none.
-pub fn Outcome.forecasts(self) -> [Forecast]? {
+pub fn Outcome.correction(self) -> read Correction? {
   match @verdict {
-    :corrected(correction) => correction.forecasts[..]
-    :kept(kept) => kept.forecasts[..]
+    :corrected(correction) | :kept(correction) => correction
     :refused(_) => none
   }
+}
+
+pub fn InkResult.with_verdict(self, take verdict: Verdict) -> InkResult {
+  InkResult { ink: @ink, outcome: Outcome { verdict, left_out: @outcome.left_out } }
 }
 
 pub fn correct(ink: Ink, target: Target, limits: Limits) -> Outcome {
@@ -164,6 +167,11 @@ pub fn Correction.aimed_at(self, aims: [F64], in_use: Curve) -> Correction {
   })
 
   @with_curve(in_use.moved_toward(plates_for(@response, areas), @max_step))
+}
+
+// Leaves `in_use` as it is instead, so there's nothing for the step to hold back.
+pub fn Correction.unmoved(self, in_use: Curve) -> Correction {
+  Correction { ..@with_curve(in_use), held_back: 0 }
 }
 
 // Puts `curve` in place of this correction's, and forecasts what it will print.

@@ -1,5 +1,5 @@
 // Leaves an ink's curve alone when it's good enough, since a new one would only chase noise.
-import ./corrections { Forecast, InkResult, Kept, Outcome, Verdict }
+import ./corrections { InkResult }
 import ./grays
 import ./rounding { exceeds }
 
@@ -61,7 +61,5 @@ fn is_good_enough(own: InkResult, limit: F64) -> Bool {
 
 fn kept(own: InkResult) -> InkResult {
   :corrected(correction) = own.outcome.verdict else panic("a refused ink isn't good enough")
-  forecasts = correction.forecasts.map(forecast => Forecast { ..forecast, after: forecast.before })
-  verdict = Verdict.kept(Kept { forecasts, wide_gap: correction.wide_gap })
-  InkResult { ..own, outcome: Outcome { ..own.outcome, verdict } }
+  own.with_verdict(:kept(correction.unmoved(own.ink.in_use)))
 }

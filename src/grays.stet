@@ -1,7 +1,7 @@
 // Keeps the inks that print gray together in balance. Throughout, `names` lists those inks in the
 // order of --gray, and `alone` has every ink's result as it would be without that option
 // or --good-enough.
-import ./corrections { Correction, Forecast, InkResult, Outcome }
+import ./corrections { Correction, Forecast, InkResult }
 import ./curves { Curve, is_within_step }
 import ./rounding { exceeds }
 import ./spreads { Spread, highest, lowest }
@@ -105,12 +105,11 @@ fn is_refused(results: [InkResult], name: Text) -> Bool {
 // An ink that has a reason of its own keeps it.
 fn refused_with(own: InkResult, cause: Text) -> InkResult {
   if own.outcome.verdict is :refused(_) { return own }
-  InkResult { ..own, outcome: Outcome { ..own.outcome, verdict: :refused(:gray_with(cause)) } }
+  own.with_verdict(:refused(:gray_with(cause)))
 }
 
 fn aimed_at(own: InkResult, aims: [F64]) -> InkResult {
-  correction = correction_of(own).aimed_at(aims, own.ink.in_use)
-  InkResult { ..own, outcome: Outcome { ..own.outcome, verdict: :corrected(correction) } }
+  own.with_verdict(:corrected(correction_of(own).aimed_at(aims, own.ink.in_use)))
 }
 
 // Where the step keeps one ink from the target, the others go to meet it.
@@ -179,10 +178,7 @@ fn expected_spread(results: [InkResult], names: [Text]) -> Spread {
 }
 
 fn worst_spread(results: [InkResult], names: [Text], area_of: fn(Forecast) -> F64) -> Spread {
-  inks = names.map(name => {
-    named(results, name).outcome.forecasts() else panic("no gray ink was refused")
-  })
-
+  inks = names.map(name => correction_of(named(results, name)).forecasts[..])
   levels = List.filled_by(inks[0].size, level => inks.map(forecasts => area_of(forecasts[level])))
   spreads.worst(levels, names)
 }
@@ -198,7 +194,6 @@ fn named(results: [InkResult], name: Text) -> read InkResult {
   results.first_where(result => result.ink.name == name) else panic("it has a curve in use")
 }
 
-fn correction_of(own: InkResult) -> Correction {
-  :corrected(correction) = own.outcome.verdict else panic("the gray inks have new curves")
-  correction
+fn correction_of(own: InkResult) -> read Correction {
+  own.outcome.correction() else panic("no gray ink was refused")
 }

@@ -2,7 +2,7 @@
 import csv
 import printf
 import unicode
-import ./corrections { Correction, Forecast, InkResult, Kept, Outcome }
+import ./corrections { Correction, InkResult, Outcome }
 import ./grays { Balance }
 import ./refusals { Refusal }
 import ./smudges { Sample }
@@ -65,8 +65,8 @@ spec fn is_plain(writer: csv.Writer) -> Bool {
 }
 
 fn error_cell(outcome: Outcome, level: Int) -> Text {
-  forecasts = outcome.forecasts() else return ""
-  points(forecasts[level].error_after())
+  correction = outcome.correction() else return ""
+  points(correction.forecasts[level].error_after())
 }
 
 pub fn report(results: [InkResult], gray: Balance? = none) -> Text {
@@ -79,25 +79,24 @@ fn ink_report(own: InkResult) -> Text {
   claim result.starts_with(printable(own.ink.name) + ": keeps its curve")
     == (own.outcome.verdict is :kept(_))
 
-  name = printable(own.ink.name)
-  in_use = own.ink.in_use
-  verdict = match own.outcome.verdict {
-    :corrected(correction) => {
-      "{name}: new curve from {own.ink.sheets.size} sheets\n"
-        + indented(tint_table(in_use, correction.curve, correction.forecasts) + summary(correction))
-    }
-    :kept(kept) => {
-      "{name}: keeps its curve, good enough on {own.ink.sheets.size} sheets\n"
-        + indented(tint_table(in_use, in_use, kept.forecasts) + kept_summary(kept))
-    }
-    :refused(refusal) => "{name}: NO NEW CURVE, because {explanation(refusal)}\n"
+  heading = match own.outcome.verdict {
+    :corrected(_) => "new curve from {own.ink.sheets.size} sheets"
+    :kept(_) => "keeps its curve, good enough on {own.ink.sheets.size} sheets"
+    :refused(refusal) => "NO NEW CURVE, because {explanation(refusal)}"
   }
 
-  verdict + indented(own.outcome.left_out.map(left_out_line).join(""))
+  var lines = ""
+  if own.outcome.correction() is some(correction) {
+    lines.add(tint_table(own.ink.in_use, correction))
+    lines.add(summary(correction, is_new: own.outcome.verdict is :corrected(_)))
+  }
+
+  lines.add(own.outcome.left_out.map(left_out_line).join(""))
+  "{printable(own.ink.name)}: {heading}\n" + indented(lines)
 }
 
 // Shows the level nearest to every tenth percent.
-fn tint_table(in_use: Curve, written: Curve, forecasts: [Forecast]) -> Text {
+fn tint_table(in_use: Curve, correction: Correction) -> Text {
   solid = in_use.solid_level()
   var levels = List.filled_by(9, at => ((at + 1) * solid + 5) / 10)
   levels.dedup()
@@ -105,14 +104,14 @@ fn tint_table(in_use: Curve, written: Curve, forecasts: [Forecast]) -> Text {
   var rows: List<List<Text>> = [["tint", "level", "prints", "gain", "target", "plate", "error"]]
   for level in levels {
     tint = F64(100 * level) / F64(solid)
-    forecast = forecasts[level]
+    forecast = correction.forecasts[level]
     rows.push([
       "{tint.to_fixed(0)}%",
       "{level}",
       points(forecast.before),
       points(forecast.before - tint),
       points(forecast.target),
-      "{in_use.entries[level]} -> {written.entries[level]}",
+      "{in_use.entries[level]} -> {correction.curve.entries[level]}",
       points(forecast.error_after()),
     ])
   }
@@ -120,10 +119,15 @@ fn tint_table(in_use: Curve, written: Curve, forecasts: [Forecast]) -> Text {
   unicode.format_table(rows, List.filled(rows[0].size, unicode.Align.right))
 }
 
-fn summary(correction: Correction) -> Text {
-  remaining = error_summary(correction.forecasts.map(forecast => forecast.error_after()))
-  var lines = error_now_line(correction.forecasts)
-  lines.add("expected remaining error: {remaining}\n")
+// A curve that isn't new leaves the error as it is now, so that's only given once.
+fn summary(correction: Correction, is_new: Bool) -> Text {
+  now = correction.forecasts.map(forecast => forecast.error_before())
+  var lines = "error now: {error_summary(now)}\n"
+  if is_new {
+    remaining = correction.forecasts.map(forecast => forecast.error_after())
+    lines.add("expected remaining error: {error_summary(remaining)}\n")
+  }
+
   lines.add(gap_warning(correction.wide_gap))
   if correction.held_back > 0 {
     entries = correction.held_back.with_noun("entry", "entries")
@@ -131,12 +135,6 @@ fn summary(correction: Correction) -> Text {
   }
 
   lines
-}
-
-fn kept_summary(kept: Kept) -> Text { error_now_line(kept.forecasts) + gap_warning(kept.wide_gap) }
-
-fn error_now_line(forecasts: [Forecast]) -> Text {
-  "error now: {error_summary(forecasts.map(forecast => forecast.error_before()))}\n"
 }
 
 fn gap_warning(wide_gap: Gap?) -> Text {
