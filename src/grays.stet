@@ -8,11 +8,14 @@ import ./spreads { Spread, highest, lowest }
 
 pub data Balance {
   names: List<Text>,
-  now: Spread,               // The worst spread with the curves in use.
-  expected: Spread? = none,  // The worst with the new curves, unless the inks keep their old ones.
-  is_within_limit: Bool,
-  changed: Size = 0,  // How many entries differ from those that the inks would get alone.
+  now: Spread,  // The worst spread with the curves in use.
+  verdict: GrayVerdict,
+  is_within_limit: Bool,  // With the curves that are written.
 }
+
+// `expected` is the worst spread with the new curves, and `changed` is how many of their entries
+// differ from those that the inks would get alone.
+pub type GrayVerdict = kept | corrected(expected: Spread, changed: Size)
 
 // A gray ink that gets a new curve.
 data GrayInk { in_use: Curve, correction: Correction }
@@ -150,12 +153,13 @@ pub fn balance_of(
   if names.is_empty() or names.any(name => is_refused(results, name)) { return none }
   now = spread_now(results, names)
   if names.all(name => named(results, name).outcome.verdict is :kept(_)) {
-    return Balance { names, now, is_within_limit: now.is_within(max_spread) }
+    return Balance { names, now, verdict: :kept, is_within_limit: now.is_within(max_spread) }
   }
 
   expected = expected_spread(results, names)
   changed = changed_entries(gray_inks(alone, names), gray_inks(results, names))
-  Balance { names, now, expected, is_within_limit: expected.is_within(max_spread), changed }
+  verdict = GrayVerdict.corrected(expected, changed)
+  Balance { names, now, verdict, is_within_limit: expected.is_within(max_spread) }
 }
 
 fn changed_entries(alone: [GrayInk], written: [GrayInk]) -> Size {

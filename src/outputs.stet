@@ -157,13 +157,15 @@ fn left_out_line(sample: Sample) -> Text {
 
 fn gray_report(balance: Balance) -> Text {
   state = if balance.is_within_limit { "in balance" } else { "OUT OF BALANCE" }
-  which = if balance.expected is none { "curves in use" } else { "new curves" }
   var lines = "spread now: {spread_summary(balance.now)}\n"
-  if balance.expected is some(spread) { lines.add("expected spread: {spread_summary(spread)}\n") }
-  if balance.changed > 0 {
-    lines.add("balancing changed {balance.changed.with_noun("entry", "entries")}\n")
+  if balance.verdict is :corrected(expected, changed) {
+    lines.add("expected spread: {spread_summary(expected)}\n")
+    if changed > 0 {
+      lines.add("balancing changed {changed.with_noun("entry", "entries")}\n")
+    }
   }
 
+  which = if balance.verdict is :kept { "curves in use" } else { "new curves" }
   "gray ({printable(balance.names.join(", "))}): {state} with the {which}\n" + indented(lines)
 }
 
