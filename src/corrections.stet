@@ -185,19 +185,22 @@ fn Correction.with_curve(take self, take curve: Curve) -> Correction {
 
 // The plate value that each level needs to print its area, smoothed and rounded.
 fn plates_for(response: Spline, areas: [F64]) -> List<Int> {
-  solid = areas.size - 1
+  solid_level = areas.size - 1
 
   // Paper and solid stay out of the smoothing. Where a press drops its smallest dots or plugs its
   // largest, they'd pull the nearest tints into plate values that print no tint.
-  ideal = smoothed(areas[1..solid].map(area => response.inverse(area)), solid / smoothing_divisor)
-  [0] + ideal.map(plate => nearest_printing(response, plate, solid)) + [solid]
+  ideal = smoothed(
+    areas[1..solid_level].map(area => response.inverse(area)),
+    solid_level / smoothing_divisor,
+  )
+  [0] + ideal.map(plate => nearest_printing(response, plate, solid_level)) + [solid_level]
 }
 
 // Rounds `plate` up or down, whichever prints closer to it. Where the response bends, that isn't
 // always the nearer number.
-fn nearest_printing(response: Spline, plate: F64, solid: Int) -> Int {
-  below = plate.to_int(0, solid) else panic("a plate value is on the scale")
-  if below == solid { return solid }
+fn nearest_printing(response: Spline, plate: F64, solid_level: Int) -> Int {
+  below = plate.to_int(0, solid_level) else panic("a plate value is on the scale")
+  if below == solid_level { return solid_level }
   midway = (response.at(F64(below)) + response.at(F64(below + 1))) / 2.0
   if response.at(plate) > midway { below + 1 } else { below }
 }

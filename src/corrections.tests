@@ -81,13 +81,14 @@ test "wherever a press starts to print and plugs, each tint is within a plate va
   extra_levels: u8,
 ) {
   // It's straight in between, and so is the target, so there's nothing to smooth away.
-  solid = 100 + Int(extra_levels)
-  per_plate = 100.0 / F64(solid - dropped - plugged)
-  areas = List.filled_by(solid + 1, plate => (F64(plate - dropped) * per_plate).clamp(0.0, 100.0))
-  press = Spline(List.filled_by(solid + 1, plate => Knot { x: F64(plate), y: areas[plate] }))
+  solid_level = 100 + Int(extra_levels)
+  per_plate = 100.0 / F64(solid_level - dropped - plugged)
+  areas =
+    List.filled_by(solid_level + 1, plate => (F64(plate - dropped) * per_plate).clamp(0.0, 100.0))
+  press = Spline(List.filled_by(solid_level + 1, plate => Knot { x: F64(plate), y: areas[plate] }))
   no_gain = Target.through([]) else panic("it rises")
-  for level, plate in invert(press, linear(solid), no_gain, solid).curve.entries {
-    expect (areas[plate] - F64(100 * level) / F64(solid)).abs() < per_plate
+  for level, plate in invert(press, linear(solid_level), no_gain, solid_level).curve.entries {
+    expect (areas[plate] - F64(100 * level) / F64(solid_level)).abs() < per_plate
   }
 }
 

@@ -24,9 +24,9 @@ pub fn Curve.new(take entries: List<Int>) -> Curve {
   claim if keeps_the_rules(old entries) { succeeds }
 
   if entries.size < 2 { fail Flaw.too_short }
-  solid = entries.size - 1
+  solid_level = entries.size - 1
   if entries[0] != 0 { fail Flaw.inks_paper }
-  if entries[solid] != solid { fail Flaw.changes_solid(solid) }
+  if entries[solid_level] != solid_level { fail Flaw.changes_solid(solid_level) }
   for level in 1..entries.size {
     if entries[level] < entries[level - 1] { fail Flaw.decreases(level) }
   }
@@ -63,15 +63,15 @@ pub fn Curve.moved_toward(self, wanted: [Int], max_step: Size) -> Curve {
     }
   }
 
-  solid = @solid_level()
+  solid_level = @solid_level()
   var entries: List<Int> = [0]
-  for level in 1..solid {
+  for level in 1..solid_level {
     lowest = max(entries[level - 1], @entries[level] - max_step)
-    highest = min(solid, @entries[level] + max_step)
+    highest = min(solid_level, @entries[level] + max_step)
     entries.push(wanted[level].clamp(lowest, highest))
   }
 
-  entries.push(solid)
+  entries.push(solid_level)
   Curve { entries }
 }
 

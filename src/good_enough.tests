@@ -273,7 +273,7 @@ fn verdicts(result: CommandResult) -> List<Text> {
 
 // At worst, these print about 3, 2.6 and 11 points from the target.
 fn two_close_and_one_dark() -> List<Ink> {
-  [printed("c", 2.0, solid: 100), printed("m", 2.1, solid: 100), printed("y", 2.9, solid: 100)]
+  [printed("c", 2.0, 100), printed("m", 2.1, 100), printed("y", 2.9, 100)]
 }
 
 test "gray inks that are all good enough keep their curves, whatever another ink needs"

@@ -599,7 +599,7 @@ test "one changed entry is counted in the singular" with scenarios {
 
 test "if no ink may move, or each may go anywhere, balancing changes nothing" with scenarios {
   step = each(0, 100, 1 << 56)
-  with_inks([printed("c", 3.0, solid: 100), printed("m", 1.5, solid: 100)], () => {
+  with_inks([printed("c", 3.0, solid_level: 100), printed("m", 1.5, solid_level: 100)], () => {
     expect run_with("--max-step {step}").exit_code == 0
     alone = read_file("o.csv")
     expect gray_section(run_with("--max-step {step} --gray c,m")).size == 3
@@ -842,11 +842,11 @@ fn model_aim(inks: [ModelInk], level: Int, target: F64, step: Int) -> F64 {
 }
 
 fn ModelInk.toward(self, aims: [F64], step: Int) -> ModelInk {
-  solid = @in_use.size - 1
+  solid_level = @in_use.size - 1
   inverted = aims.map(aim => @fit.inverse(aim - 1e-12))
   var entries: List<Int> = [0]
-  for level in 1..solid {
-    radius = min(solid / 20, min(level - 1, solid - 1 - level))
+  for level in 1..solid_level {
+    radius = min(solid_level / 20, min(level - 1, solid_level - 1 - level))
     plate = inverted[level - radius..level + radius + 1].sum() / F64(2 * radius + 1)
     below = plate.to_int() else panic("it's a number")
     is_up = @area(below + 1) - @fit.at(plate) < @fit.at(plate) - @area(below)
@@ -854,7 +854,7 @@ fn ModelInk.toward(self, aims: [F64], step: Int) -> ModelInk {
     entries.push(rounded.clamp(@in_use[level] - step, @in_use[level] + step))
   }
 
-  ModelInk { ..self, entries: entries + [solid] }
+  ModelInk { ..self, entries: entries + [solid_level] }
 }
 
 fn model_spread(inks: [ModelInk]) -> F64 {

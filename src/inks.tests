@@ -28,8 +28,8 @@ pub fn measured(name: Str, in_use: Curve, strips: [Str]) -> Ink {
 }
 
 // An ink on a straight curve, whose sheets all read `strip`.
-pub fn repeated(name: Str, solid: Int, strip: Str, sheets: Size = 3) -> Ink {
-  measured(name, linear(solid), List.filled(sheets, strip))
+pub fn repeated(name: Str, solid_level: Int, strip: Str, sheets: Size = 3) -> Ink {
+  measured(name, linear(solid_level), List.filled(sheets, strip))
 }
 
 // An ink on a straight curve of 0 to 10, with a sheet for each of `readings`, which takes the place
@@ -56,14 +56,20 @@ pub fn one_tint(name: Str, density: Density) -> Ink {
 }
 
 // An ink from a clean run of the simulated press.
-pub fn printed(name: Str, spread: F64, solid: Int = 20) -> Ink {
-  Ink { name, in_use: linear(solid), sheets: Press { spread }.print(linear(solid), steps: 10) }
+pub fn printed(name: Str, spread: F64, solid_level: Int = 20) -> Ink {
+  Ink {
+    name,
+    in_use: linear(solid_level),
+    sheets: Press { spread }.print(linear(solid_level), steps: 10),
+  }
 }
 
 // These are drawn from `rng`, since most generated inks would be alike. One in eight is unsteady.
-fn random_ink(name: Str, solid: Int, edit rng: random.Rng) -> Ink {
+fn random_ink(name: Str, solid_level: Int, edit rng: random.Rng) -> Ink {
   bend = rng.below(7) - 3
-  in_use = Curve(List.filled_by(solid + 1, at => at + bend * at * (solid - at) / (12 * solid)))
+  in_use = Curve(
+    List.filled_by(solid_level + 1, at => at + bend * at * (solid_level - at) / (12 * solid_level))
+  )
   dropout = if rng.below(4) == 0 { 0.12 } else { 0.0 }
   seed = u64(rng.below(1000))
   var sheets =
@@ -76,8 +82,8 @@ fn random_ink(name: Str, solid: Int, edit rng: random.Rng) -> Ink {
 // Returns four inks, and the names of two or more of them in any order.
 pub fn random_run(seed: u64) -> (List<Ink>, List<Text>) {
   var rng = random.new(seed), names: List<Text> = ["c", "m", "y", "C"]
-  solid = [10, 20, 41, 100][rng.below(4)]
-  inks = names.map(name => random_ink(name, solid, edit rng))
+  solid_level = [10, 20, 41, 100][rng.below(4)]
+  inks = names.map(name => random_ink(name, solid_level, edit rng))
   rng.shuffle(edit names)
   names.truncate(2 + rng.below(3))
   (inks, names)

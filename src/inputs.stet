@@ -77,9 +77,9 @@ pub fn with_readings(inks: [Ink], text: Str) -> List<Ink> {
       }
     }
 
-    solid = solid_levels.get(row.ink) else fail at_line(line, "{row.ink} has no curve in use")
-    if not (0 <= row.level <= solid) {
-      fail at_line(line, "a level of {row.ink} has to be from 0 to {solid}")
+    solid_level = solid_levels.get(row.ink) else fail at_line(line, "{row.ink} has no curve in use")
+    if not (0 <= row.level <= solid_level) {
+      fail at_line(line, "a level of {row.ink} has to be from 0 to {solid_level}")
     }
 
     density = density_of(row.density) else fail at_line(line, "a density has to be from -1 to 5")
@@ -161,17 +161,17 @@ pub fn parse_gray(inks: [Ink], list: Str) -> List<Text> {
   if names.any(name => name.is_empty()) { fail BadInput { message: "a name can't be blank" } }
   if names.size < 2 { fail BadInput { message: "it needs two inks or more" } }
 
-  var solids = List<Int>()
+  var solid_levels = List<Int>()
   for at, name in names {
     if names[..at].has(name) { fail BadInput { message: "{name} is named twice" } }
     ink = inks.first_where(known => known.name == name)
       else fail BadInput { message: "{name} has no curve in use" }
 
-    solids.push(ink.in_use.solid_level())
+    solid_levels.push(ink.in_use.solid_level())
   }
 
-  if solids.find_where(solid => solid != solids[0]) is some(odd) {
-    scales = "{names[0]} runs to {solids[0]}, and {names[odd]} to {solids[odd]}"
+  if solid_levels.find_where(level => level != solid_levels[0]) is some(odd) {
+    scales = "{names[0]} runs to {solid_levels[0]}, and {names[odd]} to {solid_levels[odd]}"
     fail BadInput { message: "the inks have to be on one scale, but {scales}" }
   }
 

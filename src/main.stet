@@ -124,14 +124,14 @@ type Failure = bad_input(Text) | write_failed(Text)
 // There's a result for each ink, in order, and any new curve keeps the limits in `options`.
 spec fn are_within_limits(results: [InkResult], inks: [Ink], options: Options) -> Bool {
   results.size == inks.size and every at, ink in inks {
-    solid = ink.in_use.entries.size - 1
-    five_percent = (5 * solid + 99) / 100
+    solid_level = ink.in_use.entries.size - 1
+    five_percent = (5 * solid_level + 99) / 100
     results[at].ink == ink
       and if results[at].outcome.verdict is :corrected(correction) {
         curves.is_within_step(ink.in_use, correction.curve, options.max_step else five_percent)
           and correction.max_step == (options.max_step else five_percent)
-          and solids.is_steady(ink.sheets, solid, options.max_solid_spread)
-          and solids.have_close_solids(ink.sheets, solid, options.max_solid_spread)
+          and solids.is_steady(ink.sheets, solid_level, options.max_solid_spread)
+          and solids.have_close_solids(ink.sheets, solid_level, options.max_solid_spread)
       }
   }
 }

@@ -102,19 +102,19 @@ fn largest_move(ink: Str) -> Int {
 test "the default step is 5% of each ink's own scale, rounded up" with scenarios {
   // The press gains so much that every ink wants to move further than that.
   steps = [(20, 1), (21, 2), (100, 5), (101, 6), (255, 13), (1023, 52)]
-  inks = steps.map(((solid, _)) => {
+  inks = steps.map(((solid_level, _)) => {
     Ink {
-      name: "k{solid}",
-      in_use: linear(solid),
-      sheets: Press { spread: 4.0 }.print(linear(solid)),
+      name: "k{solid_level}",
+      in_use: linear(solid_level),
+      sheets: Press { spread: 4.0 }.print(linear(solid_level)),
     }
   })
 
   with_inks(inks, () => {
     expect run_with("").exit_code == 0
-    for (solid, step) in steps { expect largest_move("k{solid}") == step }
+    for (solid_level, step) in steps { expect largest_move("k{solid_level}") == step }
     expect run_with("--max-step 3").exit_code == 0
-    for (solid, _) in steps { expect largest_move("k{solid}") == 3 }
+    for (solid_level, _) in steps { expect largest_move("k{solid_level}") == 3 }
   })
 }
 
@@ -200,19 +200,24 @@ test "the written table keeps the rules, whatever the curve in use and the readi
 
 type Run = steady | smudged | unsteady | unmeasured
 
-table Scale | solid: Int | default_step: Int {
-  twenty    | 20         | 1
-  odd       | 41         | 3
-  percent   | 100        | 5
-  eight_bit | 255        | 13
+table Scale | solid_level: Int | default_step: Int {
+  twenty    | 20               | 1
+  odd       | 41               | 3
+  percent   | 100              | 5
+  eight_bit | 255              | 13
 }
 
 data DrawnInk { scale: Scale, run: Run, bend: Level, gain: Level }
 
 // It runs from much lighter than a straight curve to much darker.
 fn DrawnInk.in_use(self) -> Curve {
-  solid = @scale.solid
-  Curve(List.filled_by(solid + 1, at => at + (@bend - 5) * at * (solid - at) / (6 * solid)))
+  solid_level = @scale.solid_level
+  Curve(
+    List.filled_by(
+      solid_level + 1,
+      at => at + (@bend - 5) * at * (solid_level - at) / (6 * solid_level),
+    )
+  )
 }
 
 fn DrawnInk.sheets(self, seed: u64) -> List<Sheet> {
@@ -259,8 +264,10 @@ test "inks on different scales, with their rows mixed, each get the curve that t
     for at, ink in drawn {
       (plates, levels, errors) = mixed[at]
       in_use = ink.in_use().entries
-      expect levels == linear(ink.scale.solid).entries
-      expect plates.is_sorted() and plates[0] == 0 and plates[ink.scale.solid] == ink.scale.solid
+      expect levels == linear(ink.scale.solid_level).entries
+      expect plates.is_sorted()
+        and plates[0] == 0
+        and plates[ink.scale.solid_level] == ink.scale.solid_level
       for level, plate in plates {
         expect (plate - in_use[level]).abs() <= (max_step else ink.scale.default_step)
       }

@@ -97,13 +97,13 @@ fn ink_report(own: InkResult) -> Text {
 
 // Shows the level nearest to every tenth percent.
 fn tint_table(in_use: Curve, correction: Correction) -> Text {
-  solid = in_use.solid_level()
-  var levels = List.filled_by(9, at => ((at + 1) * solid + 5) / 10)
+  solid_level = in_use.solid_level()
+  var levels = List.filled_by(9, at => ((at + 1) * solid_level + 5) / 10)
   levels.dedup()
 
   var rows: List<List<Text>> = [["tint", "level", "prints", "gain", "target", "plate", "error"]]
   for level in levels {
-    tint = F64(100 * level) / F64(solid)
+    tint = F64(100 * level) / F64(solid_level)
     forecast = correction.forecasts[level]
     rows.push([
       "{tint.to_fixed(0)}%",

@@ -411,9 +411,9 @@ test "solids that differ in the same way on every sheet pass, though the tints a
 ) {
   var sheets = Press { ..run.press(), noise: 0.008 }.print(linear(20), run.spacing.steps)
   for at, sheet in run.sheets() {
-    solid = sheet.patches[run.spacing.steps]
-    sheets[at].patches[run.spacing.steps] = smudged(solid, -half_gap)
-    sheets[at].patches.push(smudged(solid, half_gap))
+    patch = sheet.patches[run.spacing.steps]
+    sheets[at].patches[run.spacing.steps] = smudged(patch, -half_gap)
+    sheets[at].patches.push(smudged(patch, half_gap))
   }
 
   expect outcome_of(linear(20), sheets).verdict is :corrected(_)

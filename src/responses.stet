@@ -46,19 +46,19 @@ spec fn labels_on(sheet: Sheet, patches: [Patch]) -> [(Text, Int)] {
 // is that curve's entry for its level. Refuses a fit that misses a level by more than `tolerance`.
 // `averages` come from `zeroed_on_paper`.
 pub fn fit(averages: [Average], in_use: Curve, tolerance: Tolerance) -> Spline {
-  solid = in_use.solid_level()
+  solid_level = in_use.solid_level()
   plates = averages.map(average => in_use.entries[average.level])
-  check_coverage(plates, solid)
+  check_coverage(plates, solid_level)
 
   // The ends are 0% and 100% by definition, so only the tints are fitted.
   var tints = List<Point>()
   for at, average in averages {
-    if 0 < plates[at] < solid {
+    if 0 < plates[at] < solid_level {
       tints.push(Point { x: F64(plates[at]), y: average.area, weight: average.count })
     }
   }
 
-  response = rising_curve(tints.sorted_by(tint => tint.x), solid)
+  response = rising_curve(tints.sorted_by(tint => tint.x), solid_level)
   for at, average in averages {
     miss = (response.at(F64(plates[at])) - average.area).abs()
     if exceeds(miss, tolerance) { fail Refusal.not_rising(average.level, miss) }
@@ -70,9 +70,9 @@ pub fn fit(averages: [Average], in_use: Curve, tolerance: Tolerance) -> Spline {
 // A curve through the pools' centers alone would round off the ends of a flat stretch, such as
 // plugged shadows. So at each tint it's held between the darkest reading up to there and the
 // lightest from there on. `tints` are in order of x.
-fn rising_curve(tints: [Point], solid: Int) -> Spline {
+fn rising_curve(tints: [Point], solid_level: Int) -> Spline {
   pools = isotonic.fit(tints)
-  centered = paper_to_solid(pools.map(pool => Knot { x: pool.x, y: pool.y }), solid)
+  centered = paper_to_solid(pools.map(pool => Knot { x: pool.x, y: pool.y }), solid_level)
 
   var ceilings = tints.map(tint => tint.y), floors = tints.map(tint => tint.y)
   for at in 1..tints.size { ceilings[at] = max(ceilings[at], ceilings[at - 1]) }
@@ -91,13 +91,13 @@ fn rising_curve(tints: [Point], solid: Int) -> Spline {
     knots.push(Knot { x, y })
   }
 
-  paper_to_solid(knots, solid)
+  paper_to_solid(knots, solid_level)
 }
 
 // The curve from 0% to 100% through `tints`. Noise can put one past an end, so it's held there.
-fn paper_to_solid(tints: [Knot], solid: Int) -> Spline {
+fn paper_to_solid(tints: [Knot], solid_level: Int) -> Spline {
   inner = tints.map(tint => Knot { ..tint, y: tint.y.clamp(0.0, 100.0) })
-  Spline([Knot { x: 0.0, y: 0.0 }] + inner + [Knot { x: F64(solid), y: 100.0 }])
+  Spline([Knot { x: 0.0, y: 0.0 }] + inner + [Knot { x: F64(solid_level), y: 100.0 }])
 }
 
 // The median was a safe first guess at the paper, but any error in it goes into every highlight.
@@ -111,10 +111,10 @@ pub fn zeroed_on_paper(averages: [Average], tolerance: Tolerance) -> List<Averag
 }
 
 // Across more than half of the scale with no patch, a curve would be a guess.
-fn check_coverage(plates: [Int], solid: Int) {
+fn check_coverage(plates: [Int], solid_level: Int) {
   var previous = 0
-  for plate in plates.sorted() + [solid] {
-    if plate - previous > solid.ceil_div(2) { fail Refusal.gap(previous, plate) }
+  for plate in plates.sorted() + [solid_level] {
+    if plate - previous > solid_level.ceil_div(2) { fail Refusal.gap(previous, plate) }
     previous = plate
   }
 }

@@ -21,10 +21,10 @@ pub data Aim { tint: F64, area: F64 }
 // Returns none unless the aims, in order of tint, rise from 0% to 100% and name no tint twice.
 // Those two ends may be left out.
 pub fn Target.through(aims: [Aim]) -> Target? {
-  paper = Knot { x: 0.0, y: 0.0 }
-  solid = Knot { x: 100.0, y: 100.0 }
+  paper_end = Knot { x: 0.0, y: 0.0 }
+  solid_end = Knot { x: 100.0, y: 100.0 }
   given = aims.map(aim => Knot { x: aim.tint, y: aim.area }).sorted_by(knot => knot.x)
-  knots = [paper] + given.filter(knot => knot != paper and knot != solid) + [solid]
+  knots = [paper_end] + given.filter(knot => knot != paper_end and knot != solid_end) + [solid_end]
   if not splines.is_rising(knots) { return none }
   Target { area_by_tint: Spline(knots) }
 }

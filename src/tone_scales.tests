@@ -12,21 +12,23 @@ import ./runs { errors_of, has_old_entries, run_with, with_inks }
 data DrawnStrips { plates: List<Int>, areas: List<F64>, usable: List<Int> }
 
 fn DrawnStrips.new(edit rng: random.Rng) -> DrawnStrips {
-  solid = 1 + rng.below(21)
-  plates = [0] + List.filled_by(solid - 1, _ => Int(rng.below(solid + 1))).sorted() + [solid]
+  solid_level = 1 + rng.below(21)
+  plates = [0]
+    + List.filled_by(solid_level - 1, _ => Int(rng.below(solid_level + 1))).sorted()
+    + [solid_level]
 
   // In steps of 0.7, no rise is so near to 5 points that rounding a density could tip it.
   width = 1 + rng.below(30)
   lightest = rng.below(144 - width)
-  steps = List.filled_by(solid - 1, _ => lightest + rng.below(width)).sorted()
+  steps = List.filled_by(solid_level - 1, _ => lightest + rng.below(width)).sorted()
   areas = [0.0] + steps.map(step => 0.7 * F64(step)) + [100.0]
 
-  levels = List.filled_by(solid + 1, level => Int(level))
-  usable = levels.filter(level => level == 0 or level == solid or rng.below(3) > 0)
+  levels = List.filled_by(solid_level + 1, level => Int(level))
+  usable = levels.filter(level => level == 0 or level == solid_level or rng.below(3) > 0)
   DrawnStrips { plates, areas, usable }
 }
 
-fn DrawnStrips.solid(self) -> Int { @plates.size - 1 }
+fn DrawnStrips.solid_level(self) -> Int { @plates.size - 1 }
 
 fn density_of(area: F64) -> Density {
   density = 0.2 - (1.0 - 0.009 * area).log10()
@@ -51,7 +53,7 @@ fn DrawnStrips.report(self, tolerance: F64) -> Text {
 fn DrawnStrips.refusal(self) -> Text? {
   for at in 1..@usable.size {
     (low, high) = (@plates[@usable[at - 1]], @plates[@usable[at]])
-    if 2 * (high - low) > @solid() + 1 {
+    if 2 * (high - low) > @solid_level() + 1 {
       return "it has no usable patch between plate values {low} and {high}"
     }
   }
@@ -59,7 +61,9 @@ fn DrawnStrips.refusal(self) -> Text? {
   for first in @usable {
     for second in reverse @usable {
       (low, high) = (@plates[first], @plates[second])
-      if first < second and 2 * (high - low) + 1 >= @solid() and @areas[high] - @areas[low] < 5.0 {
+      if first < second
+          and 2 * (high - low) + 1 >= @solid_level()
+          and @areas[high] - @areas[low] < 5.0 {
         return "its tints barely change from level {first} to level {second}"
       }
     }
@@ -105,7 +109,7 @@ test "on any scale and curve in use, the warning names the widest gap in levels"
     (low, high) = gaps.sorted_by(((from, to)) => (from - to, from))[0]
     report = strips.report(tolerance: 5.0)
     warnings = report.lines().filter(line => line.contains("may be larger"))
-    if strips.refusal() is none and 5 * (high - low - 1) >= strips.solid() {
+    if strips.refusal() is none and 5 * (high - low - 1) >= strips.solid_level() {
       expect warnings
         == ["  no usable patch between levels {low} and {high}, so the error there may be larger"]
     } else {
