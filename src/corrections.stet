@@ -82,9 +82,9 @@ pub fn correct(ink: Ink, target: Target, limits: Limits) -> Outcome {
 
   // The levels that survive screening have to show a tone scale.
   claim if result.verdict is :corrected(_) {
-    kept = smudges.screen(steady_samples(ink, limits), limits.tolerance).averages
+    averages = smudges.screen(steady_samples(ink, limits), limits.tolerance).averages
     levels =
-      tone_scales.usable_levels(responses.zeroed_on_paper(kept, limits.tolerance), ink.in_use)
+      tone_scales.usable_levels(responses.zeroed_on_paper(averages, limits.tolerance), ink.in_use)
     not tone_scales.has_flat_half(levels, ink.in_use.entries.size - 1)
   }
 

@@ -2,7 +2,7 @@
 import ./inks { correction_for }
 import ./press { Press, linear }
 import ./splines { Knot }
-import ./targets { Aim }
+import ./targets { TargetPoint }
 
 // How far from the target the press would really print, at its worst level.
 fn true_error(press: Press, curve: Curve) -> F64 {
@@ -15,7 +15,7 @@ fn true_error(press: Press, curve: Curve) -> F64 {
 }
 
 test "a clean run is brought to the target, and the forecasts are true" {
-  press = Press { spread: each(1.0, 1.5, 2.0, 2.5, 3.0) }
+  press = Press { dot_gain: each(1.0, 1.5, 2.0, 2.5, 3.0) }
   correction = correction_for(linear(255), press.print(linear(255)))
   expect true_error(press, correction.curve) < 0.7  // One plate value is up to 1.2 points.
   expect correction.held_back == 0
@@ -26,7 +26,7 @@ test "a clean run is brought to the target, and the forecasts are true" {
 }
 
 test "the forecasts are true on a second run, and a settled curve isn't held back" {
-  press = Press { spread: 3.0 }
+  press = Press { dot_gain: 3.0 }
   in_use = correction_for(linear(255), press.print(linear(255))).curve
   correction = correction_for(in_use, press.print(in_use, steps: 255), max_step: 3)
   expect correction.held_back == 0
@@ -40,7 +40,7 @@ test "noisy strips give a curve that's close to the target, and has no jumps" {
   steps = each(20, 255)
   var errors = List<F64>()
   for seed in 1..=10 {
-    press = Press { spread: 2.8, noise: 0.01, seed: u64(seed) }
+    press = Press { dot_gain: 2.8, noise: 0.01, seed: u64(seed) }
     curve = correction_for(linear(255), press.print(linear(255), steps)).curve
     errors.push(true_error(press, curve))
 
@@ -54,7 +54,7 @@ test "noisy strips give a curve that's close to the target, and has no jumps" {
 }
 
 test "repeated runs with a small step settle on the target" {
-  press = Press { spread: 3.0 }
+  press = Press { dot_gain: 3.0 }
   var curve = linear(255)
   expect correction_for(curve, press.print(curve), max_step: 8).held_back > 0
   for _ in 0..8 {
@@ -67,7 +67,7 @@ test "repeated runs with a small step settle on the target" {
 }
 
 test "on a press that drops its smallest dots, the lightest tints still print" {
-  press = Press { spread: 2.8, dropout: 0.05 }
+  press = Press { dot_gain: 2.8, dropout: 0.05 }
   curve = correction_for(linear(100), press.print(linear(100), steps: 100)).curve
   for level in 1..100 { expect press.true_area(curve, level) > 0.0 }
   expect true_error(press, curve) < 1.5  // One plate value is up to 2.9 points.
@@ -99,9 +99,9 @@ test "smoothing evens out a step, and leaves a line and the ends alone" {
 
 test "smoothing reaches 5% of the scale to each side" {
   // With no gain on the press, an entry is the target's area, and this target jumps at level 50.
-  aims = [Aim { tint: 49.0, area: 49.0 }, Aim { tint: 50.0, area: 83.0 }]
-    + List.filled_by(48, at => Aim { tint: F64(at + 1), area: F64(at + 1) })
-  target = Target.through(aims) else panic("they rise")
+  points = [TargetPoint { tint: 49.0, area: 49.0 }, TargetPoint { tint: 50.0, area: 83.0 }]
+    + List.filled_by(48, at => TargetPoint { tint: F64(at + 1), area: F64(at + 1) })
+  target = Target.through(points) else panic("they rise")
   press = Spline([Knot { x: 0.0, y: 0.0 }, Knot { x: 100.0, y: 100.0 }])
   expect invert(press, linear(100), target, 100).curve.entries[43..46] == [43, 44, 48]
 }

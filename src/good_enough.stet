@@ -4,17 +4,17 @@ import ./grays
 import ./rounding { exceeds }
 
 // `proposed` has the results that would be written without --good-enough, so every refusal stands.
-// `limit` and `max_spread` are in points.
+// `limit` and `max_gray_spread` are in points.
 pub fn keep_curves(
   proposed: [InkResult],
   gray_names: [Text],
   limit: F64,
-  max_spread: F64,
+  max_gray_spread: F64,
 ) -> List<InkResult> {
   claim result.size == proposed.size and every at, own in proposed {
     keeps = may_keep(own, proposed, gray_names, limit)
       and if gray_names.has(own.ink.name) {
-        not (grays.spread_now(proposed, gray_names).points - 1e-9 > max_spread)
+        not (grays.spread_now(proposed, gray_names).points - 1e-9 > max_gray_spread)
       }
 
     if keeps {
@@ -30,7 +30,7 @@ pub fn keep_curves(
   // They can each be good enough, and still be far enough apart to show a color cast.
   grays_keep = not gray_names.is_empty()
     and proposed.all(own => not gray_names.has(own.ink.name) or is_good_enough(own, limit))
-    and grays.spread_now(proposed, gray_names).is_within(max_spread)
+    and grays.spread_now(proposed, gray_names).is_within(max_gray_spread)
 
   proposed.map(own => {
     keeps = if gray_names.has(own.ink.name) { grays_keep } else { is_good_enough(own, limit) }

@@ -598,10 +598,10 @@ fn model_spread_now(inks: [Ink]) -> F64 {
   widest
 }
 
-fn model_keeps(ink: Ink, gray: [Ink], limit: F64, max_spread: F64) -> Bool {
+fn model_keeps(ink: Ink, gray: [Ink], limit: F64, max_gray_spread: F64) -> Bool {
   together: List<Ink> = if gray.has(ink) { copy gray } else { [ink] }
   together.all(one => model_worst(one) is some(worst) and worst <= limit + 1e-9)
-    and model_spread_now(together) <= max_spread + 1e-9
+    and model_spread_now(together) <= max_gray_spread + 1e-9
 }
 
 // The limit is one ink's worst error, or just under it. So is the gray inks' limit, of their
@@ -615,13 +615,13 @@ test "the inks that a slow model keeps have their old entries, and nothing else 
 ) with scenarios {
   (inks, names) = random_run(seed)
   gray = inks.filter(ink => has_gray and names.has(ink.name))
-  max_spread = if is_cast {
+  max_gray_spread = if is_cast {
     max(model_spread_now(gray) - 1e-8, 0.0)
   } else {
     model_spread_now(gray)
   }
 
-  gray_options = "--gray {names.join(",")} --max-gray-spread {max_spread}"
+  gray_options = "--gray {names.join(",")} --max-gray-spread {max_gray_spread}"
   options = "--max-step {step} " + if has_gray { gray_options } else { "" }
   edge = model_worst(inks[0]) else 100.0
   limit = if is_under { edge - 1e-8 } else { edge }
@@ -633,7 +633,7 @@ test "the inks that a slow model keeps have their old entries, and nothing else 
     for at, ink in inks {
       section = sections_of(result)[at]
       usual = sections_of(without)[at]
-      if not model_keeps(ink, gray, limit, max_spread) {
+      if not model_keeps(ink, gray, limit, max_gray_spread) {
         expect section == usual and lines_of(ink.name) == lines_without[at]
         continue
       }
@@ -649,7 +649,7 @@ test "the inks that a slow model keeps have their old entries, and nothing else 
     }
 
     expect (result.exit_code == 1) == (without.exit_code == 1)
-    if gray.any(ink => model_keeps(ink, gray, limit, max_spread)) {
+    if gray.any(ink => model_keeps(ink, gray, limit, max_gray_spread)) {
       heading = "gray ({names.join(", ")}): in balance with the curves in use"
       expect gray_section(result) == [heading, gray_section(without)[1]] and result.exit_code != 4
     } else {
@@ -671,13 +671,13 @@ fn next_curve(press: Press, in_use: Curve, options: Str) -> Curve {
 }
 
 test "a settled press keeps its curve through noise, but not when it drifts" with scenarios {
-  in_use = next_curve(Press { spread: 2.3 }, linear(255), "--max-step 255")
+  in_use = next_curve(Press { dot_gain: 2.3 }, linear(255), "--max-step 255")
   for seed in 1..=10 {
-    noisy = Press { spread: 2.3, noise: 0.01, seed: u64(seed) }
+    noisy = Press { dot_gain: 2.3, noise: 0.01, seed: u64(seed) }
     expect next_curve(noisy, in_use, "") != in_use
     expect next_curve(noisy, in_use, "--good-enough 3") == in_use
-    for spread in [2.0, 2.6] {
-      expect next_curve(Press { ..noisy, spread }, in_use, "--good-enough 3") != in_use
+    for dot_gain in [2.0, 2.6] {
+      expect next_curve(Press { ..noisy, dot_gain }, in_use, "--good-enough 3") != in_use
     }
   }
 }

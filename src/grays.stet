@@ -4,18 +4,18 @@
 import ./corrections { Correction, Forecast, InkResult }
 import ./curves { Curve, is_within_step }
 import ./rounding { exceeds }
-import ./spreads { Spread, highest, lowest }
+import ./spreads { GraySpread, highest, lowest }
 
 pub data Balance {
   names: List<Text>,
-  now: Spread,  // The worst spread with the curves in use.
+  now: GraySpread,  // The worst spread with the curves in use.
   verdict: GrayVerdict,
   is_within_limit: Bool,  // With the curves that are written.
 }
 
 // `expected` is the worst spread with the new curves, and `changed` is how many of their entries
 // differ from those that the inks would get alone.
-pub type GrayVerdict = kept | corrected(expected: Spread, changed: Size)
+pub type GrayVerdict = kept | corrected(expected: GraySpread, changed: Size)
 
 // A gray ink that gets a new curve.
 data GrayInk { in_use: Curve, correction: Correction }
@@ -148,18 +148,18 @@ pub fn balance_of(
   alone: [InkResult],
   results: [InkResult],
   names: [Text],
-  max_spread: F64,
+  max_gray_spread: F64,
 ) -> Balance? {
   if names.is_empty() or names.any(name => is_refused(results, name)) { return none }
   now = spread_now(results, names)
   if names.all(name => named(results, name).outcome.verdict is :kept(_)) {
-    return Balance { names, now, verdict: :kept, is_within_limit: now.is_within(max_spread) }
+    return Balance { names, now, verdict: :kept, is_within_limit: now.is_within(max_gray_spread) }
   }
 
   expected = expected_spread(results, names)
   changed = changed_entries(gray_inks(alone, names), gray_inks(results, names))
   verdict = GrayVerdict.corrected(expected, changed)
-  Balance { names, now, verdict, is_within_limit: expected.is_within(max_spread) }
+  Balance { names, now, verdict, is_within_limit: expected.is_within(max_gray_spread) }
 }
 
 fn changed_entries(alone: [GrayInk], written: [GrayInk]) -> Size {
@@ -173,15 +173,15 @@ fn changed_entries(alone: [GrayInk], written: [GrayInk]) -> Size {
   changed
 }
 
-pub fn spread_now(results: [InkResult], names: [Text]) -> Spread {
+pub fn spread_now(results: [InkResult], names: [Text]) -> GraySpread {
   worst_spread(results, names, forecast => forecast.before)
 }
 
-fn expected_spread(results: [InkResult], names: [Text]) -> Spread {
+fn expected_spread(results: [InkResult], names: [Text]) -> GraySpread {
   worst_spread(results, names, forecast => forecast.after)
 }
 
-fn worst_spread(results: [InkResult], names: [Text], area_of: fn(Forecast) -> F64) -> Spread {
+fn worst_spread(results: [InkResult], names: [Text], area_of: fn(Forecast) -> F64) -> GraySpread {
   inks = names.map(name => correction_of(named(results, name)).forecasts[..])
   levels = List.filled_by(inks[0].size, level => inks.map(forecasts => area_of(forecasts[level])))
   spreads.worst(levels, names)

@@ -753,7 +753,7 @@ test "where an ink can only reach blank paper, the aim is 2%, or the target if t
     ink = Ink {
       name: "k",
       in_use: linear(255),
-      sheets: Press { spread: 2.0, dropout }.print(linear(255), 255),
+      sheets: Press { dot_gain: 2.0, dropout }.print(linear(255), 255),
     }
 
     own = InkResult { ink, outcome: outcome_of(ink.in_use, ink.sheets, max_step: 2) }
@@ -775,7 +775,7 @@ test "however many dots a gray ink drops, repeated runs get every tint to print,
   gain: GainTenths,
 ) {
   names: List<Text> = ["c", "y"]
-  cyan = Press { spread: F64(gain) / 10.0, solids: [1.1, 1.1, 1.1] }
+  cyan = Press { dot_gain: F64(gain) / 10.0, solids: [1.1, 1.1, 1.1] }
   presses = [cyan, Press { ..cyan, dropout: F64(dropped) / 100.0 }]
   var in_use = [linear(100), linear(100)]
 

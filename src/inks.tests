@@ -56,11 +56,11 @@ pub fn one_tint(name: Str, density: Density) -> Ink {
 }
 
 // An ink from a clean run of the simulated press.
-pub fn printed(name: Str, spread: F64, solid_level: Int = 20) -> Ink {
+pub fn printed(name: Str, dot_gain: F64, solid_level: Int = 20) -> Ink {
   Ink {
     name,
     in_use: linear(solid_level),
-    sheets: Press { spread }.print(linear(solid_level), steps: 10),
+    sheets: Press { dot_gain }.print(linear(solid_level), steps: 10),
   }
 }
 
@@ -72,8 +72,10 @@ fn random_ink(name: Str, solid_level: Int, edit rng: random.Rng) -> Ink {
   )
   dropout = if rng.below(4) == 0 { 0.12 } else { 0.0 }
   seed = u64(rng.below(1000))
-  var sheets =
-    Press { spread: 1.5 + 1.5 * rng.float(), dropout, noise: 0.005, seed }.print(in_use, steps: 10)
+  var sheets = Press { dot_gain: 1.5 + 1.5 * rng.float(), dropout, noise: 0.005, seed }.print(
+    in_use,
+    steps: 10,
+  )
   if rng.below(3) == 0 { sheets[1].patches[4].density += 0.3 }
   if rng.below(8) == 0 { sheets[2].patches[10].density += 0.3 }
   Ink { name, in_use, sheets }

@@ -4,7 +4,7 @@ import csv
 import ./corrections { Ink }
 import ./curves { Curve }
 import ./densities { Density, DensityUnits, Patch, Sheet }
-import ./targets { Aim, Target }
+import ./targets { TargetPoint, Target }
 
 pub data BadInput { message: Text }
 
@@ -148,10 +148,10 @@ spec fn patches_in(rows: [(Int, ReadingRow)], ink: Text, sheet: Text) -> [Patch]
 
 pub fn parse_target(text: Str) -> Target {
   // Rounding keeps two tints from being so close that the slope between them overflows.
-  aims = numbered_rows<TargetRow>(text)
-    .map(((_, row)) => { Aim { tint: row.tint.round_to(4), area: row.area } })
+  points = numbered_rows<TargetRow>(text)
+    .map(((_, row)) => { TargetPoint { tint: row.tint.round_to(4), area: row.area } })
 
-  Target.through(aims)
+  Target.through(points)
     else fail BadInput { message: "a target has to rise from 0,0 to 100,100, with no tint twice" }
 }
 

@@ -90,7 +90,7 @@ data Options {
   // the area that each tint should print, as CSV: tint,area (default: newsprint)
   target: cli.File?,
   max_step: Size?,  // how many plate values an entry may move (default: 5% of the scale)
-  max_solid_spread: Spread = 0.1,  // how far solid density may vary between sheets
+  max_solid_spread: SolidLimit = 0.1,  // how far solid density may vary between sheets
   tolerance: Tolerance = 5.0,  // how many points from its level's median make a reading a smudge
   // keep an ink's curve if every level prints within this many points of the target
   good_enough: Points?,
@@ -111,10 +111,11 @@ Options is cli.Cli {
   max_gray_spread as "--max-gray-spread POINTS"
 }
 
-type Spread = DensityUnits where 0 <= it <= 5
+// How far apart two sheets' solids may be, in density.
+type SolidLimit = DensityUnits where 0 <= it <= 5
 type Points = F64 where 0.0 <= it <= 100.0, "has to be from 0 to 100"
 
-const default_gray_spread: Points = 5.0
+const default_max_gray_spread: Points = 5.0
 
 // The default step is a twentieth of the scale, rounded up.
 const default_step_divisor = 20
@@ -157,7 +158,7 @@ fn Options.limits_for(self, ink: Ink) -> Limits {
   Limits { max_step, max_solid_spread: @max_solid_spread, tolerance: @tolerance }
 }
 
-fn Options.gray_limit(self) -> Points { @max_gray_spread else default_gray_spread }
+fn Options.gray_limit(self) -> Points { @max_gray_spread else default_max_gray_spread }
 
 // The list is empty without --gray.
 fn Options.gray_names(self, inks: [Ink]) -> List<Text> {

@@ -106,7 +106,7 @@ test "the default step is 5% of each ink's own scale, rounded up" with scenarios
     Ink {
       name: "k{solid_level}",
       in_use: linear(solid_level),
-      sheets: Press { spread: 4.0 }.print(linear(solid_level)),
+      sheets: Press { dot_gain: 4.0 }.print(linear(solid_level)),
     }
   })
 
@@ -221,7 +221,7 @@ fn DrawnInk.in_use(self) -> Curve {
 }
 
 fn DrawnInk.sheets(self, seed: u64) -> List<Sheet> {
-  press = Press { spread: 1.0 + F64(@gain) / 4.0, noise: 0.005, seed }
+  press = Press { dot_gain: 1.0 + F64(@gain) / 4.0, noise: 0.005, seed }
   var sheets = press.print(@in_use(), steps: 10)
   match @run {
     :steady => {}

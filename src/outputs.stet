@@ -6,7 +6,7 @@ import ./corrections { Correction, InkResult, Outcome }
 import ./grays { Balance }
 import ./refusals { Refusal }
 import ./smudges { Sample }
-import ./spreads { Spread }
+import ./spreads { GraySpread }
 import ./curves { Curve }
 import ./densities { Density }
 import ./tone_scales { Gap }
@@ -169,7 +169,7 @@ fn gray_report(balance: Balance) -> Text {
   "gray ({printable(balance.names.join(", "))}): {state} with the {which}\n" + indented(lines)
 }
 
-fn spread_summary(spread: Spread) -> Text {
+fn spread_summary(spread: GraySpread) -> Text {
   width = points(spread.points)
   if width == "0.0" { return "none" }
   inks = "{printable(spread.darkest)} over {printable(spread.lightest)}"

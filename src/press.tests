@@ -3,10 +3,10 @@ import random
 import ./curves { Curve }
 import ./densities { Density, DensityUnits, Patch, Sheet }
 
-// A plate fraction p prints an area of 1 - (1 - p)^spread, so 1 is no gain and 2 is 25 points.
+// A plate fraction p prints an area of 1 - (1 - p)^dot_gain, so 1 is no gain and 2 is 25 points.
 // Each reading is off by up to `noise`, in density. `solids` has each sheet's true solid density.
 pub data Press {
-  spread: F64,
+  dot_gain: F64,
   dropout: F64 = 0.0,  // Dots up to this fraction print nothing, and p is measured from there.
   noise: F64 = 0.0,
   seed: u64 = 1,
@@ -19,7 +19,7 @@ pub fn linear(solid_level: Int) -> Curve { Curve(List.filled_by(solid_level + 1,
 pub fn Press.true_area(self, curve: Curve, level: Int) -> F64 {
   plate = F64(curve.entries[level]) / F64(curve.entries.size - 1)
   printing = max(0.0, plate - @dropout) / (1.0 - @dropout)
-  100.0 * (1.0 - (1.0 - printing).pow(@spread))
+  100.0 * (1.0 - (1.0 - printing).pow(@dot_gain))
 }
 
 // Prints the sheets through `curve`, each with `steps` + 1 evenly spaced patches.

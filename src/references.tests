@@ -80,7 +80,7 @@ test "a sheet's other solid patches stand in for a smudged one" {
 test "a sheet that really was inked more heavily or lightly keeps its own solid" {
   solids: List<F64> =
     each([1.1, 1.19, 1.1], [1.1, 1.01, 1.1], [1.051, 1.1, 1.149], [1.051, 1.051, 1.149, 1.149])
-  press = Press { spread: 2.8, solids }
+  press = Press { dot_gain: 2.8, solids }
   outcome = outcome_of(linear(255), press.print(linear(255), steps: 10))
   :corrected(correction) = outcome.verdict else panic("it was refused")
   expect outcome.left_out.all(sample => sample.level < 255)
@@ -96,7 +96,7 @@ test "on noisy sheets, a smudged solid is replaced by the others, and no tint is
   extra: u8,
   is_dark: Bool,
 ) {
-  var sheets = Press { spread: 2.8, noise: 0.005, seed, solids: List.filled(count, 1.1) }.print(
+  var sheets = Press { dot_gain: 2.8, noise: 0.005, seed, solids: List.filled(count, 1.1) }.print(
     linear(100),
     10,
   )
@@ -130,7 +130,7 @@ test "a solid that's off by less than the tolerance is noise, which hardly shows
 }
 
 test "a tint that's measured again has no more say in whether a solid is smudged" {
-  var sheets = Press { spread: 1.5, noise: 0.005, seed: 0 }.print(linear(100), steps: 4)
+  var sheets = Press { dot_gain: 1.5, noise: 0.005, seed: 0 }.print(linear(100), steps: 4)
   sheets[3].patches[4].density += 0.04
   expect named_in(outcome_of(linear(100), sheets)) == [("4", 100)]
   sheets[3].patches.push(sheets[3].patches[1])
@@ -138,7 +138,7 @@ test "a tint that's measured again has no more say in whether a solid is smudged
 }
 
 test "a smudged tint has no say in whether a solid is smudged" {
-  var sheets = Press { spread: 2.8, noise: 0.016, seed: 131156 }.print(linear(100), steps: 10)
+  var sheets = Press { dot_gain: 2.8, noise: 0.016, seed: 131156 }.print(linear(100), steps: 10)
   sheets.truncate(4)
   patch = sheets[0].patches.remove(1)
   without = correction_for(linear(100), sheets)
@@ -333,7 +333,7 @@ data DrawnRun { count: SheetCount, gain: GainTenths, spacing: Spacing, seed: u64
 fn DrawnRun.press(self) -> Press {
   var rng = random.new(@seed)
   solids = List.filled_by(@count, _ => F64(105 + rng.below(11)) / 100.0)
-  Press { spread: F64(@gain) / 10.0, seed: @seed, solids }
+  Press { dot_gain: F64(@gain) / 10.0, seed: @seed, solids }
 }
 
 fn DrawnRun.sheets(self) -> List<Sheet> { @press().print(linear(20), @spacing.steps) }
@@ -368,7 +368,7 @@ test "however the sheets were inked, a smudge on one of two solids is as if it w
 }
 
 test "a solid patch that's no darker than the paper is named, and never measured against" {
-  var sheets = Press { spread: 2.0 }.print(linear(20))
+  var sheets = Press { dot_gain: 2.0 }.print(linear(20))
   clean = outcome_of(linear(20), sheets)
   sheets[0].patches.push(sheets[0].patches[20])
   sheets[0].patches.push(Patch { level: 20, density: each(Density(-1), 0.22, 0.2201) })

@@ -100,10 +100,10 @@ pub fn clean_middle(samples: [Sample], tolerance: Tolerance) -> Tone {
   // Most levels are clean.
   if samples.all(sample => sample.is_near(middle, tolerance)) { return middle }
 
-  var kept = copy samples
+  var remaining = copy samples
   for _ in 0..max_rounds {
-    kept = without_worst(kept, tolerance, sample => sample) else break
-    next = middle_of(kept)
+    remaining = without_worst(remaining, tolerance, sample => sample) else break
+    next = middle_of(remaining)
 
     // In heavy noise, the median can drift to one end of the readings, where too few agree with it.
     if has_majority(samples, next, tolerance) { middle = next }

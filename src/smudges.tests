@@ -97,7 +97,7 @@ test "eight smudges on one side cost no clean reading" {
 }
 
 test "a smudge on any one paper or tint patch moves no entry by more than 1" {
-  var sheets = Press { spread: 2.8 }.print(linear(255), steps: 10)
+  var sheets = Press { dot_gain: 2.8 }.print(linear(255), steps: 10)
   clean = correction_for(linear(255), sheets).curve
   sheets[each(0, 4)].patches[each(0..10)].density += each(DensityUnits.units(1500), 0.6)
   smudged = correction_for(linear(255), sheets).curve
@@ -127,7 +127,7 @@ test "on noisy sheets, a smudged or scuffed paper or tint patch is as if it were
   extra: u8,
   is_dark: Bool,
 ) {
-  var sheets = Press { spread: 2.8, noise: 0.016, seed }.print(linear(100), steps: 10)
+  var sheets = Press { dot_gain: 2.8, noise: 0.016, seed }.print(linear(100), steps: 10)
   sheets.truncate(count)
   at = Int(sheet) % count
   var patch = sheets[at].patches.remove(step)
@@ -235,7 +235,7 @@ test "however often a sheet's patches are measured, it has no more say than anot
   count: SheetCount,
   repeated: List<(u8, u8, Blemish, Repeats)>,
 ) {
-  var once = Press { spread: 1.5, noise: 0.005, seed }.print(linear(100), steps: 4)
+  var once = Press { dot_gain: 1.5, noise: 0.005, seed }.print(linear(100), steps: 4)
   once.truncate(count)
   for (sheet, step, blemish, _) in repeated.first_items(1) {
     once[Int(sheet) % count].patches[Int(step) % 5].density += DensityUnits.units(100 * blemish)
@@ -298,7 +298,7 @@ test "whatever one patch of three sheets reads, it's refused, named and ignored,
 }
 
 test "a refusal still lists the readings that were left out" {
-  var sheets = Press { spread: 2.8 }.print(linear(100), steps: 2)
+  var sheets = Press { dot_gain: 2.8 }.print(linear(100), steps: 2)
   for at in 0..5 {
     sheets[at].patches[1].density = 0.3 + DensityUnits.units(1000 * at)
   }

@@ -17,24 +17,28 @@ const min_sheets = 3
 pub fn steady_references(
   sheets: [Sheet],
   solid_level: Int,
-  max_spread: DensityUnits,
+  max_solid_spread: DensityUnits,
   tolerance: Tolerance,
 ) -> References {
-  claim if succeeds { are_within(result.solids, max_spread) }
+  claim if succeeds { are_within(result.solids, max_solid_spread) }
 
-  medians = steady_medians(sheets, solid_level, max_spread)
+  medians = steady_medians(sheets, solid_level, max_solid_spread)
   chosen = references.choose(sheets, medians, solid_level, tolerance)
-  check_spread(chosen.solids, max_spread)
+  check_spread(chosen.solids, max_solid_spread)
   chosen
 }
 
 // Returns the median of each sheet's solid patches, unless those show that the ink is unsteady.
-pub fn steady_medians(sheets: [Sheet], solid_level: Int, max_spread: DensityUnits) -> List<Solid> {
+pub fn steady_medians(
+  sheets: [Sheet],
+  solid_level: Int,
+  max_solid_spread: DensityUnits,
+) -> List<Solid> {
   claim succeeds
     == (sheets.size >= 3
-      and is_steady(sheets, solid_level, max_spread)
-      and has_no_split_solid(sheets, solid_level, max_spread))
-  claim if succeeds { have_close_solids(sheets, solid_level, max_spread) }
+      and is_steady(sheets, solid_level, max_solid_spread)
+      and has_no_split_solid(sheets, solid_level, max_solid_spread))
+  claim if succeeds { have_close_solids(sheets, solid_level, max_solid_spread) }
   claim if succeeds { result.size == sheets.size }
   claim if succeeds {
     every at, sheet in sheets { sheet.has_median(solid_level, result[at].density) }
@@ -47,71 +51,77 @@ pub fn steady_medians(sheets: [Sheet], solid_level: Int, max_spread: DensityUnit
     solids.push(Solid { density })
   }
 
-  check_spread(solids, max_spread)
-  check_for_split_solid(sheets, solid_level, max_spread)
+  check_spread(solids, max_solid_spread)
+  check_for_split_solid(sheets, solid_level, max_solid_spread)
   solids
 }
 
 // `solids` has one for each sheet.
-fn check_spread(solids: [Solid], max_spread: DensityUnits) {
+fn check_spread(solids: [Solid], max_solid_spread: DensityUnits) {
   all = solids.map(solid => solid.density)
   (some(lightest), some(darkest)) = (all.min(), all.max()) else panic("there are sheets")
-  if darkest - lightest > max_spread { fail Refusal.solid_varies(lightest, darkest) }
+  if darkest - lightest > max_solid_spread { fail Refusal.solid_varies(lightest, darkest) }
 }
 
 // Halfway between a thin solid and a smudged one, a sheet's median can match another sheet's,
-// though both patches are more than `max_spread` from it, and so over twice that from each other.
-// A gap that every sheet has is uneven inking across the press, and doesn't count toward that.
-fn check_for_split_solid(sheets: [Sheet], solid_level: Int, max_spread: DensityUnits) {
-  claim succeeds == has_no_split_solid(sheets, solid_level, max_spread)
+// though both patches are more than `max_solid_spread` from it, and so over twice that from each
+// other. A gap that every sheet has is uneven inking across the press, and doesn't count toward
+// that.
+fn check_for_split_solid(sheets: [Sheet], solid_level: Int, max_solid_spread: DensityUnits) {
+  claim succeeds == has_no_split_solid(sheets, solid_level, max_solid_spread)
 
   pairs = sheets.map(sheet => sheet.middle_pair(solid_level) else panic("each sheet has a solid"))
   smallest_gap = pairs.map(pair => pair.gap()).min() else panic("there are sheets")
   for at, pair in pairs {
-    if pair.gap() - smallest_gap > max_spread + max_spread {
+    if pair.gap() - smallest_gap > max_solid_spread + max_solid_spread {
       fail Refusal.split_solid(sheets[at].name, pair.lighter, pair.darker)
     }
   }
 }
 
-// None of `solids` is more than `max_spread` darker than another.
-pub spec fn are_within(solids: [Solid], max_spread: DensityUnits) -> Bool {
+// None of `solids` is more than `max_solid_spread` darker than another.
+pub spec fn are_within(solids: [Solid], max_solid_spread: DensityUnits) -> Bool {
   every first in solids {
-    every second in solids { first.density - second.density <= max_spread }
+    every second in solids { first.density - second.density <= max_solid_spread }
   }
 }
 
-// Every sheet has a solid, and none is more than `max_spread` darker than another's.
-pub spec fn is_steady(sheets: [Sheet], solid_level: Int, max_spread: DensityUnits) -> Bool {
+// Every sheet has a solid, and none is more than `max_solid_spread` darker than another's.
+pub spec fn is_steady(sheets: [Sheet], solid_level: Int, max_solid_spread: DensityUnits) -> Bool {
   every first in sheets {
     every second in sheets {
       first.density_at(solid_level) is some(a)
         and second.density_at(solid_level) is some(b)
-        and a - b <= max_spread
+        and a - b <= max_solid_spread
     }
   }
 }
 
-// No sheet's two middle solid patches are further apart than another's by over twice `max_spread`.
-spec fn has_no_split_solid(sheets: [Sheet], solid_level: Int, max_spread: DensityUnits) -> Bool {
+// No sheet's two middle solid patches are further apart than another's by over twice
+// `max_solid_spread`.
+spec fn has_no_split_solid(
+  sheets: [Sheet],
+  solid_level: Int,
+  max_solid_spread: DensityUnits,
+) -> Bool {
   every first in sheets {
     every second in sheets {
       first.middle_pair(solid_level) is some(a)
         and second.middle_pair(solid_level) is some(b)
-        and a.gap().units - b.gap().units <= 2 * max_spread.units
+        and a.gap().units - b.gap().units <= 2 * max_solid_spread.units
     }
   }
 }
 
 // This and `do_all_agree` speak only of the patches as they were read. Here, some sheet's solid
-// patches are all more than `max_spread` darker than all of another's, or a sheet has none.
-spec fn has_odd_sheet(sheets: [Sheet], solid_level: Int, max_spread: DensityUnits) -> Bool {
+// patches are all more than `max_solid_spread` darker than all of another's, or a sheet has none.
+spec fn has_odd_sheet(sheets: [Sheet], solid_level: Int, max_solid_spread: DensityUnits) -> Bool {
   any dark in sheets {
     any light in sheets {
       every a in dark.patches {
         every b in light.patches {
           if a.level == solid_level and b.level == solid_level {
-            a.density - b.density > max_spread
+            a.density - b.density > max_solid_spread
           }
         }
       }
@@ -119,8 +129,8 @@ spec fn has_odd_sheet(sheets: [Sheet], solid_level: Int, max_spread: DensityUnit
   }
 }
 
-// Every sheet has a solid patch, and no two solid patches are more than `max_spread` apart.
-spec fn do_all_agree(sheets: [Sheet], solid_level: Int, max_spread: DensityUnits) -> Bool {
+// Every sheet has a solid patch, and no two solid patches are more than `max_solid_spread` apart.
+spec fn do_all_agree(sheets: [Sheet], solid_level: Int, max_solid_spread: DensityUnits) -> Bool {
   (every sheet in sheets {
     any patch in sheet.patches { patch.level == solid_level }
   })
@@ -129,7 +139,7 @@ spec fn do_all_agree(sheets: [Sheet], solid_level: Int, max_spread: DensityUnits
         every a in first.patches {
           every b in second.patches {
             if a.level == solid_level and b.level == solid_level {
-              a.density - b.density <= max_spread
+              a.density - b.density <= max_solid_spread
             }
           }
         }
@@ -137,16 +147,20 @@ spec fn do_all_agree(sheets: [Sheet], solid_level: Int, max_spread: DensityUnits
     }
 }
 
-// Any two sheets have solid patches that really read within `max_spread` of each other.
-pub spec fn have_close_solids(sheets: [Sheet], solid_level: Int, max_spread: DensityUnits) -> Bool {
+// Any two sheets have solid patches that really read within `max_solid_spread` of each other.
+pub spec fn have_close_solids(
+  sheets: [Sheet],
+  solid_level: Int,
+  max_solid_spread: DensityUnits,
+) -> Bool {
   every first in sheets {
     every second in sheets {
       any a in first.patches {
         any b in second.patches {
           a.level == solid_level
             and b.level == solid_level
-            and a.density - b.density <= max_spread
-            and b.density - a.density <= max_spread
+            and a.density - b.density <= max_solid_spread
+            and b.density - a.density <= max_solid_spread
         }
       }
     }
@@ -157,14 +171,14 @@ pub spec fn have_close_solids(sheets: [Sheet], solid_level: Int, max_spread: Den
 pub proof fn steadiness_follows_the_patches(
   sheets: [Sheet],
   solid_level: Int,
-  max_spread: DensityUnits,
+  max_solid_spread: DensityUnits,
 ) {
-  claim if has_odd_sheet(sheets, solid_level, max_spread) {
-    not is_steady(sheets, solid_level, max_spread)
+  claim if has_odd_sheet(sheets, solid_level, max_solid_spread) {
+    not is_steady(sheets, solid_level, max_solid_spread)
   }
 
-  claim if do_all_agree(sheets, solid_level, max_spread) {
-    is_steady(sheets, solid_level, max_spread)
-      and has_no_split_solid(sheets, solid_level, max_spread)
+  claim if do_all_agree(sheets, solid_level, max_solid_spread) {
+    is_steady(sheets, solid_level, max_solid_spread)
+      and has_no_split_solid(sheets, solid_level, max_solid_spread)
   }
 }

@@ -7,13 +7,13 @@ import ./press { Press, linear }
 import ./runs { errors_of, plates_of, run_with, with_inks }
 
 // Makes a sheet for each list of solid readings, and returns their solids if they're steady.
-fn medians_of(readings: [List<Density>], max_spread: DensityUnits) -> List<Density> {
+fn medians_of(readings: [List<Density>], max_solid_spread: DensityUnits) -> List<Density> {
   sheets = List.filled_by(readings.size, at => Sheet {
     name: "{at + 1}",
     patches: readings[at].map(density => Patch { level: 100, density }),
   })
 
-  steady_medians(sheets, 100, max_spread).map(solid => solid.density)
+  steady_medians(sheets, 100, max_solid_spread).map(solid => solid.density)
 }
 
 test "a spread that's exactly at the limit is allowed, and any more is refused" {
@@ -45,7 +45,7 @@ test "steadiness can't be judged without three sheets that each have a solid" {
 }
 
 test "an ink with an unsteady solid is refused" {
-  var sheets = Press { spread: 2.8 }.print(linear(255))
+  var sheets = Press { dot_gain: 2.8 }.print(linear(255))
   sheets[2].patches[20].density = 1.3
   expect outcome_of(linear(255), sheets).verdict == :refused(:solid_varies(1.08, 1.3))
 }

@@ -2,13 +2,13 @@
 import ./rounding { are_equal, exceeds }
 
 // The darkest ink's area minus the lightest's, at one level.
-pub data Spread { points: F64, level: Int, darkest: Text, lightest: Text }
+pub data GraySpread { points: F64, level: Int, darkest: Text, lightest: Text }
 
-pub fn Spread.is_within(self, limit: F64) -> Bool { not exceeds(@points, limit) }
+pub fn GraySpread.is_within(self, limit: F64) -> Bool { not exceeds(@points, limit) }
 
 // Each of `levels` has an area for each of `names`. Ties go to the lowest level, and to the ink
 // that's named first.
-pub fn worst(levels: [List<F64>], names: [Text]) -> Spread {
+pub fn worst(levels: [List<F64>], names: [Text]) -> GraySpread {
   // No level's spread is wider, and some level's is that wide.
   claim every areas in levels { not (width_of(areas) > result.points) }
   claim any areas in levels { identical(width_of(areas), result.points) }
@@ -19,7 +19,7 @@ pub fn worst(levels: [List<F64>], names: [Text]) -> Spread {
   areas = levels[level]
   darkest = names[first_equal(areas, highest(areas))]
   lightest = names[first_equal(areas, lowest(areas))]
-  Spread { points, level, darkest, lightest }
+  GraySpread { points, level, darkest, lightest }
 }
 
 spec fn width_of(areas: [F64]) -> F64 {
@@ -39,7 +39,7 @@ fn first_equal(amounts: [F64], wanted: F64) -> Int {
 
 test "the worst spread is the widest at any level" {
   expect worst([[0.0, 0.0, 0.0], [32.0, 30.0, 37.0], [66.0, 60.0, 61.0]], ["c", "m", "y"])
-    == Spread { points: 7.0, level: 1, darkest: "y", lightest: "m" }
+    == GraySpread { points: 7.0, level: 1, darkest: "y", lightest: "m" }
 }
 
 test "spreads within a billionth of a point tie, and the lowest level is named" {

@@ -16,14 +16,14 @@ pub fn Target.newsprint() -> Target {
 }
 
 // A tint, and the area that it should print, both in percent.
-pub data Aim { tint: F64, area: F64 }
+pub data TargetPoint { tint: F64, area: F64 }
 
-// Returns none unless the aims, in order of tint, rise from 0% to 100% and name no tint twice.
+// Returns none unless the points, in order of tint, rise from 0% to 100% and name no tint twice.
 // Those two ends may be left out.
-pub fn Target.through(aims: [Aim]) -> Target? {
+pub fn Target.through(points: [TargetPoint]) -> Target? {
   paper_end = Knot { x: 0.0, y: 0.0 }
   solid_end = Knot { x: 100.0, y: 100.0 }
-  given = aims.map(aim => Knot { x: aim.tint, y: aim.area }).sorted_by(knot => knot.x)
+  given = points.map(point => Knot { x: point.tint, y: point.area }).sorted_by(knot => knot.x)
   knots = [paper_end] + given.filter(knot => knot != paper_end and knot != solid_end) + [solid_end]
   if not splines.is_rising(knots) { return none }
   Target { area_by_tint: Spline(knots) }
@@ -41,18 +41,19 @@ test "the newsprint target prints 40% as 66%, on any scale" {
   expect Target.newsprint().areas(255)[102] == 66.0
 }
 
-test "a target passes through its aims, in whatever order they come" {
-  aims = [
-    Aim { tint: 75.0, area: 90.0 },
-    Aim { tint: 0.0, area: 0.0 },
-    Aim { tint: 25.0, area: 40.0 },
+test "a target passes through its points, in whatever order they come" {
+  points = [
+    TargetPoint { tint: 75.0, area: 90.0 },
+    TargetPoint { tint: 0.0, area: 0.0 },
+    TargetPoint { tint: 25.0, area: 40.0 },
   ]
-  areas = (Target.through(aims) else panic("they rise")).areas(4)
+  areas = (Target.through(points) else panic("they rise")).areas(4)
   expect [areas[0], areas[1], areas[3], areas[4]] == [0.0, 40.0, 90.0, 100.0]
 }
 
 test "a target can't fall, repeat a tint, leave the scale or move its ends" {
   (tint, area) =
     each((60.0, 69.0), (50.0, 70.0), (101.0, 100.0), (90.0, 101.0), (0.0, 3.0), (100.0, 99.0))
-  expect Target.through([Aim { tint: 50.0, area: 70.0 }, Aim { tint, area }]) is none
+  expect Target.through([TargetPoint { tint: 50.0, area: 70.0 }, TargetPoint { tint, area }])
+    is none
 }

@@ -12,10 +12,10 @@ awk "$curve"' BEGIN {
 
 # Through those curves, only the first two inks print within 4 points of the target.
 awk "$curve"' BEGIN {
-  split("2.2 2.25 2.8", spread)
+  split("2.2 2.25 2.8", dot_gain)
   print "sheet,ink,level,density"
   for (sheet = 1; sheet <= 3; sheet++) for (ink = 1; ink <= 3; ink++) for (level = 0; level <= 65535; level++) {
-    inked = 1 - (1 - plate(level) / 65535) ^ spread[ink]
+    inked = 1 - (1 - plate(level) / 65535) ^ dot_gain[ink]
     printf "%d,%d,%d,%.4f\n", sheet, ink, level, -log(inked * 10 ^ -1.1 + (1 - inked) * 10 ^ -0.2) / log(10)
   }
 }' > strips.csv
