@@ -112,7 +112,8 @@ fn refused_with(own: InkResult, cause: Text) -> InkResult {
 }
 
 fn aimed_at(own: InkResult, aims: [F64]) -> InkResult {
-  own.with_verdict(:corrected(correction_of(own).aimed_at(aims, own.ink.in_use)))
+  :corrected(correction) = own.outcome.verdict else panic("the gray inks have new curves")
+  own.with_verdict(:corrected(correction.aimed_at(aims, own.ink.in_use)))
 }
 
 // Where the step keeps one ink from the target, the others go to meet it.
