@@ -1,7 +1,7 @@
 // Leaves an ink's curve alone when it's good enough, since a new one would only chase noise.
 import ./corrections { InkResult }
 import ./grays
-import ./rounding { exceeds }
+import ./rounding { exceeds, is_not_over }
 
 // `proposed` has the results that would be written without --good-enough, so every refusal stands.
 // `limit` and `max_gray_spread` are in points.
@@ -11,10 +11,11 @@ pub fn keep_curves(
   limit: F64,
   max_gray_spread: F64,
 ) -> List<InkResult> {
+  // Rules 15 and 17: just the inks that are good enough are kept, and gray ones only in balance.
   claim result.size == proposed.size and every at, own in proposed {
     keeps = may_keep(own, proposed, gray_names, limit)
       and if gray_names.has(own.ink.name) {
-        not (grays.spread_now(proposed, gray_names).points - 1e-9 > max_gray_spread)
+        is_not_over(grays.spread_now(proposed, gray_names).points, max_gray_spread)
       }
 
     if keeps {
@@ -24,6 +25,7 @@ pub fn keep_curves(
     }
   }
 
+  // Rule 11.
   claim if grays.is_all_or_none(proposed, gray_names) { grays.is_all_or_none(result, gray_names) }
 
   // The gray inks all get new curves or all keep their old ones, so one can't keep its curve alone.
@@ -50,7 +52,7 @@ spec fn may_keep(own: InkResult, proposed: [InkResult], gray_names: [Text], limi
 // The ink wasn't refused, and with its curve in use, no level is more than `limit` from the target.
 pub spec fn prints_within(own: InkResult, limit: F64) -> Bool {
   own.outcome.verdict is :corrected(correction) and every forecast in correction.forecasts {
-    not ((forecast.before - forecast.target).abs() - 1e-9 > limit)
+    is_not_over((forecast.before - forecast.target).abs(), limit)
   }
 }
 

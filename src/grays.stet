@@ -3,7 +3,7 @@
 // or --good-enough.
 import ./corrections { Correction, Forecast, InkResult }
 import ./curves { Curve, is_within_step }
-import ./rounding { exceeds }
+import ./rounding { exceeds, is_not_over }
 import ./spreads { GraySpread, highest, lowest }
 
 pub data Balance {
@@ -29,12 +29,18 @@ const lightest_aim = 2.0
 
 // Returns the result to write for each ink, unless it's then found to be good enough.
 pub fn together(alone: [InkResult], names: [Text]) -> List<InkResult> {
-  claim is_all_or_none(result, names)
+  claim is_all_or_none(result, names)  // Rule 11.
+
+  // Rules 4 and 13: a gray ink stays within its step, and any other ink is left as it was.
   claim result.size == alone.size and every at, own in alone {
-    if names.has(own.ink.name) { keeps_limits(own, result[at]) } else { identical(result[at], own) }
+    if names.has(own.ink.name) {
+      stays_within_step(own, result[at])
+    } else {
+      identical(result[at], own)
+    }
   }
 
-  claim every at, own in alone { keeps_errors_now(own, result[at]) }
+  claim every at, own in alone { has_same_errors_now(own, result[at]) }
 
   // The gray inks are only refused if one of them would be alone.
   spec are_sound = every own in alone {
@@ -45,8 +51,9 @@ pub fn together(alone: [InkResult], names: [Text]) -> List<InkResult> {
     if names.has(own.ink.name) { is_corrected(own) == are_sound }
   }
 
+  // Rule 12: the worst spread is no wider than it would be alone.
   claim if names.size > 0 and are_sound {
-    not (expected_spread(result, names).points - 1e-9 > expected_spread(alone, names).points)
+    is_not_over(expected_spread(result, names).points, expected_spread(alone, names).points)
   }
 
   if names.is_empty() { return alone }
@@ -73,7 +80,7 @@ pub spec fn is_all_or_none(results: [InkResult], names: [Text]) -> Bool {
 }
 
 // It's the same ink, and it only has a new curve if it would alone, and within the same step.
-spec fn keeps_limits(alone: InkResult, written: InkResult) -> Bool {
+spec fn stays_within_step(alone: InkResult, written: InkResult) -> Bool {
   written.ink == alone.ink
     and if written.outcome.verdict is :corrected(correction) {
       alone.outcome.verdict is :corrected(own)
@@ -84,7 +91,7 @@ spec fn keeps_limits(alone: InkResult, written: InkResult) -> Bool {
 }
 
 // Balancing doesn't say that an ink is good enough, or change the figures that decide it.
-spec fn keeps_errors_now(alone: InkResult, written: InkResult) -> Bool {
+spec fn has_same_errors_now(alone: InkResult, written: InkResult) -> Bool {
   match written.outcome.verdict {
     :corrected(correction) => {
       alone.outcome.verdict is :corrected(own)
@@ -118,7 +125,7 @@ fn aimed_at(own: InkResult, aims: [F64]) -> InkResult {
 
 // Where the step keeps one ink from the target, the others go to meet it.
 fn shared_aims(inks: [GrayInk]) -> List<F64> {
-  // No tint is aimed at blank paper when the target asks for ink.
+  // Rule 16: no tint is aimed at blank paper when the target asks for ink.
   claim every level, forecast in inks[0].correction.forecasts {
     if forecast.target > 0.0 { result[level] > 0.0 }
   }

@@ -9,6 +9,7 @@ import ./good_enough
 import ./grays
 import ./inputs
 import ./outputs
+import ./rounding { is_not_over }
 import ./smudges { Tolerance }
 import ./solids
 import ./targets { Target }
@@ -197,7 +198,7 @@ fn results_to_write(alone: [InkResult], gray_names: [Text], options: Options) ->
   // Gray inks that keep their curves are in balance.
   claim if keeps_gray(result, gray_names) {
     now = grays.spread_now(grays.together(alone, gray_names), gray_names)
-    not (now.points - 1e-9 > (options.max_gray_spread else 5.0))
+    is_not_over(now.points, options.max_gray_spread else 5.0)
   }
 
   proposed = grays.together(alone, gray_names)

@@ -24,7 +24,8 @@ pub fn usable_levels(averages: [Average], in_use: Curve) -> List<UsableLevel> {
   [paper] + tints + [UsableLevel { level: solid_level, plate: solid_level, area: 100.0 }]
 }
 
-// Two levels are half of the plate scale apart, and the higher prints under 5 points darker.
+// Two levels are half of the plate scale apart, and the higher prints under 5 points darker. As in
+// `rounding.is_not_over`, a billionth of a point is allowed for a float's error.
 pub spec fn has_flat_half(levels: [UsableLevel], solid_level: Int) -> Bool {
   any low in levels {
     any high in levels {
