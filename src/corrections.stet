@@ -1,6 +1,6 @@
 // Decides each ink's new curve.
 import ./curves { Curve }
-import ./densities { Density, Sheet }
+import ./densities { Density, DensityUnits, Sheet }
 import ./references { References }
 import ./refusals { Refusal }
 import ./responses
@@ -55,38 +55,19 @@ pub fn InkResult.with_verdict(self, take verdict: Verdict) -> InkResult {
 }
 
 pub fn correct(ink: Ink, target: Target, limits: Limits) -> Outcome {
-  claim if result.verdict is :corrected(correction) {
-    curves.is_within_step(ink.in_use, correction.curve, limits.max_step)
-      and correction.max_step == limits.max_step
-      and solids.is_steady(ink.sheets, ink.in_use.entries.size - 1, limits.max_solid_spread)
-      and solids.have_close_solids(ink.sheets, ink.in_use.entries.size - 1, limits.max_solid_spread)
-  }
+  // Rule 4. Rules 1 to 3 hold for every Curve.
+  claim if result.verdict is :corrected(new) { is_within_step(new, ink.in_use, limits.max_step) }
 
-  // Each level has a forecast, which starts from the target and the fitted area at its entry in
-  // use.
-  claim if result.verdict is :corrected(correction) {
-    correction.forecasts.size == ink.in_use.entries.size
-      and every level, plate in ink.in_use.entries {
-        identical(correction.forecasts[level].before, correction.response.at(F64(plate)))
-          and identical(
-            correction.forecasts[level].target,
-            target.areas(ink.in_use.solid_level())[level],
-          )
-      }
-  }
+  // Rule 5, for the sheets' own solids, and for those that they're measured against.
+  claim if result.verdict is :corrected(_) { has_steady_solids(ink, limits.max_solid_spread) }
+  claim if result.verdict is not :refused(_) { has_steady_references(ink, limits) }
 
+  // Rule 9.
+  claim if result.verdict is :corrected(_) { has_tone_scale(ink, limits) }
+
+  // For rule 15: whether an ink is good enough is decided later, from these forecasts.
   claim result.verdict is not :kept(_)
-  claim if result.verdict is not :refused(_) {
-    solids.are_within(ink.references(limits).solids, limits.max_solid_spread)
-  }
-
-  // The levels that survive screening have to show a tone scale.
-  claim if result.verdict is :corrected(_) {
-    averages = smudges.screen(steady_samples(ink, limits), limits.tolerance).averages
-    levels =
-      tone_scales.usable_levels(responses.zeroed_on_paper(averages, limits.tolerance), ink.in_use)
-    not tone_scales.has_flat_half(levels, ink.in_use.entries.size - 1)
-  }
+  claim if result.verdict is :corrected(new) { has_errors_now(new, ink.in_use, target) }
 
   samples = steady_samples(ink, limits) catch refusal {
     return Outcome { verdict: :refused(refusal) }
@@ -98,6 +79,38 @@ pub fn correct(ink: Ink, target: Target, limits: Limits) -> Outcome {
   }
 
   Outcome { verdict: :corrected(correction), left_out: screened.left_out }
+}
+
+pub spec fn is_within_step(correction: Correction, in_use: Curve, max_step: Int) -> Bool {
+  curves.is_within_step(in_use, correction.curve, max_step) and correction.max_step == max_step
+}
+
+// That goes for the sheets' medians, and for patches that were really read.
+pub spec fn has_steady_solids(ink: Ink, max_solid_spread: DensityUnits) -> Bool {
+  solid_level = ink.in_use.entries.size - 1
+  solids.is_steady(ink.sheets, solid_level, max_solid_spread)
+    and solids.have_close_solids(ink.sheets, solid_level, max_solid_spread)
+}
+
+pub spec fn has_steady_references(ink: Ink, limits: Limits) -> Bool fails Refusal {
+  solids.are_within(ink.references(limits).solids, limits.max_solid_spread)
+}
+
+// The levels that survive screening aren't flat.
+spec fn has_tone_scale(ink: Ink, limits: Limits) -> Bool fails Refusal {
+  averages = smudges.screen(steady_samples(ink, limits), limits.tolerance).averages
+  zeroed = responses.zeroed_on_paper(averages, limits.tolerance)
+  levels = tone_scales.usable_levels(zeroed, ink.in_use)
+  not tone_scales.has_flat_half(levels, ink.in_use.entries.size - 1)
+}
+
+// Each level has a forecast, which starts from the target and the fitted area at its entry in use.
+spec fn has_errors_now(correction: Correction, in_use: Curve, target: Target) -> Bool {
+  correction.forecasts.size == in_use.entries.size and every level, plate in in_use.entries {
+    forecast = correction.forecasts[level]
+    identical(forecast.before, correction.response.at(F64(plate)))
+      and identical(forecast.target, target.areas(in_use.solid_level())[level])
+  }
 }
 
 // The paper and the solids that the ink's sheets are measured against.
