@@ -92,7 +92,7 @@ pub spec fn has_steady_solids(ink: Ink, max_solid_spread: DensityUnits) -> Bool 
     and solids.have_close_solids(ink.sheets, solid_level, max_solid_spread)
 }
 
-pub spec fn has_steady_references(ink: Ink, limits: Limits) -> Bool fails Refusal {
+spec fn has_steady_references(ink: Ink, limits: Limits) -> Bool fails Refusal {
   solids.are_within(ink.references(limits).solids, limits.max_solid_spread)
 }
 

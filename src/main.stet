@@ -1,87 +1,19 @@
 // The dotgain command: reads its files, corrects each ink, and writes the table and the report.
+// What's proved of the whole run is at the end, where rules are numbered as in NOTES.md.
 import cli
 import io
 import system
 import ./corrections { Ink, InkResult, Limits }
-import ./curves
 import ./densities { DensityUnits }
 import ./good_enough
 import ./grays
 import ./inputs
 import ./outputs
+import ./refusals { Refusal }
 import ./rounding { is_not_over }
 import ./smudges { Tolerance }
 import ./solids
 import ./targets { Target }
-
-// The table is the only file that's written, and it's replaced in one step.
-claim never uses files except [files.read, io.save]
-
-// It's saved to --out, and only once that's known not to be any of the inputs.
-claim before io.save(path, _, _) {
-  any cli.read<Options>(_, _, _, _, _) returned options {
-    path == options.out.path()
-      and io.is_same_file(options.curves.path(), path) returned false
-      and io.is_same_file(options.readings.path(), path) returned false
-      and if options.target is some(file) { io.is_same_file(file.path(), path) returned false }
-  }
-}
-
-// What's saved is the table of the inks that were read, and each keeps the limits on the command
-// line.
-claim before io.save(_, saved, _) {
-  any cli.read<Options>(_, _, _, _, _) returned options {
-    any inputs.with_readings(_, _) returned inks {
-      any outputs.table_csv(results) returned text {
-        saved == text.bytes and are_within_limits(results, inks, options)
-      }
-    }
-  }
-}
-
-// In that table, the gray inks all have new curves, or all have their old ones.
-claim before io.save(_, saved, _) {
-  any Options.gray_names(_, _) returned names {
-    any outputs.table_csv(results) returned text {
-      saved == text.bytes and grays.is_all_or_none(results, names)
-    }
-  }
-}
-
-// An ink in it only counts as good enough if its own fit is within --good-enough at every level.
-claim before io.save(_, saved, _) {
-  any cli.read<Options>(_, _, _, _, _) returned options {
-    any corrected_alone(_, _, _) returned alone {
-      any outputs.table_csv(results) returned text {
-        saved == text.bytes and are_rightly_kept(results, alone, options)
-      }
-    }
-  }
-}
-
-// Unless an ink in it is refused, the solids that its sheets are measured against are within
-// --max-solid-spread.
-claim before io.save(_, saved, _) {
-  any cli.read<Options>(_, _, _, _, _) returned options {
-    any outputs.table_csv(results) returned text {
-      saved == text.bytes and every own in results {
-        if own.outcome.verdict is not :refused(_) {
-          chosen = own.ink.references(options.limits_for(own.ink))
-          solids.are_within(chosen.solids, options.max_solid_spread)
-        }
-      }
-    }
-  }
-}
-
-// The report is of the same results as the table.
-claim before io.write_stdout(printed) {
-  any outputs.report(results, _) returned report {
-    any outputs.table_csv(tabled) returned _ {
-      printed == report.bytes and identical(tabled, results)
-    }
-  }
-}
 
 // Builds new plate curves from density readings of test strips.
 data Options {
@@ -123,33 +55,6 @@ const default_step_divisor = 20
 
 type Failure = bad_input(Text) | write_failed(Text)
 
-// There's a result for each ink, in order, and any new curve keeps the limits in `options`.
-spec fn are_within_limits(results: [InkResult], inks: [Ink], options: Options) -> Bool {
-  results.size == inks.size and every at, ink in inks {
-    solid_level = ink.in_use.entries.size - 1
-    five_percent = (5 * solid_level + 99) / 100
-    results[at].ink == ink
-      and if results[at].outcome.verdict is :corrected(correction) {
-        curves.is_within_step(ink.in_use, correction.curve, options.max_step else five_percent)
-          and correction.max_step == (options.max_step else five_percent)
-          and solids.is_steady(ink.sheets, solid_level, options.max_solid_spread)
-          and solids.have_close_solids(ink.sheets, solid_level, options.max_solid_spread)
-      }
-  }
-}
-
-spec fn are_rightly_kept(results: [InkResult], alone: [InkResult], options: Options) -> Bool {
-  results.size == alone.size and every at, own in alone {
-    if results[at].outcome.verdict is :kept(_) {
-      options.good_enough is some(limit) and good_enough.prints_within(own, limit)
-    }
-  }
-}
-
-spec fn keeps_gray(results: [InkResult], names: [Text]) -> Bool {
-  any own in results { names.has(own.ink.name) and own.outcome.verdict is :kept(_) }
-}
-
 fn Options.limits_for(self, ink: Ink) -> Limits {
   // The limits are no tighter than was asked for, either.
   claim result.max_step == (@max_step else (5 * (ink.in_use.entries.size - 1) + 99) / 100)
@@ -184,6 +89,7 @@ fn load<T: Owned>(file: cli.File, out: cli.File, parse: fn(Str) -> T fails input
 
 fn corrected_alone(inks: [Ink], target: Target, options: Options) -> List<InkResult> {
   claim are_within_limits(result, inks, options)
+  claim has_only_steady_references(result, options)
   claim every own in result { own.outcome.verdict is not :kept(_) }
 
   inks.map(ink => {
@@ -193,10 +99,10 @@ fn corrected_alone(inks: [Ink], target: Target, options: Options) -> List<InkRes
 
 fn results_to_write(alone: [InkResult], gray_names: [Text], options: Options) -> List<InkResult> {
   proved require every own in alone { own.outcome.verdict is not :kept(_) }
-  claim are_rightly_kept(result, alone, options)
+  claim are_rightly_kept(result, alone, options)  // Rule 15.
 
-  // Gray inks that keep their curves are in balance.
-  claim if keeps_gray(result, gray_names) {
+  // Rule 17: gray inks that keep their curves are in balance.
+  claim if is_any_gray_kept(result, gray_names) {
     now = grays.spread_now(grays.together(alone, gray_names), gray_names)
     is_not_over(now.points, options.max_gray_spread else 5.0)
   }
@@ -221,6 +127,7 @@ fn run(options: Options) -> u8 {
   alone = corrected_alone(inks, target, options)
   results = results_to_write(alone, gray_names, options)
   prove are_within_limits(results, inks, options)
+  prove has_only_steady_references(results, options)
   balance = grays.balance_of(alone, results, gray_names, options.gray_limit())
 
   io.save(options.out.path(), outputs.table_csv(results)) catch e {
@@ -249,4 +156,89 @@ fn main() -> u8 {
       :write_failed(message) => report_error(3, message)
     }
   }
+}
+
+// Rule 7: the table is the only file that's written, and it's replaced in one step.
+claim never uses files except [files.read, io.save]
+
+// Rule 7: it's saved to --out, and only once that's known not to be any of the inputs.
+claim before io.save(path, _, _) {
+  any cli.read<Options>(_, _, _, _, _) returned options {
+    path == options.out.path()
+      and io.is_same_file(options.curves.path(), path) returned false
+      and io.is_same_file(options.readings.path(), path) returned false
+      and if options.target is some(file) { io.is_same_file(file.path(), path) returned false }
+  }
+}
+
+// What's saved is a table of results that obey these rules, with the command line's options.
+claim before io.save(_, saved, _) {
+  any cli.read<Options>(_, _, _, _, _) returned options {
+    any outputs.table_csv(results) returned text {
+      saved == text.bytes
+        and has_each_ink_within_limits(results, options)  // Rules 1 to 5.
+        and has_only_steady_references(results, options)  // Rule 5.
+        and has_all_grays_or_none(results)                // Rule 11.
+        and keeps_only_good_curves(results, options)      // Rule 15.
+    }
+  }
+}
+
+// The report is of the same results as the table.
+claim before io.write_stdout(printed) {
+  any outputs.report(results, _) returned report {
+    any outputs.table_csv(tabled) returned _ {
+      printed == report.bytes and identical(tabled, results)
+    }
+  }
+}
+
+// The results are of the inks that were read.
+spec fn has_each_ink_within_limits(results: [InkResult], options: Options) -> Bool {
+  any inputs.with_readings(_, _) returned inks { are_within_limits(results, inks, options) }
+}
+
+// There's a result for each ink, in order, and any new curve is within the limits in `options`.
+spec fn are_within_limits(results: [InkResult], inks: [Ink], options: Options) -> Bool {
+  results.size == inks.size and every at, ink in inks {
+    five_percent = (5 * (ink.in_use.entries.size - 1) + 99) / 100
+    results[at].ink == ink
+      and if results[at].outcome.verdict is :corrected(correction) {
+        corrections.is_within_step(correction, ink.in_use, options.max_step else five_percent)
+          and corrections.has_steady_solids(ink, options.max_solid_spread)
+      }
+  }
+}
+
+// Unless an ink is refused, the solids that it's measured against are within --max-solid-spread.
+spec fn has_only_steady_references(results: [InkResult], options: Options) -> Bool fails Refusal {
+  every own in results {
+    if own.outcome.verdict is not :refused(_) {
+      chosen = own.ink.references(options.limits_for(own.ink))
+      solids.are_within(chosen.solids, options.max_solid_spread)
+    }
+  }
+}
+
+// The inks that --gray names all have new curves, or all have their old ones.
+spec fn has_all_grays_or_none(results: [InkResult]) -> Bool {
+  any Options.gray_names(_, _) returned names { grays.is_all_or_none(results, names) }
+}
+
+// Each ink is judged by its own fit, from before any balancing.
+spec fn keeps_only_good_curves(results: [InkResult], options: Options) -> Bool {
+  any corrected_alone(_, _, _) returned alone { are_rightly_kept(results, alone, options) }
+}
+
+// An ink is only kept if --good-enough was given, and it prints within that at every level.
+spec fn are_rightly_kept(results: [InkResult], alone: [InkResult], options: Options) -> Bool {
+  results.size == alone.size and every at, own in alone {
+    if results[at].outcome.verdict is :kept(_) {
+      options.good_enough is some(limit) and good_enough.prints_within(own, limit)
+    }
+  }
+}
+
+spec fn is_any_gray_kept(results: [InkResult], names: [Text]) -> Bool {
+  any own in results { names.has(own.ink.name) and own.outcome.verdict is :kept(_) }
 }
