@@ -56,7 +56,7 @@ pub fn InkResult.with_verdict(self, take verdict: Verdict) -> InkResult {
 
 pub fn correct(ink: Ink, target: Target, limits: Limits) -> Outcome {
   // Rule 4. Rules 1 to 3 hold for every Curve.
-  claim if result.verdict is :corrected(new) { is_within_step(new, ink.in_use, limits.max_step) }
+  claim if result.verdict is :corrected(new) { obeys_step(new, ink.in_use, limits.max_step) }
 
   // Rule 5, for the sheets' own solids, and for those that they're measured against.
   claim if result.verdict is :corrected(_) { has_steady_solids(ink, limits.max_solid_spread) }
@@ -81,7 +81,7 @@ pub fn correct(ink: Ink, target: Target, limits: Limits) -> Outcome {
   Outcome { verdict: :corrected(correction), left_out: screened.left_out }
 }
 
-pub spec fn is_within_step(correction: Correction, in_use: Curve, max_step: Int) -> Bool {
+pub spec fn obeys_step(correction: Correction, in_use: Curve, max_step: Int) -> Bool {
   curves.is_within_step(in_use, correction.curve, max_step) and correction.max_step == max_step
 }
 
@@ -133,6 +133,8 @@ fn correction_from(
   target: Target,
   limits: Limits,
 ) -> Correction {
+  claim if succeeds { obeys_step(result, in_use, limits.max_step) }
+
   zeroed = responses.zeroed_on_paper(averages, limits.tolerance)
   response = responses.fit(zeroed, in_use, limits.tolerance)  // Its refusals come before flatness.
   levels = tone_scales.usable_levels(zeroed, in_use)
@@ -149,7 +151,7 @@ fn invert(
   max_step: Size,
   wide_gap: Gap? = none,
 ) -> Correction {
-  claim curves.is_within_step(in_use, result.curve, max_step)
+  claim obeys_step(result, in_use, max_step)
 
   areas = target.areas(in_use.solid_level())
   wanted = plates_for(response, areas)

@@ -204,7 +204,7 @@ spec fn are_within_limits(results: [InkResult], inks: [Ink], options: Options) -
     five_percent = (5 * (ink.in_use.entries.size - 1) + 99) / 100
     results[at].ink == ink
       and if results[at].outcome.verdict is :corrected(correction) {
-        corrections.is_within_step(correction, ink.in_use, options.max_step else five_percent)
+        corrections.obeys_step(correction, ink.in_use, options.max_step else five_percent)
           and corrections.has_steady_solids(ink, options.max_solid_spread)
       }
   }
