@@ -283,3 +283,34 @@ test "inks on different scales, with their rows mixed, each get the curve that t
     }
   })
 }
+
+const readme: [u8] = embed "../README.md"
+const example_curves: [u8] = embed "../examples/curves.csv"
+const example_strips: [u8] = embed "../examples/strips.csv"
+const example_next_strips: [u8] = embed "../examples/next_strips.csv"
+
+// Checks that README.md shows a command, and the whole of its report.
+fn expect_as_in_readme(arguments: Str, exit_code: Int) {
+  result = run_command(arguments)
+  shown = result.stdout.lines().map(line => if line.is_empty() { "\n" } else { "    {line}\n" })
+  expect result.exit_code == exit_code
+  expect readme.contains("    out/dotgain {arguments}\n")
+    and readme.contains(":\n\n{shown.join("")}\n")
+}
+
+test "the two rounds in README.md run as shown" with scenarios {
+  files: List<(Str, [u8])> = [
+    ("examples/curves.csv", example_curves),
+    ("examples/strips.csv", example_strips),
+    ("examples/next_strips.csv", example_next_strips),
+    ("out/dotgain", ""),
+  ]
+
+  scenarios.run(main, autostart: false, files: files, () => {
+    expect_as_in_readme("examples/strips.csv --curves examples/curves.csv --out out/first.csv", 1)
+    expect_as_in_readme(
+      "examples/next_strips.csv --curves out/first.csv --out out/second.csv --good-enough 3",
+      0,
+    )
+  })
+}
