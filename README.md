@@ -159,7 +159,7 @@ If the expected spread is over `--max-gray-spread`, that says `OUT OF BALANCE`, 
 Stet's prover has shown that these hold for any readings, target and options that the program accepts. Comparisons in points allow a billionth of a point for rounding.
 
 These are proved of the whole run:
-- **Every new curve is usable.** It has one whole-number entry for each level of the curve in use, never decreases, and keeps blank paper and solid ink unchanged.
+- **Every new curve is well formed.** It has one whole-number entry for each level of the curve in use, never decreases, and keeps blank paper and solid ink unchanged.
 - **No entry moves further than the step.** That's `--max-step`, or without it, 5% of that ink's scale, rounded up.
 - **An unsteady ink gets no new curve.** Every sheet has to have a solid, and no two sheets' solids may differ by more than `--max-solid-spread`. A sheet's solid is the median of its solid patches, and every two sheets also need a pair of actual patches within that limit.
 - **That limit still holds once smudged solids have been replaced,** or else the ink neither gets a new curve nor is called good enough. Which solids are replaced, and that the tints are then measured against the replacements, is only tested.
