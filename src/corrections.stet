@@ -85,7 +85,7 @@ pub spec fn obeys_step(correction: Correction, in_use: Curve, max_step: Int) -> 
   curves.is_within_step(in_use, correction.curve, max_step) and correction.max_step == max_step
 }
 
-// That goes for the sheets' medians, and for patches that were really read.
+// The sheets' median solids are within the limit, and so are patches that were really read.
 pub spec fn has_steady_solids(ink: Ink, max_solid_spread: DensityUnits) -> Bool {
   solid_level = ink.in_use.entries.size - 1
   solids.is_steady(ink.sheets, solid_level, max_solid_spread)
@@ -165,8 +165,8 @@ fn invert(
     if (wanted[level] - in_use.entries[level]).abs() > max_step { held_back += 1 }
   }
 
-  unmoved = Correction { curve: in_use, response, max_step, forecasts, held_back, wide_gap }
-  unmoved.with_curve(in_use.moved_toward(wanted, max_step))
+  start = Correction { curve: in_use, response, max_step, forecasts, held_back, wide_gap }
+  start.with_curve(in_use.moved_toward(wanted, max_step))
 }
 
 // Corrects `in_use` toward `aims` instead, which has an area for each level. The forecasts' targets
@@ -204,10 +204,8 @@ fn plates_for(response: Spline, areas: [F64]) -> List<Int> {
 
   // Paper and solid stay out of the smoothing. Where a press drops its smallest dots or plugs its
   // largest, they'd pull the nearest tints into plate values that print no tint.
-  ideal = smoothed(
-    areas[1..solid_level].map(area => response.inverse(area)),
-    solid_level / smoothing_divisor,
-  )
+  exact = areas[1..solid_level].map(area => response.inverse(area))
+  ideal = smoothed(exact, solid_level / smoothing_divisor)
   [0] + ideal.map(plate => nearest_printing(response, plate, solid_level)) + [solid_level]
 }
 

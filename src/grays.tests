@@ -767,12 +767,12 @@ test "where an ink can only reach blank paper, the aim is 2%, or the target if t
 
 type DroppedPlates = Int where 0 <= it <= 12
 type SmallStep = Int where 1 <= it <= 5
-type GainTenths = Int where 18 <= it <= 26
+type NearTargetGainTenths = Int where 18 <= it <= 26
 
 test "however many dots a gray ink drops, repeated runs get every tint to print, in balance" (
   dropped: DroppedPlates,
   max_step: SmallStep,
-  gain: GainTenths,
+  gain: NearTargetGainTenths,
 ) {
   names: List<Text> = ["c", "y"]
   cyan = Press { dot_gain: F64(gain) / 10.0, solids: [1.1, 1.1, 1.1] }

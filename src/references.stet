@@ -47,7 +47,7 @@ pub fn clean_paper(sheets: [Sheet], solids: [Solid], tolerance: Tolerance) -> De
   if patches.is_empty() { return none }
   var paper = median_paper(patches)
   for _ in 0..smudges.max_rounds {
-    if solids.any(solid => solid.density <= paper) { break }  // There's no scale to judge them on.
+    if solids.any(solid => solid.density <= paper) { break }  // No area can be worked out.
     patches = smudges.without_worst(patches, tolerance, patch => {
       Sample { sheet: patch.sheet, level: 0, tone: Tone.of(patch.density, paper, patch.solid) }
     }) else break

@@ -1,5 +1,5 @@
-// Tests of the paper and the solid that each sheet is measured against. All the tests of smudged
-// solids are here (rule 6), including those in which a smudge hides an unsteady ink (rule 5).
+// Tests of the paper and the solid that each sheet is measured against. They cover telling a
+// smudged solid from inking (rule 6), including where that shows up an unsteady ink (rule 5).
 import random
 import server/scenarios { CommandResult }
 import ./corrections { Ink }
@@ -376,11 +376,11 @@ test "a solid patch that's no darker than the paper is named, and never measured
   expect named_in(outcome) == [("1", 20)] and outcome.verdict == clean.verdict
 }
 
-type Excess = Int where 1 <= it <= 15
+type ExcessHundredths = Int where 1 <= it <= 15
 
 test "a sheet that's inked too lightly or heavily is refused, whatever its second solid reads" (
   run: DrawnRun,
-  excess: Excess,
+  excess: ExcessHundredths,
   is_heavy: Bool,
 ) {
   var press = run.press()

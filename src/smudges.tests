@@ -407,7 +407,7 @@ test "a reading that's exactly at the tolerance is kept" with scenarios {
 
 // These are in ten-thousandths of density, so that the test's own arithmetic is exact.
 type PaperUnits = Int where 0 <= it <= 3000
-type Excess = Int where -2 <= it <= 400
+type ExcessUnits = Int where -2 <= it <= 400
 
 type ContrastTenths = Int where 4 <= it <= 15
 type ToleranceTenths = Int where 10 <= it <= 80
@@ -417,7 +417,7 @@ test "on any ink, shadows or solids that are equally far out are kept or named t
   paper: PaperUnits,
   contrast: ContrastTenths,
   tolerance: ToleranceTenths,
-  drawn_excess: Excess,
+  drawn_excess: ExcessUnits,
   has_highlight: Bool,
 ) {
   strip = [(0, 0), (10, 100 * contrast), (50, 750 * contrast), (100, 1000 * contrast)].filter(
