@@ -71,7 +71,7 @@ pub fn screen(samples: [Sample], tolerance: Tolerance) -> Screened {
     middle = clean_middle(group, tolerance)
     clean = group.filter(sample => sample.is_near(middle, tolerance))
     has_two_sheets = clean.any(sample => sample.sheet != clean[0].sheet)
-    if not (has_two_sheets and has_majority(group, middle, tolerance)) {
+    if not (has_two_sheets and has_majority(group, shares_of(group), middle, tolerance)) {
       screened.left_out.extend(group)
       continue
     }
@@ -100,21 +100,21 @@ pub fn clean_middle(samples: [Sample], tolerance: Tolerance) -> Tone {
   // Most levels are clean.
   if samples.all(sample => sample.is_near(middle, tolerance)) { return middle }
 
+  shares = shares_of(samples)
   var remaining = copy samples
   for _ in 0..max_rounds {
     remaining = without_worst(remaining, tolerance, sample => sample) else break
     next = middle_of(remaining)
 
     // In heavy noise, the median can drift to one end of the readings, where too few agree with it.
-    if has_majority(samples, next, tolerance) { middle = next }
+    if has_majority(samples, shares, next, tolerance) { middle = next }
   }
 
   middle
 }
 
-// Whether the samples that are near `middle` have most of the votes.
-fn has_majority(samples: [Sample], middle: Tone, tolerance: Tolerance) -> Bool {
-  shares = shares_of(samples)
+// Whether the samples that are near `middle` have most of the votes. `shares` are the samples' own.
+fn has_majority(samples: [Sample], shares: [F64], middle: Tone, tolerance: Tolerance) -> Bool {
   var near = 0.0
   for at, sample in samples {
     if sample.is_near(middle, tolerance) { near += shares[at] }
